@@ -1,0 +1,22 @@
+// The terms of the game, which both the server and the page use.
+
+pub const cousin_count = 5
+
+// A cousin's place in the order, from 0.
+pub type Seat = Int where 0 <= it < cousin_count
+
+// The coat goes once round all the cousins in each winter.
+pub type Winters = Int where 1 <= it <= 3, "Choose one, two or three winters."
+
+// Turns count from 0, and go on counting through the winters.
+pub type Turn = Int where 0 <= it < 3 * cousin_count
+
+pub type Phase = gathering | wearing(Turn) | voting | revealed
+
+pub table Cloth | label: Str | color: Literal {
+  camel         | "Camel"    | "#c99b5f"
+  moss          | "Moss"     | "#7d9162"
+  slate         | "Slate"    | "#6f8aa6"
+  brick         | "Brick"    | "#bf6a55"
+  heather       | "Heather"  | "#9c83a6"
+}

@@ -1,0 +1,51 @@
+// The form in which a host starts a coat.
+import widgets/dialog
+import ../../share/game { Cloth }
+import ../../src/coats
+import ./layout { Field }
+
+pub view NewCoatDialog(on.close) {
+  <dialog.Dialog aria-label="A new coat" on.close={on.close()}>
+    <h2>"A new coat"</h2>
+    <form
+      on.submit={
+        _ = await Server.coats.start(form)
+        await on.close()
+      }
+    >
+      <Field
+        label="What's it called?"
+        name="name"
+        placeholder="Grandpa's duffel"
+        required
+        autofocus
+        autocomplete="off"
+      />
+      <fieldset class="choices">
+        <legend>"Cloth"</legend>
+        for cloth in Cloth.all {
+          <label>
+            <input type="radio" name="cloth" value={cloth.name} checked={cloth is :camel}/>
+            <span class="swatch" style.background-color={cloth.color}></span>
+            {cloth.label}
+          </label>
+        }
+      </fieldset>
+      <label>
+        "When is it outgrown?"
+        <select name="winters" value="1">
+          <option value="1">"After one winter: a turn each"</option>
+          <option value="2">"After two winters: two turns each"</option>
+          <option value="3">"After three winters: three turns each"</option>
+        </select>
+      </label>
+      <label>
+        <input type="checkbox" name="is_host_wearing" checked/>"I'm one of the five cousins"
+      </label>
+      <footer>
+        <button type="button" on.click={on.close()}>"Cancel"</button>
+        <button class="primary">"Hang it up"</button>
+      </footer>
+    </form>
+  </dialog.Dialog>
+}
