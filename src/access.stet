@@ -1,5 +1,6 @@
 // Who may see and do what. Queries and mutations get their rows from these functions, and don't
 // test the user themselves.
+import calls
 import server/backend { User }
 import ./coat { Coat }
 import ./state { State }
@@ -7,4 +8,12 @@ import ./state { State }
 // The coats that the user hosts or wears, with their ids, newest first.
 pub fn own_coats(db: State, user: User) -> List<(Text, Coat)> {
   db.coats.all_with_key(it => it.person, user.id).reversed().to_list()
+}
+
+// Only a coat's host and its cousins get it. Nobody else can tell that it exists.
+pub fn own_coat(db: State, user: User, coat_id: Str) -> Coat {
+  claim if succeeds { result.host_id == user.id or result.cousins.has(user.id) }
+
+  if db.coats.get(coat_id) is some(coat) and coat.includes(user.id) { return coat }
+  fail calls.not_found("That coat isn't one of yours.")
 }

@@ -17,10 +17,14 @@ test "a host starts a coat, which only they have" with scenarios, test_tabs {
     tab.click("Moss")
     tab.type("When is it outgrown?", "2")
     tab.click("Hang it up")
+    expect tab.is_visible("Hosted by Ann · 2 winters")
+    bo = joined("Bo")
+    expect bo.open_tab(tab.address()).is_visible("That coat isn't one of yours.")
+
     tab.visit("/")
     expect tab.texts(css(".rack h2")) == ["Duffel"]
     expect ann.send(Server.coats.mine()).map(it => (it.cloth, it.winters)) == [(:moss, 2)]
-    expect joined("Bo").send(Server.coats.mine()).is_empty()
+    expect bo.send(Server.coats.mine()).is_empty()
     expect anonymous().send(Server.coats.mine()) fails e and e.kind is :signed_out
   })
 }

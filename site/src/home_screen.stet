@@ -1,7 +1,9 @@
 // The first screen, which has the coats that someone hosts or wears.
-import ../../src/coats
+import ../../src/coats { ShownCoat }
+import ./coat_picture { CoatPicture }
 import ./layout { GameLayout }
 import ./new_coat { NewCoatDialog }
+import ./welcome { HowToPlay }
 
 view HomeScreen() at "/" in GameLayout {
   live my_coats = await Server.coats.mine()
@@ -14,6 +16,19 @@ view HomeScreen() at "/" in GameLayout {
   if @is_starting { <NewCoatDialog on.close={@is_starting = false}/> }
   if @my_coats.is_empty() { <p class="empty">"Nothing is hanging here yet."</p> }
   <ul class="rack">
-    for coat in @my_coats { <li class="card"><h2>{coat.name}</h2></li> }
+    for coat in @my_coats { <CoatCard coat={coat}/> }
   </ul>
+  <HowToPlay/>
+}
+
+view CoatCard(coat: ShownCoat) {
+  <li>
+    <a class="card" href="/coats/{coat.id}">
+      <CoatPicture cloth={coat.cloth}/>
+      <div class="stack">
+        <h2>{coat.name}</h2>
+        <small class="muted">"Hosted by {coat.host}"</small>
+      </div>
+    </a>
+  </li>
 }

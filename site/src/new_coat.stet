@@ -1,4 +1,5 @@
 // The form in which a host starts a coat.
+import router
 import widgets/dialog
 import ../../share/game { Cloth }
 import ../../src/coats
@@ -9,8 +10,8 @@ pub view NewCoatDialog(on.close) {
     <h2>"A new coat"</h2>
     <form
       on.submit={
-        _ = await Server.coats.start(form)
-        await on.close()
+        id = await Server.coats.start(form)
+        router.push("/coats/{id}")
       }
     >
       <Field

@@ -1,0 +1,36 @@
+// What a visitor sees, and the explanation of the game.
+import ./coat_picture { CoatPicture }
+import ./sign_in { SignInForm }
+
+pub view Welcome() {
+  <main class="flow">
+    <div class="welcome">
+      <div class="stack">
+        <h1>"The Cousins' Coat"</h1>
+        <p class="lead">
+          "Five cousins, one hand-me-down, and no two stories the same. Can you spot how each stain really got there?"
+        </p>
+        <SignInForm/>
+      </div>
+      <CoatPicture cloth={:camel}/>
+    </div>
+    <HowToPlay/>
+  </main>
+}
+
+pub view HowToPlay() {
+  <ol class="how-to-play" aria-label="How to play">
+    <li>
+      <h3>"Inherit the coat"</h3>
+      "You see its stains and patches, but none of their stories. Pick one, and invent how it got there."
+    </li>
+    <li>
+      <h3>"Leave your mark"</h3>
+      "Add a mark of your own, write its true story, and hand the coat down to the next cousin."
+    </li>
+    <li>
+      <h3>"Spot the truth"</h3>
+      "Once it's outgrown, everyone votes. You score for each true story you find, and each cousin you fool."
+    </li>
+  </ol>
+}
