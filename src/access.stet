@@ -17,3 +17,15 @@ pub fn own_coat(db: State, user: User, coat_id: Str) -> Coat {
   if db.coats.get(coat_id) is some(coat) and coat.includes(user.id) { return coat }
   fail calls.not_found("That coat isn't one of yours.")
 }
+
+// An invitation lets a stranger in until the coat is handed over.
+pub fn invited_coat(db: State, user: User, code: Str) -> (Text, Coat) {
+  if db.coats.find(it => it.invitation, code) is some((coat_id, coat))
+      and (coat.phase is :gathering or coat.includes(user.id)) {
+    return (coat_id, coat)
+  }
+
+  fail calls.not_found("That invitation isn't open. Ask whoever sent it for a new one.")
+}
+
+pub fn is_host(user: User, coat: Coat) -> Bool { coat.host_id == user.id }

@@ -4,13 +4,16 @@ import ../share/game { Cloth, Phase, Seat, Winters, cousin_count }
 pub type CoatName = Text
   where not it.is_blank() and it.char_count() <= 60, "Name the coat, in up to 60 characters."
 
-// `cousins` has their accounts' ids, in the order that they wear the coat.
+// Their accounts' ids, in the order that they wear the coat. Nobody is there twice.
+pub type Cousins = List<Text> where Set.of(it).size == it.size
+
 pub data Coat {
   name: CoatName,
   cloth: Cloth,
   winters: Winters,
   host_id: Text,
-  cousins: List<Text>,
+  invitation: Text,
+  cousins: Cousins,
   phase: Phase = :gathering,
   phase_began: Moment,
 } where cousins.size == cousin_count or (cousins.size < cousin_count and phase is :gathering)
@@ -18,3 +21,5 @@ pub data Coat {
 pub fn Coat.includes(self, person_id: Str) -> Bool {
   @host_id == person_id or @cousins.has(person_id)
 }
+
+pub fn Coat.seat_of(self, person_id: Str) -> Seat? { Seat.of(try @cousins.find(person_id)) }

@@ -1,12 +1,15 @@
 // Starting a coat, and finding one's own.
-import server/backend { Tx, User }
-import ../share/game { Cloth, Phase, Winters }
+import server/backend { After, Tx, User }
+import ../share/game { Cloth, Phase, Seat, Winters }
 import ./access
 import ./account
 import ./coat { Coat, CoatName }
+import ./invitations
 import ./state { State }
 
 pub data NewCoat { name: CoatName, cloth: Cloth, winters: Winters, is_host_wearing: Bool }
+
+pub data Cousin { key id: Text, name: Text }
 
 // What all of a coat's people may know about it.
 pub data ShownCoat {
@@ -15,38 +18,57 @@ pub data ShownCoat {
   cloth: Cloth,
   winters: Winters,
   host: Text,
+  is_host: Bool,
+  invitation: Text,
+  cousins: List<Cousin>,
+  my_seat: Seat?,
   phase: Phase,
 }
 
-fn shown(db: State, id: Str, coat: Coat) -> ShownCoat {
+fn shown(db: State, user: User, id: Str, coat: Coat) -> ShownCoat {
   ShownCoat {
     id,
     name: coat.name,
     cloth: coat.cloth,
     winters: coat.winters,
     host: account.name_of(db, coat.host_id),
+    is_host: access.is_host(user, coat),
+    invitation: coat.invitation,
+    cousins: coat.cousins.map(it => Cousin { id: it, name: account.name_of(db, it) }),
+    my_seat: coat.seat_of(user.id),
     phase: coat.phase,
   }
 }
 
 export query mine(user: User, db: State) -> List<ShownCoat> {
-  access.own_coats(db, user).map(((id, coat)) => shown(db, id, coat))
+  access.own_coats(db, user).map(((id, coat)) => shown(db, user, id, coat))
 }
 
 export query one(user: User, db: State, coat_id: Text) -> ShownCoat {
-  shown(db, coat_id, access.own_coat(db, user, coat_id))
+  shown(db, user, coat_id, access.own_coat(db, user, coat_id))
 }
 
-export mutation start(user: User, edit db: State, edit tx: Tx, wanted: NewCoat) -> Text {
-  id = tx.new_id()
-  db.coats.insert(id, Coat {
-    name: wanted.name,
-    cloth: wanted.cloth,
-    winters: wanted.winters,
-    host_id: user.id,
-    cousins: if wanted.is_host_wearing { [user.id] } else { [] },
-    phase_began: tx.now,
-  })
+// Returns the new coat's id.
+export mutation start(_user: User, wanted: NewCoat) -> After<Start, Text> {
+  After(Start { wanted, invitation: invitations.new_code() })
+}
 
-  id
+data Start { wanted: NewCoat, invitation: Text }
+
+Start is backend.Change {
+  fn save(self, user: User, edit db: State, edit tx: Tx) -> Text {
+    coat = Coat {
+      name: @wanted.name,
+      cloth: @wanted.cloth,
+      winters: @wanted.winters,
+      host_id: user.id,
+      invitation: @invitation,
+      cousins: if @wanted.is_host_wearing { [user.id] } else { [] },
+      phase_began: tx.now,
+    }
+
+    coat_id = tx.new_id()
+    db.coats.insert(coat_id, coat)
+    coat_id
+  }
 }

@@ -10,10 +10,11 @@ import ./roles { Role }
 pub type UserName = Text
   where not it.is_blank() and it.char_count() <= 100, "Enter a name of up to 100 characters."
 
-pub data CoatIndexes { person: store.Index<Text> }
+pub data CoatIndexes { person: store.Index<Text>, invitation: store.Index<Text> }
 
 pub CoatIndexes is store.Indexes<Text, Coat> {
   fn add_keys(edit self, _id: Text, coat: Coat) {
+    @invitation.add_unique(coat.invitation)
     @person.add(coat.host_id)
     for cousin_id in coat.cousins {
       if cousin_id != coat.host_id { @person.add(cousin_id) }

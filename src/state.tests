@@ -22,6 +22,7 @@ test "nobody starts a coat in someone else's name" {
     cloth: :camel,
     winters: 1,
     host_id: "ann",
+    invitation: "code",
     cousins: [],
     phase_began: Moment.epoch(),
   }

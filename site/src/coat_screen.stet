@@ -1,6 +1,7 @@
 // One coat's screen.
 import ../../src/coats
 import ./coat_picture { CoatPicture }
+import ./gathering { Gathering }
 import ./layout { GameLayout }
 
 view CoatScreen(id: Text) at "/coats/{id}" in GameLayout {
@@ -15,5 +16,8 @@ view CoatScreen(id: Text) at "/coats/{id}" in GameLayout {
   </header>
   <div class="stage">
     <aside><CoatPicture cloth={@coat.cloth}/></aside>
+    <div class="stack">
+      if @coat.phase is :gathering { <Gathering coat={@coat}/> }
+    </div>
   </div>
 }

@@ -1,6 +1,7 @@
 // What the screens share.
 import avatar { Avatar }
 import icons { Icon }
+import widgets/toasts
 import ../../src/account
 import ./sign_in { SignInAgain }
 
@@ -40,6 +41,7 @@ pub view GameLayout(children: view()) in Layout {
     </header>
     <main class="flow">children()</main>
   </div>
+  <toasts.ToastList/>
 }
 
 // An input and its label. If what's typed is refused, Stet puts the reason after the label, inside

@@ -1,0 +1,25 @@
+// The family that the scenes play with.
+import server/scenarios { TestClient }
+import ../share/game { Winters }
+import ./account { joined }
+import ./coats { NewCoat, ShownCoat }
+import ./invitations
+
+pub const names: List<Text> = ["Ann", "Bo", "Cy", "Di", "Ed"]
+
+// Gran hosts the coat, and doesn't wear it. `cousins` is in the order of `names`.
+pub data Family { coat_id: Text, gran: TestClient, cousins: List<TestClient> }
+
+pub fn gathered(count: Size = 5, winters: Winters = 1) -> Family {
+  gran = joined("Gran")
+  wanted = NewCoat { name: "Grandpa's duffel", cloth: :camel, winters, is_host_wearing: false }
+  coat_id = gran.send(Server.coats.start(wanted))
+  family = Family { coat_id, gran, cousins: names[..count].map(name => joined(name)) }
+  code = family.coat().invitation
+  for cousin in family.cousins { _ = cousin.send(Server.invitations.accept(code)) }
+  family
+}
+
+pub fn Family.coat(self) -> ShownCoat { @gran.send(Server.coats.one(@coat_id)) }
+pub fn Family.address(self) -> Text { "/coats/{@coat_id}" }
+pub fn Family.order(self) -> List<Text> { @coat().cousins.map(cousin => cousin.name) }
