@@ -29,3 +29,22 @@ pub fn invited_coat(db: State, user: User, code: Str) -> (Text, Coat) {
 }
 
 pub fn is_host(user: User, coat: Coat) -> Bool { coat.host_id == user.id }
+
+pub fn hosted_coat(db: State, user: User, coat_id: Str) -> Coat {
+  coat = own_coat(db, user, coat_id)
+  if not is_host(user, coat) { fail calls.forbidden("Only the host can do that.") }
+  coat
+}
+
+pub fn coat_to_arrange(db: State, user: User, coat_id: Str) -> Coat {
+  still_gathering(hosted_coat(db, user, coat_id))
+}
+
+pub fn coat_to_leave(db: State, user: User, coat_id: Str) -> Coat {
+  still_gathering(own_coat(db, user, coat_id))
+}
+
+fn still_gathering(take coat: Coat) -> Coat {
+  if coat.phase is :gathering { return coat }
+  fail calls.invalid("It's too late for that. The coat has been handed over.")
+}

@@ -1,5 +1,5 @@
 // What's saved about a coat. All of its people may see these.
-import ../share/game { Cloth, Phase, Seat, Winters, cousin_count }
+import ../share/game { Cloth, Phase, Seat, Turn, Winters, cousin_count }
 
 pub type CoatName = Text
   where not it.is_blank() and it.char_count() <= 60, "Name the coat, in up to 60 characters."
@@ -23,3 +23,19 @@ pub fn Coat.includes(self, person_id: Str) -> Bool {
 }
 
 pub fn Coat.seat_of(self, person_id: Str) -> Seat? { Seat.of(try @cousins.find(person_id)) }
+
+pub fn Coat.without(self, cousin_id: Str) -> Coat {
+  Coat { ..self, cousins: @cousins.filter(id => id != cousin_id) }
+}
+
+// The coat as it is one step later.
+pub fn Coat.moved_on(self, now: Moment) -> Coat {
+  phase: Phase = match @phase {
+    :gathering => :wearing(0)
+    :wearing(turn) if turn + 1 < @winters * cousin_count => :wearing(turn + 1)
+    :wearing(_) => :voting
+    :voting | :revealed => :revealed
+  }
+
+  Coat { ..self, phase, phase_began: now }
+}

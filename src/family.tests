@@ -1,9 +1,11 @@
 // The family that the scenes play with.
+import calls { Seen }
 import server/scenarios { TestClient }
 import ../share/game { Winters }
 import ./account { joined }
 import ./coats { NewCoat, ShownCoat }
 import ./invitations
+import ./lineup
 
 pub const names: List<Text> = ["Ann", "Bo", "Cy", "Di", "Ed"]
 
@@ -20,6 +22,17 @@ pub fn gathered(count: Size = 5, winters: Winters = 1) -> Family {
   family
 }
 
+pub fn handed_over(winters: Winters = 1) -> Family {
+  family = gathered(winters: winters)
+  family.hand_over()
+  family
+}
+
+pub fn Family.hand_over(self) {
+  @gran.send(Server.lineup.hand_over(@coat_id, Seen.of(@cousin_ids())))
+}
+
+pub fn Family.cousin_ids(self) -> List<Text> { @coat().cousins.map(cousin => cousin.id) }
 pub fn Family.coat(self) -> ShownCoat { @gran.send(Server.coats.one(@coat_id)) }
 pub fn Family.address(self) -> Text { "/coats/{@coat_id}" }
 pub fn Family.order(self) -> List<Text> { @coat().cousins.map(cousin => cousin.name) }

@@ -5,6 +5,7 @@ import ./account
 import ./account_mail
 import ./coats
 import ./invitations
+import ./lineup
 import ./people
 import ./reset
 import ./state { database }
@@ -12,7 +13,7 @@ import ./state { database }
 // To keep one user from filling the server, add `calls_per_tenant` (`stet doc OVERLOAD`).
 pub fn config() -> http.Config {
   http.Config {
-    logged_params: ["id"],  // The log shows each mutation's id, so it mustn't be a secret.
+    logged_params: ["id", "coat_id"],  // The log shows these, so they mustn't be secrets.
   }
 }
 
@@ -21,6 +22,7 @@ pub fn add(edit router: backend.Router) {
   account.add_routes(edit router)
   coats.add_routes(edit router)
   invitations.add_routes(edit router)
+  lineup.add_routes(edit router)
   people.add_routes(edit router)
   reset.add_routes(edit router)
   backend.add_sign_out(edit router, database)

@@ -4,6 +4,7 @@ import server/members
 import server/saved_state
 import server/store
 import ./coat { Coat }
+import ./coat_rules
 import ./roles { Role }
 
 // A form shows the message that follows each `where`.
@@ -60,9 +61,21 @@ pub State is saved_state.Stored {
       only_own_name or tx.role >= Role.staff.rank(),
     )
 
-    hosts_own_coat =
-      coats.all_new_values(before.coats, coat => coat.host_id, id => id == tx.user_id)
-    kept_hosts = tx.keeps_rule("nobody starts a coat in someone else's name", hosts_own_coat)
-    proved require kept_hosts
+    is_host_in_charge = coats.all_changes(before.coats, (_, was, now) => {
+      coat_rules.is_host_in_charge(was, now, tx.user_id)
+    })
+
+    kept_host = tx.keeps_rule("only the host arranges a coat", is_host_in_charge)
+    proved require kept_host
+
+    is_fixed =
+      coats.all_changes(before.coats, (_, was, now) => coat_rules.is_lineup_fixed(was, now))
+    kept_lineup = tx.keeps_rule("the order is fixed once the coat is handed over", is_fixed)
+    proved require kept_lineup
+
+    goes_forward =
+      coats.all_changes(before.coats, (_, was, now) => coat_rules.goes_forward(was, now))
+    kept_forward = tx.keeps_rule("the coat only goes forward", goes_forward)
+    proved require kept_forward
   }
 }

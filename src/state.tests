@@ -1,32 +1,86 @@
 // These tests break each rule in `State.rules` on purpose. The mutations never do, so nothing else
 // would notice if a rule were weakened or removed.
+import ../share/game { Phase }
+import ./coat { Cousins }
 
-// Returns whether the rules let `user_id` make this edit.
-fn is_allowed(user_id: Str, role: Int = 0, make_edit: fn(edit State)) -> Bool {
-  before = State {}
-  var after = copy before, tx = saved_state.fake_tx(user_id, Moment.epoch(), role)
-  make_edit(edit after)
-  saved_state.run_rules(before, after, edit tx)
-  tx.broken_rule is none  // It's an Error, whose text() is the rule's message, or else its name.
-}
-
-test "only staff can set someone else's name" {
-  expect is_allowed("ann", current => current.names.put("ann", "Ann"))
-  expect not is_allowed("bo", current => current.names.put("ann", "Ann"))
-  expect is_allowed("bo", Role.staff.rank(), current => current.names.put("ann", "Ann"))
-}
-
-test "nobody starts a coat in someone else's name" {
-  anns = Coat {
+fn duffel(phase: Phase, cousins: Cousins = ["ann", "bo", "cy", "di", "ed"]) -> Coat {
+  Coat {
     name: "Duffel",
     cloth: :camel,
     winters: 1,
-    host_id: "ann",
+    host_id: "gran",
     invitation: "code",
-    cousins: [],
+    cousins,
+    phase,
     phase_began: Moment.epoch(),
   }
+}
 
-  expect is_allowed("ann", current => current.coats.put("duffel", anns))
-  expect not is_allowed("bo", current => current.coats.put("duffel", anns))
+fn holding(coat: Coat) -> State {
+  var db = State {}
+  db.coats.put("duffel", coat)
+  db
+}
+
+// Returns the name of the first rule that `user_id` would break by this edit.
+fn broken_rule(
+  before: State,
+  user_id: Str,
+  role: Int = 0,
+  waited: Duration = 2h,
+  make_edit: fn(edit State),
+) -> Text? {
+  var after = copy before, tx = saved_state.fake_tx(user_id, Moment.epoch() + waited, role)
+  make_edit(edit after)
+  saved_state.run_rules(before, after, edit tx)
+  tx.broken_rule.map(rule => Text("{rule.text()}"))
+}
+
+fn broken_by_change(user_id: Str, was: Coat, now: Coat) -> Text? {
+  broken_rule(holding(was), user_id, db => db.coats.put("duffel", now))
+}
+
+test "only staff can set someone else's name" {
+  expect broken_rule(State {}, "ann", db => db.names.put("ann", "Ann")) is none
+  expect broken_rule(State {}, "bo", db => db.names.put("ann", "Ann")) is not none
+  expect broken_rule(State {}, "bo", Role.staff.rank(), db => db.names.put("ann", "Ann")) is none
+}
+
+test "only the host arranges a coat" {
+  rule = "only the host arranges a coat"
+  pair = duffel(:gathering, ["ann", "bo"])
+  expect broken_rule(State {}, "gran", db => db.coats.put("duffel", duffel(:gathering, []))) is none
+  expect broken_rule(State {}, "bo", db => db.coats.put("duffel", pair)) == rule
+  expect broken_rule(holding(pair), "bo", db => db.coats.remove("duffel")) == rule
+  expect broken_by_change("gran", pair, duffel(:gathering, ["bo", "ann"])) is none
+  expect broken_by_change("cy", pair, duffel(:gathering, ["ann", "bo", "cy"])) is none
+  expect broken_by_change("bo", pair, duffel(:gathering, ["ann"])) is none
+  expect broken_by_change("bo", pair, duffel(:gathering, ["bo", "ann"])) == rule
+  expect broken_by_change("bo", pair, duffel(:gathering, ["bo"])) == rule
+  expect broken_by_change("bo", pair, Coat { ..pair, host_id: "bo" }) == rule
+  expect broken_by_change("bo", duffel(:gathering), duffel(:wearing(0))) == rule
+}
+
+test "the order is fixed once the coat is handed over" {
+  rule = "the order is fixed once the coat is handed over"
+  worn = duffel(each(Phase.wearing(0), :voting, :revealed))
+  expect broken_by_change("gran", worn, Coat { ..worn, cousins: worn.cousins.reversed() }) == rule
+  expect broken_by_change("gran", worn, Coat { ..worn, winters: 2 }) == rule
+  expect broken_rule(holding(worn), "gran", db => db.coats.remove("duffel")) == rule
+}
+
+test "the coat only goes forward, a step at a time" {
+  jumps: List<(Phase, Phase)> = [
+    (:gathering, :wearing(1)),
+    (:wearing(1), :wearing(0)),
+    (:wearing(1), :wearing(3)),
+    (:wearing(3), :voting),
+    (:wearing(4), :wearing(5)),
+    (:wearing(4), :revealed),
+    (:revealed, :voting),
+  ]
+
+  for (from, to) in jumps {
+    expect broken_by_change("gran", duffel(from), duffel(to)) == "the coat only goes forward"
+  }
 }
