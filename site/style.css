@@ -45,6 +45,12 @@ fieldset[name=code] { display: contents }
 .stage > aside { position: sticky; top: 5rem; padding: 1.5rem; border-radius: 1rem; background: var(--linen); outline: 2px dashed var(--thread); outline-offset: -.6rem }
 .stage > .stack { --gap: 1.5rem }
 
+/* The order of wearing */
+.lineup { display: grid; gap: .4rem; padding: 0; list-style: none; counter-reset: seat }
+.lineup > li { display: flex; align-items: center; gap: .5rem; padding: .4rem .75rem; border-radius: var(--radius); background: var(--background); counter-increment: seat }
+.cousin { display: flex; flex: 1; align-items: center; gap: .6rem }
+.lineup .cousin::before { content: counter(seat); font: 1.15rem var(--font-heading); color: var(--primary-text) }
+
 /* Radio buttons that are drawn as chips */
 .choices { display: flex; flex-flow: row wrap; gap: .4rem }
 .choices label { position: relative; display: flex; align-items: center; gap: .4rem; padding: .35rem .7rem; border: 1px solid var(--border); border-radius: 2rem; cursor: pointer }

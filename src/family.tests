@@ -1,5 +1,6 @@
 // The family that the scenes play with.
 import calls { Seen }
+import test_tabs { BrowserTab }
 import server/scenarios { TestClient }
 import ../share/game { Winters }
 import ./account { joined }
@@ -36,3 +37,4 @@ pub fn Family.cousin_ids(self) -> List<Text> { @coat().cousins.map(cousin => cou
 pub fn Family.coat(self) -> ShownCoat { @gran.send(Server.coats.one(@coat_id)) }
 pub fn Family.address(self) -> Text { "/coats/{@coat_id}" }
 pub fn Family.order(self) -> List<Text> { @coat().cousins.map(cousin => cousin.name) }
+pub fn Family.tab_of(self, seat: Int) -> BrowserTab { @cousins[seat].open_tab(@address()) }

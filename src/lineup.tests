@@ -1,4 +1,5 @@
-import server/scenarios
+import test_tabs { css }
+import server/scenarios { becomes_true }
 import ./account { joined }
 import ./coats
 import ./family { gathered, handed_over, names }
@@ -77,5 +78,42 @@ test "the link stops working when the coat is handed over" {
   play(() => {
     code = handed_over().coat().invitation
     expect joined("Flo").send(Server.invitations.open(code)) fails e and e.kind is :not_found
+  })
+}
+
+// ## Through the page
+
+test "the host drags a cousin to the front, and hands the coat over" with test_tabs {
+  play(() => {
+    family = gathered()
+    (gran, bo) = (family.gran.open_tab(family.address()), family.tab_of(1))
+    gran.drag(css(".lineup strong", text: "Cy"), css(".lineup strong", text: "Ann"))
+    order: List<Text> = ["Cy", "Ann", "Bo", "Di", "Ed"]
+    expect gran.texts(css(".lineup strong")) == order
+    expect becomes_true(2s, () => bo.texts(css(".lineup strong")) == order)
+    expect not bo.is_visible("Start the first winter")
+
+    gran.click("Start the first winter")
+    gran.click("Hand it over")
+    expect family.order() == order and family.coat().phase == :wearing(0)
+  })
+}
+
+test "a cousin leaves, another is removed, and the coat is thrown away" with test_tabs {
+  play(() => {
+    family = gathered()
+    bo = family.tab_of(1)
+    bo.click("Leave this coat")
+    bo.click("Give it up")
+    expect bo.is_visible("Nothing is hanging here yet.")
+
+    gran = family.gran.open_tab(family.address())
+    expect gran.is_disabled("Start the first winter")
+    gran.click("Remove Di")
+    gran.click("Remove")
+    expect gran.texts(css(".lineup strong")) == ["Ann", "Cy", "Ed"]
+    gran.click("Throw the coat away")
+    gran.click("Throw it away")
+    expect gran.is_visible("Nothing is hanging here yet.")
   })
 }

@@ -1,28 +1,23 @@
 // A coat that hasn't been handed over yet.
-import avatar { Avatar }
 import browser
 import icons { Icon }
 import widgets/toasts
 import ../../share/game { cousin_count }
 import ../../src/coats { ShownCoat }
 import ../../src/invitations
+import ./lineup_card { LineupCard }
 
 pub view Gathering(coat: ShownCoat) {
   if coat.cousins.size < cousin_count { <InvitationCard coat={coat}/> }
-  <section class="card stack">
-    <h2>"The order of wearing"</h2>
-    <ul class="list lineup">
-      for cousin in coat.cousins {
-        <li><Avatar name={cousin.name}/><strong>{cousin.name}</strong></li>
-      }
-    </ul>
-  </section>
+  <LineupCard coat={coat}/>
 }
 
 view InvitationCard(coat: ShownCoat) {
-  var origin = window.location.origin
+  var origin = ""
   live link: Text = "{@origin}/join/{coat.invitation}"
   live missing = cousin_count - coat.cousins.size
+
+  task read_origin { @origin = window.location.origin }
 
   <section class="card stack">
     <h2>"Find {@missing.with_noun("more cousin", "more cousins")}"</h2>

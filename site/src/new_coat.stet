@@ -10,6 +10,7 @@ pub view NewCoatDialog(on.close) {
     <h2>"A new coat"</h2>
     <form
       on.submit={
+        // allow(unchecked-edit): This only adds a coat, and the cloth that's ticked is a suggestion.
         id = await Server.coats.start(form)
         router.push("/coats/{id}")
       }

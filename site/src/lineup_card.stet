@@ -1,0 +1,131 @@
+// The order of wearing, which the host can rearrange.
+import avatar { Avatar }
+import calls { Seen }
+import icons { Icon }
+import router
+import extra/sortable { Sortable }
+import widgets/dialog
+import ../../share/game { cousin_count }
+import ../../src/coats { Cousin, ShownCoat }
+import ../../src/lineup
+
+pub view LineupCard(coat: ShownCoat) {
+  <section class="card stack">
+    <h2>"The order of wearing"</h2>
+    if coat.is_host {
+      <HostLineup coat={coat}/>
+    } else {
+      <p class="muted">
+        "{coat.host} sets the order, and hands the coat over once there are five of you."
+      </p>
+      <ul class="lineup">
+        for cousin in coat.cousins { <li><CousinName name={cousin.name}/></li> }
+      </ul>
+      <div><LeaveButton coat={coat}/></div>
+    }
+  </section>
+}
+
+view HostLineup(coat: ShownCoat) {
+  // A move shows at once, and goes back if the server refuses it.
+  live saved_order = coat.cousins.map(cousin => cousin.id)
+  live order: List<Text> = Server.lineup.set_order.pending_for(coat.id)?.order else @saved_order
+  live cousins = coat.cousins.sorted_by(cousin => @order.find(cousin.id) else cousin_count)
+
+  <p class="muted">
+    "Drag the cousins into order. The first inherits a clean coat, so has nothing to explain on that turn."
+  </p>
+  if coat.cousins.is_empty() { <p class="empty">"Nobody has joined yet."</p> }
+  <Sortable
+    class="lineup"
+    label="The order of wearing"
+    items={@cousins}
+    id={cousin => cousin.id}
+    name={cousin => cousin.name}
+    on.move={
+      var ids = @cousins.map(cousin => cousin.id)
+      value.apply(edit ids, id => id)
+      Server.lineup.set_order(coat.id, ids)
+    }
+  >
+    view row(cousin) {
+      <CousinName name={cousin.name}/>
+      <RemoveButton coat_id={coat.id} cousin={cousin}/>
+    }
+  </Sortable>
+  <div class="row">
+    <HandOverButton coat_id={coat.id} cousins={@cousins}/>
+    <ThrowAwayButton coat={coat}/>
+  </div>
+}
+
+view CousinName(name: Str) {
+  <span class="cousin"><Avatar name={name}/><strong>{name}</strong></span>
+}
+
+view HandOverButton(coat_id: Text, cousins: List<Cousin>) {
+  <button
+    class="primary"
+    disabled={cousins.size < cousin_count}
+    on.click={
+      // allow(unchecked-edit): The question spells out this very order.
+      order = Seen.of(cousins.map(cousin => cousin.id))
+      names = cousins.map(cousin => cousin.name).join(", then ")
+      if await dialog.confirm(
+        "Hand the coat over?",
+        detail: "It goes to {names}. That can't be changed later.",
+        accept: "Hand it over",
+      ) {
+        await Server.lineup.hand_over(coat_id, order)
+      }
+    }
+  >
+    "Start the first winter"
+  </button>
+}
+
+view RemoveButton(coat_id: Text, cousin: Cousin) {
+  <button
+    class="ghost icon"
+    aria-label="Remove {cousin.name}"
+    on.click={
+      detail = "The invitation link will change, so send the new one to anyone who hasn't joined."
+      if await dialog.confirm("Remove {cousin.name}?", detail: detail, accept: "Remove") {
+        await Server.lineup.remove(coat_id, cousin.id)
+      }
+    }
+  >
+    <Icon name={icons.x}/>
+  </button>
+}
+
+view ThrowAwayButton(coat: ShownCoat) {
+  <button
+    class="ghost end"
+    on.click={
+      if await dialog.confirm(
+        "Throw {coat.name} away?",
+        accept: "Throw it away",
+        is_destructive: true,
+      ) {
+        await Server.lineup.throw_away(coat.id)
+        router.replace("/")
+      }
+    }
+  >
+    "Throw the coat away"
+  </button>
+}
+
+view LeaveButton(coat: ShownCoat) {
+  <button
+    on.click={
+      if await dialog.confirm("Give up your place?", accept: "Give it up") {
+        await Server.lineup.leave(coat.id)
+        router.replace("/")
+      }
+    }
+  >
+    "Leave this coat"
+  </button>
+}
