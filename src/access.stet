@@ -2,8 +2,11 @@
 // test the user themselves.
 import calls
 import server/backend { User }
+import server/private_rows
+import ../share/game { Turn, wearer_at }
 import ./coat { Coat }
 import ./state { State }
+import ./tale { CousinKey, Tale }
 
 // The coats that the user hosts or wears, with their ids, newest first.
 pub fn own_coats(db: State, user: User) -> List<(Text, Coat)> {
@@ -47,4 +50,35 @@ pub fn coat_to_leave(db: State, user: User, coat_id: Str) -> Coat {
 fn still_gathering(take coat: Coat) -> Coat {
   if coat.phase is :gathering { return coat }
   fail calls.invalid("It's too late for that. The coat has been handed over.")
+}
+
+pub fn coat_to_wear(db: State, user: User, coat_id: Str, turn: Turn) -> Coat {
+  coat = own_coat(db, user, coat_id)
+  if coat.is_past(turn) {
+    fail calls.invalid("That turn is over. The coat has moved on.")
+  }
+
+  if coat.phase != :wearing(turn) or coat.cousins.get(wearer_at(turn)) != user.id {
+    fail calls.forbidden("It isn't your turn to wear the coat.")
+  }
+
+  coat
+}
+
+// ## Secrets
+// main.stet claims that no other function can open one.
+
+// Returns none if there's no such tale, or if the user may not read it yet.
+pub fn tale(db: State, user: User, key: CousinKey) -> Tale? {
+  // Nobody reads another cousin's tale before the vote, and a stranger never does.
+  claim if result is not none {
+    db.coats.row(key.0) is some(its_coat)
+      and (its_coat.host_id == user.id or its_coat.cousins.has(user.id))
+      and (db.tales.row(key)?.owner == user.id or its_coat.phase is :voting | :revealed)
+  }
+
+  (coat, stored) = (try db.coats.get(key.0), try db.tales.get(key))
+  if not coat.includes(user.id) { return none }
+  if stored.owner != user.id and coat.phase is :gathering | :wearing(_) { return none }
+  stored.read(private_rows.read_as(stored.owner))
 }

@@ -24,6 +24,14 @@ pub fn Coat.includes(self, person_id: Str) -> Bool {
 
 pub fn Coat.seat_of(self, person_id: Str) -> Seat? { Seat.of(try @cousins.find(person_id)) }
 
+pub fn Coat.is_past(self, turn: Turn) -> Bool {
+  match @phase {
+    :gathering => false
+    :wearing(current) => current > turn
+    :voting | :revealed => true
+  }
+}
+
 pub fn Coat.without(self, cousin_id: Str) -> Coat {
   Coat { ..self, cousins: @cousins.filter(id => id != cousin_id) }
 }

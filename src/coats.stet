@@ -1,6 +1,7 @@
 // Starting a coat, and finding one's own.
 import server/backend { After, Tx, User }
-import ../share/game { Cloth, Phase, Seat, Winters }
+import ../share/game { Cloth, Phase, Seat, Turn, Winters }
+import ../share/marks { Mark }
 import ./access
 import ./account
 import ./coat { Coat, CoatName }
@@ -10,6 +11,7 @@ import ./state { State }
 pub data NewCoat { name: CoatName, cloth: Cloth, winters: Winters, is_host_wearing: Bool }
 
 pub data Cousin { key id: Text, name: Text }
+pub data WornMark { key turn: Turn, mark: Mark }
 
 // What all of a coat's people may know about it.
 pub data ShownCoat {
@@ -23,6 +25,7 @@ pub data ShownCoat {
   cousins: List<Cousin>,
   my_seat: Seat?,
   phase: Phase,
+  marks: List<WornMark>,
 }
 
 fn shown(db: State, user: User, id: Str, coat: Coat) -> ShownCoat {
@@ -37,6 +40,7 @@ fn shown(db: State, user: User, id: Str, coat: Coat) -> ShownCoat {
     cousins: coat.cousins.map(it => Cousin { id: it, name: account.name_of(db, it) }),
     my_seat: coat.seat_of(user.id),
     phase: coat.phase,
+    marks: db.marks.all().under(id).map(row => WornMark { turn: row.key().1, mark: row.value() }),
   }
 }
 

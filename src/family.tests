@@ -2,11 +2,13 @@
 import calls { Seen }
 import test_tabs { BrowserTab }
 import server/scenarios { TestClient }
-import ../share/game { Winters }
+import ../share/game { Turn, Winters }
+import ../share/marks { Dye, Mark, MarkKind, Spot }
 import ./account { joined }
 import ./coats { NewCoat, ShownCoat }
 import ./invitations
 import ./lineup
+import ./turns { Telling, Wearing }
 
 pub const names: List<Text> = ["Ann", "Bo", "Cy", "Di", "Ed"]
 
@@ -38,3 +40,26 @@ pub fn Family.coat(self) -> ShownCoat { @gran.send(Server.coats.one(@coat_id)) }
 pub fn Family.address(self) -> Text { "/coats/{@coat_id}" }
 pub fn Family.order(self) -> List<Text> { @coat().cousins.map(cousin => cousin.name) }
 pub fn Family.tab_of(self, seat: Int) -> BrowserTab { @cousins[seat].open_tab(@address()) }
+
+// The texts are numbered by the turn on which they're written.
+pub fn wearing(turn: Turn, about: Turn?) -> Wearing {
+  mark = Mark {
+    kind: MarkKind.all[turn % 6],
+    dye: Dye.all[turn % 6],
+    spot: Spot.all[turn],
+    description: "Mark {turn}",
+  }
+
+  invention = about.map(it => Telling { about: it, text: "Fib {turn}" })
+  Wearing { turn, invention, mark, story: "Truth {turn}" }
+}
+
+pub fn Family.wear(self, turn: Turn, about: Turn? = none) {
+  @cousins[turn % 5].send(Server.turns.wear(@coat_id, wearing(turn, about)))
+}
+
+// Plays the first winter's turns. Bo and Cy explain Ann's mark, Di explains Bo's, and Ed Di's.
+pub fn Family.wear_until(self, end: Turn) {
+  explained: List<Turn?> = [none, 0, 0, 1, 3]
+  for turn in 0..end { @wear(turn, about: explained[turn]) }
+}

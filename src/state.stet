@@ -1,11 +1,16 @@
 // What the server saves, and the rules that it follows. Rows are held in memory, and each change is
 // synced to a log on disk before the reply is sent.
 import server/members
+import server/private_rows { Private }
 import server/saved_state
 import server/store
+import ../share/game { Turn, wearer_at }
+import ../share/marks { Mark }
 import ./coat { Coat }
 import ./coat_rules
 import ./roles { Role }
+import ./tale { CousinKey, MarkKey, Tale }
+import ./turn_rules
 
 // A form shows the message that follows each `where`.
 pub type UserName = Text
@@ -23,13 +28,48 @@ pub CoatIndexes is store.Indexes<Text, Coat> {
   }
 }
 
+// Each place on a coat holds one mark.
+pub data MarkIndexes { spot: store.Index<(Text, Text)> }
+
+pub MarkIndexes is store.Indexes<MarkKey, Mark> {
+  fn add_keys(edit self, key: MarkKey, mark: Mark) {
+    @spot.add_unique((key.0, Text(mark.spot.name)))
+  }
+}
+
 pub type State {
   // By user id. Show these to others, and not email addresses.
   pub names: store.Table<Text, UserName> = store.Table(),
   pub coats: store.Table<Text, Coat, store.InMemory, CoatIndexes> = store.Table(),  // by id
+  pub marks: store.Table<MarkKey, Mark, store.InMemory, MarkIndexes> = store.Table(),
+  pub tales: store.Table<CousinKey, Private<Tale>> = store.Table(),
 }
 
 pub State is store.Tables
+
+// The turns that have left a mark on this coat, in order.
+pub fn State.marked_turns(self, coat_id: Str) -> List<Turn> {
+  @marks.all().under(coat_id).keys().map(key => key.1)
+}
+
+// Whether the cousin who wears the coat on `turn` may invent a tale about that mark.
+pub fn State.may_explain(self, coat_id: Str, turn: Turn, about: Turn) -> Bool {
+  seat = wearer_at(turn)
+  about < turn
+    and @marks.has((coat_id, about))
+    and wearer_at(about) != seat
+    and not @tales.has((coat_id, about, seat))
+}
+
+pub fn State.owes_invention(self, coat_id: Str, turn: Turn) -> Bool {
+  claim result == any earlier in 0..turn { @may_explain(coat_id, turn, earlier) }
+
+  for about in 0..turn {
+    if @may_explain(coat_id, turn, about) { return true }
+  }
+
+  false
+}
 
 pub const database = saved_state.Database<State>.new()
 
@@ -53,7 +93,7 @@ pub State is saved_state.Stored {
   // nothing is saved.
   fn rules(before: State, after: State, edit tx: saved_state.Tx) {
     // A new table won't compile until it's listed here. Give it a rule, or write `name: _`.
-    State { names, coats } = after
+    State { names, coats, marks, tales } = after
 
     only_own_name = names.all_changes(before.names, (member_id, _, _) => member_id == tx.user_id)
     tx.guard_rule(
@@ -77,5 +117,24 @@ pub State is saved_state.Stored {
       coats.all_changes(before.coats, (_, was, now) => coat_rules.goes_forward(was, now))
     kept_forward = tx.keeps_rule("the coat only goes forward", goes_forward)
     proved require kept_forward
+
+    is_unchanged =
+      marks.all_old_rows(before.marks, _ => false) and tales.all_old_rows(before.tales, _ => false)
+    kept_history = tx.keeps_rule("nothing is changed or taken back", is_unchanged)
+    proved require kept_history
+
+    is_by_wearer = tales.all_changes(before.tales, (key, _, now) => {
+      now?.owner == tx.user_id and turn_rules.is_wearers_tale(before, after, key, tx.user_id)
+    })
+
+    kept_wearer = tx.keeps_rule("only the wearer writes, about marks that they may", is_by_wearer)
+    proved require kept_wearer
+
+    is_whole = marks.all_changes(before.marks, (key, _, _) => {
+      turn_rules.is_whole_turn(before, after, key, tx.user_id)
+    })
+
+    kept_turns = tx.keeps_rule("a turn is a mark, its story and one invention", is_whole)
+    proved require kept_turns
   }
 }

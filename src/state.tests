@@ -1,6 +1,6 @@
 // These tests break each rule in `State.rules` on purpose. The mutations never do, so nothing else
 // would notice if a rule were weakened or removed.
-import ../share/game { Phase }
+import ../share/game { Phase, Seat }
 import ./coat { Cousins }
 
 fn duffel(phase: Phase, cousins: Cousins = ["ann", "bo", "cy", "di", "ed"]) -> Coat {
@@ -83,4 +83,51 @@ test "the coat only goes forward, a step at a time" {
   for (from, to) in jumps {
     expect broken_by_change("gran", duffel(from), duffel(to)) == "the coat only goes forward"
   }
+}
+
+// ## Turns
+
+const stain = Mark { kind: :stain, dye: :ink, spot: :hood, description: "A stain" }
+
+fn tell(edit db: State, about: Turn, seat: Seat, owner: Str) {
+  db.tales.put(("duffel", about, seat), Private(owner, Tale { ticket: owner, text: "A tale" }))
+}
+
+// Ann has left her mark, and told its story.
+fn marked(phase: Phase) -> State {
+  var db = holding(duffel(phase))
+  db.marks.put(("duffel", 0), stain)
+  tell(edit db, 0, 0, "ann")
+  db
+}
+
+// Takes Bo's turn, with a tale for each of these marks and seats.
+fn broken_by_turn(user_id: Str, told: [(Turn, Seat)], next: Turn = 2) -> Text? {
+  broken_rule(marked(:wearing(1)), user_id, db => {
+    db.marks.put(("duffel", 1), Mark { ..stain, spot: :left_cuff })
+    for (about, seat) in told { tell(edit db, about, seat, user_id) }
+    db.coats.put("duffel", duffel(:wearing(next)))
+  })
+}
+
+test "nothing is changed or taken back" {
+  (rule, before) = ("nothing is changed or taken back", marked(:wearing(1)))
+  expect broken_rule(before, "ann", db => db.marks.remove(("duffel", 0))) == rule
+  expect broken_rule(before, "bo", db => tell(edit db, 0, 0, "bo")) == rule
+}
+
+test "only the wearer writes, about marks that they may" {
+  rule = "only the wearer writes, about marks that they may"
+  expect broken_by_turn("bo", [(0, 1), (1, 1)]) is none
+  expect broken_by_turn("cy", [(0, 1), (1, 1)]) == rule
+  expect broken_by_turn("bo", [(0, 2), (1, 1)]) == rule
+  expect broken_by_turn("bo", [(3, 1), (1, 1)]) == rule
+  expect broken_rule(marked(:wearing(1)), "bo", db => tell(edit db, 0, 1, "bo")) == rule
+}
+
+test "a turn is a mark, its story and one invention" {
+  rule = "a turn is a mark, its story and one invention"
+  expect broken_by_turn("bo", [(0, 1)]) == rule
+  expect broken_by_turn("bo", [(1, 1)]) == rule
+  expect broken_by_turn("bo", [(0, 1), (1, 1)], next: 1) == rule
 }

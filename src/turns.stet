@@ -1,0 +1,64 @@
+// Wearing the coat: explaining an earlier mark, and leaving a new one.
+import calls
+import codec
+import server/backend { After, Tx, User }
+import server/private_rows { Private }
+import ../share/game { Turn, wearer_at }
+import ../share/marks { Mark, TaleText }
+import ./access
+import ./state { State }
+import ./tale { Tale }
+
+// A tale about the mark that was left on the turn `about`.
+pub data Telling { key about: Turn, text: TaleText }
+
+// `turn` keeps a form from one winter from being taken for the next one's.
+pub data Wearing { turn: Turn, invention: Telling?, mark: Mark, story: TaleText }
+
+export query my_tales(user: User, db: State, coat_id: Text) -> List<Telling> {
+  seat = access.own_coat(db, user, coat_id).seat_of(user.id) else return []
+  db.marked_turns(coat_id).filter_map(about => {
+    access.tale(db, user, (coat_id, about, seat)).map(tale => Telling { about, text: tale.text })
+  })
+}
+
+// allow(mass-assignment): The wearer chooses every part of their mark.
+export mutation wear(_user: User, coat_id: Text, wearing: Wearing) -> After<TakenTurn, ()> {
+  After(TakenTurn { coat_id, wearing, story_ticket: new_ticket(), invention_ticket: new_ticket() })
+}
+
+fn new_ticket() -> Text { codec.hex(Random.bytes(16)) }
+
+data TakenTurn { coat_id: Text, wearing: Wearing, story_ticket: Text, invention_ticket: Text }
+
+TakenTurn is backend.Change {
+  fn save(self, user: User, edit db: State, edit tx: Tx) {
+    Wearing { turn, invention, mark, story } = @wearing
+    coat = access.coat_to_wear(db, user, @coat_id, turn)
+    check_invention(db, @coat_id, turn, invention)
+    if db.marks.find(it => it.spot, (@coat_id, Text(mark.spot.name))) is not none {
+      fail calls.invalid("There's a mark there already. Choose another place.")
+    }
+
+    seat = wearer_at(turn)
+    if invention is some(told) {
+      invented = Tale { ticket: @invention_ticket, text: told.text }
+      db.tales.insert((@coat_id, told.about, seat), Private(user.id, invented))
+    }
+
+    truth = Tale { ticket: @story_ticket, text: story }
+    db.tales.insert((@coat_id, turn, seat), Private(user.id, truth))
+    db.marks.insert((@coat_id, turn), mark)
+    db.coats.put(@coat_id, coat.moved_on(tx.now))
+  }
+}
+
+fn check_invention(db: State, coat_id: Str, turn: Turn, invention: Telling?) {
+  match invention {
+    some(told) if not db.may_explain(coat_id, turn, told.about) =>
+      fail calls.invalid("Choose another cousin's mark, and one that you haven't explained yet.")
+    none if db.owes_invention(coat_id, turn) =>
+      fail calls.invalid("Explain one of the earlier marks first.")
+    else => {}
+  }
+}

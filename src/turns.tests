@@ -1,0 +1,88 @@
+import tasks
+import server/scenarios
+import ./family { gathered, handed_over, wearing }
+import ./main { play }
+
+with scenarios
+
+test "the coat goes round once for each winter, and is then outgrown" {
+  play(() => {
+    family = handed_over(winters: 3)
+    for turn in 0..15 {
+      expect family.coat().phase == :wearing(turn)
+      family.wear(turn, about: if turn > 0 { some(turn - 1) } else { none })
+    }
+
+    expect family.coat().phase is :voting and family.coat().marks.size == 15
+    expect family.cousins[0].send(Server.turns.wear(family.coat_id, wearing(0, 1))) fails e
+      and e.message == "That turn is over. The coat has moved on."
+  })
+}
+
+test "only the cousin who has the coat can wear it" {
+  play(() => {
+    family = gathered()
+    first = Server.turns.wear(family.coat_id, wearing(0, none))
+    second = Server.turns.wear(family.coat_id, wearing(1, none))
+    not_yours = "It isn't your turn to wear the coat."
+    expect family.cousins[0].send(first) fails e and e.message == not_yours
+    family.hand_over()
+    expect family.gran.send(first) fails e and e.message == not_yours
+    expect family.cousins[1].send(first) fails e and e.message == not_yours
+    expect family.cousins[1].send(second) fails e and e.message == not_yours
+  })
+}
+
+test "a wearer explains one mark of another cousin's that they haven't explained yet" {
+  play(() => {
+    family = handed_over(winters: 2)
+    family.wear_until(5)
+    family.wear(5, about: 4)
+
+    // Bo left mark 1 and has explained mark 0. Mark 6 is his new one, and there's no mark 9.
+    for about in [0, 1, 6, 9] {
+      expect family.wear(6, about: about) fails e
+        and e.message.starts_with("Choose another cousin's mark")
+    }
+
+    expect family.wear(6) fails e and e.message == "Explain one of the earlier marks first."
+    family.wear(6, about: 2)
+    mine = family.cousins[1].send(Server.turns.my_tales(family.coat_id))
+    expect mine.map(it => it.text) == ["Fib 1", "Truth 1", "Fib 6", "Truth 6"]
+    expect family.gran.send(Server.turns.my_tales(family.coat_id)).is_empty()
+  })
+}
+
+test "a place on the coat holds one mark" {
+  play(() => {
+    family = handed_over()
+    family.wear(0)
+    on_top = Wearing { ..wearing(1, 0), mark: wearing(0, none).mark }
+    expect family.cousins[1].send(Server.turns.wear(family.coat_id, on_top)) fails e
+      and e.message.starts_with("There's a mark there already.")
+  })
+}
+
+test "a turn that's sent from two devices at once is taken once" {
+  play(() => {
+    family = handed_over()
+    call = Server.turns.wear(family.coat_id, wearing(0, none))
+    replies = simulate(only: [], () => tasks.map_index(2, _ => family.cousins[0].post_call(call)))
+    expect replies.count(reply => reply.contains("That turn is over.")) == 1
+    expect family.coat().phase == :wearing(1)
+  })
+}
+
+test "a turn is saved whole and once, even if the server crashes or its disk fails" {
+  set_time_limit(3m)
+  play(() => {
+    family = handed_over()
+    family.wear(0)
+    bo = family.cousins[1].with_header("idempotency-key", "bos-turn")
+    call = Server.turns.wear(family.coat_id, wearing(1, 0))
+    _ = simulate(() => bo.post_call(call))
+    bo.send(call)
+    expect family.coat().phase == :wearing(2) and family.coat().marks.size == 2
+    expect family.cousins[1].send(Server.turns.my_tales(family.coat_id)).size == 2
+  })
+}
