@@ -51,6 +51,19 @@ fieldset[name=code] { display: contents }
 .cousin { display: flex; flex: 1; align-items: center; gap: .6rem }
 .lineup .cousin::before { content: counter(seat); font: 1.15rem var(--font-heading); color: var(--primary-text) }
 
+.relay { display: flex; flex-wrap: wrap; align-items: center; gap: .5rem 1rem }
+.relay ol { display: flex; flex: 1 1 20rem; justify-content: space-between; min-width: 0; padding: 0; list-style: none; background: repeating-linear-gradient(90deg, var(--thread) 0 6px, transparent 0 11px) center / 100% 2px no-repeat }
+.relay li { display: flex; align-items: center; gap: .5rem; min-width: 0; margin: 0; padding: .3rem .8rem .3rem .3rem; border-radius: 2rem; background: var(--background) }
+.relay b { overflow: hidden; text-overflow: ellipsis; white-space: nowrap }
+.relay [aria-current] { background: var(--primary); color: var(--primary-foreground) }
+
+/* Marks and their tales */
+.mark-title { display: flex; align-items: center; gap: .75rem; font-weight: normal }
+.mark-title strong { display: block; font: 600 1.15rem/1.3 var(--font-heading) }
+.tale { display: grid; gap: .35rem; padding: .75rem 1rem; border: 1px solid var(--border); border-radius: var(--radius); background: var(--background) }
+.tale p, .tale q, textarea { font: 1.1rem/1.45 var(--font-heading) }
+.tale p, .tale q { white-space: pre-line }
+
 /* Radio buttons that are drawn as chips */
 .choices { display: flex; flex-flow: row wrap; gap: .4rem }
 .choices label { position: relative; display: flex; align-items: center; gap: .4rem; padding: .35rem .7rem; border: 1px solid var(--border); border-radius: 2rem; cursor: pointer }
@@ -63,5 +76,7 @@ fieldset[name=code] { display: contents }
   h1 { font-size: 1.7rem }
   .welcome, .stage { grid-template-columns: minmax(0, 1fr); gap: 1.5rem }
   .stage > aside { position: static }
+  .relay li:not([aria-current]) { flex: none; padding: .3rem }
+  .relay li:not([aria-current]) b { position: absolute; width: 1px; clip-path: inset(50%) }
   .welcome > svg, .stage > aside > svg { max-width: 18rem; margin-inline: auto }
 }

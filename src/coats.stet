@@ -25,6 +25,7 @@ pub data ShownCoat {
   cousins: List<Cousin>,
   my_seat: Seat?,
   phase: Phase,
+  phase_began: Moment,
   marks: List<WornMark>,
 }
 
@@ -40,6 +41,7 @@ fn shown(db: State, user: User, id: Str, coat: Coat) -> ShownCoat {
     cousins: coat.cousins.map(it => Cousin { id: it, name: account.name_of(db, it) }),
     my_seat: coat.seat_of(user.id),
     phase: coat.phase,
+    phase_began: coat.phase_began,
     marks: db.marks.all().under(id).map(row => WornMark { turn: row.key().1, mark: row.value() }),
   }
 }

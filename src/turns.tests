@@ -1,4 +1,5 @@
 import tasks
+import test_tabs { css }
 import server/scenarios
 import ./family { gathered, handed_over, wearing }
 import ./main { play }
@@ -84,5 +85,31 @@ test "a turn is saved whole and once, even if the server crashes or its disk fai
     bo.send(call)
     expect family.coat().phase == :wearing(2) and family.coat().marks.size == 2
     expect family.cousins[1].send(Server.turns.my_tales(family.coat_id)).size == 2
+  })
+}
+
+// ## Through the page
+
+test "while others write, a cousin sees the marks and only their own tales" with test_tabs {
+  play(() => {
+    family = handed_over(winters: 2)
+    family.wear_until(3)
+    bo = family.tab_of(1)
+    expect bo.is_visible("Di has the coat") and bo.is_visible("Winter 1 of 2")
+    expect bo.texts(css(".relay [aria-current] b")) == ["Di"]
+    expect bo.texts(css(".mark-title strong")) == ["1. Mark 0", "2. Mark 1", "3. Mark 2"]
+    expect bo.texts(css(".mark-title small")) == [
+      "Berry stain on the hood, from Ann",
+      "Tomato patch on the left shoulder, from Bo",
+      "Mustard rip on the right shoulder, from Cy",
+    ]
+    expect bo.texts(css(".tale > *")) == ["Your invention", "Fib 1", "Your true story", "Truth 1"]
+    expect bo.received_text().contains("Fib 1")
+    expect not ["Truth 0", "Fib 2", "Truth 2"].any(secret => bo.received_text().contains(secret))
+
+    patch = css(".coat .mark", text: "2")
+    expect bo.texts(css(".coat .mark")) == ["1", "2", "3"]
+    expect bo.attribute(patch, "transform") == "translate(118 120)"
+    expect bo.attribute(css(".coat .shape-patch"), "color") == "#c9302c"
   })
 }

@@ -1,11 +1,14 @@
 // One coat's screen.
 import ../../src/coats
-import ./coat_picture { CoatPicture }
+import ../../src/turns
 import ./gathering { Gathering }
 import ./layout { GameLayout }
+import ./relay { Relay, Waiting }
+import ./stage { Stage }
 
 view CoatScreen(id: Text) at "/coats/{id}" in GameLayout {
   live coat = await Server.coats.one(id)
+  live my_tales = await Server.turns.my_tales(id)
 
   <title>{@coat.name}</title>
   <header>
@@ -14,10 +17,12 @@ view CoatScreen(id: Text) at "/coats/{id}" in GameLayout {
       <p>"Hosted by {@coat.host} · {@coat.winters.with_noun("winter", "winters")}"</p>
     </hgroup>
   </header>
-  <div class="stage">
-    <aside><CoatPicture cloth={@coat.cloth}/></aside>
-    <div class="stack">
-      if @coat.phase is :gathering { <Gathering coat={@coat}/> }
-    </div>
-  </div>
+  match @coat.phase {
+    :gathering => <Stage coat={@coat}><Gathering coat={@coat}/></Stage>
+    :wearing(turn) => {
+      <Relay coat={@coat} turn={turn}/>
+      <Waiting coat={@coat} turn={turn} my_tales={@my_tales}/>
+    }
+    :voting | :revealed => <Stage coat={@coat}/>
+  }
 }

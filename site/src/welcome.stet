@@ -1,5 +1,6 @@
 // What a visitor sees, and the explanation of the game.
 import ./coat_picture { CoatPicture }
+import ./mark_picture { PlacedMark }
 import ./sign_in { SignInForm }
 
 pub view Welcome() {
@@ -12,7 +13,14 @@ pub view Welcome() {
         </p>
         <SignInForm/>
       </div>
-      <CoatPicture cloth={:camel}/>
+      <CoatPicture cloth={:camel}>
+        <PlacedMark kind={:patch} dye={:ink} spot={:left_elbow}/>
+        <PlacedMark kind={:stain} dye={:berry} spot={:right_pocket}/>
+        <PlacedMark kind={:badge} dye={:tomato} spot={:right_chest}/>
+        <PlacedMark kind={:rip} dye={:chalk} spot={:left_hem}/>
+        <PlacedMark kind={:scorch} dye={:mustard} spot={:right_cuff}/>
+        <PlacedMark kind={:darn} dye={:grass} spot={:left_shoulder}/>
+      </CoatPicture>
     </div>
     <HowToPlay/>
   </main>

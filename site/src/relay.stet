@@ -1,0 +1,57 @@
+// A coat that's going from cousin to cousin, as those who don't have it see it.
+import avatar { Avatar }
+import widgets/relative_time { RelativeTime }
+import ../../share/game { Turn, cousin_count, wearer_at }
+import ../../src/coats { ShownCoat }
+import ../../src/turns { Telling }
+import ./stage { MarkTitle, Stage }
+import ./wording
+
+pub view Relay(coat: ShownCoat, turn: Turn) {
+  <div class="relay">
+    if coat.winters > 1 {
+      <span class="badge">"Winter {turn / cousin_count + 1} of {coat.winters}"</span>
+    }
+    <ol aria-label="The order of wearing">
+      for seat, cousin in coat.cousins {
+        <li aria-current={if seat == wearer_at(turn) { "step" }}>
+          <Avatar name={cousin.name}/><b>{cousin.name}</b>
+        </li>
+      }
+    </ol>
+  </div>
+}
+
+pub view Waiting(coat: ShownCoat, turn: Turn, my_tales: List<Telling>) {
+  <Stage coat={coat}>
+    <section class="card stack">
+      <h2>"{wording.wearer_name(coat, turn)} has the coat"</h2>
+      <p class="muted">
+        "Handed down "
+        <RelativeTime at={coat.phase_began} is_past/>
+        ". Everyone's tales stay secret until it's outgrown."
+      </p>
+    </section>
+    <section class="card stack">
+      <h2>"The marks so far"</h2>
+      if coat.marks.is_empty() { <p class="muted">"Not a mark on it. That won't last."</p> }
+      for worn in coat.marks {
+        <article class="stack">
+          <MarkTitle coat={coat} worn={worn}/>
+          if my_tales.first_where(it => it.about == worn.turn) is some(mine) {
+            <div class="tale">
+              <small class="muted">
+                if coat.my_seat == wearer_at(worn.turn) {
+                  "Your true story"
+                } else {
+                  "Your invention"
+                }
+              </small>
+              <p>{mine.text}</p>
+            </div>
+          }
+        </article>
+      }
+    </section>
+  </Stage>
+}

@@ -1,0 +1,39 @@
+// The parts that a coat's screen has in every phase.
+import ../../share/game { Turn }
+import ../../src/coats { ShownCoat, WornMark }
+import ./coat_picture { CoatPicture }
+import ./mark_picture { MarkIcon, PlacedMark }
+import ./wording
+
+// The coat with its marks, and `children` beside it. `overlay` is drawn on the coat.
+pub view Stage(coat: ShownCoat, ringed: Turn? = none, overlay: view(), children: view()) {
+  <div class="stage">
+    <aside>
+      <CoatPicture cloth={coat.cloth}>
+        for worn in coat.marks {
+          <PlacedMark
+            kind={worn.mark.kind}
+            dye={worn.mark.dye}
+            spot={worn.mark.spot}
+            number={worn.turn + 1}
+            is_ringed={ringed == worn.turn}
+          />
+        }
+        overlay()
+      </CoatPicture>
+    </aside>
+    <div class="stack">children()</div>
+  </div>
+}
+
+pub view MarkTitle(coat: ShownCoat, worn: WornMark) {
+  <span class="mark-title">
+    <MarkIcon kind={worn.mark.kind} dye={worn.mark.dye}/>
+    <span>
+      <strong>"{worn.turn + 1}. {worn.mark.description}"</strong>
+      <small class="muted">
+        "{wording.mark_summary(worn.mark)}, from {wording.wearer_name(coat, worn.turn)}"
+      </small>
+    </span>
+  </span>
+}

@@ -1,0 +1,10 @@
+// Phrases that several screens use.
+import ../../share/game { Turn, wearer_at }
+import ../../share/marks { Mark }
+import ../../src/coats { ShownCoat }
+
+pub fn wearer_name(coat: ShownCoat, turn: Turn) -> Text { coat.cousins[wearer_at(turn)].name }
+
+pub fn mark_summary(mark: Mark) -> Text {
+  "{mark.dye.label} {mark.kind.name} on the {mark.spot.label.lower_ascii()}"
+}
