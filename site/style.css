@@ -43,7 +43,8 @@ fieldset[name=code] { display: contents }
 /* A coat, beside whatever there is to do with it */
 .stage { display: grid; grid-template-columns: minmax(0, 5fr) minmax(0, 7fr); gap: 2.5rem; align-items: start }
 .stage > aside { position: sticky; top: 5rem; padding: 1.5rem; border-radius: 1rem; background: var(--linen); outline: 2px dashed var(--thread); outline-offset: -.6rem }
-.stage > .stack { --gap: 1.5rem }
+.stage > .stack { gap: 1.5rem }
+.stage :is(fieldset, label) { max-width: none }
 
 /* The order of wearing */
 .lineup { display: grid; gap: .4rem; padding: 0; list-style: none; counter-reset: seat }
@@ -70,7 +71,18 @@ fieldset[name=code] { display: contents }
 .choices input { position: absolute; inset: 0; width: 100%; height: 100%; margin: 0; opacity: 0; cursor: pointer }
 .choices label:has(:checked) { border-color: var(--primary); box-shadow: 0 0 0 1px var(--primary); background: var(--linen) }
 .choices label:has(:focus-visible) { outline: 2px solid var(--ring); outline-offset: 3px }
+.choices { --mark-size: 1.6rem }
 .swatch { width: 1.1rem; height: 1.1rem; border: 1px solid #0004; border-radius: 50% }
+
+/* Radio buttons that are drawn as rows */
+.options { display: grid; gap: .5rem }
+.options label { display: flex; align-items: center; gap: .75rem; padding: .6rem .9rem; border: 1px solid var(--border); border-radius: var(--radius); cursor: pointer }
+.options input { flex: none; align-self: center; margin: 0 }
+.options label:has(:checked) { border-color: var(--primary); box-shadow: 0 0 0 1px var(--primary); background: var(--linen) }
+.options label:has(:disabled) { border-style: dashed; color: var(--muted-foreground); cursor: default }
+
+.free-spot { fill: #fff2; stroke: #fff; stroke-width: 1.5; stroke-dasharray: 3 5; cursor: pointer }
+.free-spot:hover { fill: #fff8 }
 
 @media (max-width: 48rem) {
   h1 { font-size: 1.7rem }

@@ -1,6 +1,6 @@
 import tasks
 import test_tabs { css }
-import server/scenarios
+import server/scenarios { wait }
 import ./family { gathered, handed_over, wearing }
 import ./main { play }
 
@@ -111,5 +111,70 @@ test "while others write, a cousin sees the marks and only their own tales" with
     expect bo.texts(css(".coat .mark")) == ["1", "2", "3"]
     expect bo.attribute(patch, "transform") == "translate(118 120)"
     expect bo.attribute(css(".coat .shape-patch"), "color") == "#c9302c"
+  })
+}
+
+test "two cousins take their turns, and the second's screen follows the first's" with test_tabs {
+  play(() => {
+    family = handed_over()
+    (ann, bo) = (family.tab_of(0), family.tab_of(1))
+    expect not ann.is_visible("Invent how it got there")
+    ann.click("Scorch")
+    ann.click("Ink")
+    ann.type("Where?", "Left cuff")
+    expect ann.attribute(css(".coat .mark"), "transform") == "translate(63 300)"
+    ann.type("What will the others see?", "A singed cuff")
+    ann.type("How it really got there", "A sparkler")
+    ann.click("Hand it down to Bo")
+    expect ann.is_visible("Bo has the coat") and ann.is_visible("A sparkler")
+
+    wait(2s)
+    expect bo.is_visible("Ink scorch on the left cuff, from Ann")
+    expect not bo.texts(css("option")).has("Left cuff") and bo.count(css(".free-spot")) == 14
+    bo.click(css("label", showing: "A singed cuff"))
+    expect bo.texts(css(".coat .ringed")) == ["1"]
+    bo.type("Invent how it got there", "A dragon")
+    bo.click(css(".free-spot[cx='254'][cy='328']"))
+    bo.type("What will the others see?", "Jam")
+    bo.type("How it really got there", "A stolen tart")
+    bo.click("Hand it down to Cy")
+    expect bo.texts(css(".tale p")) == ["A dragon", "A stolen tart"]
+    expect bo.is_visible("Berry stain on the right pocket, from Bo")
+  })
+}
+
+test "a tale that's too long is explained, and a turn's choices outlast a reload" with test_tabs {
+  play(() => {
+    family = handed_over()
+    family.wear_until(2)
+    cy = family.tab_of(2)
+    cy.click(css("label", showing: "Mark 1"))
+    cy.type("Invent how it got there", "A goat")
+    cy.click("Rip")
+    cy.type("Where?", "Front hem")
+    cy.type("What will the others see?", "A long rip")
+    cy.type("How it really got there", "a".repeat(601))
+    cy.click("Hand it down to Di")
+    expect cy.is_visible("Tell the tale, in up to 600 characters.")
+
+    cy.type("How it really got there", "A fence")
+    cy.reload()
+    cy.click("Hand it down to Di")
+    expect cy.is_visible("Berry rip on the front hem, from Cy")
+    expect family.cousins[2].send(Server.turns.my_tales(family.coat_id))
+      == [Telling { about: 1, text: "A goat" }, Telling { about: 2, text: "A fence" }]
+  })
+}
+
+test "a turn is taken once, whatever the network does" with test_tabs {
+  play(() => {
+    family = handed_over()
+    ann = family.tab_of(0)
+    ann.type("What will the others see?", "Jam")
+    ann.type("How it really got there", "A stolen tart")
+    ann.set_network(each(:lost_request(1), :lost_reply(1), :repeat(5s)))
+    ann.click("Hand it down to Bo")
+    wait(45s)
+    expect ann.is_visible("Bo has the coat") and family.coat().marks.size == 1
   })
 }

@@ -1,10 +1,12 @@
 // One coat's screen.
+import ../../share/game { wearer_at }
 import ../../src/coats
 import ../../src/turns
 import ./gathering { Gathering }
 import ./layout { GameLayout }
 import ./relay { Relay, Waiting }
 import ./stage { Stage }
+import ./turn_form { TurnForm }
 
 view CoatScreen(id: Text) at "/coats/{id}" in GameLayout {
   live coat = await Server.coats.one(id)
@@ -21,7 +23,11 @@ view CoatScreen(id: Text) at "/coats/{id}" in GameLayout {
     :gathering => <Stage coat={@coat}><Gathering coat={@coat}/></Stage>
     :wearing(turn) => {
       <Relay coat={@coat} turn={turn}/>
-      <Waiting coat={@coat} turn={turn} my_tales={@my_tales}/>
+      if @coat.my_seat == wearer_at(turn) {
+        <TurnForm key={turn} coat={@coat} turn={turn} my_tales={@my_tales}/>
+      } else {
+        <Waiting coat={@coat} turn={turn} my_tales={@my_tales}/>
+      }
     }
     :voting | :revealed => <Stage coat={@coat}/>
   }
