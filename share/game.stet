@@ -5,6 +5,8 @@ pub const cousin_count = 5
 // A cousin's place in the order, from 0.
 pub type Seat = Int where 0 <= it < cousin_count
 
+pub const seats: List<Seat> = [0, 1, 2, 3, 4]
+
 // The coat goes once round all the cousins in each winter.
 pub type Winters = Int where 1 <= it <= 3, "Choose one, two or three winters."
 

@@ -3,10 +3,10 @@
 import calls
 import server/backend { User }
 import server/private_rows
-import ../share/game { Turn, wearer_at }
+import ../share/game { Seat, Turn, wearer_at }
 import ./coat { Coat }
 import ./state { State }
-import ./tale { CousinKey, Tale }
+import ./tale { CousinKey, Tale, Vote }
 
 // The coats that the user hosts or wears, with their ids, newest first.
 pub fn own_coats(db: State, user: User) -> List<(Text, Coat)> {
@@ -65,8 +65,22 @@ pub fn coat_to_wear(db: State, user: User, coat_id: Str, turn: Turn) -> Coat {
   coat
 }
 
+pub fn outgrown_coat(db: State, user: User, coat_id: Str) -> Coat {
+  coat = own_coat(db, user, coat_id)
+  if coat.phase is :voting | :revealed { return coat }
+  fail calls.forbidden("The tales stay secret until the coat is outgrown.")
+}
+
+// Returns the user's seat too.
+pub fn coat_to_vote_on(db: State, user: User, coat_id: Str) -> (Coat, Seat) {
+  coat = outgrown_coat(db, user, coat_id)
+  seat = coat.seat_of(user.id) else fail calls.forbidden("Only the five cousins vote.")
+  if coat.phase is :revealed { fail calls.invalid("The vote has ended.") }
+  (coat, seat)
+}
+
 // ## Secrets
-// main.stet claims that no other function can open one.
+// main.stet claims that a query has no other way to open one.
 
 // Returns none if there's no such tale, or if the user may not read it yet.
 pub fn tale(db: State, user: User, key: CousinKey) -> Tale? {
@@ -80,5 +94,20 @@ pub fn tale(db: State, user: User, key: CousinKey) -> Tale? {
   (coat, stored) = (try db.coats.get(key.0), try db.tales.get(key))
   if not coat.includes(user.id) { return none }
   if stored.owner != user.id and coat.phase is :gathering | :wearing(_) { return none }
+  stored.read(private_rows.read_as(stored.owner))
+}
+
+// Returns none if there's no such vote, or if the user may not see it yet.
+pub fn vote(db: State, user: User, key: CousinKey) -> Vote? {
+  // Nobody sees another cousin's vote before the reveal, and a stranger never does.
+  claim if result is not none {
+    db.coats.row(key.0) is some(its_coat)
+      and (its_coat.host_id == user.id or its_coat.cousins.has(user.id))
+      and (db.votes.row(key)?.owner == user.id or its_coat.phase is :revealed)
+  }
+
+  (coat, stored) = (try db.coats.get(key.0), try db.votes.get(key))
+  if not coat.includes(user.id) { return none }
+  if stored.owner != user.id and coat.phase is not :revealed { return none }
   stored.read(private_rows.read_as(stored.owner))
 }

@@ -1,6 +1,6 @@
 // Starting a coat, and finding one's own.
 import server/backend { After, Tx, User }
-import ../share/game { Cloth, Phase, Seat, Turn, Winters }
+import ../share/game { Cloth, Phase, Seat, Turn, Winters, seats }
 import ../share/marks { Mark }
 import ./access
 import ./account
@@ -10,7 +10,7 @@ import ./state { State }
 
 pub data NewCoat { name: CoatName, cloth: Cloth, winters: Winters, is_host_wearing: Bool }
 
-pub data Cousin { key id: Text, name: Text }
+pub data Cousin { key id: Text, name: Text, votes_left: Int }
 pub data WornMark { key turn: Turn, mark: Mark }
 
 // What all of a coat's people may know about it.
@@ -38,12 +38,18 @@ fn shown(db: State, user: User, id: Str, coat: Coat) -> ShownCoat {
     host: account.name_of(db, coat.host_id),
     is_host: access.is_host(user, coat),
     invitation: coat.invitation,
-    cousins: coat.cousins.map(it => Cousin { id: it, name: account.name_of(db, it) }),
+    cousins: seats[..coat.cousins.size].map(seat => cousin_at(db, id, coat, seat)),
     my_seat: coat.seat_of(user.id),
     phase: coat.phase,
     phase_began: coat.phase_began,
     marks: db.marks.all().under(id).map(row => WornMark { turn: row.key().1, mark: row.value() }),
   }
+}
+
+fn cousin_at(db: State, coat_id: Str, coat: Coat, seat: Seat) -> Cousin {
+  id = coat.cousins[seat]
+  votes_left = db.marked_turns(coat_id).count(about => db.owes_vote(coat_id, about, seat))
+  Cousin { id, name: account.name_of(db, id), votes_left }
 }
 
 export query mine(user: User, db: State) -> List<ShownCoat> {

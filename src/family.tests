@@ -1,5 +1,5 @@
 // The family that the scenes play with.
-import calls { Seen }
+import calls { ExportCall, Seen }
 import test_tabs { BrowserTab }
 import server/scenarios { TestClient }
 import ../share/game { Turn, Winters }
@@ -9,6 +9,7 @@ import ./coats { NewCoat, ShownCoat }
 import ./invitations
 import ./lineup
 import ./turns { Telling, Wearing }
+import ./voting
 
 pub const names: List<Text> = ["Ann", "Bo", "Cy", "Di", "Ed"]
 
@@ -62,4 +63,40 @@ pub fn Family.wear(self, turn: Turn, about: Turn? = none) {
 pub fn Family.wear_until(self, end: Turn) {
   explained: List<Turn?> = [none, 0, 0, 1, 3]
   for turn in 0..end { @wear(turn, about: explained[turn]) }
+}
+
+pub fn outgrown() -> Family {
+  family = handed_over()
+  family.wear_until(5)
+  family
+}
+
+// The call that votes for the tale that has this text.
+pub fn Family.vote_for(self, text: Str) -> ExportCall<()> {
+  for ballot in @gran.send(Server.voting.ballots(@coat_id)) {
+    choice = ballot.choices.first_where(it => it.text == text) else continue
+    return Server.voting.cast(@coat_id, ballot.about, choice.ticket)
+  }
+
+  panic("nobody has told that tale")
+}
+
+pub fn Family.vote(self, voter: Int, text: Str) { @cousins[voter].send(@vote_for(text)) }
+
+// What Ann, Bo, Cy, Di and Ed believe about each mark of the first winter.
+const beliefs: List<List<Text>> = [
+  ["", "Fib 2", "Truth 0", "Fib 2", "Fib 1"],
+  ["Truth 1", "", "Fib 3", "Truth 1", "Truth 1"],
+  ["Truth 2", "Truth 2", "", "Truth 2", "Truth 2"],
+  ["Fib 4", "Fib 4", "Truth 3", "", "Truth 3"],
+  ["Truth 4", "Truth 4", "Truth 4", "Truth 4", ""],
+]
+
+// Casts everyone's votes on the marks before `end`.
+pub fn Family.vote_until(self, end: Turn) {
+  for about in 0..end {
+    for voter, text in beliefs[about] {
+      if not text.is_empty() { @vote(voter, text) }
+    }
+  }
 }

@@ -17,8 +17,8 @@ import ./people
 import ./routes
 import ./state { database }
 
-// Only this function can open a saved tale, and its own claim says for whom.
-claim never uses private_rows.read_as except [access.tale]
+// Only these can open a saved tale or vote. The first two claim for whom, and rules show nothing.
+claim never uses private_rows.read_as except [access.tale, access.vote, state.State.rules]
 
 fn main() {
   system.private_file_modes()  // so that this machine's other users can't read what it saves

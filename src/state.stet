@@ -4,13 +4,14 @@ import server/members
 import server/private_rows { Private }
 import server/saved_state
 import server/store
-import ../share/game { Turn, wearer_at }
+import ../share/game { Seat, Turn, cousin_count, wearer_at }
 import ../share/marks { Mark }
 import ./coat { Coat }
 import ./coat_rules
 import ./roles { Role }
-import ./tale { CousinKey, MarkKey, Tale }
+import ./tale { CousinKey, MarkKey, Tale, Vote }
 import ./turn_rules
+import ./vote_rules
 
 // A form shows the message that follows each `where`.
 pub type UserName = Text
@@ -43,6 +44,7 @@ pub type State {
   pub coats: store.Table<Text, Coat, store.InMemory, CoatIndexes> = store.Table(),  // by id
   pub marks: store.Table<MarkKey, Mark, store.InMemory, MarkIndexes> = store.Table(),
   pub tales: store.Table<CousinKey, Private<Tale>> = store.Table(),
+  pub votes: store.Table<CousinKey, Private<Vote>> = store.Table(),
 }
 
 pub State is store.Tables
@@ -71,6 +73,15 @@ pub fn State.owes_invention(self, coat_id: Str, turn: Turn) -> Bool {
   false
 }
 
+pub fn State.owes_vote(self, coat_id: Str, about: Turn, voter: Seat) -> Bool {
+  wearer_at(about) != voter and not @votes.has((coat_id, about, voter))
+}
+
+// Each mark gets a vote from everyone but the cousin who left it.
+pub fn State.has_every_vote(self, coat_id: Str) -> Bool {
+  @votes.count_under(coat_id) >= @marks.count_under(coat_id) * (cousin_count - 1)
+}
+
 pub const database = saved_state.Database<State>.new()
 
 // Users sign in with an email address that they've shown is theirs. Their session is in a cookie.
@@ -93,7 +104,7 @@ pub State is saved_state.Stored {
   // nothing is saved.
   fn rules(before: State, after: State, edit tx: saved_state.Tx) {
     // A new table won't compile until it's listed here. Give it a rule, or write `name: _`.
-    State { names, coats, marks, tales } = after
+    State { names, coats, marks, tales, votes } = after
 
     only_own_name = names.all_changes(before.names, (member_id, _, _) => member_id == tx.user_id)
     tx.guard_rule(
@@ -118,8 +129,9 @@ pub State is saved_state.Stored {
     kept_forward = tx.keeps_rule("the coat only goes forward", goes_forward)
     proved require kept_forward
 
-    is_unchanged =
-      marks.all_old_rows(before.marks, _ => false) and tales.all_old_rows(before.tales, _ => false)
+    is_unchanged = marks.all_old_rows(before.marks, _ => false)
+      and tales.all_old_rows(before.tales, _ => false)
+      and votes.all_old_rows(before.votes, _ => false)
     kept_history = tx.keeps_rule("nothing is changed or taken back", is_unchanged)
     proved require kept_history
 
@@ -136,5 +148,26 @@ pub State is saved_state.Stored {
 
     kept_turns = tx.keeps_rule("a turn is a mark, its story and one invention", is_whole)
     proved require kept_turns
+
+    is_own_vote = votes.all_changes(before.votes, (key, _, now) => {
+      now?.owner == tx.user_id and vote_rules.is_cousins_own(before, key, tx.user_id)
+    })
+
+    kept_voters = tx.keeps_rule("only cousins vote, while the vote is open", is_own_vote)
+    proved require kept_voters
+
+    is_anothers_mark =
+      votes.all_changes(before.votes, (key, _, _) => vote_rules.is_on_anothers_mark(key))
+    kept_own_marks = tx.keeps_rule("nobody votes on their own mark", is_anothers_mark)
+    proved require kept_own_marks
+
+    is_anothers_tale = votes.all_changes(before.votes, (key, _, now) => {
+      now is some(stored)
+        and stored.read(private_rows.read_as(stored.owner)) is some(vote)
+        and vote_rules.is_for_anothers_tale(before, key, vote)
+    })
+
+    kept_own_tales = tx.keeps_rule("a vote is for another cousin's tale", is_anothers_tale)
+    proved require kept_own_tales
   }
 }

@@ -131,3 +131,35 @@ test "a turn is a mark, its story and one invention" {
   expect broken_by_turn("bo", [(1, 1)]) == rule
   expect broken_by_turn("bo", [(0, 1), (1, 1)], next: 1) == rule
 }
+
+// ## Votes
+
+fn vote(edit db: State, owner: Str, voter: Seat, teller: Seat) {
+  db.votes.put(("duffel", 0, voter), Private(owner, Vote { teller }))
+}
+
+// Votes on Ann's mark, for which Bo has invented a tale.
+fn broken_by_vote(user_id: Str, voter: Seat, teller: Seat, phase: Phase = :voting) -> Text? {
+  var before = marked(phase)
+  tell(edit before, 0, 1, "bo")
+  broken_rule(before, user_id, db => vote(edit db, user_id, voter, teller))
+}
+
+test "only cousins vote, while the vote is open" {
+  rule = "only cousins vote, while the vote is open"
+  expect broken_by_vote("cy", 2, each(0, 1)) is none
+  expect broken_by_vote(each("gran", "di"), 2, 0) == rule
+  expect broken_by_vote("cy", 2, 0, phase: each(Phase.wearing(2), :revealed)) == rule
+}
+
+test "nobody votes on their own mark, or for their own tale" {
+  expect broken_by_vote("ann", 0, 1) == "nobody votes on their own mark"
+  expect broken_by_vote("bo", 1, each(1, 3)) == "a vote is for another cousin's tale"
+}
+
+test "a vote isn't changed" {
+  var before = marked(:voting)
+  vote(edit before, "cy", 2, 1)
+  expect broken_rule(before, "cy", db => vote(edit db, "cy", 2, 0))
+    == "nothing is changed or taken back"
+}

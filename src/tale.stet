@@ -11,3 +11,6 @@ pub type CousinKey = (Text, Turn, Seat)
 // A mark's true story is the tale by the cousin who left it, and the rest are inventions. `ticket`
 // is random, so it names a tale and gives it a place in the shuffle without giving anything away.
 pub data Tale { ticket: Text, text: TaleText }
+
+// `teller` wrote the tale that the voter believes.
+pub data Vote { teller: Seat }

@@ -1,0 +1,75 @@
+// The final vote, in which everyone tries to pick each mark's true story.
+import calls
+import server/backend { Tx, User }
+import server/private_rows { Private }
+import ../share/game { Seat, Turn, seats, wearer_at }
+import ./access
+import ./state { State }
+import ./tale { Vote }
+
+pub data Choice { key ticket: Text, text: Text, is_mine: Bool }
+
+// One mark's tales, shuffled. `picked` is the ticket that the user has voted for.
+pub data Ballot { key about: Turn, choices: List<Choice>, picked: Text?, is_open: Bool }
+
+export query ballots(user: User, db: State, coat_id: Text) -> List<Ballot> {
+  my_seat = access.outgrown_coat(db, user, coat_id).seat_of(user.id)
+  db.marked_turns(coat_id).map(about => Ballot {
+    about,
+    choices: shuffled_tales(db, user, coat_id, about, my_seat),
+    picked: picked_ticket(db, user, coat_id, about, my_seat),
+    is_open: my_seat is some(seat) and db.owes_vote(coat_id, about, seat),
+  })
+}
+
+// Tickets are random, so their order is a fair shuffle, and one that asking again doesn't change.
+fn shuffled_tales(
+  db: State,
+  user: User,
+  coat_id: Str,
+  about: Turn,
+  my_seat: Seat?,
+) -> List<Choice> {
+  choices = seats.filter_map(teller => {
+    tale = try access.tale(db, user, (coat_id, about, teller))
+    some(Choice { ticket: tale.ticket, text: tale.text, is_mine: my_seat == teller })
+  })
+
+  choices.sorted_by(choice => choice.ticket[..])
+}
+
+fn picked_ticket(db: State, user: User, coat_id: Str, about: Turn, my_seat: Seat?) -> Text? {
+  vote = try access.vote(db, user, (coat_id, about, try my_seat))
+  access.tale(db, user, (coat_id, about, vote.teller))?.ticket
+}
+
+// The last vote brings the reveal.
+export mutation cast(
+  user: User,
+  edit db: State,
+  edit tx: Tx,
+  coat_id: Text,
+  about: Turn,
+  ticket: Text,
+) {
+  (coat, voter) = access.coat_to_vote_on(db, user, coat_id)
+  if wearer_at(about) == voter { fail calls.forbidden("You can't vote on your own mark.") }
+  if db.votes.has((coat_id, about, voter)) {
+    fail calls.invalid("You've already voted on this mark.")
+  }
+
+  teller = teller_of(db, user, coat_id, about, ticket)
+    else fail calls.invalid("That isn't one of this mark's tales.")
+  if teller == voter { fail calls.forbidden("You can't pick your own tale.") }
+
+  db.votes.insert((coat_id, about, voter), Private(user.id, Vote { teller }))
+  if db.has_every_vote(coat_id) { db.coats.put(coat_id, coat.moved_on(tx.now)) }
+}
+
+fn teller_of(db: State, user: User, coat_id: Str, about: Turn, ticket: Str) -> Seat? {
+  for teller in seats {
+    if access.tale(db, user, (coat_id, about, teller))?.ticket == ticket { return teller }
+  }
+
+  none
+}
