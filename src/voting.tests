@@ -1,5 +1,6 @@
 import tasks
-import server/scenarios
+import test_tabs { css }
+import server/scenarios { becomes_true, wait }
 import ./family { handed_over, outgrown }
 import ./main { play }
 
@@ -73,5 +74,50 @@ test "the vote ends when the last four are cast at once" {
     replies = simulate(only: [], () => tasks.map_index(4, i => family.cousins[i].post_call(last)))
     expect replies.all(reply => reply.status() == 200) and family.coat().phase is :revealed
     expect family.cousins[0].send(last) fails e and e.message == "The vote has ended."
+  })
+}
+
+// ## Through the page
+
+test "a cousin is taken through each mark but their own" with test_tabs {
+  play(() => {
+    family = outgrown()
+    (bo, gran) = (family.tab_of(1), family.gran.open_tab(family.address()))
+    expect bo.texts(css(".tale q")).sorted() == ["Fib 1", "Fib 2", "Truth 0"]
+    expect bo.texts(css(".tale:has(:disabled) q")) == ["Fib 1"]
+    bo.click("Fib 2")
+    bo.click("That's the true story")
+    expect bo.texts(css(".coat .ringed")) == ["3"] and bo.is_visible("3. Mark 2")
+    expect bo.is_visible("There's only one tale to pick, so enjoy an easy point.")
+    for text in ["Truth 2", "Fib 4", "Truth 4"] {
+      bo.click(text)
+      bo.click("That's the true story")
+    }
+
+    expect bo.is_visible("Your votes are in") and bo.is_checked("Fib 2")
+    bo.click("Mark 2")
+    expect bo.is_visible("You left this mark, so you sit this one out.")
+    expect not bo.is_visible("That's the true story")
+      and not gran.is_visible("That's the true story")
+
+    family.vote(3, "Truth 0")
+    turnout: List<Text> = ["4 to go", "Done", "4 to go", "3 to go", "4 to go"]
+    expect becomes_true(2s, () => gran.texts(css(".turnout .badge")) == turnout)
+  })
+}
+
+test "a vote that another device has overtaken is refused, and the first stands" with test_tabs {
+  play(() => {
+    family = outgrown()
+    laptop = family.tab_of(3)
+    laptop.click("Fib 1")
+    laptop.set_network(:late_request(2s))
+    laptop.click("That's the true story")
+    family.vote(3, "Truth 0")
+    expect becomes_true(10s, () => laptop.screen().contains("You've already voted on this mark."))
+    laptop.set_network(:ok)
+    wait(5s)
+    laptop.click(css("[role=tab]", showing: "Mark 1"))
+    expect laptop.is_checked("Truth 0")
   })
 }

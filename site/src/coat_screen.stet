@@ -2,6 +2,7 @@
 import ../../share/game { wearer_at }
 import ../../src/coats
 import ../../src/turns
+import ./ballot_box { BallotBox }
 import ./gathering { Gathering }
 import ./layout { GameLayout }
 import ./relay { Relay, Waiting }
@@ -29,6 +30,7 @@ view CoatScreen(id: Text) at "/coats/{id}" in GameLayout {
         <Waiting coat={@coat} turn={turn} my_tales={@my_tales}/>
       }
     }
-    :voting | :revealed => <Stage coat={@coat}/>
+    :voting => <BallotBox coat={@coat}/>
+    :revealed => <Stage coat={@coat}/>
   }
 }

@@ -49,3 +49,7 @@ pub view GameLayout(children: view()) in Layout {
 // An input and its label. If what's typed is refused, Stet puts the reason after the label, inside
 // the div.
 pub view Field(label: Str, ...input) {<div><label>{label} <input .../></label></div>}
+
+pub view CousinName(name: Str) {
+  <span class="cousin"><Avatar name={name}/><strong>{name}</strong></span>
+}

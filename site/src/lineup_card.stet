@@ -1,5 +1,4 @@
 // The order of wearing, which the host can rearrange.
-import avatar { Avatar }
 import calls { Seen }
 import icons { Icon }
 import router
@@ -8,6 +7,7 @@ import widgets/dialog
 import ../../share/game { cousin_count }
 import ../../src/coats { Cousin, ShownCoat }
 import ../../src/lineup
+import ./layout { CousinName }
 
 pub view LineupCard(coat: ShownCoat) {
   <section class="card stack">
@@ -57,10 +57,6 @@ view HostLineup(coat: ShownCoat) {
     <HandOverButton coat_id={coat.id} cousins={@cousins}/>
     <ThrowAwayButton coat={coat}/>
   </div>
-}
-
-view CousinName(name: Str) {
-  <span class="cousin"><Avatar name={name}/><strong>{name}</strong></span>
 }
 
 view HandOverButton(coat_id: Text, cousins: List<Cousin>) {

@@ -19,10 +19,11 @@ pub view TurnForm(coat: ShownCoat, turn: Turn, my_tales: List<Telling>) {
   <Stage coat={coat} ringed={@about}>
     view overlay() {
       for free in free_spots(coat) if free != @spot {
-        <circle class="free-spot" cx={free.x} cy={free.y} r="16" on.click={@spot = free}/>
+        <circle class="free-spot" role="presentation" cx={free.x} cy={free.y} r="16" on.click={@spot = free}/>
       }
       <PlacedMark kind={@kind} dye={@dye} spot={@spot} number={turn + 1}/>
     }
+    // allow(unchecked-edit): This only adds a mark, and its first choices are suggestions.
     <form key={turn} on.submit={await pass_on(coat.id, turn, form)}>
       <div class="card stack">
         <h2>"It's your turn with the coat"</h2>

@@ -1,0 +1,93 @@
+// The final vote, which goes through the marks one at a time.
+import icons { Icon }
+import widgets/tabs
+import ../../share/game { Turn, wearer_at }
+import ../../src/coats { ShownCoat }
+import ../../src/voting { Ballot }
+import ./layout { CousinName }
+import ./stage { MarkTitle, Stage }
+
+pub view BallotBox(coat: ShownCoat) {
+  live loaded = Server.voting.ballots(coat.id)
+  var chosen: Turn? = none
+
+  ballots = @loaded else return
+  shown = ballot_to_show(ballots, @chosen)
+  <Stage coat={coat} ringed={shown?.about}>
+    if shown is some(ballot) {
+      <section class="card stack">
+        <h2>{heading(coat)}</h2>
+        <tabs.Tabs id="marks" aria-label="Marks" items={ballots} selected={ballot} on.select={@chosen = value.about}>
+          view label(item) {
+            "Mark {item.about + 1}"
+            if item.picked is not none { <Icon name={icons.check}/><span class="sr-only">", voted"</span> }
+          }
+        </tabs.Tabs>
+        <tabs.Panel id="marks">
+          <BallotForm key={ballot.about} coat={coat} ballot={ballot} on.vote={@chosen = none}/>
+        </tabs.Panel>
+      </section>
+    }
+    <Turnout coat={coat}/>
+  </Stage>
+}
+
+view BallotForm(coat: ShownCoat, ballot: Ballot, on.vote) {
+  <form
+    key={ballot.about}
+    on.submit={
+      // allow(unchecked-edit): A vote is only ever added, and the server refuses a second.
+      await Server.voting.cast(coat.id, ballot.about, form)
+      await on.vote()
+    }
+  >
+    for worn in coat.marks if worn.turn == ballot.about { <MarkTitle coat={coat} worn={worn}/> }
+    <fieldset class="options">
+      <legend>{instructions(coat, ballot)}</legend>
+      for choice in ballot.choices {
+        <label class="tale">
+          <input type="radio" name="ticket" value={choice.ticket} checked={ballot.picked == choice.ticket} disabled={choice.is_mine or not ballot.is_open} required/>
+          <q>{choice.text}</q>
+          if choice.is_mine { <span class="badge end">"Yours"</span> }
+        </label>
+      }
+    </fieldset>
+    if ballot.is_open { <button class="primary">"That's the true story"</button> }
+  </form>
+}
+
+view Turnout(coat: ShownCoat) {
+  <section class="card stack">
+    <h3>"The truth comes out when everyone has voted"</h3>
+    <ul class="list turnout">
+      for cousin in coat.cousins {
+        <li>
+          <CousinName name={cousin.name}/>
+          if cousin.votes_left == 0 {
+            <span class="badge success">"Done"</span>
+          } else {
+            <span class="badge">"{cousin.votes_left} to go"</span>
+          }
+        </li>
+      }
+    </ul>
+  </section>
+}
+
+// Unless they've chosen a mark, it's the first that still needs their vote.
+fn ballot_to_show(ballots: [Ballot], chosen: Turn?) -> Ballot? {
+  ballots.min_by(it => (chosen != it.about, not it.is_open, it.about))
+}
+
+fn heading(coat: ShownCoat) -> Str {
+  seat = coat.my_seat else return "The cousins are voting"
+  if coat.cousins[seat].votes_left == 0 { "Your votes are in" } else { "Outgrown! What really happened?" }
+}
+
+fn instructions(coat: ShownCoat, ballot: Ballot) -> Str {
+  if coat.my_seat is none { return "One of these is the true story." }
+  if coat.my_seat == wearer_at(ballot.about) { return "You left this mark, so you sit this one out." }
+  if ballot.picked is not none { return "You've voted on this mark." }
+  if ballot.choices.count(it => not it.is_mine) == 1 { return "There's only one tale to pick, so enjoy an easy point." }
+  "Which tale is true? You can't change your vote."
+}
