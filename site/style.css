@@ -65,6 +65,15 @@ fieldset[name=code] { display: contents }
 .tale p, .tale q, textarea { font: 1.1rem/1.45 var(--font-heading) }
 .tale p, .tale q { white-space: pre-line }
 
+/* The reveal */
+.scoreboard h2 { display: flex; align-items: center; gap: .6rem; font-size: 1.7rem; color: var(--primary-text) }
+.scoreboard .points { font-weight: 700 }
+.chapter { break-inside: avoid; gap: .75rem }
+.tale > b { font-size: .85rem; color: var(--tone, var(--muted-foreground)) }
+.tale.truth { --tone: light-dark(#2f6b34, #8fce91) }
+.tale.legend { --tone: light-dark(#8a5a00, #e9be62) }
+.tale:is(.truth, .legend) { border-color: color-mix(in srgb, var(--tone) 35%, transparent); background: color-mix(in srgb, var(--tone) 7%, var(--card)) }
+
 /* Radio buttons that are drawn as chips */
 .choices { display: flex; flex-flow: row wrap; gap: .4rem }
 .choices label { position: relative; display: flex; align-items: center; gap: .4rem; padding: .35rem .7rem; border: 1px solid var(--border); border-radius: 2rem; cursor: pointer }
@@ -91,4 +100,10 @@ fieldset[name=code] { display: contents }
   .relay li:not([aria-current]) { flex: none; padding: .3rem }
   .relay li:not([aria-current]) b { position: absolute; width: 1px; clip-path: inset(50%) }
   .welcome > svg, .stage > aside > svg { max-width: 18rem; margin-inline: auto }
+}
+
+@media print {
+  .screen-only { display: none }
+  .stage { display: block; print-color-adjust: exact }
+  .stage > aside { position: static; max-width: 22rem; margin: 0 auto 1.5rem }
 }

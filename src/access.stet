@@ -79,6 +79,12 @@ pub fn coat_to_vote_on(db: State, user: User, coat_id: Str) -> (Coat, Seat) {
   (coat, seat)
 }
 
+pub fn revealed_coat(db: State, user: User, coat_id: Str) -> Coat {
+  coat = own_coat(db, user, coat_id)
+  if coat.phase is :revealed { return coat }
+  fail calls.forbidden("The truth only comes out when the vote has ended.")
+}
+
 // ## Secrets
 // main.stet claims that a query has no other way to open one.
 

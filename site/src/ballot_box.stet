@@ -13,14 +13,23 @@ pub view BallotBox(coat: ShownCoat) {
 
   ballots = @loaded else return
   shown = ballot_to_show(ballots, @chosen)
+
   <Stage coat={coat} ringed={shown?.about}>
     if shown is some(ballot) {
       <section class="card stack">
         <h2>{heading(coat)}</h2>
-        <tabs.Tabs id="marks" aria-label="Marks" items={ballots} selected={ballot} on.select={@chosen = value.about}>
+        <tabs.Tabs
+          id="marks"
+          aria-label="Marks"
+          items={ballots}
+          selected={ballot}
+          on.select={@chosen = value.about}
+        >
           view label(item) {
             "Mark {item.about + 1}"
-            if item.picked is not none { <Icon name={icons.check}/><span class="sr-only">", voted"</span> }
+            if item.picked is not none {
+              <Icon name={icons.check}/><span class="sr-only">", voted"</span>
+            }
           }
         </tabs.Tabs>
         <tabs.Panel id="marks">
@@ -46,7 +55,14 @@ view BallotForm(coat: ShownCoat, ballot: Ballot, on.vote) {
       <legend>{instructions(coat, ballot)}</legend>
       for choice in ballot.choices {
         <label class="tale">
-          <input type="radio" name="ticket" value={choice.ticket} checked={ballot.picked == choice.ticket} disabled={choice.is_mine or not ballot.is_open} required/>
+          <input
+            type="radio"
+            name="ticket"
+            value={choice.ticket}
+            checked={ballot.picked == choice.ticket}
+            disabled={choice.is_mine or not ballot.is_open}
+            required
+          />
           <q>{choice.text}</q>
           if choice.is_mine { <span class="badge end">"Yours"</span> }
         </label>
@@ -81,13 +97,23 @@ fn ballot_to_show(ballots: [Ballot], chosen: Turn?) -> Ballot? {
 
 fn heading(coat: ShownCoat) -> Str {
   seat = coat.my_seat else return "The cousins are voting"
-  if coat.cousins[seat].votes_left == 0 { "Your votes are in" } else { "Outgrown! What really happened?" }
+  if coat.cousins[seat].votes_left == 0 {
+    "Your votes are in"
+  } else {
+    "Outgrown! What really happened?"
+  }
 }
 
 fn instructions(coat: ShownCoat, ballot: Ballot) -> Str {
   if coat.my_seat is none { return "One of these is the true story." }
-  if coat.my_seat == wearer_at(ballot.about) { return "You left this mark, so you sit this one out." }
+  if coat.my_seat == wearer_at(ballot.about) {
+    return "You left this mark, so you sit this one out."
+  }
+
   if ballot.picked is not none { return "You've voted on this mark." }
-  if ballot.choices.count(it => not it.is_mine) == 1 { return "There's only one tale to pick, so enjoy an easy point." }
+  if ballot.choices.count(it => not it.is_mine) == 1 {
+    return "There's only one tale to pick, so enjoy an easy point."
+  }
+
   "Which tale is true? You can't change your vote."
 }

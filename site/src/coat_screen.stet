@@ -6,6 +6,7 @@ import ./ballot_box { BallotBox }
 import ./gathering { Gathering }
 import ./layout { GameLayout }
 import ./relay { Relay, Waiting }
+import ./reveal_screen { Reveal }
 import ./stage { Stage }
 import ./turn_form { TurnForm }
 
@@ -31,6 +32,6 @@ view CoatScreen(id: Text) at "/coats/{id}" in GameLayout {
       }
     }
     :voting => <BallotBox coat={@coat}/>
-    :revealed => <Stage coat={@coat}/>
+    :revealed => <Reveal coat={@coat}/>
   }
 }

@@ -19,7 +19,14 @@ pub view TurnForm(coat: ShownCoat, turn: Turn, my_tales: List<Telling>) {
   <Stage coat={coat} ringed={@about}>
     view overlay() {
       for free in free_spots(coat) if free != @spot {
-        <circle class="free-spot" role="presentation" cx={free.x} cy={free.y} r="16" on.click={@spot = free}/>
+        <circle
+          class="free-spot"
+          role="presentation"
+          cx={free.x}
+          cy={free.y}
+          r="16"
+          on.click={@spot = free}
+        />
       }
       <PlacedMark kind={@kind} dye={@dye} spot={@spot} number={turn + 1}/>
     }

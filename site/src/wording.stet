@@ -8,3 +8,9 @@ pub fn wearer_name(coat: ShownCoat, turn: Turn) -> Text { coat.cousins[wearer_at
 pub fn mark_summary(mark: Mark) -> Text {
   "{mark.dye.label} {mark.kind.name} on the {mark.spot.label.lower_ascii()}"
 }
+
+// Gives "Ann", "Ann and Bo", or "Ann, Bo and Cy".
+pub fn listed(names: [Text]) -> Text {
+  if names.size < 2 { return names.join("") }
+  "{names[..names.size - 1].join(", ")} and {names[names.size - 1]}"
+}

@@ -1,0 +1,76 @@
+import test_tabs { css }
+import server/scenarios { becomes_true, kill, start }
+import ./family { outgrown }
+import ./main { play }
+
+with scenarios
+
+test "there are no results while a vote is missing, even for the host" {
+  play(() => {
+    family = outgrown()
+    family.vote_until(4)
+    for voter in 0..3 { family.vote(voter, "Truth 4") }
+    for person in [copy family.gran, copy family.cousins[4]] {
+      expect person.send(Server.results.of_coat(family.coat_id)) fails e
+        and e.message == "The truth only comes out when the vote has ended."
+    }
+  })
+}
+
+// These figures were worked out by hand from the beliefs in family.tests.
+test "the last vote brings up the scores" with test_tabs {
+  play(() => {
+    family = outgrown()
+    ann = family.tab_of(0)
+    family.vote_until(5)
+    expect becomes_true(2s, () => ann.is_visible("Cy and Ed share the coat!"))
+    expect ann.texts(css("tbody td")) == [
+      "1", "Cy", "3", "2", "5",
+      "1", "Ed", "3", "2", "5",
+      "3", "Di", "3", "1", "4",
+      "4", "Ann", "3", "0", "3",
+      "4", "Bo", "2", "1", "3",
+    ]
+  })
+}
+
+test "the history says who wrote and believed each tale, even after a restart" with test_tabs {
+  play(() => {
+    family = outgrown()
+    family.vote_until(5)
+    kill()
+    start([])
+    gran = family.gran.open_tab(family.address())
+    expect gran.texts(css(".chapter strong"))
+      == ["1. Mark 0", "2. Mark 1", "3. Mark 2", "4. Mark 3", "5. Mark 4"]
+    expect gran.texts(css(".tale > *")) == [
+      "The truth, from Ann",
+      "Truth 0",
+      "+1 for Cy, who spotted it.",
+      "Family legend, invented by Cy",
+      "Fib 2",
+      "+2 for Cy, who fooled Bo and Di.",
+      "Family legend, invented by Bo",
+      "Fib 1",
+      "+1 for Bo, who fooled Ed.",
+      "The truth, from Bo",
+      "Truth 1",
+      "+1 for Ann, Di and Ed, who spotted it.",
+      "Family legend, invented by Di",
+      "Fib 3",
+      "+1 for Di, who fooled Cy.",
+      "The truth, from Cy",
+      "Truth 2",
+      "+1 for Ann, Bo, Di and Ed, who spotted it.",
+      "The truth, from Di",
+      "Truth 3",
+      "+1 for Cy and Ed, who spotted it.",
+      "Family legend, invented by Ed",
+      "Fib 4",
+      "+2 for Ed, who fooled Ann and Bo.",
+      "The truth, from Ed",
+      "Truth 4",
+      "+1 for Ann, Bo, Cy and Di, who spotted it.",
+    ]
+  })
+}
