@@ -1,9 +1,32 @@
-// How a coat may change. `State.rules` asks each of these about every coat that a change touches.
-// `was` is none for a coat that's new, and `now` is none for one that's thrown away.
+// How a coat may change. `was` is none for a coat that's new, and `now` is none for one that's
+// thrown away.
+import server/saved_state { Tx }
 import ../share/game { cousin_count }
 import ./coat { Coat }
+import ./state { State }
 
-pub fn is_host_in_charge(was: Coat?, now: Coat?, user_id: Str) -> Bool {
+pub fn keep(before: State, after: State, edit tx: Tx) {
+  State { coats, .. } = after
+
+  is_by_host = coats.all_changes(before.coats, (_, was, now) => {
+    is_host_in_charge(was, now, tx.user_id)
+  })
+
+  kept_host = tx.keeps_rule("only the host arranges a coat", is_by_host)
+  proved require kept_host
+
+  is_fixed =
+    coats.all_changes(before.coats, (_, was, now) => is_lineup_fixed(was, now))
+  kept_lineup = tx.keeps_rule("the order is fixed once the coat is handed over", is_fixed)
+  proved require kept_lineup
+
+  is_forward =
+    coats.all_changes(before.coats, (_, was, now) => goes_forward(was, now))
+  kept_forward = tx.keeps_rule("the coat only goes forward", is_forward)
+  proved require kept_forward
+}
+
+fn is_host_in_charge(was: Coat?, now: Coat?, user_id: Str) -> Bool {
   before = was else return now?.host_id == user_id
   after = now else return before.host_id == user_id
   if after.host_id != before.host_id { return false }
@@ -15,13 +38,13 @@ pub fn is_host_in_charge(was: Coat?, now: Coat?, user_id: Str) -> Bool {
   is_same_or_own_place and (before.phase is :gathering) == (after.phase is :gathering)
 }
 
-pub fn is_lineup_fixed(was: Coat?, now: Coat?) -> Bool {
+fn is_lineup_fixed(was: Coat?, now: Coat?) -> Bool {
   before = was else return true
   before.phase is :gathering
     or (now is some(after) and after.cousins == before.cousins and after.winters == before.winters)
 }
 
-pub fn goes_forward(was: Coat?, now: Coat?) -> Bool {
+fn goes_forward(was: Coat?, now: Coat?) -> Bool {
   after = now else return true
   before = was else return after.phase is :gathering
   match (before.phase, after.phase) {

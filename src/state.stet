@@ -104,7 +104,7 @@ pub State is saved_state.Stored {
   // nothing is saved.
   fn rules(before: State, after: State, edit tx: saved_state.Tx) {
     // A new table won't compile until it's listed here. Give it a rule, or write `name: _`.
-    State { names, coats, marks, tales, votes } = after
+    State { names, coats: _, marks, tales, votes } = after
 
     only_own_name = names.all_changes(before.names, (member_id, _, _) => member_id == tx.user_id)
     tx.guard_rule(
@@ -112,62 +112,14 @@ pub State is saved_state.Stored {
       only_own_name or tx.role >= Role.staff.rank(),
     )
 
-    is_host_in_charge = coats.all_changes(before.coats, (_, was, now) => {
-      coat_rules.is_host_in_charge(was, now, tx.user_id)
-    })
-
-    kept_host = tx.keeps_rule("only the host arranges a coat", is_host_in_charge)
-    proved require kept_host
-
-    is_fixed =
-      coats.all_changes(before.coats, (_, was, now) => coat_rules.is_lineup_fixed(was, now))
-    kept_lineup = tx.keeps_rule("the order is fixed once the coat is handed over", is_fixed)
-    proved require kept_lineup
-
-    goes_forward =
-      coats.all_changes(before.coats, (_, was, now) => coat_rules.goes_forward(was, now))
-    kept_forward = tx.keeps_rule("the coat only goes forward", goes_forward)
-    proved require kept_forward
-
     is_unchanged = marks.all_old_rows(before.marks, _ => false)
       and tales.all_old_rows(before.tales, _ => false)
       and votes.all_old_rows(before.votes, _ => false)
     kept_history = tx.keeps_rule("nothing is changed or taken back", is_unchanged)
     proved require kept_history
 
-    is_by_wearer = tales.all_changes(before.tales, (key, _, now) => {
-      now?.owner == tx.user_id and turn_rules.is_wearers_tale(before, after, key, tx.user_id)
-    })
-
-    kept_wearer = tx.keeps_rule("only the wearer writes, about marks that they may", is_by_wearer)
-    proved require kept_wearer
-
-    is_whole = marks.all_changes(before.marks, (key, _, _) => {
-      turn_rules.is_whole_turn(before, after, key, tx.user_id)
-    })
-
-    kept_turns = tx.keeps_rule("a turn is a mark, its story and one invention", is_whole)
-    proved require kept_turns
-
-    is_own_vote = votes.all_changes(before.votes, (key, _, now) => {
-      now?.owner == tx.user_id and vote_rules.is_cousins_own(before, key, tx.user_id)
-    })
-
-    kept_voters = tx.keeps_rule("only cousins vote, while the vote is open", is_own_vote)
-    proved require kept_voters
-
-    is_anothers_mark =
-      votes.all_changes(before.votes, (key, _, _) => vote_rules.is_on_anothers_mark(key))
-    kept_own_marks = tx.keeps_rule("nobody votes on their own mark", is_anothers_mark)
-    proved require kept_own_marks
-
-    is_anothers_tale = votes.all_changes(before.votes, (key, _, now) => {
-      now is some(stored)
-        and stored.read(private_rows.read_as(stored.owner)) is some(vote)
-        and vote_rules.is_for_anothers_tale(before, key, vote)
-    })
-
-    kept_own_tales = tx.keeps_rule("a vote is for another cousin's tale", is_anothers_tale)
-    proved require kept_own_tales
+    coat_rules.keep(before, after, edit tx)
+    turn_rules.keep(before, after, edit tx)
+    vote_rules.keep(before, after, edit tx)
   }
 }

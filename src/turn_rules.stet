@@ -1,9 +1,28 @@
-// What a turn may write. `State.rules` asks these about every mark and tale that a change adds.
+// What a turn may write.
+import server/saved_state { Tx }
 import ../share/game { wearer_at }
 import ./state { State }
 import ./tale { CousinKey, MarkKey }
 
-pub fn is_whole_turn(before: State, after: State, key: MarkKey, user_id: Str) -> Bool {
+pub fn keep(before: State, after: State, edit tx: Tx) {
+  State { marks, tales, .. } = after
+
+  is_by_wearer = tales.all_changes(before.tales, (key, _, now) => {
+    now?.owner == tx.user_id and is_wearers_tale(before, after, key, tx.user_id)
+  })
+
+  kept_wearer = tx.keeps_rule("only the wearer writes, about marks that they may", is_by_wearer)
+  proved require kept_wearer
+
+  is_whole = marks.all_changes(before.marks, (key, _, _) => {
+    is_whole_turn(before, after, key, tx.user_id)
+  })
+
+  kept_turns = tx.keeps_rule("a turn is a mark, its story and one invention", is_whole)
+  proved require kept_turns
+}
+
+fn is_whole_turn(before: State, after: State, key: MarkKey, user_id: Str) -> Bool {
   (coat_id, turn) = key
   coat = before.coats.get(coat_id) else return false
   tales_due = if before.owes_invention(coat_id, turn) { 2 } else { 1 }
@@ -14,7 +33,7 @@ pub fn is_whole_turn(before: State, after: State, key: MarkKey, user_id: Str) ->
     and after.coats.get(coat_id)?.phase != coat.phase
 }
 
-pub fn is_wearers_tale(before: State, after: State, key: CousinKey, user_id: Str) -> Bool {
+fn is_wearers_tale(before: State, after: State, key: CousinKey, user_id: Str) -> Bool {
   (coat_id, about, seat) = key
   coat = before.coats.get(coat_id) else return false
   :wearing(turn) = coat.phase else return false
