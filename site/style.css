@@ -57,6 +57,7 @@ fieldset[name=code] { display: contents }
 .relay li { display: flex; align-items: center; gap: .5rem; min-width: 0; margin: 0; padding: .3rem .8rem .3rem .3rem; border-radius: 2rem; background: var(--background) }
 .relay b { overflow: hidden; text-overflow: ellipsis; white-space: nowrap }
 .relay [aria-current] { background: var(--primary); color: var(--primary-foreground) }
+.straggler { padding: .6rem 1rem; border: 2px dashed var(--thread); border-radius: var(--radius); background: var(--card) }
 
 /* Marks and their tales */
 .mark-title { display: flex; align-items: center; gap: .75rem; font-weight: normal }

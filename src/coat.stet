@@ -32,6 +32,10 @@ pub fn Coat.is_past(self, turn: Turn) -> Bool {
   }
 }
 
+pub fn Coat.is_overdue(self, now: Moment) -> Bool {
+  @phase is :wearing(_) | :voting and now - @phase_began >= 1h
+}
+
 pub fn Coat.without(self, cousin_id: Str) -> Coat {
   Coat { ..self, cousins: @cousins.filter(id => id != cousin_id) }
 }

@@ -8,22 +8,26 @@ import ./state { State }
 pub fn keep(before: State, after: State, edit tx: Tx) {
   State { coats, .. } = after
 
-  is_by_host = coats.all_changes(before.coats, (_, was, now) => {
-    is_host_in_charge(was, now, tx.user_id)
-  })
+  is_by_host =
+    coats.all_changes(before.coats, (_, was, now) => { is_host_in_charge(was, now, tx.user_id) })
 
   kept_host = tx.keeps_rule("only the host arranges a coat", is_by_host)
   proved require kept_host
 
-  is_fixed =
-    coats.all_changes(before.coats, (_, was, now) => is_lineup_fixed(was, now))
+  is_fixed = coats.all_changes(before.coats, (_, was, now) => is_lineup_fixed(was, now))
   kept_lineup = tx.keeps_rule("the order is fixed once the coat is handed over", is_fixed)
   proved require kept_lineup
 
-  is_forward =
-    coats.all_changes(before.coats, (_, was, now) => goes_forward(was, now))
+  is_forward = coats.all_changes(before.coats, (_, was, now) => goes_forward(was, now))
   kept_forward = tx.keeps_rule("the coat only goes forward", is_forward)
   proved require kept_forward
+
+  is_patient = coats.all_changes(before.coats, (coat_id, _, _) => {
+    leaves_nobody_behind(before, after, coat_id, tx.user_id, tx.now)
+  })
+
+  kept_patience = tx.keeps_rule("only the host goes on without someone, after an hour", is_patient)
+  proved require kept_patience
 }
 
 fn is_host_in_charge(was: Coat?, now: Coat?, user_id: Str) -> Bool {
@@ -55,4 +59,27 @@ fn goes_forward(was: Coat?, now: Coat?) -> Bool {
     (:voting, :revealed) => true
     else => before.phase == after.phase
   }
+}
+
+fn leaves_nobody_behind(
+  before: State,
+  after: State,
+  coat_id: Str,
+  user_id: Str,
+  time: Moment,
+) -> Bool {
+  was = before.coats.get(coat_id) else return true
+  now = after.coats.get(coat_id) else return true
+
+  // The hour would mean nothing if a change could set the clock back.
+  if now.phase == was.phase { return now.phase_began == was.phase_began }
+  if now.phase_began != time { return false }
+
+  is_finished = match was.phase {
+    :wearing(turn) => after.marks.has((coat_id, turn))
+    :voting => after.has_every_vote(coat_id)
+    :gathering | :revealed => true
+  }
+
+  is_finished or (was.host_id == user_id and time - was.phase_began >= 1h)
 }

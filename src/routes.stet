@@ -10,6 +10,7 @@ import ./people
 import ./reset
 import ./results
 import ./state { database }
+import ./stragglers
 import ./turns
 import ./voting
 
@@ -29,6 +30,7 @@ pub fn add(edit router: backend.Router) {
   people.add_routes(edit router)
   reset.add_routes(edit router)
   results.add_routes(edit router)
+  stragglers.add_routes(edit router)
   turns.add_routes(edit router)
   voting.add_routes(edit router)
   backend.add_sign_out(edit router, database)

@@ -16,6 +16,11 @@ fn duffel(phase: Phase, cousins: Cousins = ["ann", "bo", "cy", "di", "ed"]) -> C
   }
 }
 
+// The coat as it is when it has just reached this phase.
+fn moved_to(phase: Phase, waited: Duration = 2h) -> Coat {
+  Coat { ..duffel(phase), phase_began: Moment.epoch() + waited }
+}
+
 fn holding(coat: Coat) -> State {
   var db = State {}
   db.coats.put("duffel", coat)
@@ -85,6 +90,18 @@ test "the coat only goes forward, a step at a time" {
   }
 }
 
+test "only the host goes on without someone, after an hour" {
+  rule = "only the host goes on without someone, after an hour"
+  (from, to) = each((Phase.wearing(1), Phase.wearing(2)), (Phase.voting, Phase.revealed))
+  before = marked(from)
+  expect broken_rule(before, "gran", db => db.coats.put("duffel", moved_to(to))) is none
+  expect broken_rule(before, "cy", db => db.coats.put("duffel", moved_to(to))) == rule
+  hasty = moved_to(to, waited: 59m)
+  expect broken_rule(before, "gran", waited: 59m, db => db.coats.put("duffel", hasty)) == rule
+  backdated = moved_to(each(from, to), waited: 1m)
+  expect broken_rule(before, "gran", db => db.coats.put("duffel", backdated)) == rule
+}
+
 // ## Turns
 
 const stain = Mark { kind: :stain, dye: :ink, spot: :hood, description: "A stain" }
@@ -102,11 +119,11 @@ fn marked(phase: Phase) -> State {
 }
 
 // Takes Bo's turn, with a tale for each of these marks and seats.
-fn broken_by_turn(user_id: Str, told: [(Turn, Seat)], next: Turn = 2) -> Text? {
+fn broken_by_turn(user_id: Str, told: [(Turn, Seat)], passes_on: Bool = true) -> Text? {
   broken_rule(marked(:wearing(1)), user_id, db => {
     db.marks.put(("duffel", 1), Mark { ..stain, spot: :left_cuff })
     for (about, seat) in told { tell(edit db, about, seat, user_id) }
-    db.coats.put("duffel", duffel(:wearing(next)))
+    if passes_on { db.coats.put("duffel", moved_to(:wearing(2))) }
   })
 }
 
@@ -129,7 +146,7 @@ test "a turn is a mark, its story and one invention" {
   rule = "a turn is a mark, its story and one invention"
   expect broken_by_turn("bo", [(0, 1)]) == rule
   expect broken_by_turn("bo", [(1, 1)]) == rule
-  expect broken_by_turn("bo", [(0, 1), (1, 1)], next: 1) == rule
+  expect broken_by_turn("bo", [(0, 1), (1, 1)], passes_on: false) == rule
 }
 
 // ## Votes

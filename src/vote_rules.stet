@@ -15,8 +15,7 @@ pub fn keep(before: State, after: State, edit tx: Tx) {
   kept_voters = tx.keeps_rule("only cousins vote, while the vote is open", is_own_vote)
   proved require kept_voters
 
-  is_anothers_mark =
-    votes.all_changes(before.votes, (key, _, _) => is_on_anothers_mark(key))
+  is_anothers_mark = votes.all_changes(before.votes, (key, _, _) => is_on_anothers_mark(key))
   kept_own_marks = tx.keeps_rule("nobody votes on their own mark", is_anothers_mark)
   proved require kept_own_marks
 

@@ -36,8 +36,12 @@ pub view BallotBox(coat: ShownCoat) {
           <BallotForm key={ballot.about} coat={coat} ballot={ballot} on.vote={@chosen = none}/>
         </tabs.Panel>
       </section>
+      <Turnout coat={coat}/>
+    } else {
+      <p class="empty">
+        "Nobody left a mark, so all that's left is for {coat.host} to close the vote."
+      </p>
     }
-    <Turnout coat={coat}/>
   </Stage>
 }
 

@@ -8,6 +8,7 @@ import ./layout { GameLayout }
 import ./relay { Relay, Waiting }
 import ./reveal_screen { Reveal }
 import ./stage { Stage }
+import ./straggler_notice { StragglerNotice }
 import ./turn_form { TurnForm }
 
 view CoatScreen(id: Text) at "/coats/{id}" in GameLayout {
@@ -21,6 +22,7 @@ view CoatScreen(id: Text) at "/coats/{id}" in GameLayout {
       <p>"Hosted by {@coat.host} · {@coat.winters.with_noun("winter", "winters")}"</p>
     </hgroup>
   </header>
+  if @coat.is_host and @coat.phase is :wearing(_) | :voting { <StragglerNotice coat={@coat}/> }
   match @coat.phase {
     :gathering => <Stage coat={@coat}><Gathering coat={@coat}/></Stage>
     :wearing(turn) => {

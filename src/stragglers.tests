@@ -1,0 +1,87 @@
+import test_tabs { css }
+import server/scenarios { becomes_true, wait }
+import ./family { Family, gathered, handed_over, outgrown }
+import ./main { play }
+
+with scenarios
+
+fn go_on_from(family: Family, phase: Phase) {
+  family.gran.send(Server.stragglers.go_on(family.coat_id, Seen.of(phase)))
+}
+
+test "only the host skips a turn, and only once that turn is an hour old" {
+  play(() => {
+    family = gathered()
+    too_soon = "Nobody has kept you waiting for an hour yet."
+    wait(2h)
+    expect go_on_from(family, :gathering) fails e and e.message == too_soon
+    family.hand_over()
+    wait(59m)
+    expect go_on_from(family, :wearing(0)) fails e and e.message == too_soon
+    wait(1m)
+    skipping = Server.stragglers.go_on(family.coat_id, Seen.of(Phase.wearing(0)))
+    expect family.cousins[1].send(skipping) fails e and e.message == "Only the host can do that."
+    family.gran.send(skipping)
+
+    expect go_on_from(family, :wearing(1)) fails e and e.message == too_soon
+    expect family.wear(0) fails e and e.message == "That turn is over. The coat has moved on."
+    expect family.wear(1, about: 0) fails e and e.kind is :invalid
+    family.wear(1)
+  })
+}
+
+test "a skip from an old screen doesn't cost the next cousin their turn" {
+  play(() => {
+    family = handed_over()
+    family.wear(0)
+    wait(2h)
+    expect go_on_from(family, :wearing(0)) fails e and e.message.starts_with("There's no need.")
+  })
+}
+
+test "the host skips Ed, and the vote ends without his mark" with test_tabs {
+  play(() => {
+    family = handed_over()
+    family.wear_until(4)
+    wait(59m)
+    gran = family.gran.open_tab(family.address())
+    expect not gran.is_visible("Skip Ed's turn")
+    wait(70s)
+    gran.click("Skip Ed's turn")
+    gran.click("Go on")
+    expect gran.texts(css(".turnout .badge"))
+      == ["3 to go", "3 to go", "3 to go", "3 to go", "4 to go"]
+    family.vote_until(3)
+    for voter in [0, 1, 2, 4] { family.vote(voter, "Truth 3") }
+    expect becomes_true(5s, () => gran.is_visible("Cy keeps the coat!"))
+  })
+}
+
+test "when the host closes the vote, the votes that are in still count" with test_tabs {
+  play(() => {
+    family = outgrown()
+    family.vote(4, "Fib 1")
+    wait(1h)
+    gran = family.gran.open_tab(family.address())
+    gran.click("Close the vote")
+    gran.click("Go on")
+    expect gran.is_visible("Bo keeps the coat!") and gran.is_visible("A tall tale, invented by Cy")
+    expect gran.texts(css("td.points")) == ["1", "0", "0", "0", "0"]
+  })
+}
+
+test "a coat that nobody wore can still be finished" with test_tabs {
+  play(() => {
+    family = handed_over()
+    for turn in 0..5 {
+      wait(1h)
+      go_on_from(family, :wearing(turn))
+    }
+
+    wait(1h)
+    ann = family.tab_of(0)
+    expect ann.is_visible("Nobody left a mark, so all that's left is for Gran to close the vote.")
+    go_on_from(family, :voting)
+    expect becomes_true(5s, () => ann.is_visible("Nobody scored"))
+  })
+}
