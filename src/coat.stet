@@ -18,6 +18,9 @@ pub data Coat {
   phase_began: Moment,
 } where cousins.size == cousin_count or (cousins.size < cousin_count and phase is :gathering)
 
+// The cousins and the host, each once.
+pub fn Coat.people(self) -> List<Text> { [@host_id] + @cousins.filter(id => id != @host_id) }
+
 pub fn Coat.includes(self, person_id: Str) -> Bool {
   @host_id == person_id or @cousins.has(person_id)
 }

@@ -5,6 +5,7 @@ import ../share/game { cousin_count }
 import ./access
 import ./coat { Coat, Cousins }
 import ./invitations
+import ./progress
 import ./state { State }
 
 export mutation set_order(user: User, edit db: State, coat_id: Text, order: Cousins) {
@@ -46,7 +47,7 @@ export mutation hand_over(
   coat = access.coat_to_arrange(db, user, coat_id)
   if coat.cousins.size < cousin_count { fail calls.invalid("The coat needs five cousins first.") }
   order.check_unchanged(coat.cousins, "The order has just changed. Check it, and try again.")
-  db.coats.put(coat_id, coat.moved_on(tx.now))
+  progress.move_on(edit db, edit tx, coat_id, coat)
 }
 
 export mutation throw_away(user: User, edit db: State, coat_id: Text) {

@@ -7,6 +7,7 @@ import ./coats
 import ./invitations
 import ./lineup
 import ./people
+import ./progress
 import ./reset
 import ./results
 import ./state { database }
@@ -36,6 +37,7 @@ pub fn add(edit router: backend.Router) {
   backend.add_sign_out(edit router, database)
   router.background(() => account_mail.send_codes(database))
   router.background(() => account_mail.send_links(database))
+  router.background(() => progress.send_notices())
 }
 
 // Says who sent each request.

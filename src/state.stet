@@ -22,10 +22,7 @@ pub data CoatIndexes { person: store.Index<Text>, invitation: store.Index<Text> 
 pub CoatIndexes is store.Indexes<Text, Coat> {
   fn add_keys(edit self, _id: Text, coat: Coat) {
     @invitation.add_unique(coat.invitation)
-    @person.add(coat.host_id)
-    for cousin_id in coat.cousins {
-      if cousin_id != coat.host_id { @person.add(cousin_id) }
-    }
+    for person_id in coat.people() { @person.add(person_id) }
   }
 }
 

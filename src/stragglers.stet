@@ -3,6 +3,7 @@ import calls { Seen }
 import server/backend { Now, Tx, User }
 import ../share/game { Phase }
 import ./access
+import ./progress
 import ./state { State }
 
 export query is_overdue(user: User, db: State, now: Now, coat_id: Text) -> Bool {
@@ -16,5 +17,5 @@ export mutation go_on(user: User, edit db: State, edit tx: Tx, coat_id: Text, ph
     fail calls.invalid("Nobody has kept you waiting for an hour yet.")
   }
 
-  db.coats.put(coat_id, coat.moved_on(tx.now))
+  progress.move_on(edit db, edit tx, coat_id, coat)
 }

@@ -6,6 +6,7 @@ import server/private_rows { Private }
 import ../share/game { Turn, wearer_at }
 import ../share/marks { Mark, TaleText }
 import ./access
+import ./progress
 import ./state { State }
 import ./tale { Tale }
 
@@ -49,7 +50,7 @@ TakenTurn is backend.Change {
     truth = Tale { ticket: @story_ticket, text: story }
     db.tales.insert((@coat_id, turn, seat), Private(user.id, truth))
     db.marks.insert((@coat_id, turn), mark)
-    db.coats.put(@coat_id, coat.moved_on(tx.now))
+    progress.move_on(edit db, edit tx, @coat_id, coat)
   }
 }
 

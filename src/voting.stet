@@ -4,6 +4,7 @@ import server/backend { Tx, User }
 import server/private_rows { Private }
 import ../share/game { Seat, Turn, seats, wearer_at }
 import ./access
+import ./progress
 import ./state { State }
 import ./tale { Vote }
 
@@ -63,7 +64,7 @@ export mutation cast(
   if teller == voter { fail calls.forbidden("You can't pick your own tale.") }
 
   db.votes.insert((coat_id, about, voter), Private(user.id, Vote { teller }))
-  if db.has_every_vote(coat_id) { db.coats.put(coat_id, coat.moved_on(tx.now)) }
+  if db.has_every_vote(coat_id) { progress.move_on(edit db, edit tx, coat_id, coat) }
 }
 
 fn teller_of(db: State, user: User, coat_id: Str, about: Turn, ticket: Str) -> Seat? {

@@ -1,0 +1,75 @@
+// Moving a coat on, and emailing those who then have something to do or to see.
+import error
+import json { Json }
+import smtp
+import server/backend { Tx }
+import server/jobs
+import server/mail
+import ../share/game { wearer_at }
+import ./coat { Coat }
+import ./mail_settings
+import ./state { database, State }
+
+// Every step that a coat takes goes through here, so that none goes unannounced.
+pub fn move_on(edit db: State, edit tx: Tx, coat_id: Str, coat: Coat) {
+  moved = coat.moved_on(tx.now)
+  db.coats.put(coat_id, moved)
+
+  (news, audience) = news_of(moved)
+  for person_id in audience {
+    if person_id == tx.user_id { continue }
+    Notices {}.add(edit tx, person_id, Notice { person_id, coat_id, coat_name: coat.name, news })
+  }
+}
+
+table News  | subject: Str                   | advice: Str {
+  your_turn | "It's your turn with the coat" | "It has been handed down to you. Leave your mark:"
+  vote_open | "The coat is outgrown"         | "The tales are shuffled, and the vote is open:"
+  revealed  | "The truth is out"             | "See what really happened, and who keeps the coat:"
+}
+
+News is Json { is_saved = true }
+
+fn news_of(coat: Coat) -> (News, List<Text>) {
+  match coat.phase {
+    :wearing(turn) => (:your_turn, [coat.cousins[wearer_at(turn)]])
+    :voting => (:vote_open, coat.people())
+    :revealed => (:revealed, coat.people())
+    :gathering => panic("a coat never moves on to gathering")
+  }
+}
+
+data Notice { person_id: Text, coat_id: Text, coat_name: Text, news: News }
+
+Notice is Json { is_saved = true }
+
+data Notices {}
+
+Notices is jobs.Queue {
+  name = "notices"
+  Value = Notice
+}
+
+// Sends the emails until the server stops.
+pub fn send_notices() {
+  Notices {}.run_calls(database, :one_peer, job => send(job.value))
+}
+
+// If this fails, it's called again later.
+fn send(notice: Notice) {
+  member = database.members().get(notice.person_id) else return
+  if member.disabled { return }
+  address = smtp.Address.parse_international(member.name)
+    else fail jobs.give_up(error.other("that isn't an email address"))
+
+  mailer = mail_settings.mailer()
+  link: Href = "{mail_settings.site_url()}/coats/{notice.coat_id}"
+  message = smtp.Mail {
+    sender: smtp.Mailbox { name: "The Cousins' Coat", address: mailer.sender },
+    to: [smtp.Mailbox { name: "", address }],
+    subject: notice.news.subject,
+    text: "{notice.coat_name}\n\n{notice.news.advice}\n{link}\n",
+  }
+
+  with mail.Transport = mailer.relay { jobs.require_sent(mail.try_send("", message)) }
+}

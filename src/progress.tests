@@ -1,0 +1,42 @@
+import server/scenarios { checkpoint, wait }
+import ./family { gathered, handed_over, names, outgrown }
+import ./main { play }
+
+with scenarios
+
+// Returns a name for each email that `step` causes, all of which have to have `words` in them.
+fn mailed_by(words: Str, step: fn()) -> List<Text> {
+  wait(1m)
+  since = checkpoint()
+  step()
+  wait(1m)
+  expect since.outgoing_calls("MAIL").all(call => call.body.contains(words))
+  (names + ["Gran"]).flat_map(name => {
+    since.outgoing_calls("MAIL {name}@example.com").map(_ => copy name)
+  })
+}
+
+test "only the next wearer is emailed, with a link to the coat" {
+  play(() => {
+    family = gathered()
+    expect mailed_by("https://app.example{family.address()}", () => family.hand_over()) == ["Ann"]
+    expect mailed_by("handed down to you", () => family.wear(0)) == ["Bo"]
+  })
+}
+
+test "everyone else is emailed when the vote opens" {
+  play(() => {
+    family = handed_over()
+    family.wear_until(4)
+    expect mailed_by("the vote is open", () => family.wear(4, about: 0))
+      == ["Ann", "Bo", "Cy", "Di", "Gran"]
+  })
+}
+
+test "everyone but the last voter is emailed when the vote ends" {
+  play(() => {
+    family = outgrown()
+    expect mailed_by("what really happened", () => family.vote_until(5))
+      == ["Ann", "Bo", "Cy", "Ed", "Gran"]
+  })
+}
