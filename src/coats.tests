@@ -1,6 +1,7 @@
 import test_tabs { css }
-import server/scenarios { anonymous }
+import server/scenarios { TestClient, anonymous }
 import ./account { joined }
+import ./family { gathered }
 import ./main { play }
 
 test "a host starts a coat, which only they have" with scenarios, test_tabs {
@@ -26,5 +27,37 @@ test "a host starts a coat, which only they have" with scenarios, test_tabs {
     expect ann.send(Server.coats.mine()).map(it => (it.cloth, it.winters)) == [(:moss, 2)]
     expect bo.send(Server.coats.mine()).is_empty()
     expect anonymous().send(Server.coats.mine()) fails e and e.kind is :signed_out
+  })
+}
+
+fn badges_of(person: TestClient) -> List<Text> {
+  tab = person.open_tab("/")
+  badges = tab.texts(css(".rack .badge"))
+  tab.close()
+  badges
+}
+
+test "the rack says where each coat is, and puts first any that waits for you"
+    with scenarios, test_tabs {
+  play(() => {
+    family = gathered()
+    (ann, ed) = (family.cousins[0], family.cousins[4])
+    _ = ann.send(Server.coats.start(NewCoat {
+      name: "Parka",
+      cloth: :moss,
+      winters: 1,
+      is_host_wearing: true,
+    }))
+
+    expect badges_of(ann) == ["1 of 5 cousins", "5 of 5 cousins"]
+    expect badges_of(family.gran) == ["Ready to start"]
+    family.hand_over()
+    expect badges_of(ann) == ["Your turn", "1 of 5 cousins"] and badges_of(ed) == ["With Ann"]
+    family.wear_until(5)
+    family.vote_until(4)
+    expect badges_of(ann) == ["Your vote", "1 of 5 cousins"]
+      and badges_of(ed) == ["Waiting for votes"]
+    for voter in 0..4 { family.vote(voter, "Truth 4") }
+    expect badges_of(ed) == ["The truth is out"]
   })
 }

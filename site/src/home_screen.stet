@@ -1,22 +1,28 @@
 // The first screen, which has the coats that someone hosts or wears.
+import ../../share/game { cousin_count, wearer_at }
 import ../../src/coats { ShownCoat }
 import ./coat_picture { CoatPicture }
 import ./layout { GameLayout }
+import ./mark_picture { PlacedMark }
 import ./new_coat { NewCoatDialog }
 import ./welcome { HowToPlay }
+import ./wording
 
 view HomeScreen() at "/" in GameLayout {
   live my_coats = await Server.coats.mine()
   var is_starting = false
 
   <header>
-    <h1>"Your coats"</h1>
+    <hgroup>
+      <h1>"Your coats"</h1>
+      <p>"Start one and invite your cousins, or follow a link that they've sent you."</p>
+    </hgroup>
     <button class="primary" on.click={@is_starting = true}>"Start a coat"</button>
   </header>
   if @is_starting { <NewCoatDialog on.close={@is_starting = false}/> }
   if @my_coats.is_empty() { <p class="empty">"Nothing is hanging here yet."</p> }
   <ul class="rack">
-    for coat in @my_coats { <CoatCard coat={coat}/> }
+    for coat in @my_coats.sorted_by(it => my_move(it) is none) { <CoatCard coat={coat}/> }
   </ul>
   <HowToPlay/>
 }
@@ -24,11 +30,37 @@ view HomeScreen() at "/" in GameLayout {
 view CoatCard(coat: ShownCoat) {
   <li>
     <a class="card" href="/coats/{coat.id}">
-      <CoatPicture cloth={coat.cloth}/>
+      <CoatPicture cloth={coat.cloth}>
+        for worn in coat.marks { <PlacedMark kind={worn.mark.kind} dye={worn.mark.dye} spot={worn.mark.spot}/> }
+      </CoatPicture>
       <div class="stack">
         <h2>{coat.name}</h2>
         <small class="muted">"Hosted by {coat.host}"</small>
+        if my_move(coat) is some(move) {
+          <span class="badge primary">{move}</span>
+        } else {
+          <span class="badge">{status(coat)}</span>
+        }
       </div>
     </a>
   </li>
+}
+
+// What the coat is waiting for this person to do, if anything.
+fn my_move(coat: ShownCoat) -> Text? {
+  match coat.phase {
+    :gathering if coat.is_host and coat.cousins.size == cousin_count => "Ready to start"
+    :wearing(turn) if coat.my_seat == wearer_at(turn) => "Your turn"
+    :voting if coat.my_seat is some(seat) and coat.cousins[seat].votes_left > 0 => "Your vote"
+    else => none
+  }
+}
+
+fn status(coat: ShownCoat) -> Text {
+  match coat.phase {
+    :gathering => "{coat.cousins.size} of {cousin_count} cousins"
+    :wearing(turn) => "With {wording.wearer_name(coat, turn)}"
+    :voting => "Waiting for votes"
+    :revealed => "The truth is out"
+  }
 }
