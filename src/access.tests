@@ -1,9 +1,19 @@
+import calls { Seen }
 import server/access_test { Customer }
-import server/scenarios { anonymous }
+import server/scenarios { TestClient, anonymous }
 import server/two_worlds
+import ../share/game { Phase }
 import ./account { joined, signed_in }
+import ./coats { NewCoat }
+import ./family { Family, handed_over, outgrown, wearing }
+import ./invitations
+import ./lineup
 import ./main { play }
 import ./people { invited }
+import ./results
+import ./stragglers
+import ./turns { Telling, Wearing }
+import ./voting
 
 // This fails if a user can see or change what's another's, or use what's only for staff. It finds
 // each export by itself.
@@ -17,8 +27,7 @@ test "each route keeps users apart" with scenarios {
 }
 
 // The test above lets a `:shared` route send anything. This one plays a scene twice, changing only
-// a secret, and fails if any route then sends an outsider something different. Copy it for each
-// thing that your app hides, such as a private title or a bid.
+// a secret, and fails if any route then sends an outsider something different.
 test "only staff can tell what a member's email address is" with scenarios {
   set_time_limit(5m)
   two_worlds.run(play, worlds => {
@@ -30,6 +39,85 @@ test "only staff can tell what a member's email address is" with scenarios {
       () => admin.post_call(Server.people.invite("Ann", "amy@example.com", :member)),
     )
   })
+}
+
+test "nobody else can tell what a cousin wrote, or which mark they explained" with scenarios {
+  set_time_limit(5m)
+  two_worlds.run(play, worlds => {
+    family = handed_over()
+    family.wear_until(2)
+    cy = family.cousins[2]
+    other = Wearing {
+      ..wearing(2, 0),
+      invention: Telling { about: 1, text: "A goat" },
+      story: "A fence",
+    }
+
+    _ = worlds.secretly_either(
+      owner: cy,
+      outsiders: [family.gran, family.cousins[0], family.cousins[3], signed_in("admin")],
+      () => cy.post_call(Server.turns.wear(family.coat_id, wearing(2, 0))),
+      () => cy.post_call(Server.turns.wear(family.coat_id, other)),
+    )
+    family.wear(3, about: 0)
+  })
+}
+
+test "while the vote is open, nobody else can tell what a cousin picked" with scenarios {
+  set_time_limit(5m)
+  two_worlds.run(play, worlds => {
+    family = outgrown()
+    (di, right, wrong) = (family.cousins[3], family.vote_for("Truth 0"), family.vote_for("Fib 1"))
+    _ = worlds.secretly_either(
+      owner: di,
+      outsiders: [family.gran, family.cousins[1]],
+      () => di.post_call(right),
+      () => di.post_call(wrong),
+    )
+    family.vote(1, "Fib 2")
+  })
+}
+
+test "a stranger, even an admin, gets nowhere with a finished coat's id" with scenarios {
+  play(() => {
+    family = outgrown()
+    family.vote_until(5)
+    id = family.coat_id
+    for stranger in [joined("Mal"), signed_in("admin")] {
+      replies = [
+        stranger.post_call(Server.coats.one(id)),
+        stranger.post_call(Server.turns.my_tales(id)),
+        stranger.post_call(Server.turns.wear(id, wearing(0, none))),
+        stranger.post_call(Server.voting.ballots(id)),
+        stranger.post_call(family.vote_for("Truth 0")),
+        stranger.post_call(Server.results.of_coat(id)),
+        stranger.post_call(Server.stragglers.is_overdue(id)),
+        stranger.post_call(Server.stragglers.go_on(id, Seen.of(Phase.revealed))),
+      ]
+      expect replies.all(reply => reply.status() == 404 and reply.contains("isn't one of yours"))
+    }
+  })
+}
+
+// Takes a coat through a whole game, so that the access test has a working call to each export.
+// Returns the five cousins.
+fn play_a_game(host: TestClient, name: Str) -> List<TestClient> {
+  wanted = NewCoat { name: "{name}'s coat", cloth: :moss, winters: 1, is_host_wearing: true }
+  coat_id = host.send(Server.coats.start(wanted))
+  others = ["bo", "cy", "di", "ed"].map(it => joined("{it}-{name}"))
+  family = Family { coat_id, gran: host, cousins: [copy host] + others }
+  for cousin in others {
+    _ = cousin.send(Server.invitations.accept(family.coat().invitation))
+  }
+
+  host.send(Server.lineup.set_order(coat_id, family.cousin_ids()))
+  family.hand_over()
+  host.send(Server.turns.wear(coat_id, Wearing { ..wearing(0, none), story: "{name}'s story" }))
+  for turn in 1..5 { family.wear(turn, about: 0) }
+  family.vote(0, "Truth 1")
+  scenarios.move_clock(1h)
+  host.send(Server.stragglers.go_on(coat_id, Seen.of(Phase.voting)))
+  family.cousins
 }
 
 // List what a lower role may use after `except`, so that a route that's added later is refused too.
@@ -45,8 +133,9 @@ fn set_up_users(name: Str) -> Customer {
   expect signed_out.post("/_calls/sign_out", "").status() == 204
   ((clerk, _), (leaver, leaver_id)) =
     (invited("clerk-{name}", :staff), invited("left-{name}", :staff))
+  admin.send(Server.people.invite("new-{name}", "new-{name}@example.com", :member))
   Customer {
-    people: [user],
+    people: play_a_game(user, name),
     staff: [copy admin, copy clerk],  // They may see every user's data.
     staff_only: ["/_calls/people/*"],
     refused: [(signed_out, "/_calls/account/my_name"), (clerk, only_for_admins)],
