@@ -16,7 +16,8 @@ h2, h3 { font-family: var(--font-heading) }
 h1 { font-size: 2.1rem }
 h2 { font-size: 1.4rem }
 h3 { font-size: 1.15rem }
-.brand { font-family: var(--font-heading); font-size: 1.15rem }
+.brand { font-family: var(--font-heading); font-size: 1.15rem; white-space: nowrap }
+.shell > header > .row { flex-wrap: nowrap; gap: 0 }
 .lead { font: 1.25rem/1.45 var(--font-heading); color: var(--muted-foreground) }
 
 /* Signing in */
@@ -30,7 +31,7 @@ h3 { font-size: 1.15rem }
 .sign-in-again::backdrop { background: var(--background) }
 fieldset[name=code] { display: contents }
 
-.how-to-play { display: grid; grid-template-columns: repeat(auto-fit, minmax(14rem, 1fr)); gap: 1.5rem 2.5rem; padding: 1.5rem 0 0; border-top: 2px dashed var(--thread); list-style: none; color: var(--muted-foreground) }
+.how-to-play { display: grid; grid-template-columns: repeat(auto-fit, minmax(14rem, 1fr)); gap: 1.5rem 2.5rem; margin-top: 2rem; padding: 1.5rem 0 0; border-top: 2px dashed var(--thread); list-style: none; color: var(--muted-foreground) }
 .how-to-play h3 { margin-bottom: .25rem; color: var(--foreground) }
 .how-to-play h3::before { content: counter(list-item) ". "; color: var(--primary-text) }
 
@@ -66,6 +67,11 @@ fieldset[name=code] { display: contents }
 .tale p, .tale q, textarea { font: 1.1rem/1.45 var(--font-heading) }
 .tale p, .tale q { white-space: pre-line }
 
+/* The vote */
+[role=tablist] { flex-wrap: wrap; row-gap: 0 }
+[role=tab] { justify-content: center; min-width: 2.25rem }
+.turnout .badge { align-self: center }
+
 /* The reveal */
 .scoreboard h2 { display: flex; align-items: center; gap: .6rem; font-size: 1.7rem; color: var(--primary-text) }
 .scoreboard .points { font-weight: 700 }
@@ -98,7 +104,8 @@ fieldset[name=code] { display: contents }
   h1 { font-size: 1.7rem }
   .welcome, .stage { grid-template-columns: minmax(0, 1fr); gap: 1.5rem }
   .stage > aside { position: static }
-  .relay li:not([aria-current]) { flex: none; padding: .3rem }
+  .scoreboard :is(th, td) { min-width: 0; padding-inline: .25rem }
+  .relay li:not([aria-current]) { flex: none; padding: .1rem; zoom: .8 }
   .relay li:not([aria-current]) b { position: absolute; width: 1px; clip-path: inset(50%) }
   .welcome > svg, .stage > aside > svg { max-width: 18rem; margin-inline: auto }
 }

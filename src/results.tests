@@ -1,7 +1,9 @@
 import test_tabs { css }
 import server/scenarios { becomes_true, kill, start }
-import ./family { outgrown }
+import ./family { handed_over, outgrown, wearing }
 import ./main { play }
+import ./turns { Telling, Wearing }
+import ./voting
 
 with scenarios
 
@@ -24,6 +26,7 @@ test "the last vote brings up the scores" with test_tabs {
     ann = family.tab_of(0)
     family.vote_until(5)
     expect becomes_true(2s, () => ann.is_visible("Cy and Ed share the coat!"))
+    expect not ann.screen().contains("closed the vote early")
     expect ann.texts(css("tbody td")) == [
       "1", "Cy", "3", "2", "5",
       "1", "Ed", "3", "2", "5",
@@ -72,5 +75,34 @@ test "the history says who wrote and believed each tale, even after a restart" w
       "Truth 4",
       "+1 for Ann, Bo, Cy and Di, who spotted it.",
     ]
+  })
+}
+
+test "the longest game, with the longest tales, adds up and fits a phone" with test_tabs {
+  set_time_limit(3m)
+  play(() => {
+    family = handed_over(winters: 3)
+    family.wear(0)
+    for turn in 1..15 {
+      invention = Telling { about: turn - 1, text: "W".repeat(600) }
+      wordy = Wearing { ..wearing(turn, none), invention }
+      family.cousins[turn % 5].send(Server.turns.wear(family.coat_id, wordy))
+    }
+
+    // Ann falls for every invention that she can, and the others always find the truth.
+    for voter, cousin in family.cousins {
+      for ballot in cousin.send(Server.voting.ballots(family.coat_id)).filter(it => it.is_open) {
+        by_length = ballot.choices.filter(it => not it.is_mine).sorted_by(it => it.text.size)
+        choice = by_length[if voter == 0 { by_length.size - 1 } else { 0 }]
+        cousin.send(Server.voting.cast(family.coat_id, ballot.about, choice.ticket))
+      }
+    }
+
+    ann = family.tab_of(0)
+    expect ann.is_visible("Cy, Di and Ed share the coat!")
+    expect ann.texts(css("td.points")) == ["15", "15", "15", "12", "3"]
+    ann.resize(375, 800)
+    expect not ann.overflows_horizontally(css("html"))
+    expect ann.bounding_boxes(css("td.points")).all(box => box.x + box.width <= 350.0)
   })
 }

@@ -67,6 +67,7 @@ test "when the host closes the vote, the votes that are in still count" with tes
     gran.click("Go on")
     expect gran.is_visible("Bo keeps the coat!") and gran.is_visible("A tall tale, invented by Cy")
     expect gran.texts(css("td.points")) == ["1", "0", "0", "0", "0"]
+    expect gran.is_visible("Gran closed the vote early, with 19 votes missing.")
   })
 }
 

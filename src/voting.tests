@@ -86,6 +86,10 @@ test "a cousin is taken through each mark but their own" with test_tabs {
     expect bo.texts(css(".tale q")).sorted() == ["Fib 1", "Fib 2", "Truth 0"]
     expect bo.texts(css(".tale:has(:disabled) q")) == ["Fib 1"]
     bo.click("Fib 2")
+
+    // Someone else's vote doesn't disturb the choice that he's about to send.
+    family.vote(3, "Truth 0")
+    wait(2s)
     bo.click("That's the true story")
     expect bo.texts(css(".coat .ringed")) == ["3"] and bo.is_visible("3. Mark 2")
     expect bo.is_visible("There's only one tale to pick, so enjoy an easy point.")
@@ -100,7 +104,6 @@ test "a cousin is taken through each mark but their own" with test_tabs {
     expect not bo.is_visible("That's the true story")
       and not gran.is_visible("That's the true story")
 
-    family.vote(3, "Truth 0")
     turnout: List<Text> = ["4 to go", "Done", "4 to go", "3 to go", "4 to go"]
     expect becomes_true(2s, () => gran.texts(css(".turnout .badge")) == turnout)
   })

@@ -26,7 +26,7 @@ pub view BallotBox(coat: ShownCoat) {
           on.select={@chosen = value.about}
         >
           view label(item) {
-            "Mark {item.about + 1}"
+            <span><span class="wide-only">"Mark "</span>"{item.about + 1}"</span>
             if item.picked is not none {
               <Icon name={icons.check}/><span class="sr-only">", voted"</span>
             }

@@ -31,7 +31,9 @@ view CoatCard(coat: ShownCoat) {
   <li>
     <a class="card" href="/coats/{coat.id}">
       <CoatPicture cloth={coat.cloth}>
-        for worn in coat.marks { <PlacedMark kind={worn.mark.kind} dye={worn.mark.dye} spot={worn.mark.spot}/> }
+        for worn in coat.marks {
+          <PlacedMark kind={worn.mark.kind} dye={worn.mark.dye} spot={worn.mark.spot}/>
+        }
       </CoatPicture>
       <div class="stack">
         <h2>{coat.name}</h2>

@@ -37,7 +37,9 @@ pub view GameLayout(children: view()) in Layout {
           <Avatar name={@name}/>
           <span class="wide-only">{@name}</span>
         </a>
-        <button class="ghost" on.click={Server.sign_out("/")}>"Sign out"</button>
+        <button class="ghost" aria-label="Sign out" on.click={Server.sign_out("/")}>
+          <Icon name={icons.log_out}/><span class="wide-only">"Sign out"</span>
+        </button>
       </div>
     </header>
     <main class="flow">children()</main>

@@ -33,7 +33,7 @@ view HostLineup(coat: ShownCoat) {
   live cousins = coat.cousins.sorted_by(cousin => @order.find(cousin.id) else cousin_count)
 
   <p class="muted">
-    "Drag the cousins into order. The first inherits a clean coat, so has nothing to explain on that turn."
+    "Drag the cousins into order. The first inherits a clean coat, so has no invention to score with in the first winter."
   </p>
   if coat.cousins.is_empty() { <p class="empty">"Nobody has joined yet."</p> }
   <Sortable

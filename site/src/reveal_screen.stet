@@ -16,6 +16,12 @@ pub view Reveal(coat: ShownCoat) {
 
   <Stage coat={coat} ringed={@ringed}>
     <Scoreboard standings={outcome.standings}/>
+    missing = coat.cousins.sum(cousin => cousin.votes_left)
+    if missing > 0 {
+      <p class="alert">
+        "{coat.host} closed the vote early, with {missing.with_noun("vote", "votes")} missing."
+      </p>
+    }
     <div class="row">
       <h2>"What really happened"</h2>
       <button class="ghost end screen-only" on.click={window.print()}>
@@ -35,7 +41,7 @@ pub view Reveal(coat: ShownCoat) {
 
 view Scoreboard(standings: List<Standing>) {
   live columns = [
-    data_table.column("place", "#", sortable: false),
+    data_table.column("place", "#", sortable: false, width: 48),
     data_table.column("name", "Cousin", sortable: false, cell_class: "wrap"),
     data_table.column("truths", "Truths", sortable: false),
     data_table.column("fooled", "Fooled", sortable: false),
@@ -77,7 +83,7 @@ view ToldTale(coat: ShownCoat, tale: RevealedTale) {
     <p>{tale.text}</p>
     <small class="muted">
       if tale.believers.is_empty() {
-        "Nobody believed it."
+        "Nobody picked it."
       } else if tale.is_true {
         "+1 for {believers}, who spotted it."
       } else {
