@@ -178,3 +178,20 @@ test "a turn is taken once, whatever the network does" with test_tabs {
     expect ann.is_visible("Bo has the coat") and family.coat().marks.size == 1
   })
 }
+
+test "the last wearer can't pick a mark that they've told of, and opens the vote" with test_tabs {
+  play(() => {
+    family = handed_over(winters: 2)
+    family.wear_until(5)
+    for turn in 5..9 { family.wear(turn, about: 4) }
+    ed = family.tab_of(4)
+    expect ed.is_visible("Winter 2 of 2")
+    expect ed.texts(css("label:has(:disabled) strong")) == ["4. Mark 3", "5. Mark 4"]
+    ed.click(css("label", showing: "Mark 8"))
+    ed.type("Invent how it got there", "A goat")
+    ed.type("What will the others see?", "Jam")
+    ed.type("How it really got there", "A stolen tart")
+    ed.click("Outgrow the coat")
+    expect ed.is_visible("Outgrown! What really happened?") and ed.count(css("[role=tab]")) == 10
+  })
+}
