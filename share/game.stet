@@ -13,7 +13,11 @@ pub type Winters = Int where 1 <= it <= 3, "Choose one, two or three winters."
 // Turns count from 0, and go on counting through the winters.
 pub type Turn = Int where 0 <= it < 3 * cousin_count
 
-pub fn wearer_at(turn: Turn) -> Seat { turn % cousin_count }
+pub fn wearer_at(turn: Turn) -> Seat {
+  claim result == turn % 5
+
+  turn % cousin_count
+}
 
 pub type Phase = gathering | wearing(Turn) | voting | revealed
 

@@ -4,7 +4,7 @@ import server/members
 import server/private_rows { Private }
 import server/saved_state
 import server/store
-import ../share/game { Seat, Turn, cousin_count, wearer_at }
+import ../share/game { Seat, Turn, seats, wearer_at }
 import ../share/marks { Mark }
 import ./coat { Coat }
 import ./coat_rules
@@ -46,13 +46,24 @@ pub type State {
 
 pub State is store.Tables
 
+// The rules and the mutations both call these helpers, and would agree even if one were wrong. So
+// the helpers' own claims spell out what they mean.
+
 // The turns that have left a mark on this coat, in order.
 pub fn State.marked_turns(self, coat_id: Str) -> List<Turn> {
+  claim every turn: Turn { result.has(turn) == @marks.has((coat_id, turn)) }
+  claim every i in 1..result.size { result[i - 1] < result[i] }
+
   @marks.all().under(coat_id).keys().map(key => key.1)
 }
 
 // Whether the cousin who wears the coat on `turn` may invent a tale about that mark.
 pub fn State.may_explain(self, coat_id: Str, turn: Turn, about: Turn) -> Bool {
+  spec is_earlier_mark = about < turn and @marks.row((coat_id, about)) is not none
+  spec is_their_own = about % 5 == turn % 5
+  spec is_explained = @tales.row((coat_id, about, turn % 5)) is not none
+  claim result == (is_earlier_mark and not is_their_own and not is_explained)
+
   seat = wearer_at(turn)
   about < turn
     and @marks.has((coat_id, about))
@@ -76,7 +87,13 @@ pub fn State.owes_vote(self, coat_id: Str, about: Turn, voter: Seat) -> Bool {
 
 // Each mark gets a vote from everyone but the cousin who left it.
 pub fn State.has_every_vote(self, coat_id: Str) -> Bool {
-  @votes.count_under(coat_id) >= @marks.count_under(coat_id) * (cousin_count - 1)
+  claim result == every about: Turn {
+    every voter: Seat {
+      if @marks.has((coat_id, about)) and voter != about % 5 { @votes.has((coat_id, about, voter)) }
+    }
+  }
+
+  @marked_turns(coat_id).all(about => not seats.any(voter => @owes_vote(coat_id, about, voter)))
 }
 
 pub const database = saved_state.Database<State>.new()

@@ -149,6 +149,14 @@ test "a turn is a mark, its story and one invention" {
   expect broken_by_turn("bo", [(0, 1), (1, 1)], passes_on: false) == rule
 }
 
+test "a cousin owes no invention once they've explained every mark but their own" {
+  var db = marked(:wearing(6))
+  db.marks.put(("duffel", 1), Mark { ..stain, spot: :left_cuff })
+  expect db.owes_invention("duffel", 6)
+  tell(edit db, 0, 1, "bo")
+  expect not db.owes_invention("duffel", 6) and db.owes_invention("duffel", 7)
+}
+
 // ## Votes
 
 fn vote(edit db: State, owner: Str, voter: Seat, teller: Seat) {
@@ -179,4 +187,17 @@ test "a vote isn't changed" {
   vote(edit before, "cy", 2, 1)
   expect broken_rule(before, "cy", db => vote(edit db, "cy", 2, 0))
     == "nothing is changed or taken back"
+}
+
+test "a cousin can't end the vote while anyone's is missing" {
+  missing: Seat = each(1, 2, 3, 4)
+  var before = marked(:voting)
+  for voter in seats[1..] {
+    if voter != missing { vote(edit before, "someone", voter, 0) }
+  }
+
+  expect broken_rule(before, "cy", db => db.coats.put("duffel", moved_to(:revealed)))
+    == "only the host goes on without someone, after an hour"
+  vote(edit before, "someone", missing, 0)
+  expect broken_rule(before, "cy", db => db.coats.put("duffel", moved_to(:revealed))) is none
 }
