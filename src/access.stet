@@ -8,14 +8,21 @@ import ./coat { Coat }
 import ./state { State }
 import ./tale { CousinKey, Tale, Vote }
 
+pub spec fn hosts_or_wears(user: User, coat: Coat) -> Bool {
+  coat.host_id == user.id or coat.cousins.has(user.id)
+}
+
 // The coats that the user hosts or wears, with their ids, newest first.
 pub fn own_coats(db: State, user: User) -> List<(Text, Coat)> {
+  claim every found in result { hosts_or_wears(user, found.1) }
+
   db.coats.all_with_key(it => it.person, user.id).reversed().to_list()
 }
 
 // Only a coat's host and its cousins get it. Nobody else can tell that it exists.
 pub fn own_coat(db: State, user: User, coat_id: Str) -> Coat {
-  claim if succeeds { result.host_id == user.id or result.cousins.has(user.id) }
+  claim succeeds == (db.coats.row(coat_id) is some(saved) and hosts_or_wears(user, saved))
+  claim if succeeds { db.coats.row(coat_id) == result }
 
   if db.coats.get(coat_id) is some(coat) and coat.includes(user.id) { return coat }
   fail calls.not_found("That coat isn't one of yours.")
@@ -23,6 +30,14 @@ pub fn own_coat(db: State, user: User, coat_id: Str) -> Coat {
 
 // An invitation lets a stranger in until the coat is handed over.
 pub fn invited_coat(db: State, user: User, code: Str) -> (Text, Coat) {
+  claim if succeeds {
+    db.coats.row(result.0) == result.1 and result.1.invitation == code
+  }
+
+  claim if succeeds {
+    result.1.phase is :gathering or hosts_or_wears(user, result.1)
+  }
+
   if db.coats.find(it => it.invitation, code) is some((coat_id, coat))
       and (coat.phase is :gathering or coat.includes(user.id)) {
     return (coat_id, coat)
@@ -93,7 +108,7 @@ pub fn tale(db: State, user: User, key: CousinKey) -> Tale? {
   // Nobody reads another cousin's tale before the vote, and a stranger never does.
   claim if result is not none {
     db.coats.row(key.0) is some(its_coat)
-      and (its_coat.host_id == user.id or its_coat.cousins.has(user.id))
+      and hosts_or_wears(user, its_coat)
       and (db.tales.row(key)?.owner == user.id or its_coat.phase is :voting | :revealed)
   }
 
@@ -108,7 +123,7 @@ pub fn vote(db: State, user: User, key: CousinKey) -> Vote? {
   // Nobody sees another cousin's vote before the reveal, and a stranger never does.
   claim if result is not none {
     db.coats.row(key.0) is some(its_coat)
-      and (its_coat.host_id == user.id or its_coat.cousins.has(user.id))
+      and hosts_or_wears(user, its_coat)
       and (db.votes.row(key)?.owner == user.id or its_coat.phase is :revealed)
   }
 

@@ -62,6 +62,10 @@ export query one(user: User, db: State, coat_id: Text) -> ShownCoat {
 
 // Returns the new coat's id.
 export mutation start(_user: User, wanted: NewCoat) -> After<Start, Text> {
+  claim if succeeds {
+    last invitations.new_code returned code and result.value.invitation == code
+  }
+
   After(Start { wanted, invitation: invitations.new_code() })
 }
 
@@ -69,6 +73,8 @@ data Start { wanted: NewCoat, invitation: Text }
 
 Start is backend.Change {
   fn save(self, user: User, edit db: State, edit tx: Tx) -> Text {
+    claim if succeeds { db.coats.row(result)?.invitation == @invitation }
+
     coat = Coat {
       name: @wanted.name,
       cloth: @wanted.cloth,

@@ -1,5 +1,6 @@
 // The family that the scenes play with.
 import calls { ExportCall, Seen }
+import codec
 import test_tabs { BrowserTab }
 import server/scenarios { TestClient }
 import ../share/game { Turn, Winters }
@@ -99,4 +100,11 @@ pub fn Family.vote_until(self, end: Turn) {
       if not text.is_empty() { @vote(voter, text) }
     }
   }
+}
+
+// Whether these codes are all different, each has that many hex digits, and no digit is fixed.
+pub fn look_random(codes: [Text], digits: Int) -> Bool {
+  Set.of(codes).size == codes.size
+    and codes.all(code => code.size == digits and codec.from_hex(code) is not none)
+    and List.filled_by(digits, at => codes.any(code => code[at] != codes[0][at])).all(it => it)
 }

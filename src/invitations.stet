@@ -9,7 +9,11 @@ import ./coat { Coat }
 import ./state { State }
 
 // Whoever has a coat's code can join it, so it has to be impossible to guess.
-pub fn new_code() -> Text { codec.hex(Random.bytes(12)) }
+pub fn new_code() -> Text {
+  claim last Random.bytes returned drawn and drawn.size >= 12 and result == codec.hex(drawn)
+
+  codec.hex(Random.bytes(12))
+}
 
 // `own_coat_id` is only given to someone who is one of the coat's people already.
 pub data Invitation { name: Text, cloth: Cloth, host: Text, places_left: Int, own_coat_id: Text? }

@@ -2,7 +2,9 @@ import tasks
 import test_tabs { css, open_tab }
 import server/scenarios { becomes_true }
 import ./account { join_by_form, joined }
-import ./family { gathered }
+import ./coats { NewCoat }
+import ./family { gathered, look_random }
+import ./lineup
 import ./main { play }
 
 with scenarios
@@ -49,6 +51,31 @@ test "accepting twice takes one place, and a made-up code takes none" {
     expect joined("Mal").send(Server.invitations.accept(each("", "abc"))) fails e
       and e.kind is :not_found
     expect family.order() == ["Ann"]
+  })
+}
+
+test "a code is 24 random digits, and so is one that replaces it" {
+  play(() => {
+    gran = joined("Gran")
+    wanted = NewCoat { name: "Duffel", cloth: :camel, winters: 1, is_host_wearing: true }
+    for _ in 0..6 { _ = gran.send(Server.coats.start(wanted)) }
+    started = gran.send(Server.coats.mine())
+    expect look_random(started.map(it => it.invitation), digits: 24)
+
+    for it in started { gran.send(Server.lineup.remove(it.id, it.cousins[0].id)) }
+    expect look_random(gran.send(Server.coats.mine()).map(it => it.invitation), digits: 24)
+  })
+}
+
+test "neither part of a code nor the coat's id lets a stranger in" {
+  play(() => {
+    family = gathered(count: 1)
+    (mal, code) = (joined("Mal"), family.coat().invitation)
+    guesses: List<Text> = [code[..23], code[1..], "{code}0", family.coat_id]
+    for guess in guesses {
+      expect mal.send(Server.invitations.open(guess)) fails e and e.kind is :not_found
+      expect mal.send(Server.invitations.accept(guess)) fails e and e.kind is :not_found
+    }
   })
 }
 

@@ -24,6 +24,10 @@ export mutation leave(user: User, edit db: State, coat_id: Text) {
 
 // The invitation is replaced too, or the cousin could come straight back.
 export mutation remove(_user: User, coat_id: Text, cousin_id: Text) -> After<Removal, ()> {
+  claim if succeeds {
+    last invitations.new_code returned code and result.value.invitation == code
+  }
+
   After(Removal { coat_id, cousin_id, invitation: invitations.new_code() })
 }
 
@@ -31,6 +35,12 @@ data Removal { coat_id: Text, cousin_id: Text, invitation: Text }
 
 Removal is backend.Change {
   fn save(self, user: User, edit db: State, edit _tx: Tx) {
+    claim if succeeds {
+      db.coats.row(@coat_id) is some(saved)
+        and saved.invitation == @invitation
+        and not saved.cousins.has(@cousin_id)
+    }
+
     coat = access.coat_to_arrange(db, user, @coat_id)
     db.coats.put(@coat_id, Coat { ..coat.without(@cousin_id), invitation: @invitation })
   }

@@ -21,8 +21,22 @@ pub data CoatIndexes { person: store.Index<Text>, invitation: store.Index<Text> 
 
 pub CoatIndexes is store.Indexes<Text, Coat> {
   fn add_keys(edit self, _id: Text, coat: Coat) {
+    claim every code: Text {
+      @invitation.has(code) == ((old @invitation).has(code) or code == coat.invitation)
+    }
+
+    claim every id: Text {
+      if @person.has(id) { (old @person).has(id) or coat.includes(id) }
+    }
+
     @invitation.add_unique(coat.invitation)
-    for person_id in coat.people() { @person.add(person_id) }
+    for person_id in coat.people() {
+      invariant every id: Text {
+        if @person.has(id) { (old @person).has(id) or coat.includes(id) }
+      }
+
+      @person.add(person_id)
+    }
   }
 }
 
