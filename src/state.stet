@@ -60,6 +60,12 @@ pub type State {
 
 pub State is store.Tables
 
+// Claims look inside the private rows with these, which code can't call.
+pub spec fn State.saved_tale(self, key: CousinKey) -> Tale? {
+  stored = try @tales.row(key)
+  stored.read(private_rows.read_as(stored.owner))
+}
+
 // The rules and the mutations both call these helpers, and would agree even if one were wrong. So
 // the helpers' own claims spell out what they mean.
 

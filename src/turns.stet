@@ -25,15 +25,45 @@ export query my_tales(user: User, db: State, coat_id: Text) -> List<Telling> {
 
 // allow(mass-assignment): The wearer chooses every part of their mark.
 export mutation wear(_user: User, coat_id: Text, wearing: Wearing) -> After<TakenTurn, ()> {
+  claim if succeeds {
+    result.value.coat_id == coat_id and result.value.wearing == wearing
+  }
+
+  // The two tickets are drawn separately, and in the same way, so neither says which tale is true.
+  claim if succeeds {
+    TakenTurn { story_ticket, invention_ticket, .. } = result.value
+    new_ticket.calls.size == 2
+      and new_ticket returned story_ticket
+      and new_ticket returned invention_ticket
+      and every new_ticket returned drawn { drawn == story_ticket or drawn == invention_ticket }
+  }
+
   After(TakenTurn { coat_id, wearing, story_ticket: new_ticket(), invention_ticket: new_ticket() })
 }
 
-fn new_ticket() -> Text { codec.hex(Random.bytes(16)) }
+fn new_ticket() -> Text {
+  claim last Random.bytes returned drawn and drawn.size == 16 and result == codec.hex(drawn)
+
+  codec.hex(Random.bytes(16))
+}
 
 data TakenTurn { coat_id: Text, wearing: Wearing, story_ticket: Text, invention_ticket: Text }
 
 TakenTurn is backend.Change {
   fn save(self, user: User, edit db: State, edit tx: Tx) {
+    claim succeeds == is_allowed(old db, user, @coat_id, @wearing)
+
+    // Each tale is saved as it was written, with its own ticket.
+    claim if succeeds {
+      Wearing { turn, invention, mark, story } = @wearing
+      db.marks.row((@coat_id, turn)) == mark
+        and db.saved_tale((@coat_id, turn, turn % 5)) == Tale { ticket: @story_ticket, text: story }
+        and if invention is some(told) {
+          db.saved_tale((@coat_id, told.about, turn % 5))
+            == Tale { ticket: @invention_ticket, text: told.text }
+        }
+    }
+
     Wearing { turn, invention, mark, story } = @wearing
     coat = access.coat_to_wear(db, user, @coat_id, turn)
     check_invention(db, @coat_id, turn, invention)
@@ -52,6 +82,20 @@ TakenTurn is backend.Change {
     db.marks.insert((@coat_id, turn), mark)
     progress.move_on(edit db, edit tx, @coat_id, coat)
   }
+}
+
+spec fn is_allowed(db: State, user: User, coat_id: Text, wearing: Wearing) -> Bool {
+  Wearing { turn, invention, mark, .. } = wearing
+  coat = db.coats.row(coat_id) else return false
+  has_due_invention = match invention {
+    some(told) => db.may_explain(coat_id, turn, told.about)
+    none => every about in 0..turn { not db.may_explain(coat_id, turn, about) }
+  }
+
+  coat.phase == :wearing(turn)
+    and coat.cousins.get(turn % 5) == user.id
+    and has_due_invention
+    and every other: Turn { db.marks.row((coat_id, other))?.spot != mark.spot }
 }
 
 fn check_invention(db: State, coat_id: Str, turn: Turn, invention: Telling?) {

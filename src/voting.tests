@@ -1,7 +1,7 @@
 import tasks
 import test_tabs { css }
 import server/scenarios { becomes_true, wait }
-import ./family { handed_over, outgrown }
+import ./family { handed_over, look_random, outgrown }
 import ./main { play }
 
 with scenarios
@@ -41,6 +41,24 @@ test "the order of a mark's tales follows neither their seats nor when they were
     // In each of these twelve, the true story is the older tale, and is by the earlier seat.
     pairs = family.gran.send(Server.voting.ballots(family.coat_id)).filter(it => it.about % 5 < 4)
     expect 2 <= pairs.count(it => it.choices[0].text.starts_with("Truth")) <= 10
+  })
+}
+
+test "a true story's ticket looks just like an invention's, and no two are related" {
+  play(() => {
+    family = handed_over(winters: 2)
+    family.wear(0)
+    for turn in 1..10 { family.wear(turn, about: turn - 1) }
+
+    choices = family.gran.send(Server.voting.ballots(family.coat_id)).flat_map(it => it.choices)
+    for kind in ["Truth", "Fib"] {
+      tickets = choices.filter(it => it.text.starts_with(kind)).map(it => it.ticket)
+      expect look_random(tickets, digits: 32)
+    }
+
+    // If a turn's two tickets had a part in common, the true story would name the inventor.
+    parts = choices.flat_map(it => List.filled_by(25, at => Text(it.ticket[at..at + 8])))
+    expect Set.of(parts).size == 19 * 25
   })
 }
 
