@@ -19,19 +19,67 @@ pub data Chapter { key about: Turn, tales: List<RevealedTale> }
 pub data Results { standings: List<Standing>, chapters: List<Chapter> }
 
 export query of_coat(user: User, db: State, coat_id: Text) -> Results {
-  coat = access.revealed_coat(db, user, coat_id)
-  beliefs = db.votes.all().under(coat_id).keys().map(key => {
-    vote = access.vote(db, user, key) else panic("a revealed coat's people may see its votes")
-    Belief { about: key.1, voter: key.2, teller: vote.teller }
-  })
+  spec saved = db.coats.row(coat_id)
+  claim succeeds
+    == (saved is some(it) and access.hosts_or_wears(user, it) and it.phase is :revealed)
+  claim if succeeds { are_scores_of(result.standings, saved_beliefs(db, coat_id)) }
+  claim if succeeds { is_ranked(result.standings) }
 
+  // No point is lost or made up, or shown beside someone else's name.
+  claim if succeeds {
+    result.standings.sum(it => it.points) == db.votes.count_under(coat_id)
+  }
+
+  claim if succeeds {
+    every row in result.standings {
+      saved?.cousins.get(row.seat) is some(id) and row.name == (db.names.row(id) else "")
+    }
+  }
+
+  coat = access.revealed_coat(db, user, coat_id)
+  beliefs = beliefs_of(db, user, coat_id)
   Results {
     standings: standings(coat.cousins.map(id => account.name_of(db, id)), beliefs),
     chapters: db.marked_turns(coat_id).map(about => chapter(db, user, coat_id, about, beliefs)),
   }
 }
 
+// Each of these keys has a vote, so the `else` never applies.
+spec fn saved_beliefs(db: State, coat_id: Str) -> [Belief] {
+  db.votes.keys_in(:under(coat_id)).map(key => {
+    Belief { about: key.1, voter: key.2, teller: db.saved_vote(key)?.teller else 0 }
+  })
+}
+
+// Each cousin has one row. A right vote scores for the voter, and a wrong one for the inventor.
+spec fn are_scores_of(rows: [Standing], beliefs: [Belief]) -> Bool {
+  is_permutation(rows.map(it => it.seat), [0, 1, 2, 3, 4]) and every row in rows {
+    row.truths == beliefs.count(it => it.voter == row.seat and it.teller == it.about % 5)
+      and row.fooled == beliefs.count(it => it.teller == row.seat and it.teller != it.about % 5)
+      and row.points == row.truths + row.fooled
+  }
+}
+
+spec fn is_ranked(rows: [Standing]) -> Bool {
+  every row in rows { row.place == 1 + rows.count(it => it.points > row.points) }
+    and every i in 1..rows.size { rows[i - 1].place <= rows[i].place }
+}
+
+fn beliefs_of(db: State, user: User, coat_id: Str) -> List<Belief> {
+  claim result == saved_beliefs(db, coat_id)
+
+  db.votes.keys_in(:under(coat_id)).map(key => {
+    vote = access.vote(db, user, key) else panic("a revealed coat's people may see its votes")
+    Belief { about: key.1, voter: key.2, teller: vote.teller }
+  })
+}
+
 fn standings(names: [Text], beliefs: [Belief]) -> List<Standing> {
+  claim are_scores_of(result, beliefs)
+  claim is_ranked(result)
+  claim result.sum(it => it.points) == beliefs.size
+  claim every row in result { names.get(row.seat) == row.name }
+
   scores = scoring.tally(beliefs)
   by_seat = seats.map(seat => Standing {
     seat,
@@ -42,6 +90,7 @@ fn standings(names: [Text], beliefs: [Belief]) -> List<Standing> {
     points: scores[seat].points(),
   })
 
+  prove every row in by_seat { row.place == 1 + by_seat.count(it => it.points > row.points) }
   by_seat.sorted_by(standing => standing.place)
 }
 

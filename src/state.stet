@@ -66,6 +66,11 @@ pub spec fn State.saved_tale(self, key: CousinKey) -> Tale? {
   stored.read(private_rows.read_as(stored.owner))
 }
 
+pub spec fn State.saved_vote(self, key: CousinKey) -> Vote? {
+  stored = try @votes.row(key)
+  stored.read(private_rows.read_as(stored.owner))
+}
+
 // The rules and the mutations both call these helpers, and would agree even if one were wrong. So
 // the helpers' own claims spell out what they mean.
 
