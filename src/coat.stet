@@ -25,7 +25,14 @@ pub fn Coat.includes(self, person_id: Str) -> Bool {
   @host_id == person_id or @cousins.has(person_id)
 }
 
-pub fn Coat.seat_of(self, person_id: Str) -> Seat? { Seat.of(try @cousins.find(person_id)) }
+pub fn Coat.seat_of(self, person_id: Str) -> Seat? {
+  claim match result {
+    some(seat) => @cousins.get(seat) == person_id
+    none => not @cousins.has(person_id)
+  }
+
+  Seat.of(try @cousins.find(person_id))
+}
 
 pub fn Coat.is_past(self, turn: Turn) -> Bool {
   match @phase {

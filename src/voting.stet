@@ -6,7 +6,7 @@ import ../share/game { Seat, Turn, seats, wearer_at }
 import ./access
 import ./progress
 import ./state { State }
-import ./tale { Vote }
+import ./tale { CousinKey, Vote }
 
 pub data Choice { key ticket: Text, text: Text, is_mine: Bool }
 
@@ -53,6 +53,24 @@ export mutation cast(
   about: Turn,
   ticket: Text,
 ) {
+  spec was = old db
+  spec my_seat = was.coats.row(coat_id)?.seat_of(user.id)
+
+  // It saves one vote, which is for the tale that has this ticket.
+  claim if succeeds {
+    my_seat is some(seat)
+      and db.saved_vote((coat_id, about, seat)) is some(saved)
+      and was.saved_tale((coat_id, about, saved.teller))?.ticket == ticket
+      and db.votes.differs_only_at(was.votes, (coat_id, about, seat))
+  }
+
+  // A valid vote is accepted.
+  claim if my_seat is some(seat) and is_valid_vote(was, (coat_id, about, seat), ticket) { succeeds }
+
+  claim if succeeds {
+    (db.coats.row(coat_id)?.phase == :revealed) == db.has_every_vote(coat_id)
+  }
+
   (coat, voter) = access.coat_to_vote_on(db, user, coat_id)
   if wearer_at(about) == voter { fail calls.forbidden("You can't vote on your own mark.") }
   if db.votes.has((coat_id, about, voter)) {
@@ -67,7 +85,18 @@ export mutation cast(
   if db.has_every_vote(coat_id) { progress.move_on(edit db, edit tx, coat_id, coat) }
 }
 
+spec fn is_valid_vote(db: State, vote_key: CousinKey, ticket: Str) -> Bool {
+  (coat_id, about, voter) = vote_key
+  db.coats.row(coat_id)?.phase == :voting
+    and voter != about % 5
+    and db.votes.row(vote_key) is none
+    and db.saved_tale((coat_id, about, voter))?.ticket != ticket
+    and any teller: Seat { db.saved_tale((coat_id, about, teller))?.ticket == ticket }
+}
+
 fn teller_of(db: State, user: User, coat_id: Str, about: Turn, ticket: Str) -> Seat? {
+  claim if result is some(found) { db.saved_tale((coat_id, about, found))?.ticket == ticket }
+
   for teller in seats {
     if access.tale(db, user, (coat_id, about, teller))?.ticket == ticket { return teller }
   }
