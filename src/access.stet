@@ -14,7 +14,9 @@ pub spec fn hosts_or_wears(user: User, coat: Coat) -> Bool {
 
 // The coats that the user hosts or wears, with their ids, newest first.
 pub fn own_coats(db: State, user: User) -> List<(Text, Coat)> {
-  claim every found in result { hosts_or_wears(user, found.1) }
+  claim every found in result {
+    db.coats.row(found.0) == found.1 and hosts_or_wears(user, found.1)
+  }
 
   db.coats.all_with_key(it => it.person, user.id).reversed().to_list()
 }
@@ -78,6 +80,12 @@ pub fn coat_to_wear(db: State, user: User, coat_id: Str, turn: Turn) -> Coat {
   }
 
   coat
+}
+
+pub spec fn is_outgrown_for(db: State, user: User, coat_id: Str) -> Bool {
+  db.coats.row(coat_id) is some(coat)
+    and hosts_or_wears(user, coat)
+    and coat.phase is :voting | :revealed
 }
 
 pub fn outgrown_coat(db: State, user: User, coat_id: Str) -> Coat {

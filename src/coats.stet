@@ -53,6 +53,11 @@ fn cousin_at(db: State, coat_id: Str, coat: Coat, seat: Seat) -> Cousin {
 }
 
 export query mine(user: User, db: State) -> List<ShownCoat> {
+  // It shows no more than `one` does, which secrecy.stet has a proof about.
+  claim if succeeds {
+    every it in result { identical(it, one(user, db, it.id)) }
+  }
+
   access.own_coats(db, user).map(((id, coat)) => shown(db, user, id, coat))
 }
 

@@ -15,6 +15,7 @@ import server/saved_state
 import ./access
 import ./people
 import ./routes
+import ./secrecy
 import ./state { database }
 
 // Only these can open a saved tale or vote. The first two claim for whom, and rules show nothing.

@@ -66,6 +66,10 @@ pub spec fn State.saved_tale(self, key: CousinKey) -> Tale? {
   stored.read(private_rows.read_as(stored.owner))
 }
 
+pub spec fn State.saved_tales(self, coat_id: Str, about: Turn) -> [Tale] {
+  seats.filter_map(teller => @saved_tale((coat_id, about, teller)))
+}
+
 pub spec fn State.saved_vote(self, key: CousinKey) -> Vote? {
   stored = try @votes.row(key)
   stored.read(private_rows.read_as(stored.owner))

@@ -18,9 +18,9 @@ pub data Wearing { turn: Turn, invention: Telling?, mark: Mark, story: TaleText 
 
 export query my_tales(user: User, db: State, coat_id: Text) -> List<Telling> {
   seat = access.own_coat(db, user, coat_id).seat_of(user.id) else return []
-  db.marked_turns(coat_id).filter_map(about => {
-    access.tale(db, user, (coat_id, about, seat)).map(tale => Telling { about, text: tale.text })
-  })
+  by_mark =
+    db.marked_turns(coat_id).map(about => (about, access.tale(db, user, (coat_id, about, seat))))
+  by_mark.filter_map(((about, told)) => told.map(tale => Telling { about, text: tale.text }))
 }
 
 // allow(mass-assignment): The wearer chooses every part of their mark.

@@ -6,7 +6,7 @@ import ../share/game { Seat, Turn, seats, wearer_at }
 import ./access
 import ./progress
 import ./state { State }
-import ./tale { CousinKey, Vote }
+import ./tale { CousinKey, Tale, Vote }
 
 pub data Choice { key ticket: Text, text: Text, is_mine: Bool }
 
@@ -15,28 +15,32 @@ pub data Ballot { key about: Turn, choices: List<Choice>, picked: Text?, is_open
 
 export query ballots(user: User, db: State, coat_id: Text) -> List<Ballot> {
   my_seat = access.outgrown_coat(db, user, coat_id).seat_of(user.id)
-  db.marked_turns(coat_id).map(about => Ballot {
+  db.marked_turns(coat_id).map(about => ballot(db, user, coat_id, about, my_seat))
+}
+
+pub fn ballot(db: State, user: User, coat_id: Str, about: Turn, my_seat: Seat?) -> Ballot {
+  mine = if my_seat is some(seat) { access.tale(db, user, (coat_id, about, seat)) } else { none }
+  Ballot {
     about,
-    choices: shuffled_tales(db, user, coat_id, about, my_seat),
+    choices: shuffled_tales(db, user, coat_id, about).map(tale => {
+      Choice { ticket: tale.ticket, text: tale.text, is_mine: mine == tale }
+    }),
     picked: picked_ticket(db, user, coat_id, about, my_seat),
     is_open: my_seat is some(seat) and db.owes_vote(coat_id, about, seat),
-  })
+  }
 }
 
 // Tickets are random, so their order is a fair shuffle, and one that asking again doesn't change.
-fn shuffled_tales(
-  db: State,
-  user: User,
-  coat_id: Str,
-  about: Turn,
-  my_seat: Seat?,
-) -> List<Choice> {
-  choices = seats.filter_map(teller => {
-    tale = try access.tale(db, user, (coat_id, about, teller))
-    some(Choice { ticket: tale.ticket, text: tale.text, is_mine: my_seat == teller })
-  })
+pub fn shuffled_tales(db: State, user: User, coat_id: Str, about: Turn) -> List<Tale> {
+  claim if access.is_outgrown_for(db, user, coat_id) {
+    is_permutation(result, db.saved_tales(coat_id, about))
+  }
 
-  choices.sorted_by(choice => choice.ticket[..])
+  claim result.sorted((a, b) => (a.ticket, a.text) < (b.ticket, b.text))
+
+  tales = seats.filter_map(teller => access.tale(db, user, (coat_id, about, teller)))
+  prove if access.is_outgrown_for(db, user, coat_id) { tales == db.saved_tales(coat_id, about) }
+  tales.sorted_by(tale => (tale.ticket[..], tale.text[..]))
 }
 
 fn picked_ticket(db: State, user: User, coat_id: Str, about: Turn, my_seat: Seat?) -> Text? {

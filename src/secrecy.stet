@@ -1,0 +1,191 @@
+// Proves that a reply gives no secret away. Each proof takes two States that differ in any way that
+// the user mustn't know of, and shows that both give the same reply, or the same refusal. Nothing
+// calls this code. Add a proof for each new export that reads a coat.
+import server/backend { Now, User }
+import ../share/game { Seat, Turn }
+import ./access
+import ./coat { Coat }
+import ./coats
+import ./invitations
+import ./results
+import ./state { State }
+import ./stragglers
+import ./tale { CousinKey, Tale }
+import ./turns
+import ./voting
+
+// ## What a user may know
+
+// Whether the States agree on all that the user may know about this coat.
+spec fn look_alike(one: State, other: State, user: User, coat_id: Str) -> Bool {
+  // A stranger may not even know that it exists.
+  coat = known_coat(one, user, coat_id) else return known_coat(other, user, coat_id) is none
+  differ_only_in_secrets(one, other)
+    and every about: Turn { mark_looks_alike(one, other, user, coat, coat_id, about) }
+}
+
+spec fn known_coat(db: State, user: User, coat_id: Str) -> Coat? {
+  coat = try db.coats.row(coat_id)
+  if access.hosts_or_wears(user, coat) { coat } else { none }
+}
+
+spec fn differ_only_in_secrets(one: State, other: State) -> Bool {
+  identical(one.names, other.names)
+    and identical(one.coats, other.coats)
+    and identical(one.marks, other.marks)
+}
+
+spec fn mark_looks_alike(
+  one: State,
+  other: State,
+  user: User,
+  coat: Coat,
+  coat_id: Str,
+  about: Turn,
+) -> Bool {
+  // A cousin knows what they wrote and which tale they picked, but not who told that.
+  own_part = if coat.seat_of(user.id) is some(seat) {
+    key: CousinKey = (coat_id, about, seat)
+    identical(one.tales.row(key), other.tales.row(key))
+      and picked_tale(one, key) == picked_tale(other, key)
+  } else {
+    true
+  }
+
+  // Everyone knows who has voted.
+  turnout = every voter: Seat {
+    one.votes.row((coat_id, about, voter))?.owner == other.votes.row((coat_id, about, voter))?.owner
+  }
+
+  others_part = match coat.phase {
+    :gathering | :wearing(_) => true
+
+    // They may be dealt to the cousins in any way, which also changes which one is true.
+    :voting => is_permutation(one.saved_tales(coat_id, about), other.saved_tales(coat_id, about))
+    :revealed => every seat: Seat {
+      key: CousinKey = (coat_id, about, seat)
+      one.saved_tale(key) == other.saved_tale(key) and one.saved_vote(key) == other.saved_vote(key)
+    }
+  }
+
+  own_part and turnout and others_part
+}
+
+spec fn picked_tale(db: State, vote_key: CousinKey) -> Tale? {
+  (coat_id, about, _) = vote_key
+  db.saved_tale((coat_id, about, try db.saved_vote(vote_key)?.teller))
+}
+
+// ## The replies
+
+type Outcome<T, E> = replied(T) | refused(E)
+
+fn outcome<T, E>(ask: fn() -> T fails E) -> Outcome<T, E> {
+  :replied(ask() catch refusal { return :refused(refusal) })
+}
+
+fn agree<T, E>(one: State, other: State, ask: fn(State) -> T fails E) -> ProofOnly<Bool>
+    fails nothing {
+  (first, second) = (outcome(() => ask(one)), outcome(() => ask(other)))
+  proof_only(identical(first, second))
+}
+
+pub fn ballots_keep_secrets(one: State, other: State, user: User, coat_id: Text) -> ProofOnly<Bool>
+    fails nothing {
+  proved require look_alike(one, other, user, coat_id)
+  claim result
+
+  spec my_seat = one.coats.row(coat_id)?.seat_of(user.id)
+  prove every about: Turn {
+    if access.is_outgrown_for(one, user, coat_id) {
+      identical(
+        voting.ballot(one, user, coat_id, about, my_seat),
+        voting.ballot(other, user, coat_id, about, my_seat),
+      )
+    }
+  } by {
+    same_ballot(one, other, user, coat_id, about)
+  }
+
+  agree(one, other, db => voting.ballots(user, db, coat_id))
+}
+
+pub fn my_tales_keep_secrets(one: State, other: State, user: User, coat_id: Text) -> ProofOnly<Bool>
+    fails nothing {
+  proved require look_alike(one, other, user, coat_id)
+  claim result
+
+  agree(one, other, db => turns.my_tales(user, db, coat_id))
+}
+
+pub fn coat_keeps_secrets(one: State, other: State, user: User, coat_id: Text) -> ProofOnly<Bool>
+    fails nothing {
+  proved require look_alike(one, other, user, coat_id)
+  claim result
+
+  prove every seat: Seat {
+    if known_coat(one, user, coat_id) is not none {
+      one.marked_turns(coat_id).count(about => one.owes_vote(coat_id, about, seat))
+        == other.marked_turns(coat_id).count(about => other.owes_vote(coat_id, about, seat))
+    }
+  }
+
+  agree(one, other, db => coats.one(user, db, coat_id))
+}
+
+pub fn results_keep_secrets(one: State, other: State, user: User, coat_id: Text) -> ProofOnly<Bool>
+    fails nothing {
+  proved require look_alike(one, other, user, coat_id)
+  proved require known_coat(one, user, coat_id)?.phase != :revealed
+  claim result
+
+  agree(one, other, db => results.of_coat(user, db, coat_id))
+}
+
+pub fn deadline_keeps_secrets(
+  one: State,
+  other: State,
+  user: User,
+  now: Now,
+  coat_id: Text,
+) -> ProofOnly<Bool> fails nothing {
+  proved require look_alike(one, other, user, coat_id)
+  claim result
+
+  agree(one, other, db => stragglers.is_overdue(user, db, now, coat_id))
+}
+
+pub fn invitation_keeps_secrets(one: State, other: State, user: User, code: Text) -> ProofOnly<Bool>
+    fails nothing {
+  proved require identical(one.names, other.names) and identical(one.coats, other.coats)
+  claim result
+
+  agree(one, other, db => invitations.open(user, db, code))
+}
+
+// ## Lemmas
+
+proof fn same_ballot(one: State, other: State, user: User, coat_id: Text, about: Turn) {
+  require look_alike(one, other, user, coat_id), access.is_outgrown_for(one, user, coat_id)
+
+  spec my_seat = one.coats.row(coat_id)?.seat_of(user.id)
+  claim identical(
+    voting.ballot(one, user, coat_id, about, my_seat),
+    voting.ballot(other, user, coat_id, about, my_seat),
+  )
+
+  prove is_permutation(one.saved_tales(coat_id, about), other.saved_tales(coat_id, about))
+  one_order(
+    voting.shuffled_tales(one, user, coat_id, about),
+    voting.shuffled_tales(other, user, coat_id, about),
+  )
+}
+
+proof fn one_order(first: [Tale], second: [Tale]) {
+  require is_permutation(first, second)
+  require first.sorted((a, b) => (a.ticket, a.text) < (b.ticket, b.text))
+  require second.sorted((a, b) => (a.ticket, a.text) < (b.ticket, b.text))
+  claim identical(first, second)
+
+  permutation_sorted(first, second, (a, b) => (a.ticket, a.text) < (b.ticket, b.text))
+}
