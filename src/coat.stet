@@ -18,6 +18,12 @@ pub data Coat {
   phase_began: Moment,
 } where cousins.size == cousin_count or (cousins.size < cousin_count and phase is :gathering)
 
+// This follows from the two `where`s above, so neither can be loosened unnoticed.
+pub proof fn is_worn_by_five(coat: Coat) {
+  claim coat.phase is :gathering or coat.cousins.size == 5
+  claim coat.cousins.all_distinct(id => id)
+}
+
 // The cousins and the host, each once.
 pub fn Coat.people(self) -> List<Text> { [@host_id] + @cousins.filter(id => id != @host_id) }
 
@@ -26,10 +32,7 @@ pub fn Coat.includes(self, person_id: Str) -> Bool {
 }
 
 pub fn Coat.seat_of(self, person_id: Str) -> Seat? {
-  claim match result {
-    some(seat) => @cousins.get(seat) == person_id
-    none => not @cousins.has(person_id)
-  }
+  claim every seat: Seat { (result == seat) == (@cousins.get(seat) == person_id) }
 
   Seat.of(try @cousins.find(person_id))
 }

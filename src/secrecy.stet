@@ -1,7 +1,7 @@
 // Proves that a reply gives no secret away. Each proof takes two States that differ in any way that
 // the user mustn't know of, and shows that both give the same reply, or the same refusal. Nothing
 // calls this code. Add a proof for each new export that reads a coat.
-import server/backend { Now, User }
+import server/backend { Now, Tx, User }
 import ../share/game { Seat, Turn }
 import ./access
 import ./coat { Coat }
@@ -163,7 +163,86 @@ pub fn invitation_keeps_secrets(one: State, other: State, user: User, code: Text
   agree(one, other, db => invitations.open(user, db, code))
 }
 
+// ## The refusals of the two mutations that read tales
+
+pub fn turn_keeps_secrets(
+  one: State,
+  other: State,
+  user: User,
+  coat_id: Text,
+  wearing: turns.Wearing,
+) -> ProofOnly<Bool> fails nothing {
+  proved require look_alike(one, other, user, coat_id)
+  claim result
+
+  prove if one.coats.row(coat_id) is some(worn) and worn.cousins.get(wearing.turn % 5) == user.id {
+    every about: Turn {
+      one.may_explain(coat_id, wearing.turn, about)
+        == other.may_explain(coat_id, wearing.turn, about)
+    }
+  }
+
+  agree(one, other, db => turns.check_turn(db, user, coat_id, wearing))
+}
+
+pub fn vote_keeps_secrets(
+  one: State,
+  other: State,
+  user: User,
+  coat_id: Text,
+  about: Turn,
+  ticket: Text,
+) -> ProofOnly<Bool> fails nothing {
+  proved require look_alike(one, other, user, coat_id)
+  proved require names_one_tale(one, coat_id, about, ticket)
+  proved require names_one_tale(other, coat_id, about, ticket)
+  claim result
+
+  proof same_tickets(one, other, user, coat_id, about, ticket)
+  prove if one.coats.row(coat_id)?.seat_of(user.id) is some(seat) {
+    key: CousinKey = (coat_id, about, seat)
+    one.votes.has(key) == other.votes.has(key) and one.saved_tale(key) == other.saved_tale(key)
+  }
+
+  agree(one, other, db => { _ = voting.check_vote(db, user, coat_id, about, ticket) })
+}
+
+// Tickets are 16 random bytes, so in practice this always holds.
+spec fn names_one_tale(db: State, coat_id: Str, about: Turn, ticket: Str) -> Bool {
+  every a: Seat {
+    every b: Seat {
+      if db.saved_tale((coat_id, about, a))?.ticket == ticket
+          and db.saved_tale((coat_id, about, b))?.ticket == ticket {
+        a == b
+      }
+    }
+  }
+}
+
 // ## Lemmas
+
+proof fn same_tickets(
+  one: State,
+  other: State,
+  user: User,
+  coat_id: Text,
+  about: Turn,
+  ticket: Text,
+) {
+  require look_alike(one, other, user, coat_id)
+  claim if access.is_outgrown_for(one, user, coat_id) {
+    voting.has_ticket(one, coat_id, about, ticket)
+      == voting.has_ticket(other, coat_id, about, ticket)
+  }
+
+  if access.is_outgrown_for(one, user, coat_id) {
+    prove is_permutation(one.saved_tales(coat_id, about), other.saved_tales(coat_id, about))
+    prove voting.has_ticket(one, coat_id, about, ticket)
+      == one.saved_tales(coat_id, about).any(it => it.ticket == ticket)
+    prove voting.has_ticket(other, coat_id, about, ticket)
+      == other.saved_tales(coat_id, about).any(it => it.ticket == ticket)
+  }
+}
 
 proof fn same_ballot(one: State, other: State, user: User, coat_id: Text, about: Turn) {
   require look_alike(one, other, user, coat_id), access.is_outgrown_for(one, user, coat_id)

@@ -6,6 +6,7 @@ import server/private_rows { Private }
 import ../share/game { Turn, wearer_at }
 import ../share/marks { Mark, TaleText }
 import ./access
+import ./coat { Coat }
 import ./progress
 import ./state { State }
 import ./tale { Tale }
@@ -53,6 +54,13 @@ TakenTurn is backend.Change {
   fn save(self, user: User, edit db: State, edit tx: Tx) {
     claim succeeds == is_allowed(old db, user, @coat_id, @wearing)
 
+    // Every refusal comes from this check, which secrecy.stet has a proof about.
+    claim if fails failure {
+      failure is calls.CallError(sent)
+        and check_turn(old db, user, @coat_id, @wearing) fails refusal
+        and identical(sent, refusal)
+    }
+
     // Each tale is saved as it was written, with its own ticket.
     claim if succeeds {
       Wearing { turn, invention, mark, story } = @wearing
@@ -65,12 +73,7 @@ TakenTurn is backend.Change {
     }
 
     Wearing { turn, invention, mark, story } = @wearing
-    coat = access.coat_to_wear(db, user, @coat_id, turn)
-    check_invention(db, @coat_id, turn, invention)
-    if db.marks.find(it => it.spot, (@coat_id, Text(mark.spot.name))) is not none {
-      fail calls.invalid("There's a mark there already. Choose another place.")
-    }
-
+    coat = check_turn(db, user, @coat_id, @wearing)
     seat = wearer_at(turn)
     if invention is some(told) {
       invented = Tale { ticket: @invention_ticket, text: told.text }
@@ -96,6 +99,16 @@ spec fn is_allowed(db: State, user: User, coat_id: Text, wearing: Wearing) -> Bo
     and coat.cousins.get(turn % 5) == user.id
     and has_due_invention
     and every other: Turn { db.marks.row((coat_id, other))?.spot != mark.spot }
+}
+
+pub fn check_turn(db: State, user: User, coat_id: Str, wearing: Wearing) -> Coat {
+  coat = access.coat_to_wear(db, user, coat_id, wearing.turn)
+  check_invention(db, coat_id, wearing.turn, wearing.invention)
+  if db.marks.find(it => it.spot, (coat_id, Text(wearing.mark.spot.name))) is not none {
+    fail calls.invalid("There's a mark there already. Choose another place.")
+  }
+
+  coat
 }
 
 fn check_invention(db: State, coat_id: Str, turn: Turn, invention: Telling?) {

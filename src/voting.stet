@@ -4,6 +4,7 @@ import server/backend { Tx, User }
 import server/private_rows { Private }
 import ../share/game { Seat, Turn, seats, wearer_at }
 import ./access
+import ./coat { Coat }
 import ./progress
 import ./state { State }
 import ./tale { CousinKey, Tale, Vote }
@@ -75,16 +76,14 @@ export mutation cast(
     (db.coats.row(coat_id)?.phase == :revealed) == db.has_every_vote(coat_id)
   }
 
-  (coat, voter) = access.coat_to_vote_on(db, user, coat_id)
-  if wearer_at(about) == voter { fail calls.forbidden("You can't vote on your own mark.") }
-  if db.votes.has((coat_id, about, voter)) {
-    fail calls.invalid("You've already voted on this mark.")
+  // Every refusal comes from this check, which secrecy.stet has a proof about.
+  claim if fails failure {
+    failure is calls.CallError(sent)
+      and check_vote(was, user, coat_id, about, ticket) fails refusal
+      and identical(sent, refusal)
   }
 
-  teller = teller_of(db, user, coat_id, about, ticket)
-    else fail calls.invalid("That isn't one of this mark's tales.")
-  if teller == voter { fail calls.forbidden("You can't pick your own tale.") }
-
+  (coat, voter, teller) = check_vote(db, user, coat_id, about, ticket)
   db.votes.insert((coat_id, about, voter), Private(user.id, Vote { teller }))
   if db.has_every_vote(coat_id) { progress.move_on(edit db, edit tx, coat_id, coat) }
 }
@@ -95,11 +94,41 @@ spec fn is_valid_vote(db: State, vote_key: CousinKey, ticket: Str) -> Bool {
     and voter != about % 5
     and db.votes.row(vote_key) is none
     and db.saved_tale((coat_id, about, voter))?.ticket != ticket
-    and any teller: Seat { db.saved_tale((coat_id, about, teller))?.ticket == ticket }
+    and has_ticket(db, coat_id, about, ticket)
+}
+
+pub spec fn has_ticket(db: State, coat_id: Str, about: Turn, ticket: Str) -> Bool {
+  any teller: Seat { db.saved_tale((coat_id, about, teller))?.ticket == ticket }
+}
+
+// Returns the coat, the voter's seat and the teller's.
+pub fn check_vote(
+  db: State,
+  user: User,
+  coat_id: Str,
+  about: Turn,
+  ticket: Str,
+) -> (Coat, Seat, Seat) {
+  claim if succeeds { db.saved_tale((coat_id, about, result.2))?.ticket == ticket }
+
+  (coat, voter) = access.coat_to_vote_on(db, user, coat_id)
+  if wearer_at(about) == voter { fail calls.forbidden("You can't vote on your own mark.") }
+  if db.votes.has((coat_id, about, voter)) {
+    fail calls.invalid("You've already voted on this mark.")
+  }
+
+  teller = teller_of(db, user, coat_id, about, ticket)
+    else fail calls.invalid("That isn't one of this mark's tales.")
+  if teller == voter { fail calls.forbidden("You can't pick your own tale.") }
+
+  (coat, voter, teller)
 }
 
 fn teller_of(db: State, user: User, coat_id: Str, about: Turn, ticket: Str) -> Seat? {
   claim if result is some(found) { db.saved_tale((coat_id, about, found))?.ticket == ticket }
+  claim if access.is_outgrown_for(db, user, coat_id) {
+    (result is not none) == has_ticket(db, coat_id, about, ticket)
+  }
 
   for teller in seats {
     if access.tale(db, user, (coat_id, about, teller))?.ticket == ticket { return teller }
