@@ -2,7 +2,7 @@ import calls { Seen }
 import server/access_test { Customer }
 import server/scenarios { TestClient, anonymous }
 import server/two_worlds
-import ../share/game { Phase }
+import ../share/game { Phase, Winters }
 import ./account { joined, signed_in }
 import ./coats { NewCoat }
 import ./family { Family, handed_over, outgrown, wearing }
@@ -44,7 +44,7 @@ test "only staff can tell what a member's email address is" with scenarios {
 test "nobody else can tell what a cousin wrote, or which mark they explained" with scenarios {
   set_time_limit(5m)
   two_worlds.run(play, worlds => {
-    family = handed_over()
+    family = second_game()
     family.wear_until(2)
     cy = family.cousins[2]
     other = Wearing {
@@ -53,29 +53,114 @@ test "nobody else can tell what a cousin wrote, or which mark they explained" wi
       story: "A fence",
     }
 
+    outsiders = [
+      copy family.gran,
+      copy family.cousins[0],
+      copy family.cousins[3],
+      signed_in("admin"),
+    ]
     _ = worlds.secretly_either(
       owner: cy,
-      outsiders: [family.gran, family.cousins[0], family.cousins[3], signed_in("admin")],
+      outsiders: outsiders,
       () => cy.post_call(Server.turns.wear(family.coat_id, wearing(2, 0))),
       () => cy.post_call(Server.turns.wear(family.coat_id, other)),
     )
     family.wear(3, about: 0)
+    pry(family, outsiders)
+  })
+}
+
+test "a second winter's tales stay secret, before and after a skipped turn" with scenarios {
+  set_time_limit(5m)
+  two_worlds.run(play, worlds => {
+    family = second_game(winters: 2)
+    family.wear_until(3)
+    family.skip()
+    family.wear(4, about: 2)
+    family.wear(5, about: 1)
+
+    bo = family.cousins[1]
+    outsiders = [copy family.gran, copy family.cousins[2], copy family.cousins[3]]
+    other = Wearing { ..wearing(6, 4), story: "A fence" }
+    _ = worlds.secretly_either(
+      owner: bo,
+      outsiders: outsiders,
+      () => bo.post_call(Server.turns.wear(family.coat_id, wearing(6, 2))),
+      () => bo.post_call(Server.turns.wear(family.coat_id, other)),
+    )
+
+    // An hour later, Gran's prying skips Cy.
+    scenarios.move_clock(1h)
+    pry(family, outsiders)
+    family.wear(8, about: 2)
   })
 }
 
 test "while the vote is open, nobody else can tell what a cousin picked" with scenarios {
   set_time_limit(5m)
   two_worlds.run(play, worlds => {
-    family = outgrown()
+    family = second_game()
+    family.wear_until(5)
     (di, right, wrong) = (family.cousins[3], family.vote_for("Truth 0"), family.vote_for("Fib 1"))
+    outsiders = [copy family.gran, copy family.cousins[1]]
     _ = worlds.secretly_either(
       owner: di,
-      outsiders: [family.gran, family.cousins[1]],
+      outsiders: outsiders,
       () => di.post_call(right),
       () => di.post_call(wrong),
     )
     family.vote(1, "Fib 2")
+    pry(family, outsiders)
   })
+}
+
+test "a pick stays secret in a game with a second winter and a skipped turn" with scenarios {
+  set_time_limit(5m)
+  two_worlds.run(play, worlds => {
+    family = second_game(winters: 2)
+    family.wear_until(4)
+    family.skip()
+    family.wear(5, about: 3)
+    for turn in 6..10 { family.wear(turn, about: 5) }
+
+    // Ann left the mark, and Bo invented the tale that Ed falls for in one world.
+    (ed, right, wrong) = (family.cousins[4], family.vote_for("Truth 5"), family.vote_for("Fib 6"))
+    outsiders = [copy family.gran, copy family.cousins[0], copy family.cousins[1]]
+    _ = worlds.secretly_either(
+      owner: ed,
+      outsiders: outsiders,
+      () => ed.post_call(right),
+      () => ed.post_call(wrong),
+    )
+    family.vote(1, "Fib 7")
+    pry(family, outsiders)
+  })
+}
+
+// Hands over a family's second coat. two_worlds only tries a mutation that it has seen work, so on
+// the way, a password is set, a turn is skipped and an order is set.
+fn second_game(winters: Winters = 1) -> Family {
+  _ = invited("flo")
+  first = handed_over()
+  first.skip()
+
+  wanted = NewCoat { name: "Parka", cloth: :moss, winters, is_host_wearing: false }
+  family = Family { ..first, coat_id: first.gran.send(Server.coats.start(wanted)) }
+  code = family.coat().invitation
+  for cousin in family.cousins.reversed() { _ = cousin.send(Server.invitations.accept(code)) }
+  family.gran.send(Server.lineup.set_order(family.coat_id, first.cousin_ids()))
+  family.hand_over()
+  family
+}
+
+// Has each outsider try the host's mutations on the coat as it is now. two_worlds can't make up
+// these calls, since their arguments have to agree.
+fn pry(family: Family, outsiders: [TestClient]) {
+  (order, phase) = (family.cousin_ids(), family.coat().phase)
+  for outsider in outsiders {
+    _ = outsider.post_call(Server.lineup.set_order(family.coat_id, order.reversed()))
+    _ = outsider.post_call(Server.stragglers.go_on(family.coat_id, Seen.of(phase)))
+  }
 }
 
 test "a stranger, even an admin, gets nowhere with a finished coat's id" with scenarios {

@@ -9,6 +9,7 @@ import ./account { joined }
 import ./coats { NewCoat, ShownCoat }
 import ./invitations
 import ./lineup
+import ./stragglers
 import ./turns { Telling, Wearing }
 import ./voting
 
@@ -58,6 +59,12 @@ pub fn wearing(turn: Turn, about: Turn?) -> Wearing {
 
 pub fn Family.wear(self, turn: Turn, about: Turn? = none) {
   @cousins[turn % 5].send(Server.turns.wear(@coat_id, wearing(turn, about)))
+}
+
+// An hour passes, and Gran goes on without whoever she's waiting for.
+pub fn Family.skip(self) {
+  scenarios.move_clock(1h)
+  @gran.send(Server.stragglers.go_on(@coat_id, Seen.of(@coat().phase)))
 }
 
 // Plays the first winter's turns. Bo and Cy explain Ann's mark, Di explains Bo's, and Ed Di's.
