@@ -1,4 +1,5 @@
 import calls { Seen }
+import test_tabs
 import server/access_test { Customer }
 import server/scenarios { TestClient, anonymous }
 import server/two_worlds
@@ -161,6 +162,26 @@ fn pry(family: Family, outsiders: [TestClient]) {
     _ = outsider.post_call(Server.lineup.set_order(family.coat_id, order.reversed()))
     _ = outsider.post_call(Server.stragglers.go_on(family.coat_id, Seen.of(phase)))
   }
+}
+
+test "no tale, ticket or invitation reaches the log or an email" with scenarios, test_tabs {
+  play(() => {
+    since = scenarios.checkpoint()
+    family = outgrown()
+    code = family.coat().invitation
+    expect family.cousins[0].open_tab("/join/{code}").is_visible("Go to the coat")
+    expect family.vote(1, "Fib 1") fails e and e.kind is :forbidden
+    family.vote_until(5)
+    scenarios.wait(1m)
+
+    choices = family.gran.send(Server.voting.ballots(family.coat_id)).flat_map(it => it.choices)
+    for secret in [code] + choices.map(it => it.text) + choices.map(it => it.ticket) {
+      expect since.places_reached(secret).is_empty()
+    }
+
+    // The coat's id is no secret, and shows that the log and all six people's mail were searched.
+    expect since.places_reached(family.coat_id).size == 7
+  })
 }
 
 test "a stranger, even an admin, gets nowhere with a finished coat's id" with scenarios {
