@@ -14,6 +14,10 @@ pub fn keep(before: State, after: State, edit tx: Tx) {
   kept_host = tx.keeps_rule("only the host arranges a coat", is_by_host)
   proved require kept_host
 
+  is_willing = coats.all_changes(before.coats, (_, was, now) => adds_nobody_else(was, now, tx.user_id))
+  kept_willing = tx.keeps_rule("nobody is given a place by someone else", is_willing)
+  proved require kept_willing
+
   is_fixed = coats.all_changes(before.coats, (_, was, now) => is_lineup_fixed(was, now))
   kept_lineup = tx.keeps_rule("the order is fixed once the coat is handed over", is_fixed)
   proved require kept_lineup
@@ -39,7 +43,15 @@ fn is_host_in_charge(was: Coat?, now: Coat?, user_id: Str) -> Bool {
   is_same_or_own_place = after.cousins == before.cousins
     or after.cousins == before.cousins + [Text(user_id)]
     or after.cousins == before.cousins.filter(id => id != user_id)
-  is_same_or_own_place and (before.phase is :gathering) == (after.phase is :gathering)
+  Coat { cousins, phase, phase_began, .. } = after
+  is_same_or_own_place
+    and after == Coat { ..before, cousins, phase, phase_began }
+    and (before.phase is :gathering) == (after.phase is :gathering)
+}
+
+fn adds_nobody_else(was: Coat?, now: Coat?, user_id: Str) -> Bool {
+  after = now else return true
+  after.cousins.all(id => id == user_id or (was is some(before) and before.cousins.has(id)))
 }
 
 fn is_lineup_fixed(was: Coat?, now: Coat?) -> Bool {

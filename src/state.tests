@@ -66,6 +66,28 @@ test "only the host arranges a coat" {
   expect broken_by_change("bo", duffel(:gathering), duffel(:wearing(0))) == rule
 }
 
+test "a cousin changes nothing about a coat but their own place" {
+  pair = duffel(:gathering, ["ann", "bo"])
+  changed = each(
+    Coat { ..pair, name: "Parka" },
+    Coat { ..pair, cloth: :moss },
+    Coat { ..pair, winters: 2 },
+    Coat { ..pair, invitation: "easy" },
+  )
+
+  expect broken_by_change("bo", pair, changed) == "only the host arranges a coat"
+  expect broken_by_change("gran", pair, changed) is none
+}
+
+test "nobody is given a place by someone else" {
+  rule = "nobody is given a place by someone else"
+  alone = duffel(:gathering, ["ann"])
+  expect broken_by_change("gran", alone, duffel(:gathering, ["ann", "gran"])) is none
+  expect broken_by_change("gran", alone, duffel(:gathering, ["ann", "bo"])) == rule
+  expect broken_by_change("gran", alone, duffel(:gathering, ["bo"])) == rule
+  expect broken_rule(State {}, "gran", db => db.coats.put("duffel", alone)) == rule
+}
+
 test "the order is fixed once the coat is handed over" {
   rule = "the order is fixed once the coat is handed over"
   worn = duffel(each(Phase.wearing(0), :voting, :revealed))
@@ -149,6 +171,26 @@ test "a turn is a mark, its story and one invention" {
   expect broken_by_turn("bo", [(0, 1), (1, 1)], passes_on: false) == rule
 }
 
+test "a turn has no second invention, and no tale in another's name" {
+  var before = marked(:wearing(2))
+  before.marks.put(("duffel", 1), Mark { ..stain, spot: :left_cuff })
+  cases: List<(List<Turn>, Text, Text?)> = [
+    ([0, 2], "cy", none),
+    ([0, 1, 2], "cy", "a turn is a mark, its story and one invention"),
+    ([0, 2], "di", "only the wearer writes, about marks that they may"),
+  ]
+
+  for (told, owner, rule) in cases {
+    broken = broken_rule(before, "cy", db => {
+      db.marks.put(("duffel", 2), Mark { ..stain, spot: :right_cuff })
+      for about in told { tell(edit db, about, 2, owner) }
+      db.coats.put("duffel", moved_to(:wearing(3)))
+    })
+
+    expect broken == rule
+  }
+}
+
 test "a cousin owes no invention once they've explained every mark but their own" {
   var db = marked(:wearing(6))
   db.marks.put(("duffel", 1), Mark { ..stain, spot: :left_cuff })
@@ -175,6 +217,7 @@ test "only cousins vote, while the vote is open" {
   expect broken_by_vote("cy", 2, each(0, 1)) is none
   expect broken_by_vote(each("gran", "di"), 2, 0) == rule
   expect broken_by_vote("cy", 2, 0, phase: each(Phase.wearing(2), :revealed)) == rule
+  expect broken_rule(marked(:voting), "cy", db => vote(edit db, "di", 2, 0)) == rule
 }
 
 test "nobody votes on their own mark, or for their own tale" {
