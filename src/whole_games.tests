@@ -1,0 +1,145 @@
+// Plays random games on the server and on a plain model, and compares the two. The model is written
+// from NOTES.md, and calls none of the server's helpers.
+import random
+import server/scenarios
+import ../share/game { Seat, Turn, Winters }
+import ./family { Family, handed_over, names, wearing }
+import ./main { play }
+import ./results
+import ./turns
+import ./voting
+
+data Told { about: Turn, teller: Seat, text: Text, is_true: Bool }
+data Pick { voter: Seat, tale: Told }
+data Model { tales: List<Told> = [], picks: List<Pick> = [] }
+
+fn Model.true_stories(self) -> List<Told> { @tales.filter(it => it.is_true) }
+
+fn Model.marks_to_explain(self, seat: Seat) -> List<Turn> {
+  marks = @true_stories().map(it => it.about)
+  marks.filter(about => not @tales.any(it => it.about == about and it.teller == seat))
+}
+
+fn Model.marks_to_vote_on(self, seat: Seat) -> List<Turn> {
+  marks = @true_stories().filter(it => it.teller != seat).map(it => it.about)
+  marks.filter(about => not @picks.any(it => it.tale.about == about and it.voter == seat))
+}
+
+// Out of ten.
+type SkipChance = Int where 0 <= it <= 8
+
+test "a random game agrees with the model" (
+  winters: Winters,
+  skips: SkipChance,
+  is_closed_early: Bool,
+  seed: u32,
+) with scenarios {
+  set_time_limit(5m)
+  play(() => play_both(winters, skips, is_closed_early, seed))
+}
+
+test "so does a long game in which most turns are skipped" with scenarios {
+  set_time_limit(5m)
+  seed: u32 = each(1, 2, 3)
+  play(() => play_both(3, 7, false, seed))
+}
+
+fn play_both(winters: Winters, skips: SkipChance, is_closed_early: Bool, seed: u32) {
+  var dice = random.new(seed), model = Model {}
+  family = handed_over(winters: winters)
+  for turn in 0..winters * 5 {
+    expect family.coat().phase == :wearing(turn)
+    if dice.below(10) < skips {
+      family.skip()
+    } else {
+      take_turn(family, edit model, edit dice, turn)
+    }
+  }
+
+  votes_due = model.true_stories().size * 4
+  votes_cast = if is_closed_early { votes_due / 2 } else { votes_due }
+  while model.picks.size < votes_cast { try_a_vote(family, edit model, edit dice) }
+  check_ballots(family, model)
+  if is_closed_early or votes_due == 0 { family.skip() }
+  check_results(family, model)
+}
+
+// Tries each mark, and no mark, in a random order, until one is allowed.
+fn take_turn(family: Family, edit model: Model, edit dice: random.Rng, turn: Turn) {
+  seat: Seat = turn % 5
+  allowed = model.marks_to_explain(seat)
+  var tries: List<Turn?> = [none]
+  for about in 0..=turn { tries.push(about) }
+  dice.shuffle(edit tries)
+  for tried in tries {
+    is_allowed = if tried is some(about) { allowed.has(about) } else { allowed.is_empty() }
+    if not is_allowed {
+      expect family.wear(turn, about: tried) fails e and e.kind is :invalid
+      continue
+    }
+
+    family.wear(turn, about: tried)
+    model.tales.push(Told { about: turn, teller: seat, text: "Truth {turn}", is_true: true })
+    if tried is some(about) {
+      model.tales.push(Told { about, teller: seat, text: "Fib {turn}", is_true: false })
+    }
+
+    return
+  }
+}
+
+// Anyone may try any tale, but half of the tries are for a vote that's still due.
+fn try_a_vote(family: Family, edit model: Model, edit dice: random.Rng) {
+  voter: Seat = dice.below(5)
+  due = model.marks_to_vote_on(voter)
+  coat = family.coat()
+  expect coat.phase is :voting and coat.cousins[voter].votes_left == due.size
+
+  is_aimed = not due.is_empty() and dice.below(2) == 0
+  candidates = model.tales.filter(it => not is_aimed or due.has(it.about))
+  tale = candidates[dice.below(candidates.size)]
+  if due.has(tale.about) and tale.teller != voter {
+    family.vote(voter, tale.text)
+    model.picks.push(Pick { voter, tale })
+  } else {
+    expect family.vote(voter, tale.text) fails e and e.kind is :forbidden | :invalid
+  }
+}
+
+fn check_ballots(family: Family, model: Model) {
+  for seat, cousin in family.cousins {
+    own = model.tales.filter(it => it.teller == seat).map(it => (it.about, it.text))
+    my_tales = cousin.send(Server.turns.my_tales(family.coat_id))
+    expect my_tales.map(it => (it.about, Text(it.text))) == own.sorted()
+
+    ballots = cousin.send(Server.voting.ballots(family.coat_id))
+    expect ballots.filter(it => it.is_open).map(it => it.about) == model.marks_to_vote_on(seat)
+    shown = ballots.flat_map(ballot => {
+      ballot.choices.map(it => (ballot.about, it.text, it.is_mine, ballot.picked == it.ticket))
+    })
+
+    expected = model.tales.map(tale => {
+      (tale.about, tale.text, tale.teller == seat, model.picks.has(Pick { voter: seat, tale }))
+    })
+
+    expect shown.sorted() == expected.sorted()
+  }
+}
+
+fn check_results(family: Family, model: Model) {
+  outcome = family.gran.send(Server.results.of_coat(family.coat_id))
+  scorers = model.picks.map(it => names[if it.tale.is_true { it.voter } else { it.tale.teller }])
+  expect outcome.standings.map(it => (it.name, it.points)).sorted()
+    == names.map(name => (name, Int(scorers.count(it => it == name))))
+
+  shown = outcome.chapters.flat_map(chapter => {
+    chapter.tales.map(it => (chapter.about, it.teller, it.text, it.is_true, it.believers))
+  })
+
+  expected = model.tales.map(tale => {
+    believers = model.picks.filter(it => it.tale == tale).map(it => it.voter).sorted()
+    (tale.about, tale.teller, tale.text, tale.is_true, believers)
+  })
+
+  expect shown.sorted() == expected.sorted()
+}
