@@ -1,7 +1,10 @@
+import tasks
 import test_tabs { css }
 import server/scenarios { becomes_true, wait }
-import ./family { Family, gathered, handed_over, outgrown }
+import ./family { Family, gathered, handed_over, outgrown, wearing }
 import ./main { play }
+import ./results
+import ./turns
 
 with scenarios
 
@@ -36,6 +39,38 @@ test "a skip from an old screen doesn't cost the next cousin their turn" {
     family.wear(0)
     wait(2h)
     expect go_on_from(family, :wearing(0)) fails e and e.message.starts_with("There's no need.")
+  })
+}
+
+test "when a turn races the host's skip, one wins and the next cousin keeps theirs" {
+  play(() => {
+    family = handed_over()
+    scenarios.move_clock(1h)
+    racing = [
+      family.cousins[0].new_call(Server.turns.wear(family.coat_id, wearing(0, none))),
+      family.gran.new_call(Server.stragglers.go_on(family.coat_id, Seen.of(Phase.wearing(0)))),
+    ]
+
+    won = simulate(only: [], () => tasks.map_index(2, i => racing[i].send().status() == 200))
+    expect won[0] != won[1] and family.coat().phase == :wearing(1)
+    expect family.coat().marks.size == if won[0] { 1 } else { 0 }
+  })
+}
+
+test "a vote that races the close scores just if it's accepted" {
+  play(() => {
+    family = outgrown()
+    scenarios.move_clock(1h)
+    racing = [
+      family.cousins[4].new_call(family.vote_for("Fib 1")),
+      family.gran.new_call(Server.stragglers.go_on(family.coat_id, Seen.of(Phase.voting))),
+    ]
+
+    replies = simulate(only: [], () => tasks.map_index(2, i => racing[i].send()))
+    is_counted = replies[0].status() == 200
+    expect replies[1].status() == 200 and (is_counted or replies[0].contains("The vote has ended."))
+    standings = family.gran.send(Server.results.of_coat(family.coat_id)).standings
+    expect standings.sum(it => it.points) == if is_counted { 1 } else { 0 }
   })
 }
 
