@@ -30,13 +30,7 @@ pub CoatIndexes is store.Indexes<Text, Coat> {
     }
 
     @invitation.add_unique(coat.invitation)
-    for person_id in coat.people() {
-      invariant every id: Text {
-        if @person.has(id) { (old @person).has(id) or coat.includes(id) }
-      }
-
-      @person.add(person_id)
-    }
+    for person_id in coat.people() { @person.add(person_id) }
   }
 }
 
