@@ -14,7 +14,8 @@ pub fn keep(before: State, after: State, edit tx: Tx) {
   kept_host = tx.keeps_rule("only the host arranges a coat", is_by_host)
   proved require kept_host
 
-  is_willing = coats.all_changes(before.coats, (_, was, now) => adds_nobody_else(was, now, tx.user_id))
+  is_willing =
+    coats.all_changes(before.coats, (_, was, now) => adds_nobody_else(was, now, tx.user_id))
   kept_willing = tx.keeps_rule("nobody is given a place by someone else", is_willing)
   proved require kept_willing
 
