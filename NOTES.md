@@ -5,20 +5,21 @@
 - **What does the first wearer explain?** There's no earlier mark, so they only add theirs. Over one winter they can't score for an invention, which the host is told when setting the order.
 - **What if a voter has only one tale to pick?** That happens if nobody else invented one for the mark, and always for the last mark. The brief has everyone pick under each mark, so we keep that vote, and it's an easy point.
 - **Does "before the final vote" mean its start or its end?** People have to read the tales to vote, so the tales show when the vote opens. Who wrote them, and which are true, shows when it ends.
+- **May a cousin work out what nobody tells them?** We let them. A mark's only tale has to be its true story, and the second wearer can only have explained the first mark. Rules 8 and 9 don't cover what follows from the rules like that.
 - **Is the host one of the five?** They choose. A host who doesn't wear the coat neither writes nor votes.
 - **What if a cousin never answers?** After an hour the host may go on without them, so that one person can't strand the other four.
 
 ## Rules that always hold
 ### Who may see and do what
 - A **visitor** can only create an account, sign in or reset a password.
-- **Anyone who is signed in** can start a coat, and is then its host. With a coat's invitation they can see its name, its host and how many places are left, and take one. Without it, they can't tell that the coat exists.
+- **Anyone who is signed in** can start a coat, and is then its host. With a coat's invitation they can see its name, its host and how many places are left, and take one. Without it, they can't tell that the coat exists, and it can't be guessed.
 - The **host** sets the order, removes cousins, hands the coat over or throws it away, all before the first turn. A host sees no tale or vote sooner than a cousin does.
 - A **cousin** sees the order, the marks and their own tales. They write on their turn, and vote once the coat is outgrown. They can leave before the first turn.
 - **Staff and admins** look after accounts. That lets them into nobody's coat.
 
 ### The game
 1. A coat is worn by exactly five different cousins.
-2. Only the host sets the order. Anyone else can only add or remove themselves.
+2. Only the host sets the order. Anyone else can only add or remove themselves, and not even the host can add someone else.
 3. Once the coat is handed over, its cousins and their order never change, and it can't be thrown away.
 4. The coat only goes forward, a turn at a time, then to the vote, and then to the reveal.
 5. Only the cousin who has the coat writes, and only in their own name.

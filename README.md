@@ -10,30 +10,44 @@ A relay story for five. A host invites the cousins by a link, and sets the order
 To try it alone, create five accounts, each in its own browser profile.
 
 ## What's proved
-These hold for every mutation, and are checked again at each save:
-- Only the host sets the order or hands the coat over. After that its cousins and their order never change, and it only goes forward, a step at a time.
-- Only the cousin who has the coat writes. A turn is one mark with its true story, and at most one invention, which is about another cousin's mark. The invention is required whenever a mark is found for them to explain. Finding those marks is only tested.
+The proofs are about the server. They trust Stet's store, sign-in and random numbers, and say nothing of a call that panics.
+
+**Every mutation keeps these rules,** which are checked again at each save. They're about changes, and not rows that were saved by another release.
+- A worn coat has five different cousins, and nobody is given a place by someone else.
+- Only the host sets the order, changes the coat's details or hands it over. After that its cousins and their order never change, and it only goes forward, a step at a time.
+- Only the cousin who has the coat writes. A turn is one mark with its true story, and one invention about another cousin's mark. The invention is left out just when they have no such mark left to explain.
 - Only the five cousins vote, while the vote is open, and once on each mark. Nobody votes on their own mark or picks their own tale.
 - No mark, tale or vote is changed or taken back.
-- A turn only ends without a mark if the host ends it, after an hour. The same goes for a vote that's found to be incomplete. Counting whether it's complete is only tested.
+- A turn only ends without a mark, and the vote with anyone's missing, if the host ends it after an hour.
 
-Two more things are proved of the functions that decide them:
-- Saved tales and votes are private, and a query can only open one through `access.tale` or `access.vote`. Those give a stranger nothing, and give nobody another's tale before the vote opens, or another's vote before it ends.
-- `scoring.tally` gives exactly one point for each vote, to the voter if it's right and otherwise to the inventor. Fetching the votes, ranking the scores and showing them are only tested.
+**A valid turn or vote is accepted.** A turn is saved as it was written, and a vote for the tale that was picked. The last vote brings the reveal.
 
-That a worn coat has five different cousins is checked whenever one is saved.
+**Each saved vote gives exactly one point in the standings that are sent,** to the voter if it's right and otherwise to the inventor. Each cousin has one row, with their name and the place that their points earn. The history beside the standings is only tested.
+
+**The game's queries give no secret away,** and nor does the refusal of a turn or a vote. src/secrecy.stet shows that the reply is the same:
+- before the vote, whatever the other cousins wrote, and whichever marks they explained;
+- during the vote, whoever told the others' tales, whichever is true, and whatever the others picked;
+- for a stranger who has a coat's id, whether or not that coat exists.
+
+That covers the exports that the file lists, so a new one needs a proof of its own. It leaves out how long a reply takes, and the results that a finished coat's people get. For a vote's refusal, it supposes that no two of a mark's tales have the same ticket. A ticket names a tale on a ballot, and each is proved to be 16 random bytes of its own, whether the tale is true or not.
+
+Even a new export can only open a tale or a vote through `access.tale` or `access.vote`. Those give a stranger nothing, and give nobody another's tale before the vote opens, or another's vote before it ends.
+
+**An invitation's code is at least 12 random bytes,** both when a coat is started and when a cousin is removed. The lookup that opens or accepts one needs the whole code, and refuses a stranger once the coat is handed over.
 
 ## What's only tested
-- That a valid turn or vote is accepted, and that each refusal says why.
-- That nobody can tell which mark a cousin explained, and that a ballot is shuffled and doesn't say who wrote the others' tales.
-- That strangers can't see a coat or its marks, and how invitations work.
-- Races, screens that are out of date, lost replies, crashes and the emails.
+- That starting, joining, ordering, leaving and skipping work when they should, and that each refusal says why.
+- That those mutations give no secret away. Scenes are played twice with different secrets, including in a second winter and after a skipped turn.
+- That the rack, a cousin's own tales, the ballots and the history are right and complete. Apart from the rack, they're compared with a plain model on random games.
+- That the shuffle looks fair, and that no tale, ticket or invitation reaches the log or an email.
+- Races, screens that are out of date, lost replies, crashes and the emails. Each race is tried in only a few orders.
+- Accounts and roles. That only staff set another person's name is checked at each save, and isn't proved.
 - Everything on the page.
 
-Whoever runs the server can read its disk, and nothing stops one person from taking several places with several accounts.
+Whoever runs the server can read its disk, and nothing stops one person from taking several places with several accounts. A coat's id starts with a counter, so it hints at how busy the server has been.
 
 ## Finding your way
-- src/state.stet has the saved data, and the files that end in _rules say how it may change. src/access.stet says who may see and do what.
+- src/state.stet has the saved data, and the files that end in _rules say how it may change. src/access.stet says who may see and do what, and src/secrecy.stet what they may know.
 - A game goes through coats, invitations, lineup, turns, voting and results, in src/. Each one's .tests file plays it as several people, by the page and without it.
 - site/ is the page, and site/src/coat_screen.stet picks the view for each phase. share/ has what both sides use.
 - package.stet limits what the server and the page can access.
