@@ -61,3 +61,15 @@ test "the rack says where each coat is, and puts first any that waits for you"
     expect badges_of(ed) == ["The truth is out"]
   })
 }
+
+const parka = NewCoat { name: "Parka", cloth: :moss, winters: 1, is_host_wearing: false }
+
+test "one person can start 500 coats, and no more" with scenarios {
+  play(() => {
+    mal = joined("Mal")
+    for _ in 0..500 { _ = mal.send(Server.coats.start(parka)) }
+    expect mal.send(Server.coats.start(parka)) fails e
+      and e.message.starts_with("Your rack is full")
+    _ = joined("Ann").send(Server.coats.start(parka))
+  })
+}
