@@ -25,7 +25,11 @@ pub proof fn is_worn_by_five(coat: Coat) {
 }
 
 // The cousins and the host, each once.
-pub fn Coat.people(self) -> List<Text> { [@host_id] + @cousins.filter(id => id != @host_id) }
+pub fn Coat.people(self) -> List<Text> {
+  claim every id: Text { result.has(id) == (id == @host_id or @cousins.has(id)) }
+
+  [@host_id] + @cousins.filter(id => id != @host_id)
+}
 
 pub fn Coat.includes(self, person_id: Str) -> Bool {
   @host_id == person_id or @cousins.has(person_id)

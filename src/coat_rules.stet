@@ -19,6 +19,10 @@ pub fn keep(before: State, after: State, edit tx: Tx) {
   kept_willing = tx.keeps_rule("nobody is given a place by someone else", is_willing)
   proved require kept_willing
 
+  fits_racks = coats.all_changes(before.coats, (_, was, now) => fits_new_racks(after, was, now))
+  kept_racks = tx.keeps_rule("nobody gets more than 500 coats", fits_racks)
+  proved require kept_racks
+
   is_fixed = coats.all_changes(before.coats, (_, was, now) => is_lineup_fixed(was, now))
   kept_lineup = tx.keeps_rule("the order is fixed once the coat is handed over", is_fixed)
   proved require kept_lineup
@@ -53,6 +57,12 @@ fn is_host_in_charge(was: Coat?, now: Coat?, user_id: Str) -> Bool {
 fn adds_nobody_else(was: Coat?, now: Coat?, user_id: Str) -> Bool {
   after = now else return true
   after.cousins.all(id => id == user_id or (was is some(before) and before.cousins.has(id)))
+}
+
+// Every mark, tale and vote belongs to a coat, so this bounds all that one person can store.
+fn fits_new_racks(db: State, was: Coat?, now: Coat?) -> Bool {
+  after = now else return true
+  after.people().all(id => was?.includes(id) == true or db.coats.count_by(it => it.person, id) <= 500)
 }
 
 fn is_lineup_fixed(was: Coat?, now: Coat?) -> Bool {

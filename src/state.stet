@@ -26,7 +26,7 @@ pub CoatIndexes is store.Indexes<Text, Coat> {
     }
 
     claim every id: Text {
-      if @person.has(id) { (old @person).has(id) or coat.includes(id) }
+      @person.has(id) == ((old @person).has(id) or coat.includes(id))
     }
 
     @invitation.add_unique(coat.invitation)

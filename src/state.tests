@@ -88,6 +88,19 @@ test "nobody is given a place by someone else" {
   expect broken_rule(State {}, "gran", db => db.coats.put("duffel", alone)) == rule
 }
 
+test "nobody gets more than 500 coats, but anyone may keep those that they have" {
+  count = each(499, 500, 501)
+  rule: Text? = if count >= 500 { "nobody gets more than 500 coats" } else { none }
+  anns = Coat { ..duffel(:gathering, []), host_id: "ann", invitation: "new" }
+  var before = holding(duffel(:gathering, []))
+  for i in 0..count { before.coats.put("{i}", Coat { ..anns, invitation: "{i}" }) }
+
+  expect broken_rule(before, "ann", db => db.coats.put("parka", anns)) == rule
+  expect broken_rule(before, "ann", db => db.coats.put("duffel", duffel(:gathering, ["ann"])))
+    == rule
+  expect broken_rule(before, "ann", db => db.coats.put("0", anns)) is none
+}
+
 test "the order is fixed once the coat is handed over" {
   rule = "the order is fixed once the coat is handed over"
   worn = duffel(each(Phase.wearing(0), :voting, :revealed))
