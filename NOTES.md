@@ -31,6 +31,7 @@
 11. Nobody votes on a mark they created, and nobody picks their own tale.
 12. Each vote gives exactly one point: to the voter if it's right, and otherwise to the tale's inventor.
 13. Nobody loses their turn or their votes unless the host goes on without them, after waiting at least an hour.
+14. Nobody starts or joins a coat once they have 500, counting those that they host or wear, finished or not.
 
 ## Other rules that a user would notice
 - A coat's name has up to 60 characters, a mark's description up to 80, and a tale up to 600.

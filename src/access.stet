@@ -21,6 +21,18 @@ pub fn own_coats(db: State, user: User) -> List<(Text, Coat)> {
   db.coats.all_with_key(it => it.person, user.id).reversed().to_list()
 }
 
+// Anyone can create an account, so one mustn't be able to fill the server. This is enough for a
+// game every week for nine years.
+const rack_size = 500
+
+pub fn check_room_on_rack(db: State, user: User) {
+  claim succeeds == (db.coats.count_by(it => it.person, user.id) < 500)
+
+  if db.coats.count_by(it => it.person, user.id) >= rack_size {
+    fail calls.invalid("Your rack is full. It holds {rack_size} coats.")
+  }
+}
+
 // Only a coat's host and its cousins get it. Nobody else can tell that it exists.
 pub fn own_coat(db: State, user: User, coat_id: Str) -> Coat {
   claim succeeds == (db.coats.row(coat_id) is some(saved) and hosts_or_wears(user, saved))

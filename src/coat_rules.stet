@@ -62,7 +62,12 @@ fn adds_nobody_else(was: Coat?, now: Coat?, user_id: Str) -> Bool {
 // Every mark, tale and vote belongs to a coat, so this bounds all that one person can store.
 fn fits_new_racks(db: State, was: Coat?, now: Coat?) -> Bool {
   after = now else return true
-  after.people().all(id => was?.includes(id) == true or db.coats.count_by(it => it.person, id) <= 500)
+  fits_rack(db, was, after.host_id) and after.cousins.all(id => fits_rack(db, was, id))
+}
+
+fn fits_rack(db: State, was: Coat?, person_id: Str) -> Bool {
+  if was is some(before) and before.includes(person_id) { return true }
+  db.coats.count_by(it => it.person, person_id) <= 500
 }
 
 fn is_lineup_fixed(was: Coat?, now: Coat?) -> Bool {

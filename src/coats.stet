@@ -80,6 +80,7 @@ Start is backend.Change {
   fn save(self, user: User, edit db: State, edit tx: Tx) -> Text {
     claim if succeeds { db.coats.row(result)?.invitation == @invitation }
 
+    access.check_room_on_rack(db, user)
     coat = Coat {
       name: @wanted.name,
       cloth: @wanted.cloth,

@@ -2,6 +2,8 @@ import test_tabs { css }
 import server/scenarios { TestClient, anonymous }
 import ./account { joined }
 import ./family { gathered }
+import ./invitations
+import ./lineup
 import ./main { play }
 
 test "a host starts a coat, which only they have" with scenarios, test_tabs {
@@ -71,5 +73,20 @@ test "one person can start 500 coats, and no more" with scenarios {
     expect mal.send(Server.coats.start(parka)) fails e
       and e.message.starts_with("Your rack is full")
     _ = joined("Ann").send(Server.coats.start(parka))
+  })
+}
+
+test "someone with a full rack can only join their own coats, until they make room" with scenarios {
+  play(() => {
+    family = gathered(count: 0)
+    (ann, accepting) = (joined("Ann"), Server.invitations.accept(family.coat().invitation))
+    for _ in 0..500 { _ = ann.send(Server.coats.start(parka)) }
+    expect ann.send(accepting) fails e and e.message == "Your rack is full. It holds 500 coats."
+
+    rack = ann.send(Server.coats.mine())
+    expect rack.size == 500
+    _ = ann.send(Server.invitations.accept(rack[0].invitation))
+    ann.send(Server.lineup.throw_away(rack[1].id))
+    expect ann.send(accepting) == family.coat_id
   })
 }

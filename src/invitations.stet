@@ -37,6 +37,7 @@ export mutation accept(user: User, edit db: State, code: Text) -> Text {
     fail calls.invalid("This coat already has its five cousins.")
   }
 
+  if not access.is_host(user, coat) { access.check_room_on_rack(db, user) }
   db.coats.put(coat_id, Coat { ..coat, cousins: coat.cousins + [user.id] })
   coat_id
 }
