@@ -142,3 +142,17 @@ test "a vote that another device has overtaken is refused, and the first stands"
     expect laptop.is_checked("Truth 0")
   })
 }
+
+test "a ballot shows the vote that was cast on another device, and not its own tick"
+    with test_tabs {
+  play(() => {
+    family = outgrown()
+    laptop = family.tab_of(0)
+    laptop.click("Mark 4")
+    laptop.click("Truth 3")
+    laptop.click("Fib 4")
+    family.vote(0, "Truth 3")
+    expect becomes_true(2s, () => laptop.is_visible("You've voted on this mark."))
+    expect laptop.is_checked("Truth 3")
+  })
+}
