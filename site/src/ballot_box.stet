@@ -55,7 +55,8 @@ view BallotForm(coat: ShownCoat, ballot: Ballot, on.vote) {
     }
   >
     for worn in coat.marks if worn.turn == ballot.about { <MarkTitle coat={coat} worn={worn}/> }
-    <fieldset class="options">
+    // `checked` is only a default, so the buttons start over when a vote comes from elsewhere.
+    <fieldset class="options" key={ballot.picked else ""}>
       <legend>{instructions(coat, ballot)}</legend>
       for choice in ballot.choices {
         <label class="tale">
