@@ -92,6 +92,20 @@ test "the host skips Ed, and the vote ends without his mark" with test_tabs {
   })
 }
 
+test "a host who watched the coat reach Bo can skip him at the first try" with test_tabs {
+  play(() => {
+    family = handed_over()
+    gran = family.gran.open_tab(family.address())
+    family.wear(0)
+    wait(2s)
+    scenarios.move_clock(1h)
+    wait(5s)
+    gran.click("Skip Bo's turn")
+    gran.click("Go on")
+    expect family.coat().phase == :wearing(2)
+  })
+}
+
 test "when the host closes the vote, the votes that are in still count" with test_tabs {
   play(() => {
     family = outgrown()
