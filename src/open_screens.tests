@@ -1,9 +1,9 @@
 // A screen that stays open while the game moves on has to be as good as a new one.
 import random
-import test_tabs { css }
+import test_tabs { BrowserTab, css }
 import server/scenarios { wait }
-import ../share/game { Seat }
-import ./family { outgrown }
+import ../share/game { Seat, Turn }
+import ./family { handed_over, names, outgrown }
 import ./main { play }
 import ./voting
 
@@ -38,4 +38,35 @@ test "whatever was ticked, and wherever the vote came from, a ballot shows what 
       expect laptop.texts(css(".tale:has(:checked) q")) == [picked]
     }
   })
+}
+
+test "whoever keeps the host waiting, one press goes on without just them" (is_late: [Bool; 5])
+    with test_tabs {
+  set_time_limit(5m)
+  play(() => {
+    family = handed_over()
+    gran = family.gran.open_tab(family.address())
+    var last_mark: Turn? = none
+    for turn in 0..5 {
+      expect family.coat().phase == :wearing(turn)
+      if is_late[turn] {
+        go_on(gran, "Skip {names[turn]}'s turn")
+      } else {
+        family.wear(turn, about: last_mark)
+        last_mark = turn
+      }
+    }
+
+    go_on(gran, "Close the vote")
+    expect family.coat().phase is :revealed
+  })
+}
+
+fn go_on(host: BrowserTab, offer: Str) {
+  wait(5s)
+  expect not host.is_visible(offer)
+  scenarios.move_clock(1h)
+  wait(5s)
+  host.click(offer)
+  host.click("Go on")
 }
