@@ -106,6 +106,20 @@ test "a host who watched the coat reach Bo can skip him at the first try" with t
   })
 }
 
+test "a question about skipping Ann is withdrawn if she takes her turn" with test_tabs {
+  play(() => {
+    family = handed_over()
+    scenarios.move_clock(1h)
+    gran = family.gran.open_tab(family.address())
+    gran.click("Skip Ann's turn")
+    family.wear(0)
+    expect becomes_true(
+      5s,
+      () => gran.is_visible("Bo has the coat") and not gran.is_visible("Go on"),
+    )
+  })
+}
+
 test "when the host closes the vote, the votes that are in still count" with test_tabs {
   play(() => {
     family = outgrown()
