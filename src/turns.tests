@@ -166,6 +166,21 @@ test "a tale that's too long is explained, and a turn's choices outlast a reload
   })
 }
 
+test "a turn outlasts a reload when its place was tapped on the coat" with test_tabs {
+  play(() => {
+    family = handed_over()
+    ann = family.tab_of(0)
+    ann.click("Rip")
+    ann.type("What will the others see?", "A long rip")
+    ann.click(css(".free-spot[cx='254'][cy='328']"))
+    ann.type("How it really got there", "A fence")
+    ann.reload()
+    expect ann.value("How it really got there") == "A fence"
+    ann.click("Hand it down to Bo")
+    expect ann.is_visible("Berry rip on the right pocket, from Ann")
+  })
+}
+
 test "a turn is taken once, whatever the network does" with test_tabs {
   play(() => {
     family = handed_over()
