@@ -1,4 +1,5 @@
 // A cousin's turn with the coat. Their new mark shows on it as they choose.
+import form_state
 import ../../share/game { Turn, cousin_count }
 import ../../share/marks { Dye, Mark, MarkKind, Spot, TaleText }
 import ../../src/coats { ShownCoat }
@@ -18,6 +19,7 @@ pub view TurnForm(coat: ShownCoat, turn: Turn, my_tales: List<Telling>) {
 
   <Stage coat={coat} ringed={@about}>
     view overlay() {
+      // A tap goes through the form's field, or else a reload wouldn't put the typing back.
       for free in free_spots(coat) if free != @spot {
         <circle
           class="free-spot"
@@ -25,13 +27,13 @@ pub view TurnForm(coat: ShownCoat, turn: Turn, my_tales: List<Telling>) {
           cx={free.x}
           cy={free.y}
           r="16"
-          on.click={@spot = free}
+          on.click={await form_state.enter("turn", "spot", free.name)}
         />
       }
       <PlacedMark kind={@kind} dye={@dye} spot={@spot} number={turn + 1}/>
     }
     // allow(unchecked-edit): This only adds a mark, and its first choices are suggestions.
-    <form key={turn} on.submit={await pass_on(coat.id, turn, form)}>
+    <form id="turn" key={turn} on.submit={await pass_on(coat.id, turn, form)}>
       <div class="card stack">
         <h2>"It's your turn with the coat"</h2>
         <InventionFields coat={coat} open_marks={@open_marks} about={edit @about}/>
