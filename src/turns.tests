@@ -2,6 +2,7 @@ import tasks
 import test_tabs { css }
 import server/scenarios { wait }
 import ./family { gathered, handed_over, wearing }
+import ./lineup
 import ./main { play }
 
 with scenarios
@@ -178,6 +179,22 @@ test "a turn outlasts a reload when its place was tapped on the coat" with test_
     expect ann.value("How it really got there") == "A fence"
     ann.click("Hand it down to Bo")
     expect ann.is_visible("Berry rip on the right pocket, from Ann")
+  })
+}
+
+test "a host's turn outlasts a reload when they've just handed the coat over" with test_tabs {
+  play(() => {
+    family = gathered(count: 4)
+    gran = family.gran.open_tab(family.address())
+    gran.click("Copy")
+    gran.click("Take a place myself")
+    family.gran.send(Server.lineup.set_order(family.coat_id, family.cousin_ids().reversed()))
+    wait(2s)
+    gran.click("Start the first winter")
+    gran.click("Hand it over")
+    gran.type("How it really got there", "A fence")
+    gran.reload()
+    expect gran.value("How it really got there") == "A fence"
   })
 }
 
