@@ -41,3 +41,4 @@
 - The reveal comes by itself with the last vote. Cousins with equal points share a place.
 - A turn that's skipped leaves no mark. If the vote is closed early, the votes that were cast still count.
 - A cousin is emailed when the coat reaches them. Everyone is emailed when the vote opens and when it ends, apart from whoever has just caused that.
+- A turn that's half written stays on the cousin's device until it's sent or discarded, even if they're skipped. Signing out erases it, and so may the end of their session.

@@ -3,7 +3,7 @@ import test_tabs { BrowserTab, css }
 import server/scenarios { wait }
 import ../share/marks { Mark }
 import ./account { sign_in_by_form }
-import ./family { Family, gathered }
+import ./family { Family, gathered, handed_over }
 import ./main { play }
 import ./turns { Telling }
 
@@ -87,5 +87,21 @@ test "signing out takes an unsent turn off the device" {
     sign_in_by_form(gran, "Gran", "a-password")
     gran.visit(family.address())
     expect gran.is_visible("It's your turn with the coat") and not gran.screen().contains("A fence")
+  })
+}
+
+test "a turn that was sent leaves nothing in the next winter's form" {
+  play(() => {
+    family = handed_over(winters: 2)
+    ann = family.tab_of(0)
+    ann.type("Where?", "Hood")
+    ann.type("What will the others see?", "Jam")
+    ann.type("How it really got there", "A stolen tart")
+    ann.set_network(each(:ok, :lost_reply(1)))
+    ann.click("Hand it down to Bo")
+    wait(45s)
+    for turn in 1..5 { family.wear(turn, about: 0) }
+    wait(2s)
+    expect ann.is_visible("Pick a mark to explain") and not ann.screen().contains("A stolen tart")
   })
 }

@@ -11,8 +11,8 @@ import ./people_screen
 import ./reset_screens
 import ./welcome { Welcome }
 
-// The page's settings.
-const config = site.Config {}
+// Cousins may share a device, so a turn that's half written mustn't outlast its writer's sign-in.
+const config = site.Config { erase_unsent_at_sign_out: true }
 
 // This takes a screen's place if there's no such address, or if a query that the screen awaits is
 // refused.

@@ -1,7 +1,8 @@
 // A cousin's turn with the coat. Their new mark shows on it as they choose.
-import form_state
+import drafts
+import editing { Draft }
 import ../../share/game { Turn, cousin_count }
-import ../../share/marks { Dye, Mark, MarkKind, Spot, TaleText }
+import ../../share/marks { Dye, Mark, MarkKind, Spot }
 import ../../src/coats { ShownCoat }
 import ../../src/turns { Telling, Wearing }
 import ./layout { Field }
@@ -12,45 +13,50 @@ import ./wording
 pub view TurnForm(coat: ShownCoat, turn: Turn, my_tales: List<Telling>) {
   live open_marks =
     coat.marks.map(it => it.turn).filter(it => not my_tales.any(tale => tale.about == it))
-  var about: Turn? = none
-  var kind = MarkKind.stain
-  var dye = Dye.berry
-  var spot = suggested_spot(coat)
+  var draft = Draft<Wearing>.blank().preset((edit new) => {
+    new.turn.set(turn)
+    new.mark.kind.set(:stain)
+    new.mark.dye.set(:berry)
+    new.mark.spot.set(suggested_spot(coat))
+  })
 
-  <Stage coat={coat} ringed={@about}>
+  <Stage coat={coat} ringed={@draft.invention.about.value()}>
     view overlay() {
-      // A tap goes through the form's field, or else a reload wouldn't put the typing back.
-      for free in free_spots(coat) if free != @spot {
+      for free in free_spots(coat) if @draft.mark.spot.value() != free {
         <circle
           class="free-spot"
           role="presentation"
           cx={free.x}
           cy={free.y}
           r="16"
-          on.click={await form_state.enter("turn", "spot", free.name)}
+          on.click={@draft.mark.spot.set(free)}
         />
       }
-      <PlacedMark kind={@kind} dye={@dye} spot={@spot} number={turn + 1}/>
+      if @draft.mark.kind.value() is some(kind)
+          and @draft.mark.dye.value() is some(dye)
+          and @draft.mark.spot.value() is some(spot) {
+        <PlacedMark kind={kind} dye={dye} spot={spot} number={turn + 1}/>
+      }
     }
-    // allow(unchecked-edit): This only adds a mark, and its first choices are suggestions.
-    <form id="turn" key={turn} on.submit={await pass_on(coat.id, turn, form)}>
+    <form edits={edit @draft} key={turn} on.submit={await Server.turns.wear(coat.id, form)}>
+      <drafts.Autosave name="turn {turn}"/>
       <div class="card stack">
         <h2>"It's your turn with the coat"</h2>
-        <InventionFields coat={coat} open_marks={@open_marks} about={edit @about}/>
+        <InventionFields coat={coat} open_marks={@open_marks} invention={edit @draft.invention}/>
       </div>
       <div class="card stack">
         <h2>"Now leave a mark of your own"</h2>
-        <MarkFields spots={free_spots(coat)} kind={edit @kind} dye={edit @dye} spot={edit @spot}/>
+        <MarkFields spots={free_spots(coat)} mark={edit @draft.mark}/>
         <Field
           label="What will the others see?"
-          name="description"
+          value={edit @draft.mark.description}
           placeholder="A purple blot shaped like Italy"
           required
           autocomplete="off"
         />
         <TaleField
           label="How it really got there"
-          name="story"
+          value={edit @draft.story}
           placeholder="Make it sound too good to be true…"
         />
       </div>
@@ -62,7 +68,7 @@ pub view TurnForm(coat: ShownCoat, turn: Turn, my_tales: List<Telling>) {
   </Stage>
 }
 
-view InventionFields(coat: ShownCoat, open_marks: List<Turn>, edit about: Turn?) {
+view InventionFields(coat: ShownCoat, open_marks: List<Turn>, edit invention: Draft<Telling?>) {
   if not coat.marks.is_empty() {
     <fieldset class="options">
       <legend>"Pick a mark to explain"</legend>
@@ -72,8 +78,7 @@ view InventionFields(coat: ShownCoat, open_marks: List<Turn>, edit about: Turn?)
             type="radio"
             name="about"
             value={worn.turn}
-            checked={@about == worn.turn}
-            on.change={@about = worn.turn}
+            checked={edit @invention.about}
             disabled={not open_marks.has(worn.turn)}
             required
           />
@@ -85,28 +90,22 @@ view InventionFields(coat: ShownCoat, open_marks: List<Turn>, edit about: Turn?)
   if open_marks.is_empty() {
     <p class="muted">"There's no mark for you to explain, so go straight on to your own."</p>
   } else {
-    maker = @about.map(it => wording.wearer_name(coat, it)) else "your cousin"
+    maker = @invention.about.value().map(it => wording.wearer_name(coat, it)) else "your cousin"
     <TaleField
       label="Invent how it got there"
-      name="invention"
+      value={edit @invention.text}
       placeholder="Tell it as {maker} would. Everyone who believes it earns you a point."
     />
   }
 }
 
-view MarkFields(spots: List<Spot>, edit kind: MarkKind, edit dye: Dye, edit spot: Spot) {
+view MarkFields(spots: List<Spot>, edit mark: Draft<Mark>) {
   <fieldset class="choices">
     <legend>"What is it?"</legend>
     for choice in MarkKind.all {
       <label>
-        <input
-          type="radio"
-          name="kind"
-          value={choice.name}
-          checked={@kind == choice}
-          on.change={@kind = choice}
-        />
-        <MarkIcon kind={choice} dye={@dye}/>
+        <input type="radio" name="kind" value={choice.name} checked={edit @mark.kind}/>
+        if @mark.dye.value() is some(dye) { <MarkIcon kind={choice} dye={dye}/> }
         {choice.label}
       </label>
     }
@@ -115,13 +114,7 @@ view MarkFields(spots: List<Spot>, edit kind: MarkKind, edit dye: Dye, edit spot
     <legend>"What color?"</legend>
     for choice in Dye.all {
       <label>
-        <input
-          type="radio"
-          name="dye"
-          value={choice.name}
-          checked={@dye == choice}
-          on.change={@dye = choice}
-        />
+        <input type="radio" name="dye" value={choice.name} checked={edit @mark.dye}/>
         <span class="swatch" style.background-color={choice.color}></span>
         {choice.label}
       </label>
@@ -129,7 +122,7 @@ view MarkFields(spots: List<Spot>, edit kind: MarkKind, edit dye: Dye, edit spot
   </fieldset>
   <label>
     "Where?"
-    <select name="spot" aria-label="Where?" value={edit @spot}>
+    <select aria-label="Where?" value={edit @mark.spot}>
       for choice in spots { <option value={choice.name}>{choice.label}</option> }
     </select>
     <small>"Or tap one of the chalk circles on the coat."</small>
@@ -138,22 +131,6 @@ view MarkFields(spots: List<Spot>, edit kind: MarkKind, edit dye: Dye, edit spot
 
 view TaleField(label: Str, ...textarea) {
   <div><label>{label} <textarea rows="3" required ...></textarea></label></div>
-}
-
-fn pass_on(
-  coat_id: Str,
-  turn: Turn,
-  about: Turn?,
-  invention: TaleText?,
-  mark: Mark,
-  story: TaleText,
-) {
-  wearing = Wearing { turn, invention: telling(about, invention), mark, story }
-  await Server.turns.wear(coat_id, wearing)
-}
-
-fn telling(about: Turn?, text: TaleText?) -> Telling? {
-  Telling { about: try about, text: try text }
 }
 
 fn free_spots(coat: ShownCoat) -> List<Spot> {
