@@ -40,3 +40,18 @@ test "everyone but the last voter is emailed when the vote ends" {
       == ["Ann", "Bo", "Cy", "Ed", "Gran"]
   })
 }
+
+test "an email that was held up doesn't tell a skipped cousin that it's their turn" {
+  play(() => {
+    family = gathered()
+    scenarios.set_peer("smtp", :down)
+    family.hand_over()
+    family.skip()
+    expect mailed_by("handed down to you", end_outage) == ["Bo"]
+  })
+}
+
+fn end_outage() {
+  scenarios.set_peer("smtp", :ok)
+  wait(20m)
+}
