@@ -51,6 +51,24 @@ test "an email that was held up doesn't tell a skipped cousin that it's their tu
   })
 }
 
+test "however far a game gets while mail is down, only what's still true is sent" {
+  play(() => {
+    family = gathered()
+    scenarios.set_peer("smtp", :down)
+    family.hand_over()
+    steps = each(0..=6)
+    family.wear_until(min(steps, 5))
+    match steps {
+      5 => expect mailed_by("the vote is open", end_outage) == ["Ann", "Bo", "Cy", "Di", "Gran"]
+      6 => {
+        family.vote_until(5)
+        expect mailed_by("what really happened", end_outage) == ["Ann", "Bo", "Cy", "Ed", "Gran"]
+      }
+      else => expect mailed_by("handed down to you", end_outage) == [names[steps]]
+    }
+  })
+}
+
 fn end_outage() {
   scenarios.set_peer("smtp", :ok)
   wait(20m)
