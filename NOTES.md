@@ -40,5 +40,5 @@
 - Removing a cousin replaces the invitation, so that they can't come straight back. It also stops working when the coat is handed over.
 - The reveal comes by itself with the last vote. Cousins with equal points share a place.
 - A turn that's skipped leaves no mark. If the vote is closed early, the votes that were cast still count.
-- A cousin is emailed when the coat reaches them. Everyone is emailed when the vote opens and when it ends, apart from whoever has just caused that.
+- A cousin is emailed when the coat reaches them. Everyone is emailed when the vote opens and when it ends, apart from whoever has just caused that. An email that's held up is dropped if it's no longer true.
 - A turn that's half written stays on the cousin's device until it's sent or discarded, even if they're skipped. Signing out erases it, and so may the end of their session.

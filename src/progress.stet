@@ -55,8 +55,15 @@ pub fn send_notices() {
   Notices {}.run_calls(database, :one_peer, job => send(job.value))
 }
 
-// If this fails, it's called again later.
+fn Notice.is_still_true(self, db: State) -> Bool {
+  coat = db.coats.get(@coat_id) else panic("a coat that has been handed over is never removed")
+  (news, audience) = news_of(coat)
+  news == @news and audience.has(@person_id)
+}
+
+// If this fails, it's called again later, by when the coat may have moved on.
 fn send(notice: Notice) {
+  if not notice.is_still_true(database.state()) { return }
   member = database.members().get(notice.person_id) else return
   if member.disabled { return }
   address = smtp.Address.parse_international(member.name)
