@@ -18,11 +18,11 @@ pub const names: List<Text> = ["Ann", "Bo", "Cy", "Di", "Ed"]
 // Gran hosts the coat, and doesn't wear it. `cousins` is in the order of `names`.
 pub data Family { coat_id: Text, gran: TestClient, cousins: List<TestClient> }
 
-pub fn gathered(count: Size = 5, winters: Winters = 1) -> Family {
-  gran = joined("Gran")
+pub fn gathered(count: Size = 5, winters: Winters = 1, surname: Str = "") -> Family {
+  gran = joined("Gran", surname)
   wanted = NewCoat { name: "Grandpa's duffel", cloth: :camel, winters, is_host_wearing: false }
   coat_id = gran.send(Server.coats.start(wanted))
-  family = Family { coat_id, gran, cousins: names[..count].map(name => joined(name)) }
+  family = Family { coat_id, gran, cousins: names[..count].map(name => joined(name, surname)) }
   code = family.coat().invitation
   for cousin in family.cousins { _ = cousin.send(Server.invitations.accept(code)) }
   family
