@@ -18,6 +18,8 @@ h2 { font-size: 1.4rem }
 h3 { font-size: 1.15rem }
 .brand { font-family: var(--font-heading); font-size: 1.15rem; white-space: nowrap }
 .shell > header > .row { flex-wrap: nowrap; gap: 0 }
+.shell > header .wide-only { max-width: 16rem; overflow: hidden; text-overflow: ellipsis }
+main .row > button { max-width: 100%; white-space: normal }
 .lead { font: 1.25rem/1.45 var(--font-heading); color: var(--muted-foreground) }
 
 /* Signing in */
