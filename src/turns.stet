@@ -34,9 +34,8 @@ export mutation wear(_user: User, coat_id: Text, wearing: Wearing) -> After<Take
   claim if succeeds {
     TakenTurn { story_ticket, invention_ticket, .. } = result.value
     new_ticket.calls.size == 2
-      and new_ticket returned story_ticket
-      and new_ticket returned invention_ticket
-      and every new_ticket returned drawn { drawn == story_ticket or drawn == invention_ticket }
+      and new_ticket.calls[0].result == story_ticket
+      and new_ticket.calls[1].result == invention_ticket
   }
 
   After(TakenTurn { coat_id, wearing, story_ticket: new_ticket(), invention_ticket: new_ticket() })
