@@ -3,23 +3,42 @@ import calls
 import server/backend { Tx, User }
 import server/private_rows { Private }
 import ../share/game { Seat, Turn, seats, wearer_at }
+import ../share/marks { TaleText }
 import ./access
 import ./coat { Coat }
 import ./progress
 import ./state { State }
 import ./tale { CousinKey, Tale, Vote }
 
-pub data Choice { key ticket: Text, text: Text, is_mine: Bool }
+pub data Choice { key ticket: Text, text: TaleText, is_mine: Bool }
 
 // One mark's tales, shuffled. `picked` is the ticket that the user has voted for.
 pub data Ballot { key about: Turn, choices: List<Choice>, picked: Text?, is_open: Bool }
 
 export query ballots(user: User, db: State, coat_id: Text) -> List<Ballot> {
+  claim succeeds == access.is_outgrown_for(db, user, coat_id)
+
+  // Each mark has a ballot with all of its tales, as they were written and with their own tickets.
+  claim if succeeds { result.map(it => it.about) == db.marked_turns(coat_id) }
+  claim if succeeds {
+    every it in result { has_saved_tales(it, db, coat_id) }
+  }
+
   my_seat = access.outgrown_coat(db, user, coat_id).seat_of(user.id)
   db.marked_turns(coat_id).map(about => ballot(db, user, coat_id, about, my_seat))
 }
 
+spec fn has_saved_tales(sent: Ballot, db: State, coat_id: Str) -> Bool {
+  is_permutation(
+    sent.choices.map(it => Tale { ticket: it.ticket, text: it.text }),
+    db.saved_tales(coat_id, sent.about),
+  )
+}
+
 pub fn ballot(db: State, user: User, coat_id: Str, about: Turn, my_seat: Seat?) -> Ballot {
+  claim result.about == about
+  claim if access.is_outgrown_for(db, user, coat_id) { has_saved_tales(result, db, coat_id) }
+
   mine = if my_seat is some(seat) { access.tale(db, user, (coat_id, about, seat)) } else { none }
   Ballot {
     about,

@@ -115,7 +115,9 @@ fn check_ballots(family: Family, model: Model) {
     ballots = cousin.send(Server.voting.ballots(family.coat_id))
     expect ballots.filter(it => it.is_open).map(it => it.about) == model.marks_to_vote_on(seat)
     shown = ballots.flat_map(ballot => {
-      ballot.choices.map(it => (ballot.about, it.text, it.is_mine, ballot.picked == it.ticket))
+      ballot.choices.map(
+        it => (ballot.about, Text(it.text), it.is_mine, ballot.picked == it.ticket)
+      )
     })
 
     expected = model.tales.map(tale => {
