@@ -70,10 +70,12 @@ fn fits_rack(db: State, was: Coat?, person_id: Str) -> Bool {
   db.coats.count_by(it => it.person, person_id) <= 500
 }
 
+// The change that hands a coat over can't alter them either.
 fn is_lineup_fixed(was: Coat?, now: Coat?) -> Bool {
   before = was else return true
-  before.phase is :gathering
-    or (now is some(after) and after.cousins == before.cousins and after.winters == before.winters)
+  after = now else return before.phase is :gathering
+  (before.phase is :gathering and after.phase is :gathering)
+    or (after.cousins == before.cousins and after.winters == before.winters)
 }
 
 fn goes_forward(was: Coat?, now: Coat?) -> Bool {

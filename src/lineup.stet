@@ -9,6 +9,8 @@ import ./progress
 import ./state { State }
 
 export mutation set_order(user: User, edit db: State, coat_id: Text, order: Cousins) {
+  claim if succeeds { db.coats.row(coat_id)?.cousins == order }
+
   coat = access.coat_to_arrange(db, user, coat_id)
   if order.size != coat.cousins.size or not order.all(id => coat.cousins.has(id)) {
     fail calls.invalid("Someone has just joined or left. Set the order again.")

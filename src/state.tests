@@ -109,6 +109,13 @@ test "the order is fixed once the coat is handed over" {
   expect broken_rule(holding(worn), "gran", db => db.coats.remove("duffel")) == rule
 }
 
+test "a coat is handed over in the order that was set" {
+  worn = moved_to(:wearing(0))
+  expect broken_by_change("gran", duffel(:gathering), worn) is none
+  expect broken_by_change("gran", duffel(:gathering, worn.cousins.reversed()), worn)
+    == "the order is fixed once the coat is handed over"
+}
+
 test "the coat only goes forward, a step at a time" {
   jumps: List<(Phase, Phase)> = [
     (:gathering, :wearing(1)),
