@@ -18,6 +18,12 @@ pub fn own_coats(db: State, user: User) -> List<(Text, Coat)> {
     db.coats.row(found.0) == found.1 and hosts_or_wears(user, found.1)
   }
 
+  claim every id: Text {
+    if db.coats.row(id) is some(saved) and hosts_or_wears(user, saved) {
+      any found in result { found.0 == id }
+    }
+  }
+
   db.coats.all_with_key(it => it.person, user.id).reversed().to_list()
 }
 

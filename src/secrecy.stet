@@ -133,6 +133,14 @@ pub fn coat_keeps_secrets(one: State, other: State, user: User, coat_id: Text) -
   agree(one, other, db => coats.one(user, db, coat_id))
 }
 
+// Which coats are on the rack, and in what order. `coats.mine` claims to show each as `one` does.
+pub fn rack_keeps_secrets(one: State, other: State, user: User) -> ProofOnly<Bool> fails nothing {
+  proved require identical(one.coats, other.coats)
+  claim result
+
+  agree(one, other, db => access.own_coats(db, user))
+}
+
 pub fn results_keep_secrets(one: State, other: State, user: User, coat_id: Text) -> ProofOnly<Bool>
     fails nothing {
   proved require look_alike(one, other, user, coat_id)
