@@ -1,13 +1,17 @@
 # Notes
 
 ## Open questions about the spec
+The first three can spoil a game, so please settle them before a release.
+- **What if a cousin never answers, and what if that's the host?** After an hour the host may go on without a cousin. Nobody can go on without the host, so a host who wears the coat and then goes quiet, or is disabled, strands the other four for good. The alternative is to let any cousin go on after a longer wait.
+- **May a host who plays also cut the others short?** They may. Such a host can cast one right vote, close the vote after an hour, and win while the rest are asleep. The hour runs even if no email has gone out. The alternatives are a longer wait, or a second cousin's consent.
+- **What if a voter has only one tale to pick?** The brief has everyone pick under each mark, so we keep that vote, and it's an easy point. Over one winter that's 8 to 16 of the 20 votes, including all four on the last mark. The alternatives are to leave those out, or to add a last round of inventions.
 - **When is the coat outgrown?** We let the host choose one, two or three winters. In each winter it goes once round all five cousins, so one winter is the brief's plainest reading.
 - **What does the first wearer explain?** There's no earlier mark, so they only add theirs. Over one winter they can't score for an invention, which the host is told when setting the order.
-- **What if a voter has only one tale to pick?** That happens if nobody else invented one for the mark, and always for the last mark. The brief has everyone pick under each mark, so we keep that vote, and it's an easy point.
 - **Does "before the final vote" mean its start or its end?** People have to read the tales to vote, so the tales show when the vote opens. Who wrote them, and which are true, shows when it ends.
 - **May a cousin work out what nobody tells them?** We let them. A mark's only tale has to be its true story, and the second wearer can only have explained the first mark. Rules 8 and 9 don't cover what follows from the rules like that.
 - **Is the host one of the five?** They choose. A host who doesn't wear the coat neither writes nor votes.
-- **What if a cousin never answers?** After an hour the host may go on without them, so that one person can't strand the other four.
+- **How does the host know who has joined?** Only by the name that each chose. Two can have the same name, and one with a right-to-left control in it garbles the sentences around it. Anyone with the link can take several places with several accounts, or leave before they're removed and come back by the same link. The alternative is to invite each cousin by their email address.
+- **Should a finished coat ever go?** Today none does, so someone who has played 500 games can't play another. The alternative is to let people put old coats away, with a limit on new ones each day.
 
 ## Rules that always hold
 ### Who may see and do what

@@ -14,13 +14,16 @@ The proofs are about the server. They trust Stet's store, sign-in and random num
 
 **Every mutation keeps these rules,** which are checked again at each save. They're about changes, and not rows that were saved by another release.
 - A worn coat has five different cousins, and nobody is given a place by someone else.
-- Only the host sets the order, changes the coat's details or hands it over. After that its cousins and their order never change, and it only goes forward, a step at a time.
+- Nobody is given more than 500 coats.
+- Only the host sets the order, changes the coat's details or hands it over. From the hand-over on, its cousins and their order never change, and it only goes forward, a step at a time.
 - Only the cousin who has the coat writes. A turn is one mark with its true story, and one invention about another cousin's mark. The invention is left out just when they have no such mark left to explain.
 - Only the five cousins vote, while the vote is open, and once on each mark. Nobody votes on their own mark or picks their own tale.
 - No mark, tale or vote is changed or taken back.
 - A turn only ends without a mark, and the vote with anyone's missing, if the host ends it after an hour.
 
-**A valid turn or vote is accepted.** A turn is saved as it was written, and a vote for the tale that was picked. The last vote brings the reveal.
+**A valid turn or vote is accepted.** An order is saved as the host set it, a turn as it was written, and a vote for the tale that was picked. The last vote brings the reveal.
+
+**Once a coat is outgrown, its people get a ballot for each mark,** with all of that mark's tales as they were written. A person's rack has all of their coats, and no others.
 
 **Each saved vote gives exactly one point in the standings that are sent,** to the voter if it's right and otherwise to the inventor. Each cousin has one row, with their name and the place that their points earn. The history beside the standings is only tested.
 
@@ -29,30 +32,31 @@ The proofs are about the server. They trust Stet's store, sign-in and random num
 - during the vote, whoever told the others' tales, whichever is true, and whatever the others picked;
 - for a stranger who has a coat's id, whether or not that coat exists.
 
-That covers the exports that the file lists, so a new one needs a proof of its own. It leaves out how long a reply takes, and the results that a finished coat's people get. For a vote's refusal, it supposes that no two of a mark's tales have the same ticket. A ticket names a tale on a ballot, and each is proved to be 16 random bytes of its own, whether the tale is true or not.
+That covers the exports that the file lists, so a new one needs a proof of its own. It leaves out how long a reply takes, what its size tells someone who watches the network, and the results that a finished coat's people get. For a vote's refusal, it supposes that no two of a mark's tales have the same ticket. A ticket names a tale on a ballot, and each is proved to be 16 random bytes of its own, whether the tale is true or not.
 
-Even a new export can only open a tale or a vote through `access.tale` or `access.vote`. Those give a stranger nothing, and give nobody another's tale before the vote opens, or another's vote before it ends.
+Even a new export can only open a tale or a vote through `access.tale` or `access.vote`. Those give a stranger nothing, and give nobody another's tale before the vote opens, or another's vote before it ends. But any export can read the keys, which say who told each tale and so which is true.
 
 **An invitation's code is at least 12 random bytes,** both when a coat is started and when a cousin is removed. The lookup that opens or accepts one needs the whole code, and refuses a stranger once the coat is handed over.
 
 ## What's only tested
 - That starting, joining, ordering, leaving and skipping work when they should, and that each refusal says why.
 - That those mutations give no secret away. Scenes are played twice with different secrets, including in a second winter and after a skipped turn.
-- That the rack, a cousin's own tales, the ballots and the history are right and complete. Apart from the rack, they're compared with a plain model on random games.
+- That a coat's details are shown rightly, and the rack has the newest first.
+- That a cousin's own tales and the history are right and complete, and that a ballot says which tale is theirs, which they picked and whether they may vote. Those are compared with a plain model on random games.
 - That the shuffle looks fair, and that no tale, ticket or invitation reaches the log or an email.
 - Races, screens that are out of date, lost replies, crashes and the emails. Each race is tried in only a few orders.
 - Accounts and roles. That only staff set another person's name is checked at each save, and isn't proved.
 - Everything on the page.
 
-Whoever runs the server can read its disk, and nothing stops one person from taking several places with several accounts. A coat's id starts with a counter, so it hints at how busy the server has been.
+Whoever runs the server can read its disk, and nothing stops one person from taking several places with several accounts. The id of a coat or an account shows when it was made. Five accounts that fill their racks with the longest games take about 65 MB, and the number of accounts isn't limited.
 
 ## Finding your way
 - src/state.stet has the saved data, and the files that end in _rules say how it may change. src/access.stet says who may see and do what, and src/secrecy.stet what they may know.
-- A game goes through coats, invitations, lineup, turns, voting and results, in src/. Each one's .tests file plays it as several people, by the page and without it.
+- A game goes through coats, invitations, lineup, turns, voting and results, in src/. Each one's .tests file plays it as several people, by the page and without it. open_screens.tests, unsent_turns.tests and long_names.tests are about the page as a whole.
 - site/ is the page, and site/src/coat_screen.stet picks the view for each phase. share/ has what both sides use.
 - package.stet limits what the server and the page can access.
 
-The page uses Stet's look, extra/sortable, extra/data_table, and the dialog, tabs, toasts and relative_time widgets. It leaves out menus and tooltips, since each screen's few actions and hints fit in plain sight, on a phone too.
+The page uses Stet's look, extra/sortable, extra/data_table, drafts, and the dialog, tabs, toasts and relative_time widgets. It leaves out menus and tooltips, since each screen's few actions and hints fit in plain sight, on a phone too.
 
 Anyone can create an account, with a code that's mailed to them, unless share/joining.stet says otherwise. Staff can invite members and disable them. Admins give roles, and can demote or disable each other.
 
