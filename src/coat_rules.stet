@@ -70,7 +70,7 @@ fn fits_rack(db: State, was: Coat?, person_id: Str) -> Bool {
   db.coats.count_by(it => it.person, person_id) <= 500
 }
 
-// The change that hands a coat over can't alter them either.
+// This covers the hand-over itself, so the coat is worn in the order that was set before it.
 fn is_lineup_fixed(was: Coat?, now: Coat?) -> Bool {
   before = was else return true
   after = now else return before.phase is :gathering

@@ -58,9 +58,7 @@ export query mine(user: User, db: State) -> List<ShownCoat> {
     every it in result { identical(it, one(user, db, it.id)) }
   }
 
-  claim if succeeds {
-    result.map(it => it.id) == access.own_coats(db, user).map(it => it.0)
-  }
+  claim succeeds and result.map(it => it.id) == access.own_coats(db, user).map(it => it.0)
 
   access.own_coats(db, user).map(((id, coat)) => shown(db, user, id, coat))
 }
