@@ -1,17 +1,7 @@
 # Notes
 
 ## Open questions about the spec
-The first three can spoil a game, so please settle them before a release.
-- **What if a cousin never answers, and what if that's the host?** After an hour the host may go on without a cousin. Nobody can go on without the host, so a host who wears the coat and then goes quiet, or is disabled, strands the other four for good. The alternative is to let any cousin go on after a longer wait.
-- **May a host who plays also cut the others short?** They may. Such a host can cast one right vote, close the vote after an hour, and win while the rest are asleep. The hour runs even if no email has gone out. The alternatives are a longer wait, or a second cousin's consent.
-- **What if a voter has only one tale to pick?** The brief has everyone pick under each mark, so we keep that vote, and it's an easy point. Over one winter that's 8 to 16 of the 20 votes, including all four on the last mark. The alternatives are to leave those out, or to add a last round of inventions.
-- **When is the coat outgrown?** We let the host choose one, two or three winters. In each winter it goes once round all five cousins, so one winter is the brief's plainest reading.
-- **What does the first wearer explain?** There's no earlier mark, so they only add theirs. Over one winter they can't score for an invention, which the host is told when setting the order.
-- **Does "before the final vote" mean its start or its end?** People have to read the tales to vote, so the tales show when the vote opens. Who wrote them, and which are true, shows when it ends.
-- **May a cousin work out what nobody tells them?** We let them. A mark's only tale has to be its true story, and the second wearer can only have explained the first mark. Rules 8 and 9 don't cover what follows from the rules like that.
-- **Is the host one of the five?** They choose. A host who doesn't wear the coat neither writes nor votes.
-- **How does the host know who has joined?** Only by the name that each chose. Two can have the same name, and one with a right-to-left control in it garbles the sentences around it. Anyone with the link can take several places with several accounts, or leave before they're removed and come back by the same link. The alternative is to invite each cousin by their email address.
-- **Should a finished coat ever go?** Today none does, so someone who has played 500 games can't play another. The alternative is to let people put old coats away, with a limit on new ones each day.
+There are none.
 
 ## Rules that always hold
 ### Who may see and do what
@@ -34,15 +24,30 @@ The first three can spoil a game, so please settle them before a release.
 10. Only the five cousins vote, each once on a mark, and only while the vote is open.
 11. Nobody votes on a mark they created, and nobody picks their own tale.
 12. Each vote gives exactly one point: to the voter if it's right, and otherwise to the tale's inventor.
-13. Nobody loses their turn or their votes unless the host goes on without them, after waiting at least an hour.
-14. Nobody starts or joins a coat once they have 500, counting those that they host or wear, finished or not.
+13. Nobody loses a turn or a vote within an hour, or within 24 hours at the hands of someone who wears the coat. *Going on* means skipping a turn or closing the vote.
+    - A host who doesn't wear the coat may go on after an hour.
+    - Any of the five cousins may go on after 24 hours, even one who is late themselves. A host who wears the coat is a cousin here.
+    - The wait starts afresh with each turn, and with the vote. Exactly an hour, or exactly 24, is enough. It runs whether or not an email got through.
+    - Nobody goes on before the hand-over.
+14. Nobody starts or joins a coat once they have 500, counting those that they host or wear, finished or not. A finished coat stays for good.
+15. No one person's silence can stop the others from finishing a coat that has been handed over.
+16. A turn is sent only when its writer presses its button, by pointer or by keyboard. Enter in a field or on a choice never sends it.
+17. A person's name, a coat's name or a mark's description never reverses the words around it, whenever it was saved. Names in Hebrew or Arabic still work.
 
 ## Other rules that a user would notice
+- The host chooses one to three winters, and the coat goes once round all five cousins in each.
+- The host chooses whether to wear the coat, and is told how that changes their wait. One who doesn't wear it neither writes nor votes.
+- The first wearer explains nothing on their first turn.
+- Tales show when the vote opens, and their tellers when it ends.
+- A vote with only one tale to pick still counts.
+- Cousins may work out what follows from the rules, such as that a mark's only tale is true. Rules 8 and 9 don't cover that.
+- The invitation is passed round on trust. Two people may have the same name, and one may have several accounts, or leave and come back.
 - A coat's name has up to 60 characters, a mark's description up to 80, and a tale up to 600.
 - Each place on the coat holds one mark. Everyone can see who left a mark.
 - Everyone sees a mark's tales in the same shuffled order.
 - Removing a cousin replaces the invitation, so that they can't come straight back. It also stops working when the coat is handed over.
 - The reveal comes by itself with the last vote. Cousins with equal points share a place.
-- A turn that's skipped leaves no mark. If the vote is closed early, the votes that were cast still count.
-- A cousin is emailed when the coat reaches them. Everyone is emailed when the vote opens and when it ends, apart from whoever has just caused that. An email that's held up is dropped if it's no longer true.
+- The page offers going on to just those who may, without a reload. Until then it tells each of the coat's people, in one line, who may go on and after how long.
+- A turn that's skipped leaves no mark. If the vote is closed early, the votes that were cast still count, and the results name whoever closed it. A coat that was closed before that was recorded names its host.
+- A cousin is emailed when the coat reaches them, and everyone when the vote opens and when it ends. Nobody is emailed about a step that they've just caused, such as a skip that brings them the coat. An email that's held up is dropped if it's no longer true.
 - A turn that's half written stays on the cousin's device until it's sent or discarded, even if they're skipped. Signing out erases it, and so may the end of their session.
