@@ -34,6 +34,14 @@ pub fn handed_over(winters: Winters = 1) -> Family {
   family
 }
 
+// Here Gran wears the coat too, in Ed's place.
+pub fn worn_by_gran() -> Family {
+  four = gathered(count: 4)
+  _ = four.gran.send(Server.invitations.accept(four.coat().invitation))
+  four.hand_over()
+  Family { ..four, cousins: four.cousins + [copy four.gran] }
+}
+
 pub fn Family.hand_over(self) {
   @gran.send(Server.lineup.hand_over(@coat_id, Seen.of(@cousin_ids())))
 }
@@ -61,10 +69,15 @@ pub fn Family.wear(self, turn: Turn, about: Turn? = none) {
   @cousins[turn % 5].send(Server.turns.wear(@coat_id, wearing(turn, about)))
 }
 
+// The call that skips the turn, or closes the vote, that the coat is at now.
+pub fn Family.going_on(self) -> ExportCall<()> {
+  Server.stragglers.go_on(@coat_id, Seen.of(@coat().phase))
+}
+
 // An hour passes, and Gran goes on without whoever she's waiting for.
 pub fn Family.skip(self) {
   scenarios.move_clock(1h)
-  @gran.send(Server.stragglers.go_on(@coat_id, Seen.of(@coat().phase)))
+  @gran.send(@going_on())
 }
 
 // Plays the first winter's turns. Bo and Cy explain Ann's mark, Di explains Bo's, and Ed Di's.

@@ -1,7 +1,7 @@
 import tasks
 import test_tabs { css }
 import server/scenarios { becomes_true, wait }
-import ./family { Family, gathered, handed_over, outgrown, wearing }
+import ./family { Family, gathered, handed_over, outgrown, wearing, worn_by_gran }
 import ./main { play }
 import ./results
 import ./turns
@@ -30,6 +30,31 @@ test "only the host skips a turn, and only once that turn is an hour old" {
     expect family.wear(0) fails e and e.message == "That turn is over. The coat has moved on."
     expect family.wear(1, about: 0) fails e and e.kind is :invalid
     family.wear(1)
+  })
+}
+
+test "the others can finish a coat whose host goes quiet on her turn" {
+  play(() => {
+    family = worn_by_gran()
+    family.wear_until(4)
+    ann = family.cousins[0]
+    scenarios.move_clock(120h)
+    ann.send(family.going_on())
+    family.vote(0, "Truth 1")
+    scenarios.move_clock(24h)
+    ann.send(family.going_on())
+    expect ann.send(Server.results.of_coat(family.coat_id)).chapters.size == 4
+  })
+}
+
+test "a host who plays can't vote, and then close the vote while the rest sleep" {
+  play(() => {
+    family = worn_by_gran()
+    family.wear_until(5)
+    family.vote(4, "Truth 0")
+    scenarios.move_clock(1h)
+    expect family.gran.send(family.going_on()) fails e
+      and e.message == "Nobody has kept you waiting for 24 hours yet."
   })
 }
 
