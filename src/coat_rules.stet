@@ -35,7 +35,7 @@ pub fn keep(before: State, after: State, edit tx: Tx) {
     leaves_nobody_behind(before, after, coat_id, tx.user_id, tx.now)
   })
 
-  kept_patience = tx.keeps_rule("only the host goes on without someone, after an hour", is_patient)
+  kept_patience = tx.keeps_rule("nobody is left behind before their time is up", is_patient)
   proved require kept_patience
 }
 
@@ -101,7 +101,7 @@ fn leaves_nobody_behind(
   was = before.coats.get(coat_id) else return true
   now = after.coats.get(coat_id) else return true
 
-  // The hour would mean nothing if a change could set the clock back.
+  // The wait would mean nothing if a change could set the clock back.
   if now.phase == was.phase { return now.phase_began == was.phase_began }
   if now.phase_began != time { return false }
 
@@ -111,5 +111,7 @@ fn leaves_nobody_behind(
     :gathering | :revealed => true
   }
 
-  is_finished or (was.host_id == user_id and time - was.phase_began >= 1h)
+  if is_finished { return true }
+  waited = time - was.phase_began
+  if was.cousins.has(user_id) { waited >= 24h } else { was.host_id == user_id and waited >= 1h }
 }

@@ -132,16 +132,29 @@ test "the coat only goes forward, a step at a time" {
   }
 }
 
-test "only the host goes on without someone, after an hour" {
-  rule = "only the host goes on without someone, after an hour"
+test "nobody is left behind within an hour, or within 24 by someone who wears the coat" {
+  rule = "nobody is left behind before their time is up"
   (from, to) = each((Phase.wearing(1), Phase.wearing(2)), (Phase.voting, Phase.revealed))
-  before = marked(from)
-  expect broken_rule(before, "gran", db => db.coats.put("duffel", moved_to(to))) is none
-  expect broken_rule(before, "cy", db => db.coats.put("duffel", moved_to(to))) == rule
-  hasty = moved_to(to, waited: 59m)
-  expect broken_rule(before, "gran", waited: 59m, db => db.coats.put("duffel", hasty)) == rule
+  waits: List<(Text, Text, Duration)> = [
+    ("gran", "gran", 1h),
+    ("gran", "cy", 24h),
+    ("gran", "bo", 24h),
+    ("cy", "cy", 24h),
+  ]
+  for (host_id, user_id, wait) in waits {
+    var before = marked(from)
+    before.coats.put("duffel", Coat { ..duffel(from), host_id })
+    for waited in [wait - 1ms, wait] {
+      moved = Coat { ..moved_to(to, waited: waited), host_id }
+      broken = broken_rule(before, user_id, waited: waited, db => db.coats.put("duffel", moved))
+      expect if waited < wait { broken == rule } else { broken is none }
+    }
+  }
+
+  late = moved_to(to, waited: 48h)
+  expect broken_rule(marked(from), "mal", waited: 48h, db => db.coats.put("duffel", late)) == rule
   backdated = moved_to(each(from, to), waited: 1m)
-  expect broken_rule(before, "gran", db => db.coats.put("duffel", backdated)) == rule
+  expect broken_rule(marked(from), "gran", db => db.coats.put("duffel", backdated)) == rule
 }
 
 // ## Turns
@@ -252,7 +265,7 @@ test "a vote isn't changed" {
     == "nothing is changed or taken back"
 }
 
-test "a cousin can't end the vote while anyone's is missing" {
+test "on its first day, a cousin can't end the vote while anyone's is missing" {
   missing: Seat = each(1, 2, 3, 4)
   var before = marked(:voting)
   for voter in seats[1..] {
@@ -260,7 +273,7 @@ test "a cousin can't end the vote while anyone's is missing" {
   }
 
   expect broken_rule(before, "cy", db => db.coats.put("duffel", moved_to(:revealed)))
-    == "only the host goes on without someone, after an hour"
+    == "nobody is left behind before their time is up"
   vote(edit before, "someone", missing, 0)
   expect broken_rule(before, "cy", db => db.coats.put("duffel", moved_to(:revealed))) is none
 }
