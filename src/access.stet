@@ -3,7 +3,7 @@
 import calls
 import server/backend { User }
 import server/private_rows
-import ../share/game { Seat, Turn, wearer_at }
+import ../share/game { Seat, Turn, Wait, wearer_at }
 import ./coat { Coat }
 import ./state { State }
 import ./tale { CousinKey, Tale, Vote }
@@ -68,14 +68,10 @@ pub fn invited_coat(db: State, user: User, code: Str) -> (Text, Coat) {
 
 pub fn is_host(user: User, coat: Coat) -> Bool { coat.host_id == user.id }
 
-pub fn hosted_coat(db: State, user: User, coat_id: Str) -> Coat {
+pub fn coat_to_arrange(db: State, user: User, coat_id: Str) -> Coat {
   coat = own_coat(db, user, coat_id)
   if not is_host(user, coat) { fail calls.forbidden("Only the host can do that.") }
-  coat
-}
-
-pub fn coat_to_arrange(db: State, user: User, coat_id: Str) -> Coat {
-  still_gathering(hosted_coat(db, user, coat_id))
+  still_gathering(coat)
 }
 
 pub fn coat_to_leave(db: State, user: User, coat_id: Str) -> Coat {
@@ -98,6 +94,13 @@ pub fn coat_to_wear(db: State, user: User, coat_id: Str, turn: Turn) -> Coat {
   }
 
   coat
+}
+
+// Returns how long the user has to wait too.
+pub fn coat_to_go_on_with(db: State, user: User, coat_id: Str) -> (Coat, Wait) {
+  coat = own_coat(db, user, coat_id)
+  wait: Wait = if coat.cousins.has(user.id) { :cousin } else { :onlooker }
+  (coat, wait)
 }
 
 pub spec fn is_outgrown_for(db: State, user: User, coat_id: Str) -> Bool {

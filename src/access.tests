@@ -221,7 +221,7 @@ fn play_a_game(host: TestClient, name: Str) -> List<TestClient> {
   host.send(Server.turns.wear(coat_id, Wearing { ..wearing(0, none), story: "{name}'s story" }))
   for turn in 1..5 { family.wear(turn, about: 0) }
   family.vote(0, "Truth 1")
-  scenarios.move_clock(1h)
+  scenarios.move_clock(24h)
   host.send(Server.stragglers.go_on(coat_id, Seen.of(Phase.voting)))
   family.cousins
 }

@@ -1,5 +1,5 @@
 // What's saved about a coat. All of its people may see these.
-import ../share/game { Cloth, Phase, Seat, Turn, Winters, cousin_count }
+import ../share/game { Cloth, Phase, Seat, Turn, Wait, Winters, cousin_count }
 
 pub type CoatName = Text
   where not it.is_blank() and it.char_count() <= 60, "Name the coat, in up to 60 characters."
@@ -49,8 +49,8 @@ pub fn Coat.is_past(self, turn: Turn) -> Bool {
   }
 }
 
-pub fn Coat.is_overdue(self, now: Moment) -> Bool {
-  @phase is :wearing(_) | :voting and now - @phase_began >= 1h
+pub fn Coat.is_overdue(self, now: Moment, wait: Wait) -> Bool {
+  @phase is :wearing(_) | :voting and now - @phase_began >= wait.length
 }
 
 pub fn Coat.without(self, cousin_id: Str) -> Coat {

@@ -6,12 +6,23 @@ import ./access
 import ./progress
 import ./state { State }
 
+spec fn may_go_on(db: State, user: User, now: Moment, coat_id: Str) -> Bool {
+  coat = db.coats.row(coat_id) else return false
+  if coat.phase is :gathering | :revealed { return false }
+  waited = now - coat.phase_began
+  if coat.cousins.has(user.id) { waited >= 24h } else { coat.host_id == user.id and waited >= 1h }
+}
+
 export query is_overdue(user: User, db: State, now: Now, coat_id: Text) -> Bool {
-  access.hosted_coat(db, user, coat_id).is_overdue(now)
+  claim (succeeds and result) == may_go_on(db, user, now, coat_id)
+
+  (coat, wait) = access.coat_to_go_on_with(db, user, coat_id)
+  coat.is_overdue(now, wait)
 }
 
 export mutation go_on(user: User, edit db: State, edit tx: Tx, coat_id: Text, phase: Seen<Phase>) {
   spec saved = old db.coats.row(coat_id)
+  claim succeeds == (may_go_on(old db, user, tx.now, coat_id) and saved?.phase == phase.value)
 
   // Whoever else is silent, each of a coat's people can take it a step further within a day.
   claim if saved is some(stuck)
@@ -22,10 +33,10 @@ export mutation go_on(user: User, edit db: State, edit tx: Tx, coat_id: Text, ph
     succeeds and db.coats.row(coat_id) is some(moved) and moved.phase != stuck.phase
   }
 
-  coat = access.hosted_coat(db, user, coat_id)
+  (coat, wait) = access.coat_to_go_on_with(db, user, coat_id)
   phase.check_unchanged(coat.phase, "There's no need. The coat has just moved on.")
-  if not coat.is_overdue(tx.now) {
-    fail calls.invalid("Nobody has kept you waiting for an hour yet.")
+  if not coat.is_overdue(tx.now, wait) {
+    fail calls.invalid("Nobody has kept you waiting for {wait.label} yet.")
   }
 
   progress.move_on(edit db, edit tx, coat_id, coat)

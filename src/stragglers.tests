@@ -1,6 +1,7 @@
 import tasks
 import test_tabs { css }
 import server/scenarios { becomes_true, wait }
+import ./account { joined }
 import ./family { Family, gathered, handed_over, outgrown, wearing, worn_by_gran }
 import ./main { play }
 import ./results
@@ -8,11 +9,13 @@ import ./turns
 
 with scenarios
 
+const not_a_day_yet = "Nobody has kept you waiting for 24 hours yet."
+
 fn go_on_from(family: Family, phase: Phase) {
   family.gran.send(Server.stragglers.go_on(family.coat_id, Seen.of(phase)))
 }
 
-test "only the host skips a turn, and only once that turn is an hour old" {
+test "a host who doesn't wear the coat skips a turn once it's an hour old" {
   play(() => {
     family = gathered()
     too_soon = "Nobody has kept you waiting for an hour yet."
@@ -23,7 +26,7 @@ test "only the host skips a turn, and only once that turn is an hour old" {
     expect go_on_from(family, :wearing(0)) fails e and e.message == too_soon
     wait(1m)
     skipping = Server.stragglers.go_on(family.coat_id, Seen.of(Phase.wearing(0)))
-    expect family.cousins[1].send(skipping) fails e and e.message == "Only the host can do that."
+    expect family.cousins[1].send(skipping) fails e and e.message == not_a_day_yet
     family.gran.send(skipping)
 
     expect go_on_from(family, :wearing(1)) fails e and e.message == too_soon
@@ -53,8 +56,54 @@ test "a host who plays can't vote, and then close the vote while the rest sleep"
     family.wear_until(5)
     family.vote(4, "Truth 0")
     scenarios.move_clock(1h)
-    expect family.gran.send(family.going_on()) fails e
-      and e.message == "Nobody has kept you waiting for 24 hours yet."
+    expect family.gran.send(family.going_on()) fails e and e.message == not_a_day_yet
+  })
+}
+
+test "an hour into Bo's turn Gran may skip him, and after 24 so may Ann or Bo, but no stranger" {
+  play(() => {
+    (family, mal) = (handed_over(), joined("Mal"))
+    scenarios.set_peer("smtp", :down)
+    family.wear(0)
+    (ann, bo, skipping) = (family.cousins[0], family.cousins[1], family.going_on())
+    scenarios.move_clock(1h)
+    expect ann.send(skipping) fails e and e.message == not_a_day_yet
+
+    (skipper, later) = each((copy family.gran, 0h), (copy ann, 23h), (copy bo, 23h))
+    scenarios.move_clock(later)
+    expect mal.send(skipping) fails e and e.message == "That coat isn't one of yours."
+    skipper.send(skipping)
+    expect family.coat().phase == :wearing(2)
+  })
+}
+
+test "nobody goes on before the hand-over, or after the reveal" {
+  play(() => {
+    family = gathered()
+    if each(false, true) {
+      family.hand_over()
+      family.wear_until(5)
+      family.vote_until(5)
+    }
+
+    scenarios.move_clock(48h)
+    for person in family.cousins + [copy family.gran] {
+      expect not person.send(Server.stragglers.is_overdue(family.coat_id))
+      expect person.send(family.going_on()) fails e and e.kind is :invalid
+    }
+  })
+}
+
+test "when Di and Ed both skip Bo at once, one is told that the coat has moved on" {
+  play(() => {
+    family = handed_over()
+    family.wear(0)
+    scenarios.move_clock(24h)
+    racing = family.cousins[3..].map(cousin => cousin.new_call(family.going_on()))
+    replies = simulate(only: [], () => tasks.map_index(2, i => racing[i].send()))
+    expect replies.count(reply => reply.status() == 200) == 1
+    expect replies.count(reply => reply.contains("The coat has just moved on.")) == 1
+    expect family.coat().phase == :wearing(2)
   })
 }
 
