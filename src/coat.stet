@@ -16,6 +16,10 @@ pub data Coat {
   cousins: Cousins,
   phase: Phase = :gathering,
   phase_began: Moment,
+
+  // Who closed the vote, unless it ended by itself. Older coats have none, and only their hosts
+  // could close it.
+  closer_id: Text? = none,
 } where cousins.size == cousin_count or (cousins.size < cousin_count and phase is :gathering)
 
 // This follows from the two `where`s above, so neither can be loosened unnoticed.

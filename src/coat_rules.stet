@@ -37,6 +37,13 @@ pub fn keep(before: State, after: State, edit tx: Tx) {
 
   kept_patience = tx.keeps_rule("nobody is left behind before their time is up", is_patient)
   proved require kept_patience
+
+  is_signed = coats.all_changes(before.coats, (coat_id, _, _) => {
+    records_closer(before, after, coat_id, tx.user_id)
+  })
+
+  kept_closer = tx.keeps_rule("a coat records who really closed its vote", is_signed)
+  proved require kept_closer
 }
 
 fn is_host_in_charge(was: Coat?, now: Coat?, user_id: Str) -> Bool {
@@ -48,9 +55,9 @@ fn is_host_in_charge(was: Coat?, now: Coat?, user_id: Str) -> Bool {
   is_same_or_own_place = after.cousins == before.cousins
     or after.cousins == before.cousins + [Text(user_id)]
     or after.cousins == before.cousins.filter(id => id != user_id)
-  Coat { cousins, phase, phase_began, .. } = after
+  Coat { cousins, phase, phase_began, closer_id, .. } = after
   is_same_or_own_place
-    and after == Coat { ..before, cousins, phase, phase_began }
+    and after == Coat { ..before, cousins, phase, phase_began, closer_id }
     and (before.phase is :gathering) == (after.phase is :gathering)
 }
 
@@ -114,4 +121,11 @@ fn leaves_nobody_behind(
   if is_finished { return true }
   waited = time - was.phase_began
   if was.cousins.has(user_id) { waited >= 24h } else { was.host_id == user_id and waited >= 1h }
+}
+
+fn records_closer(before: State, after: State, coat_id: Str, user_id: Str) -> Bool {
+  now = after.coats.get(coat_id) else return true
+  was = before.coats.get(coat_id) else return now.closer_id is none
+  if was.phase is not :voting or now.phase is not :revealed { return now.closer_id == was.closer_id }
+  now.closer_id == user_id or (now.closer_id == was.closer_id and after.has_every_vote(coat_id))
 }

@@ -23,8 +23,7 @@ pub fn gathered(count: Size = 5, winters: Winters = 1, surname: Str = "") -> Fam
   wanted = NewCoat { name: "Grandpa's duffel", cloth: :camel, winters, is_host_wearing: false }
   coat_id = gran.send(Server.coats.start(wanted))
   family = Family { coat_id, gran, cousins: names[..count].map(name => joined(name, surname)) }
-  code = family.coat().invitation
-  for cousin in family.cousins { _ = cousin.send(Server.invitations.accept(code)) }
+  family.take_places()
   family
 }
 
@@ -40,6 +39,21 @@ pub fn worn_by_gran() -> Family {
   _ = four.gran.send(Server.invitations.accept(four.coat().invitation))
   four.hand_over()
   Family { ..four, cousins: four.cousins + [copy four.gran] }
+}
+
+// Here Ann hosts the coat as well as wearing it first, so she plays Gran's part.
+pub fn hosted_by_ann() -> Family {
+  cousins = names.map(name => joined(name))
+  wanted = NewCoat { name: "Grandpa's duffel", cloth: :camel, winters: 1, is_host_wearing: true }
+  family = Family { coat_id: cousins[0].send(Server.coats.start(wanted)), gran: cousins[0], cousins }
+  family.take_places()
+  family.hand_over()
+  family
+}
+
+fn Family.take_places(self) {
+  code = @coat().invitation
+  for cousin in @cousins { _ = cousin.send(Server.invitations.accept(code)) }
 }
 
 pub fn Family.hand_over(self) {

@@ -16,7 +16,8 @@ pub data RevealedTale { key teller: Seat, text: Text, is_true: Bool, believers: 
 // The true story comes first, and then the inventions from the most believed down.
 pub data Chapter { key about: Turn, tales: List<RevealedTale> }
 
-pub data Results { standings: List<Standing>, chapters: List<Chapter> }
+// `closer` is the name of whoever closed the vote, if any votes were missing.
+pub data Results { standings: List<Standing>, chapters: List<Chapter>, closer: Text? }
 
 export query of_coat(user: User, db: State, coat_id: Text) -> Results {
   spec saved = db.coats.row(coat_id)
@@ -36,11 +37,18 @@ export query of_coat(user: User, db: State, coat_id: Text) -> Results {
     }
   }
 
+  claim if succeeds { (result.closer is none) == db.has_every_vote(coat_id) }
+  claim if succeeds and result.closer is some(name) and saved is some(closed) {
+    name == (db.names.row(closed.closer_id else closed.host_id) else "")
+  }
+
   coat = access.revealed_coat(db, user, coat_id)
   beliefs = beliefs_of(db, user, coat_id)
+  closer = account.name_of(db, coat.closer_id else coat.host_id)
   Results {
     standings: standings(coat.cousins.map(id => account.name_of(db, id)), beliefs),
     chapters: db.marked_turns(coat_id).map(about => chapter(db, user, coat_id, about, beliefs)),
+    closer: if db.has_every_vote(coat_id) { none } else { some(closer) },
   }
 }
 

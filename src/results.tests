@@ -1,5 +1,6 @@
 import test_tabs { css }
 import server/scenarios { becomes_true, kill, start }
+import ./coat { Coat }
 import ./family { handed_over, outgrown, wearing }
 import ./main { play }
 import ./turns { Telling, Wearing }
@@ -17,6 +18,24 @@ test "there are no results while a vote is missing, even for the host" {
         and e.message == "The truth only comes out when the vote has ended."
     }
   })
+}
+
+test "a coat that was closed early before closers were saved names its host" {
+  var db = State {}
+  db.names.put("gran", "Gran")
+  db.marks.put(("duffel", 0), wearing(0, none).mark)
+  db.coats.put("duffel", Coat {
+    name: "Duffel",
+    cloth: :camel,
+    winters: 1,
+    host_id: "gran",
+    invitation: "code",
+    cousins: ["ann", "bo", "cy", "di", "ed"],
+    phase: :revealed,
+    phase_began: Moment.epoch(),
+  })
+
+  expect of_coat(backend.fake_user("di"), db, "duffel").closer == "Gran"
 }
 
 // These figures were worked out by hand from the beliefs in family.tests.

@@ -21,6 +21,11 @@ fn moved_to(phase: Phase, waited: Duration = 2h) -> Coat {
   Coat { ..duffel(phase), phase_began: Moment.epoch() + waited }
 }
 
+fn moved_by(user_id: Text, phase: Phase, waited: Duration) -> Coat {
+  closer_id = if phase is :revealed { some(user_id) } else { none }
+  Coat { ..moved_to(phase, waited: waited), closer_id }
+}
+
 fn holding(coat: Coat) -> State {
   var db = State {}
   db.coats.put("duffel", coat)
@@ -145,16 +150,28 @@ test "nobody is left behind within an hour, or within 24 by someone who wears th
     var before = marked(from)
     before.coats.put("duffel", Coat { ..duffel(from), host_id })
     for waited in [wait - 1ms, wait] {
-      moved = Coat { ..moved_to(to, waited: waited), host_id }
+      moved = Coat { ..moved_by(user_id, to, waited), host_id }
       broken = broken_rule(before, user_id, waited: waited, db => db.coats.put("duffel", moved))
       expect if waited < wait { broken == rule } else { broken is none }
     }
   }
 
-  late = moved_to(to, waited: 48h)
+  late = moved_by("mal", to, 48h)
   expect broken_rule(marked(from), "mal", waited: 48h, db => db.coats.put("duffel", late)) == rule
   backdated = moved_to(each(from, to), waited: 1m)
   expect broken_rule(marked(from), "gran", db => db.coats.put("duffel", backdated)) == rule
+}
+
+test "a coat records who really closed its vote, and nobody changes that" {
+  rule = "a coat records who really closed its vote"
+  by_di = moved_by("di", :revealed, 24h)
+  forged = Coat { ..by_di, closer_id: each(none, "gran", "ed") }
+  before = marked(:voting)
+  expect broken_rule(before, "di", waited: 24h, db => db.coats.put("duffel", by_di)) is none
+  expect broken_rule(before, "di", waited: 24h, db => db.coats.put("duffel", forged)) == rule
+  expect broken_by_change("gran", by_di, forged) == rule
+  expect broken_by_change("di", duffel(:voting), Coat { ..duffel(:voting), closer_id: "di" })
+    == rule
 }
 
 // ## Turns

@@ -3,6 +3,7 @@ import calls { Seen }
 import server/backend { Now, Tx, User }
 import ../share/game { Phase }
 import ./access
+import ./coat { Coat }
 import ./progress
 import ./state { State }
 
@@ -39,5 +40,6 @@ export mutation go_on(user: User, edit db: State, edit tx: Tx, coat_id: Text, ph
     fail calls.invalid("Nobody has kept you waiting for {wait.label} yet.")
   }
 
-  progress.move_on(edit db, edit tx, coat_id, coat)
+  closer_id = if coat.phase is :voting { some(user.id) } else { none }
+  progress.move_on(edit db, edit tx, coat_id, Coat { ..coat, closer_id })
 }

@@ -2,7 +2,7 @@ import tasks
 import test_tabs { css }
 import server/scenarios { becomes_true, wait }
 import ./account { joined }
-import ./family { Family, gathered, handed_over, outgrown, wearing, worn_by_gran }
+import ./family { Family, gathered, handed_over, hosted_by_ann, outgrown, wearing, worn_by_gran }
 import ./main { play }
 import ./results
 import ./turns
@@ -205,6 +205,25 @@ test "when the host closes the vote, the votes that are in still count" with tes
     expect gran.is_visible("Bo keeps the coat!") and gran.is_visible("A tall tale, invented by Cy")
     expect gran.texts(css("td.points")) == ["1", "0", "0", "0", "0"]
     expect gran.is_visible("Gran closed the vote early, with 19 votes missing.")
+  })
+}
+
+test "the results name the cousin who closed the vote, and not the host" with test_tabs {
+  play(() => {
+    family = hosted_by_ann()
+    family.wear_until(5)
+    family.vote(0, "Truth 2")
+    family.vote(4, "Fib 1")
+    scenarios.move_clock(1h)
+    expect family.cousins[0].send(family.going_on()) fails e and e.message == not_a_day_yet
+    scenarios.move_clock(23h)
+    family.cousins[3].send(family.going_on())
+
+    ann = family.tab_of(0)
+    expect ann.is_visible("Ann and Bo share the coat!")
+    expect ann.texts(css("td:first-child")) == ["1", "1", "3", "3", "3"]
+    expect ann.texts(css("td.points")) == ["1", "1", "0", "0", "0"]
+    expect ann.is_visible("Di closed the vote early, with 18 votes missing.")
   })
 }
 

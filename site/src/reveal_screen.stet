@@ -16,10 +16,10 @@ pub view Reveal(coat: ShownCoat) {
 
   <Stage coat={coat} ringed={@ringed}>
     <Scoreboard standings={outcome.standings}/>
-    missing = coat.cousins.sum(cousin => cousin.votes_left)
-    if missing > 0 {
+    if outcome.closer is some(closer) {
+      missing = coat.cousins.sum(cousin => cousin.votes_left)
       <p class="alert">
-        "{coat.host} closed the vote early, with {missing.with_noun("vote", "votes")} missing."
+        "{closer} closed the vote early, with {missing.with_noun("vote", "votes")} missing."
       </p>
     }
     <div class="row">
