@@ -21,6 +21,7 @@ pub data ShownCoat {
   winters: Winters,
   host: Text,
   is_host: Bool,
+  is_host_wearing: Bool,
   invitation: Text,
   cousins: List<Cousin>,
   my_seat: Seat?,
@@ -37,6 +38,7 @@ fn shown(db: State, user: User, id: Str, coat: Coat) -> ShownCoat {
     winters: coat.winters,
     host: account.name_of(db, coat.host_id),
     is_host: access.is_host(user, coat),
+    is_host_wearing: coat.cousins.has(coat.host_id),
     invitation: coat.invitation,
     cousins: seats[..coat.cousins.size].map(seat => cousin_at(db, id, coat, seat)),
     my_seat: coat.seat_of(user.id),

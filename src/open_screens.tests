@@ -3,7 +3,7 @@ import random
 import test_tabs { BrowserTab, css }
 import server/scenarios { wait }
 import ../share/game { Seat, Turn }
-import ./family { handed_over, names, outgrown }
+import ./family { handed_over, hosted_by_ann, names, outgrown }
 import ./main { play }
 import ./voting
 
@@ -36,6 +36,46 @@ test "whatever was ticked, and wherever the vote came from, a ballot shows what 
       wait(2s)
       laptop.click(its_tab)
       expect laptop.texts(css(".tale:has(:checked) q")) == [picked]
+    }
+  })
+}
+
+test "each open screen says who may go on, until it offers that to its own person" with test_tabs {
+  set_time_limit(5m)
+  play(() => {
+    (is_host_wearing, is_voting) = (each(false, true), each(false, true))
+    family = if is_host_wearing { hosted_by_ann() } else { handed_over() }
+    tabs = [family.gran.open_tab(family.address()), family.tab_of(1), family.tab_of(2)]
+
+    // Ann is late, which mustn't shorten the waits that follow.
+    scenarios.move_clock(30h)
+    wait(5s)
+    family.wear_until(if is_voting { 5 } else { 1 })
+    (offer, step) = if is_voting {
+      ("Close the vote", "close the vote")
+    } else {
+      ("Skip Bo's turn", "skip this turn")
+    }
+
+    line: Text = if is_host_wearing {
+      "Any cousin may {step} after 24 hours."
+    } else {
+      "Gran may {step} after an hour, and any cousin after 24 hours."
+    }
+
+    // These stop just before and after an hour, and then 24.
+    only_gran = [not is_host_wearing, false, false]
+    for (pause, offered) in [
+      (59m, [false; 3]),
+      (1m, only_gran),
+      (22h + 59m, only_gran),
+      (1m, [true; 3]),
+    ] {
+      scenarios.move_clock(pause)
+      wait(5s)
+      for i, tab in tabs {
+        expect tab.is_visible(offer) == offered[i] and tab.is_visible(line) != offered[i]
+      }
     }
   })
 }

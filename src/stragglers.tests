@@ -1,6 +1,6 @@
 import tasks
 import test_tabs { css }
-import server/scenarios { becomes_true, wait }
+import server/scenarios { becomes_true, checkpoint, wait }
 import ./account { joined }
 import ./family { Family, gathered, handed_over, hosted_by_ann, outgrown, wearing, worn_by_gran }
 import ./main { play }
@@ -166,6 +166,49 @@ test "the host skips Ed, and the vote ends without his mark" with test_tabs {
   })
 }
 
+test "after 24 hours, Cy's open screen lets him skip a host who never came" with test_tabs {
+  play(() => {
+    family = hosted_by_ann()
+    cy = family.tab_of(2)
+    scenarios.move_clock(23h + 59m)
+    wait(5s)
+    expect not cy.is_visible("Skip Ann's turn")
+    expect family.cousins[2].send(family.going_on()) fails e and e.message == not_a_day_yet
+
+    wait(1m)
+    since = checkpoint()
+    cy.click("Skip Ann's turn")
+    expect cy.is_visible("They'll leave no mark this winter, but can still vote.")
+    cy.click("Go on")
+    expect cy.is_visible("Bo has the coat") and not cy.is_visible("Skip Bo's turn")
+    expect family.cousins[2].send(family.going_on()) fails e and e.message == not_a_day_yet
+    wait(1m)
+    expect since.outgoing_calls("MAIL").size == 1
+    expect since.outgoing_calls("MAIL Bo@example.com").any(it => it.body.contains("down to you"))
+  })
+}
+
+test "a late cousin may skip their own turn, or still finish it" with test_tabs {
+  play(() => {
+    family = handed_over()
+    ann = family.tab_of(0)
+    ann.type("What will the others see?", "Jam")
+    ann.type("How it really got there", "A stolen tart")
+    scenarios.move_clock(24h)
+    wait(5s)
+    is_skipping = each(true, false)
+    if is_skipping {
+      ann.click("Skip Ann's turn")
+      expect ann.is_visible("You'll leave no mark this winter, but can still vote.")
+      ann.click("Go on")
+    } else {
+      ann.click("Hand it down to Bo")
+    }
+
+    expect ann.is_visible("Bo has the coat") and family.coat().marks.is_empty() == is_skipping
+  })
+}
+
 test "a host who watched the coat reach Bo can skip him at the first try" with test_tabs {
   play(() => {
     family = handed_over()
@@ -215,12 +258,15 @@ test "the results name the cousin who closed the vote, and not the host" with te
     family.vote(0, "Truth 2")
     family.vote(4, "Fib 1")
     scenarios.move_clock(1h)
-    expect family.cousins[0].send(family.going_on()) fails e and e.message == not_a_day_yet
-    scenarios.move_clock(23h)
-    family.cousins[3].send(family.going_on())
-
     ann = family.tab_of(0)
-    expect ann.is_visible("Ann and Bo share the coat!")
+    expect ann.is_visible("Any cousin may close the vote after 24 hours.")
+    expect family.cousins[0].send(family.going_on()) fails e and e.message == not_a_day_yet
+
+    scenarios.move_clock(23h)
+    di = family.tab_of(3)
+    di.click("Close the vote")
+    di.click("Go on")
+    expect becomes_true(5s, () => ann.is_visible("Ann and Bo share the coat!"))
     expect ann.texts(css("td:first-child")) == ["1", "1", "3", "3", "3"]
     expect ann.texts(css("td.points")) == ["1", "1", "0", "0", "0"]
     expect ann.is_visible("Di closed the vote early, with 18 votes missing.")
@@ -237,7 +283,7 @@ test "a coat that nobody wore can still be finished" with test_tabs {
 
     wait(1h)
     ann = family.tab_of(0)
-    expect ann.is_visible("Nobody left a mark, so all that's left is for Gran to close the vote.")
+    expect ann.is_visible("Nobody left a mark, so all that's left is to close the vote.")
     go_on_from(family, :voting)
     expect becomes_true(5s, () => ann.is_visible("Nobody scored"))
   })

@@ -39,7 +39,7 @@ pub view BallotBox(coat: ShownCoat) {
       <Turnout coat={coat}/>
     } else {
       <p class="empty">
-        "Nobody left a mark, so all that's left is for {coat.host} to close the vote."
+        "Nobody left a mark, so all that's left is to close the vote."
       </p>
     }
   </Stage>

@@ -22,7 +22,7 @@ view CoatScreen(id: Text) at "/coats/{id}" in GameLayout {
       <p>"Hosted by {@coat.host} · {@coat.winters.with_noun("winter", "winters")}"</p>
     </hgroup>
   </header>
-  if @coat.is_host and @coat.phase is :wearing(_) | :voting {
+  if @coat.phase is :wearing(_) | :voting {
     // Each phase is a new decision, and not a change to the last one.
     <StragglerNotice key={@coat.phase} coat={@coat}/>
   }

@@ -1,6 +1,7 @@
-// Offers the host a way on, once the coat has been stuck for an hour.
+// Says who may go on and when, and offers that once the user's own wait is over.
 import calls
 import widgets/dialog
+import ../../share/game { Wait, wearer_at }
 import ../../src/coats { ShownCoat }
 import ../../src/stragglers
 import ./wording
@@ -12,7 +13,13 @@ pub view StragglerNotice(coat: ShownCoat) {
 
   if @is_overdue == true {
     <div class="straggler row">
-      <p>"Everyone has been waiting for over an hour. As the host, you can move things along."</p>
+      <p>
+        if coat.my_seat is none {
+          "Everyone has been waiting for over {Wait.onlooker.label}. As the host, you can move things along."
+        } else {
+          "Everyone has been waiting for over {Wait.cousin.label}. Any cousin can move things along."
+        }
+      </p>
       <button
         class="end"
         on.click={
@@ -24,16 +31,25 @@ pub view StragglerNotice(coat: ShownCoat) {
         {@offer.label}
       </button>
     </div>
+  } else {
+    <p class="muted">{who_may_go_on(coat)}</p>
   }
+}
+
+fn who_may_go_on(coat: ShownCoat) -> Text {
+  go_on = if coat.phase is :voting { "close the vote" } else { "skip this turn" }
+  if coat.is_host_wearing { return "Any cousin may {go_on} after {Wait.cousin.label}." }
+  "{coat.host} may {go_on} after {Wait.onlooker.label}, and any cousin after {Wait.cousin.label}."
 }
 
 data Offer { label: Text, consequence: Text }
 
 fn offer_for(coat: ShownCoat) -> Offer {
   if coat.phase is :wearing(turn) {
+    skipped = if coat.my_seat == wearer_at(turn) { "You" } else { "They" }
     Offer {
       label: "Skip {wording.wearer_name(coat, turn)}'s turn",
-      consequence: "They'll leave no mark this winter, but can still vote.",
+      consequence: "{skipped}'ll leave no mark this winter, but can still vote.",
     }
   } else {
     Offer { label: "Close the vote", consequence: "Only the votes that are already in will count." }
