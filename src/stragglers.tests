@@ -288,3 +288,20 @@ test "a coat that nobody wore can still be finished" with test_tabs {
     expect becomes_true(5s, () => ann.is_visible("Nobody scored"))
   })
 }
+
+test "wherever a host chooses whether to wear the coat, they're told of the wait" with test_tabs {
+  play(() => {
+    advice = "If you wear the coat, you wait 24 hours to skip a turn or close the vote. If you don't, you wait an hour."
+    family = gathered(count: 1)
+    gran = family.gran.open_tab("/")
+    gran.click("Start a coat")
+    expect gran.is_visible(advice)
+
+    gran.visit(family.address())
+    expect gran.is_visible(advice) and not family.tab_of(0).is_visible(advice)
+    gran.click("Take a place myself")
+    removed = each("Gran", "Ann")
+    gran.click("Remove {removed}")
+    expect gran.has_text(css("dialog"), advice) == (removed == "Gran")
+  })
+}

@@ -6,6 +6,7 @@ import ../../share/game { cousin_count }
 import ../../src/coats { ShownCoat }
 import ../../src/invitations
 import ./lineup_card { LineupCard }
+import ./wording
 
 pub view Gathering(coat: ShownCoat) {
   if coat.cousins.size < cousin_count { <InvitationCard coat={coat}/> }
@@ -42,6 +43,7 @@ view InvitationCard(coat: ShownCoat) {
           "Take a place myself"
         </button>
       </div>
+      <small class="muted">{wording.hosts_wait}</small>
     }
   </section>
 }

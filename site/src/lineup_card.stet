@@ -8,6 +8,7 @@ import ../../share/game { cousin_count }
 import ../../src/coats { Cousin, ShownCoat }
 import ../../src/lineup
 import ./layout { CousinName }
+import ./wording
 
 pub view LineupCard(coat: ShownCoat) {
   <section class="card stack">
@@ -50,7 +51,7 @@ view HostLineup(coat: ShownCoat) {
   >
     view row(cousin) {
       <CousinName name={cousin.name}/>
-      <RemoveButton coat_id={coat.id} cousin={cousin}/>
+      <RemoveButton coat={coat} cousin={cousin}/>
     }
   </Sortable>
   <div class="row">
@@ -80,14 +81,17 @@ view HandOverButton(coat_id: Text, cousins: List<Cousin>) {
   </button>
 }
 
-view RemoveButton(coat_id: Text, cousin: Cousin) {
+view RemoveButton(coat: ShownCoat, cousin: Cousin) {
+  live is_own_place = coat.my_seat is some(seat) and coat.cousins[seat].id == cousin.id
+
   <button
     class="ghost icon"
     aria-label="Remove {cousin.name}"
     on.click={
-      detail = "The invitation link will change, so send the new one to anyone who hasn't joined."
+      var detail = "The invitation link will change, so send the new one to anyone who hasn't joined."
+      if @is_own_place { detail.add(" {wording.hosts_wait}") }
       if await dialog.confirm("Remove {cousin.name}?", detail: detail, accept: "Remove") {
-        await Server.lineup.remove(coat_id, cousin.id)
+        await Server.lineup.remove(coat.id, cousin.id)
       }
     }
   >

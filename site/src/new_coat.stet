@@ -4,6 +4,7 @@ import widgets/dialog
 import ../../share/game { Cloth }
 import ../../src/coats
 import ./layout { Field }
+import ./wording
 
 pub view NewCoatDialog(on.close) {
   <dialog.Dialog aria-label="A new coat" on.close={on.close()}>
@@ -41,9 +42,13 @@ pub view NewCoatDialog(on.close) {
           <option value="3">"After three winters: three turns each"</option>
         </select>
       </label>
-      <label>
-        <input type="checkbox" name="is_host_wearing" checked/>"I'm one of the five cousins"
-      </label>
+      <div>
+        <label>
+          <input type="checkbox" name="is_host_wearing" aria-describedby="hosts-wait" checked/>
+          "I'm one of the five cousins"
+        </label>
+        <small id="hosts-wait" class="muted">{wording.hosts_wait}</small>
+      </div>
       <footer>
         <button type="button" on.click={on.close()}>"Cancel"</button>
         <button class="primary">"Hang it up"</button>
