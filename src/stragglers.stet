@@ -7,15 +7,15 @@ import ./coat { Coat }
 import ./progress
 import ./state { State }
 
-spec fn may_go_on(db: State, user: User, now: Moment, coat_id: Str) -> Bool {
-  coat = db.coats.row(coat_id) else return false
+spec fn may_go_on(user: User, saved: Coat?, now: Moment) -> Bool {
+  coat = saved else return false
   if coat.phase is :gathering | :revealed { return false }
   waited = now - coat.phase_began
   if coat.cousins.has(user.id) { waited >= 24h } else { coat.host_id == user.id and waited >= 1h }
 }
 
 export query is_overdue(user: User, db: State, now: Now, coat_id: Text) -> Bool {
-  claim (succeeds and result) == may_go_on(db, user, now, coat_id)
+  claim (succeeds and result) == may_go_on(user, db.coats.row(coat_id), now)
 
   (coat, wait) = access.coat_to_go_on_with(db, user, coat_id)
   coat.is_overdue(now, wait)
@@ -23,7 +23,7 @@ export query is_overdue(user: User, db: State, now: Now, coat_id: Text) -> Bool 
 
 export mutation go_on(user: User, edit db: State, edit tx: Tx, coat_id: Text, phase: Seen<Phase>) {
   spec saved = old db.coats.row(coat_id)
-  claim succeeds == (may_go_on(old db, user, tx.now, coat_id) and saved?.phase == phase.value)
+  claim succeeds == (may_go_on(user, saved, tx.now) and saved?.phase == phase.value)
 
   // Whoever else is silent, each of a coat's people can take it a step further within a day.
   claim if saved is some(stuck)
@@ -40,6 +40,6 @@ export mutation go_on(user: User, edit db: State, edit tx: Tx, coat_id: Text, ph
     fail calls.invalid("Nobody has kept you waiting for {wait.label} yet.")
   }
 
-  closer_id = if coat.phase is :voting { some(user.id) } else { none }
+  closer_id = if coat.phase is :voting { some(user.id) } else { coat.closer_id }
   progress.move_on(edit db, edit tx, coat_id, Coat { ..coat, closer_id })
 }
