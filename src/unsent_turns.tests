@@ -71,7 +71,8 @@ test "whatever interrupts a turn, all of it comes back and is saved" {
 test "a cousin who is skipped can still read what they had written" {
   play(() => {
     (family, gran) = grans_unsent_turn()
-    family.skip()
+    scenarios.move_clock(24h)
+    family.cousins[0].send(family.going_on())
     wait(5s)
     expect gran.is_visible("Outgrown! What really happened?")
     expect ["A goat", "A long rip", "A fence"].all(text => gran.screen().contains(text))
