@@ -68,6 +68,31 @@ test "whatever interrupts a turn, all of it comes back and is saved" {
   })
 }
 
+test "no kind of Enter sends a turn from any control but its button" {
+  set_time_limit(3m)
+  play(() => {
+    (family, gran) = grans_unsent_turn()
+    gran.focus(css("[name=about]:checked"))
+
+    // Going by Tab covers a control that's added later too.
+    while not gran.is_focused("Outgrow the coat") {
+      for held in ["", "shift+", "ctrl+", "alt+", "meta+"] {
+        gran.press("{held}enter")
+        wait(1s)
+        expect family.coat().phase == :wearing(4)
+      }
+
+      gran.press("tab")
+    }
+
+    expect gran.value("Invent how it got there").contains("\n")
+    expect gran.value("How it really got there").contains("\n")
+    gran.press(each("enter", "space"))
+    expect family.coat().marks.last()?.mark
+      == Mark { kind: :rip, dye: :ink, spot: :right_pocket, description: "A long rip" }
+  })
+}
+
 test "a cousin who is skipped can still read what they had written" {
   play(() => {
     (family, gran) = grans_unsent_turn()
