@@ -6,6 +6,7 @@ import server/scenarios { TestClient }
 import ../share/game { Turn, Winters }
 import ../share/marks { Dye, Mark, MarkKind, Spot }
 import ./account { joined }
+import ./coat { CoatName }
 import ./coats { NewCoat, ShownCoat }
 import ./invitations
 import ./lineup
@@ -18,9 +19,9 @@ pub const names: List<Text> = ["Ann", "Bo", "Cy", "Di", "Ed"]
 // Gran hosts the coat, and doesn't wear it. `cousins` is in the order of `names`.
 pub data Family { coat_id: Text, gran: TestClient, cousins: List<TestClient> }
 
-pub fn gathered(count: Size = 5, winters: Winters = 1, surname: Str = "") -> Family {
+pub fn gathered(count: Size = 5, winters: Winters = 1, surname: Str = "", coat_name: CoatName = "Grandpa's duffel") -> Family {
   gran = joined("Gran", surname)
-  wanted = NewCoat { name: "Grandpa's duffel", cloth: :camel, winters, is_host_wearing: false }
+  wanted = NewCoat { name: coat_name, cloth: :camel, winters, is_host_wearing: false }
   coat_id = gran.send(Server.coats.start(wanted))
   family = Family { coat_id, gran, cousins: names[..count].map(name => joined(name, surname)) }
   family.take_places()

@@ -1,8 +1,11 @@
 // Whatever is in a name or a description, the words around it read from left to right.
-import test_tabs
-import server/scenarios
-import ./family { gathered }
+import test_tabs { BrowserTab }
+import server/scenarios { checkpoint, wait }
+import ../share/marks { Mark }
+import ./account { signed_in }
+import ./family { gathered, wearing }
 import ./main { play }
+import ./turns { Wearing }
 
 with scenarios, test_tabs
 
@@ -18,4 +21,89 @@ test "a name that was saved with U+202E at its end doesn't reverse what follows"
     family.wear(0)
     expect family.tab_of(2).is_visible("Bo has the coat")
   })
+}
+
+// A character of each kind that Unicode's bidirectional algorithm treats in its own way.
+table Piece       | text: Str {
+  latin           | "a"
+  digit           | "1"
+  hebrew          | "\u{5D0}"
+  arabic          | "\u{627}"
+  adlam           | "\u{1E900}"
+  right_mark      | "\u{200F}"
+  arabic_mark     | "\u{61C}"
+  left_embedding  | "\u{202A}"
+  right_embedding | "\u{202B}"
+  end_embedding   | "\u{202C}"
+  left_override   | "\u{202D}"
+  right_override  | "\u{202E}"
+  left_isolate    | "\u{2066}"
+  right_isolate   | "\u{2067}"
+  either_isolate  | "\u{2068}"
+  end_isolate     | "\u{2069}"
+  new_line        | "\n"
+  new_paragraph   | "\u{2029}"
+}
+
+test "whatever names and descriptions end in, no screen or email is garbled" (pieces: [Piece; 4]) {
+  set_time_limit(5m)
+  ending = pieces.map(it => it.text).join("")
+  play(() => {
+    family = gathered(surname: ending, coat_name: "Duffel{ending}")
+    since = checkpoint()
+    tabs = [
+      family.gran.open_tab(family.address()),
+      family.tab_of(1),
+      family.cousins[2].open_tab("/"),
+      family.cousins[3].open_tab("/join/{family.coat().invitation}"),
+      signed_in("admin").open_tab("/people"),
+    ]
+
+    for asking in ["Throw the coat away", "Start the first winter"] {
+      tabs[0].click(asking)
+      check_screens(tabs)
+      tabs[0].press("escape")
+    }
+
+    family.hand_over()
+    for turn in 0..5 {
+      plain = wearing(turn, if turn > 0 { some(0) } else { none })
+      mark = Mark { ..plain.mark, description: "Jam{ending}" }
+      family.cousins[turn].send(Server.turns.wear(family.coat_id, Wearing { ..plain, mark }))
+      scenarios.move_clock(1h)
+      check_screens(tabs)
+    }
+
+    family.vote(2, "Fib 1")
+    family.vote(3, "Truth 0")
+    family.skip()
+    check_screens(tabs)
+    emails = since.outgoing_calls("MAIL")
+    expect not emails.is_empty()
+    for email in emails { expect garbling_lines(email.body) == [] }
+  })
+}
+
+fn check_screens(tabs: [BrowserTab]) {
+  wait(5s)
+  for tab in tabs { expect garbling_lines("{tab.title()}\n{tab.screen()}") == [] }
+}
+
+fn garbling_lines(text: Str) -> List<Str> { text.lines().filter(line => can_garble(line)) }
+
+// Whatever turns text round has to be inside an isolate, which has to close within its paragraph.
+fn can_garble(line: Str) -> Bool {
+  var depth = 0
+  for character in line.chars {
+    piece = Piece.all.first_where(it => it.text == "{character}") else continue
+    match piece {
+      :latin | :digit => {}
+      :left_isolate | :right_isolate | :either_isolate => depth += 1
+      :end_isolate if depth > 0 => depth -= 1
+      :new_line | :new_paragraph => if depth > 0 { return true }
+      else => if depth == 0 { return true }
+    }
+  }
+
+  depth > 0
 }
