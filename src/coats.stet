@@ -1,5 +1,6 @@
 // Starting a coat, and finding one's own.
 import server/backend { After, Tx, User }
+import ../share/direction
 import ../share/game { Cloth, Phase, Seat, Turn, Winters, seats }
 import ../share/marks { Mark }
 import ./access
@@ -33,7 +34,7 @@ pub data ShownCoat {
 fn shown(db: State, user: User, id: Str, coat: Coat) -> ShownCoat {
   ShownCoat {
     id,
-    name: coat.name,
+    name: direction.contained(coat.name),
     cloth: coat.cloth,
     winters: coat.winters,
     host: account.name_of(db, coat.host_id),

@@ -2,6 +2,7 @@
 import calls
 import codec
 import server/backend { User }
+import ../share/direction
 import ../share/game { Cloth, cousin_count }
 import ./access
 import ./account
@@ -21,7 +22,7 @@ pub data Invitation { name: Text, cloth: Cloth, host: Text, places_left: Int, ow
 export query open(user: User, db: State, code: Text) -> Invitation {
   (coat_id, coat) = access.invited_coat(db, user, code)
   Invitation {
-    name: coat.name,
+    name: direction.contained(coat.name),
     cloth: coat.cloth,
     host: account.name_of(db, coat.host_id),
     places_left: cousin_count - coat.cousins.size,

@@ -1,8 +1,9 @@
 // Whatever is in a name or a description, the words around it read from left to right.
-import test_tabs { BrowserTab }
+import test_tabs { BrowserTab, css }
 import server/scenarios { checkpoint, wait }
 import ../share/marks { Mark }
-import ./account { signed_in }
+import ./account { joined_as, signed_in }
+import ./coats { NewCoat }
 import ./family { gathered, wearing }
 import ./main { play }
 import ./turns { Wearing }
@@ -20,6 +21,17 @@ test "a name that was saved with U+202E at its end doesn't reverse what follows"
     gran.click("Hand it over")
     family.wear(0)
     expect family.tab_of(2).is_visible("Bo has the coat")
+  })
+}
+
+test "a name in Hebrew or Arabic is shown whole, with its initial" {
+  play(() => {
+    (name, initial) = each(("דן", "ד"), ("ليلى", "ل"))
+    host = joined_as("host", name)
+    wanted = NewCoat { name: "Duffel", cloth: :moss, winters: 2, is_host_wearing: true }
+    tab = host.open_tab("/coats/{host.send(Server.coats.start(wanted))}")
+    expect tab.is_visible("Hosted by \u{2068}{name}\u{2069} · 2 winters")
+    expect tab.texts(css(".avatar")) == [initial, initial]
   })
 }
 
@@ -86,7 +98,23 @@ test "whatever names and descriptions end in, no screen or email is garbled" (pi
 
 fn check_screens(tabs: [BrowserTab]) {
   wait(5s)
-  for tab in tabs { expect garbling_lines("{tab.title()}\n{tab.screen()}") == [] }
+  for tab in tabs {
+    expect garbling_lines("{tab.title()}\n{without_avatars(tab)}") == []
+  }
+}
+
+// An avatar has a box of its own, but `screen` runs its label and initials into the name beside it.
+fn without_avatars(tab: BrowserTab) -> Text {
+  var screen = tab.screen()
+  for name in tab.texts(css(".avatar + *")) {
+    screen = screen.replace("({name.trim_prefix("\u{2068}").trim_suffix("\u{2069}").trim()})", "")
+  }
+
+  for initials in tab.texts(css(".avatar")) {
+    screen = screen.replace("{initials}\u{2068}", "\u{2068}")
+  }
+
+  screen
 }
 
 fn garbling_lines(text: Str) -> List<Str> { text.lines().filter(line => can_garble(line)) }

@@ -5,6 +5,7 @@ import smtp
 import server/backend { Tx }
 import server/jobs
 import server/mail
+import ../share/direction
 import ../share/game { wearer_at }
 import ./coat { Coat }
 import ./mail_settings
@@ -75,7 +76,7 @@ fn send(notice: Notice) {
     sender: smtp.Mailbox { name: "The Cousins' Coat", address: mailer.sender },
     to: [smtp.Mailbox { name: "", address }],
     subject: notice.news.subject,
-    text: "{notice.coat_name}\n\n{notice.news.advice}\n{link}\n",
+    text: "{direction.contained(notice.coat_name)}\n\n{notice.news.advice}\n{link}\n",
   }
 
   with mail.Transport = mailer.relay { jobs.require_sent(mail.try_send("", message)) }

@@ -1,6 +1,7 @@
 // The reveal: who wrote what, who believed it, and who won.
 import fields
 import server/backend { User }
+import ../share/direction
 import ../share/game { Seat, Turn, seats, wearer_at }
 import ./access
 import ./account
@@ -33,13 +34,13 @@ export query of_coat(user: User, db: State, coat_id: Text) -> Results {
 
   claim if succeeds {
     every row in result.standings {
-      saved?.cousins.get(row.seat) is some(id) and row.name == (db.names.row(id) else "")
+      saved?.cousins.get(row.seat) is some(id) and row.name == direction.contained(db.names.row(id) else "")
     }
   }
 
   claim if succeeds { (result.closer is none) == db.has_every_vote(coat_id) }
   claim if succeeds and result.closer is some(name) and saved is some(closed) {
-    name == (db.names.row(closed.closer_id else closed.host_id) else "")
+    name == direction.contained(db.names.row(closed.closer_id else closed.host_id) else "")
   }
 
   coat = access.revealed_coat(db, user, coat_id)

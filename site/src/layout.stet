@@ -4,6 +4,7 @@ import drafts
 import icons { Icon }
 import widgets/dialog
 import widgets/toasts
+import ../../share/direction
 import ../../src/account
 import ./sign_in { SignInAgain }
 
@@ -35,7 +36,7 @@ pub view GameLayout(children: view()) in Layout {
       <a class="brand" href="/"><Icon name={icons.spool}/>"The Cousins' Coat"</a>
       <div class="row end">
         <a class="button ghost" href="/account" aria-label="Your account">
-          <Avatar name={@name}/>
+          <Initials name={@name}/>
           <span class="wide-only">{@name}</span>
         </a>
         <button class="ghost" aria-label="Sign out" on.click={Server.sign_out("/")}>
@@ -54,5 +55,8 @@ pub view GameLayout(children: view()) in Layout {
 pub view Field(label: Str, ...input) {<div><label>{label} <input .../></label></div>}
 
 pub view CousinName(name: Str) {
-  <span class="cousin"><Avatar name={name}/><strong>{name}</strong></span>
+  <span class="cousin"><Initials name={name}/><strong>{name}</strong></span>
 }
+
+// A name may come in an isolate, which Avatar would take for its first letter.
+pub view Initials(name: Str) { <Avatar name={direction.without_controls(name)}/> }

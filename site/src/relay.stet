@@ -1,9 +1,9 @@
 // A coat that's going from cousin to cousin, as those who don't have it see it.
-import avatar { Avatar }
 import widgets/relative_time { RelativeTime }
 import ../../share/game { Turn, cousin_count, wearer_at }
 import ../../src/coats { ShownCoat }
 import ../../src/turns { Telling }
+import ./layout { Initials }
 import ./stage { MarkTitle, Stage }
 import ./wording
 
@@ -15,7 +15,7 @@ pub view Relay(coat: ShownCoat, turn: Turn) {
     <ol aria-label="The order of wearing">
       for seat, cousin in coat.cousins {
         <li aria-current={if seat == wearer_at(turn) { "step" }}>
-          <Avatar name={cousin.name}/><b>{cousin.name}</b>
+          <Initials name={cousin.name}/><b>{cousin.name}</b>
         </li>
       }
     </ol>

@@ -1,4 +1,5 @@
 // The parts that a coat's screen has in every phase.
+import ../../share/direction
 import ../../share/game { Turn }
 import ../../src/coats { ShownCoat, WornMark }
 import ./coat_picture { CoatPicture }
@@ -30,7 +31,7 @@ pub view MarkTitle(coat: ShownCoat, worn: WornMark) {
   <span class="mark-title">
     <MarkIcon kind={worn.mark.kind} dye={worn.mark.dye}/>
     <span>
-      <strong>"{worn.turn + 1}. {worn.mark.description}"</strong>
+      <strong>"{worn.turn + 1}. {direction.contained(worn.mark.description)}"</strong>
       <small class="muted">
         "{wording.mark_summary(worn.mark)}, from {wording.wearer_name(coat, worn.turn)}"
       </small>
