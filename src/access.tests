@@ -32,13 +32,16 @@ test "each route keeps users apart" with scenarios {
 test "only staff can tell what a member's email address is" with scenarios {
   set_time_limit(5m)
   two_worlds.run(play, worlds => {
-    (admin, (bo, _)) = (signed_in("admin"), invited("bo"))
+    (admin, family) = (signed_in("admin"), second_game())
+    outsiders = [copy family.gran, copy family.cousins[1], anonymous()]
     _ = worlds.secretly_either(
       owner: admin,
-      outsiders: [bo, anonymous()],
-      () => admin.post_call(Server.people.invite("Ann", "ann@example.com", :member)),
-      () => admin.post_call(Server.people.invite("Ann", "amy@example.com", :member)),
+      outsiders: outsiders,
+      () => admin.post_call(Server.people.invite("Ida", "ida@example.com", :member)),
+      () => admin.post_call(Server.people.invite("Ida", "ivy@example.com", :member)),
     )
+    scenarios.move_clock(1h)
+    pry(family, outsiders)
   })
 }
 
