@@ -11,7 +11,7 @@ import ./voting
 
 data Told { about: Turn, teller: Seat, text: Text, is_true: Bool }
 data Pick { voter: Seat, tale: Told }
-data Model { tales: List<Told> = [], picks: List<Pick> = [] }
+data Model { tales: List<Told> = [], picks: List<Pick> = [], closer: Text? = none }
 
 fn Model.true_stories(self) -> List<Told> { @tales.filter(it => it.is_true) }
 
@@ -50,7 +50,7 @@ fn play_both(winters: Winters, skips: SkipChance, is_closed_early: Bool, seed: u
   for turn in 0..winters * 5 {
     expect family.coat().phase == :wearing(turn)
     if dice.below(10) < skips {
-      family.skip()
+      _ = go_on(family, edit dice)
     } else {
       take_turn(family, edit model, edit dice, turn)
     }
@@ -60,8 +60,36 @@ fn play_both(winters: Winters, skips: SkipChance, is_closed_early: Bool, seed: u
   votes_cast = if is_closed_early { votes_due / 2 } else { votes_due }
   while model.picks.size < votes_cast { try_a_vote(family, edit model, edit dice) }
   check_ballots(family, model)
-  if is_closed_early or votes_due == 0 { family.skip() }
+  if is_closed_early or votes_due == 0 {
+    closer = go_on(family, edit dice)
+    if votes_cast < votes_due { model.closer = closer }
+  }
+
   check_results(family, model)
+}
+
+// People try at random as time passes, until one may go on. Returns their name.
+fn go_on(family: Family, edit dice: random.Rng) -> Text {
+  var waited = 0h
+  for later in [59m, 1h, 23h + 59m, 24h] {
+    scenarios.move_clock(later - waited)
+    waited = later
+    seat = dice.below(5)
+    (person, name, wait) = if dice.below(3) == 0 {
+      (copy family.gran, Text("Gran"), 1h)
+    } else {
+      (copy family.cousins[seat], copy names[seat], 24h)
+    }
+
+    if waited >= wait {
+      person.send(family.going_on())
+      return name
+    }
+
+    expect person.send(family.going_on()) fails e and e.kind is :invalid
+  }
+
+  panic("anyone may go on after 24 hours")
 }
 
 // Tries each mark, and no mark, in a random order, until one is allowed.
@@ -130,6 +158,7 @@ fn check_ballots(family: Family, model: Model) {
 
 fn check_results(family: Family, model: Model) {
   outcome = family.gran.send(Server.results.of_coat(family.coat_id))
+  expect outcome.closer == model.closer
   scorers = model.picks.map(it => names[if it.tale.is_true { it.voter } else { it.tale.teller }])
   expect outcome.standings.map(it => (it.name, it.points)).sorted()
     == names.map(name => (name, Int(scorers.count(it => it == name))))
