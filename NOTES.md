@@ -43,6 +43,7 @@ There are none.
 - Cousins may work out what follows from the rules, such as that a mark's only tale is true. Rules 8 and 9 don't cover that.
 - The invitation is passed round on trust. Two people may have the same name, and one may have several accounts, or leave and come back.
 - A coat's name has up to 60 characters, a mark's description up to 80, and a tale up to 600.
+- A name or a description is saved as it was typed. It's shown without the invisible characters that force a direction, and with a space for each line break.
 - Each place on the coat holds one mark. Everyone can see who left a mark.
 - Everyone sees a mark's tales in the same shuffled order.
 - Removing a cousin replaces the invitation, so that they can't come straight back. It also stops working when the coat is handed over.

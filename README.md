@@ -19,13 +19,16 @@ The proofs are about the server. They trust Stet's store, sign-in and random num
 - Only the cousin who has the coat writes. A turn is one mark with its true story, and one invention about another cousin's mark. The invention is left out just when they have no such mark left to explain.
 - Only the five cousins vote, while the vote is open, and once on each mark. Nobody votes on their own mark or picks their own tale.
 - No mark, tale or vote is changed or taken back.
-- A turn only ends without a mark, and the vote with anyone's missing, if the host ends it after an hour.
+- A turn only ends without a mark, and the vote with anyone's missing, if a cousin ends it after 24 hours, or a host who doesn't wear the coat after an hour. The wait starts afresh with each step, and at no other time.
+- A vote that's closed early records who closed it, and that never changes.
+
+**Nobody's silence can stall a coat that has been handed over.** Once a turn or the vote is 24 hours old, each of the coat's people can take it a step further. A skip or a close is accepted just when that person's wait is over and the coat is where they saw it, and the server tells the page just when that wait is over. If votes are missing, the results name whoever is recorded as closing the vote, or the host if the coat is too old to say.
 
 **A valid turn or vote is accepted.** An order is saved as the host set it, a turn as it was written, and a vote for the tale that was picked. The last vote brings the reveal.
 
 **Once a coat is outgrown, its people get a ballot for each mark,** with all of that mark's tales as they were written. A person's rack has all of their coats, and no others.
 
-**Each saved vote gives exactly one point in the standings that are sent,** to the voter if it's right and otherwise to the inventor. Each cousin has one row, with their name and the place that their points earn. The history beside the standings is only tested.
+**Each saved vote gives exactly one point in the standings that are sent,** to the voter if it's right and otherwise to the inventor. Each cousin has one row, with their name and the place that their points earn. The history beside the standings is only tested, and so is the tidying of each name that's sent.
 
 **The game's queries give no secret away,** and nor does the refusal of a turn or a vote. src/secrecy.stet shows that the reply is the same:
 - before the vote, whatever the other cousins wrote, and whichever marks they explained;
@@ -39,20 +42,21 @@ Even a new export can only open a tale or a vote through `access.tale` or `acces
 **An invitation's code is at least 12 random bytes,** both when a coat is started and when a cousin is removed. The lookup that opens or accepts one needs the whole code, and refuses a stranger once the coat is handed over.
 
 ## What's only tested
-- That starting, joining, ordering, leaving and skipping work when they should, and that each refusal says why.
+- That starting, joining, ordering and leaving work when they should, and that each refusal says why.
 - That those mutations give no secret away. Scenes are played twice with different secrets, including in a second winter and after a skipped turn.
 - That a coat's details are shown rightly, and the rack has the newest first.
 - That a cousin's own tales and the history are right and complete, and that a ballot says which tale is theirs, which they picked and whether they may vote. Those are compared with a plain model on random games.
 - That the shuffle looks fair, and that no tale, ticket or invitation reaches the log or an email.
 - Races, screens that are out of date, lost replies, crashes and the emails. Each race is tried in only a few orders.
 - Accounts and roles. That only staff set another person's name is checked at each save, and isn't proved.
-- Everything on the page.
+- That no name or description reverses the words around it. The game's screens and emails are read with random mixes of directions in them.
+- Everything on the page, including that only its own button sends a turn.
 
 Whoever runs the server can read its disk, and nothing stops one person from taking several places with several accounts. The id of a coat or an account shows when it was made. Five accounts that fill their racks with the longest games take about 65 MB, and the number of accounts isn't limited.
 
 ## Finding your way
 - src/state.stet has the saved data, and the files that end in _rules say how it may change. src/access.stet says who may see and do what, and src/secrecy.stet what they may know.
-- A game goes through coats, invitations, lineup, turns, voting and results, in src/. Each one's .tests file plays it as several people, by the page and without it. open_screens.tests, unsent_turns.tests and long_names.tests are about the page as a whole.
+- A game goes through coats, invitations, lineup, turns, voting and results, in src/, and stragglers goes on without someone. Each one's .tests file plays it as several people, by the page and without it. open_screens.tests, unsent_turns.tests, long_names.tests and name_direction.tests are about the page as a whole.
 - site/ is the page, and site/src/coat_screen.stet picks the view for each phase. share/ has what both sides use.
 - package.stet limits what the server and the page can access.
 
