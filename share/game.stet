@@ -24,8 +24,8 @@ pub type Phase = gathering | wearing(Turn) | voting | revealed
 // How long someone waits before they may skip a turn or close the vote. An onlooker is a host who
 // doesn't wear the coat.
 pub table Wait | length: Duration | label: Str {
-  onlooker | 1h | "an hour"
-  cousin | 24h | "24 hours"
+  onlooker     | 1h               | "an hour"
+  cousin       | 24h              | "24 hours"
 }
 
 pub table Cloth | label: Str | color: Literal {

@@ -9,8 +9,10 @@ import ./state { database, State }
 
 pub type UserName = state.UserName
 
-// Every name that the page shows comes from here, so it can go anywhere in a sentence.
-pub fn name_of(db: State, user_id: Str) -> Text { direction.contained(db.names.get(user_id) else "") }
+// The page gets each person's name from here, and can put it anywhere in a sentence.
+pub fn name_of(db: State, user_id: Str) -> Text {
+  direction.contained(db.names.get(user_id) else "")
+}
 
 export query my_name(user: User, db: State) -> Text { name_of(db, user.id) }
 

@@ -126,6 +126,9 @@ fn leaves_nobody_behind(
 fn records_closer(before: State, after: State, coat_id: Str, user_id: Str) -> Bool {
   now = after.coats.get(coat_id) else return true
   was = before.coats.get(coat_id) else return now.closer_id is none
-  if was.phase is not :voting or now.phase is not :revealed { return now.closer_id == was.closer_id }
+  if was.phase is not :voting or now.phase is not :revealed {
+    return now.closer_id == was.closer_id
+  }
+
   now.closer_id == user_id or (now.closer_id == was.closer_id and after.has_every_vote(coat_id))
 }

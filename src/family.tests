@@ -19,7 +19,12 @@ pub const names: List<Text> = ["Ann", "Bo", "Cy", "Di", "Ed"]
 // Gran hosts the coat, and doesn't wear it. `cousins` is in the order of `names`.
 pub data Family { coat_id: Text, gran: TestClient, cousins: List<TestClient> }
 
-pub fn gathered(count: Size = 5, winters: Winters = 1, surname: Str = "", coat_name: CoatName = "Grandpa's duffel") -> Family {
+pub fn gathered(
+  count: Size = 5,
+  winters: Winters = 1,
+  surname: Str = "",
+  coat_name: CoatName = "Grandpa's duffel",
+) -> Family {
   gran = joined("Gran", surname)
   wanted = NewCoat { name: coat_name, cloth: :camel, winters, is_host_wearing: false }
   coat_id = gran.send(Server.coats.start(wanted))
@@ -46,7 +51,12 @@ pub fn worn_by_gran() -> Family {
 pub fn hosted_by_ann() -> Family {
   cousins = names.map(name => joined(name))
   wanted = NewCoat { name: "Grandpa's duffel", cloth: :camel, winters: 1, is_host_wearing: true }
-  family = Family { coat_id: cousins[0].send(Server.coats.start(wanted)), gran: cousins[0], cousins }
+  family = Family {
+    coat_id: cousins[0].send(Server.coats.start(wanted)),
+    gran: cousins[0],
+    cousins,
+  }
+
   family.take_places()
   family.hand_over()
   family

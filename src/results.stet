@@ -34,7 +34,8 @@ export query of_coat(user: User, db: State, coat_id: Text) -> Results {
 
   claim if succeeds {
     every row in result.standings {
-      saved?.cousins.get(row.seat) is some(id) and row.name == direction.contained(db.names.row(id) else "")
+      saved?.cousins.get(row.seat) is some(id)
+        and row.name == direction.contained(db.names.row(id) else "")
     }
   }
 

@@ -38,9 +38,7 @@ pub view BallotBox(coat: ShownCoat) {
       </section>
       <Turnout coat={coat}/>
     } else {
-      <p class="empty">
-        "Nobody left a mark, so all that's left is to close the vote."
-      </p>
+      <p class="empty">"Nobody left a mark, so all that's left is to close the vote."</p>
     }
   </Stage>
 }

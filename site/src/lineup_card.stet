@@ -88,7 +88,8 @@ view RemoveButton(coat: ShownCoat, cousin: Cousin) {
     class="ghost icon"
     aria-label="Remove {cousin.name}"
     on.click={
-      var detail = "The invitation link will change, so send the new one to anyone who hasn't joined."
+      var detail =
+        "The invitation link will change, so send the new one to anyone who hasn't joined."
       if @is_own_place { detail.add(" {wording.hosts_wait}") }
       if await dialog.confirm("Remove {cousin.name}?", detail: detail, accept: "Remove") {
         await Server.lineup.remove(coat.id, cousin.id)

@@ -41,6 +41,7 @@ pub view TurnForm(coat: ShownCoat, turn: Turn, my_tales: List<Telling>) {
     <form edits={edit @draft} key={turn} on.submit={await Server.turns.wear(coat.id, form)}>
       // Enter in a field or on a choice presses a form's first button, so that one does nothing.
       // It isn't `hidden`, since some browsers would then pass over it.
+      // allow(a11y): Nobody can see, hear or focus it, so it needs no label.
       <button class="sr-only" tabindex="-1" aria-hidden="true" on.click.prevent={}></button>
       <drafts.Autosave name="turn {turn}"/>
       <div class="card stack">
