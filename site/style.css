@@ -107,6 +107,7 @@ fieldset[name=code] { display: contents }
   .welcome, .stage { grid-template-columns: minmax(0, 1fr); gap: 1.5rem }
   .stage > aside { position: static }
   .scoreboard :is(th, td) { min-width: 0; padding-inline: .25rem }
+  .scoreboard th, .scoreboard th * { white-space: normal; overflow-wrap: normal }
   .relay li:not([aria-current]) { flex: none; padding: .1rem; zoom: .8 }
   .relay li:not([aria-current]) b { position: absolute; width: 1px; clip-path: inset(50%) }
   .welcome > svg, .stage > aside > svg { max-width: 18rem; margin-inline: auto }

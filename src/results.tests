@@ -46,6 +46,7 @@ test "the last vote brings up the scores" with test_tabs {
     family.vote_until(5)
     expect becomes_true(2s, () => ann.is_visible("Cy and Ed share the coat!"))
     expect not ann.screen().contains("closed the vote early")
+    expect ann.texts(css("thead th")) == ["#", "Cousin", "Truths", "Fooled others", "Points"]
     expect ann.texts(css("tbody td")) == [
       "1", "Cy", "3", "2", "5",
       "1", "Ed", "3", "2", "5",
@@ -123,5 +124,7 @@ test "the longest game, with the longest tales, adds up and fits a phone" with t
     ann.resize(375, 800)
     expect not ann.overflows_horizontally(css("html"))
     expect ann.bounding_boxes(css("td.points")).all(box => box.x + box.width <= 350.0)
+    ann.resize(320, 800)
+    expect ann.bounding_boxes(css("td.points")).all(box => box.x + box.width <= 295.0)
   })
 }

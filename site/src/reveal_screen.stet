@@ -44,7 +44,7 @@ view Scoreboard(standings: List<Standing>) {
     data_table.column("place", "#", sortable: false, width: 48),
     data_table.column("name", "Cousin", sortable: false, cell_class: "wrap"),
     data_table.column("truths", "Truths", sortable: false),
-    data_table.column("fooled", "Fooled", sortable: false),
+    data_table.column("fooled", "Fooled others", sortable: false),
     data_table.column("points", "Points", sortable: false, cell_class: "points"),
   ]
   live table = data_table.table(standings, standing => "{standing.seat}", @columns)
