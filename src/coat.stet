@@ -20,6 +20,9 @@ pub data Coat {
   // Who closed the vote, unless it ended by itself. Older coats have none, and only their hosts
   // could close it.
   closer_id: Text? = none,
+
+  // Whether the host chose a round in the attic before the vote. Older coats have none.
+  has_attic: Bool = false,
 } where cousins.size == cousin_count or (cousins.size < cousin_count and phase is :gathering)
 
 // This follows from the two `where`s above, so neither can be loosened unnoticed.

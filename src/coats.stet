@@ -9,7 +9,13 @@ import ./coat { Coat, CoatName }
 import ./invitations
 import ./state { State }
 
-pub data NewCoat { name: CoatName, cloth: Cloth, winters: Winters, is_host_wearing: Bool }
+pub data NewCoat {
+  name: CoatName,
+  cloth: Cloth,
+  winters: Winters,
+  is_host_wearing: Bool,
+  has_attic: Bool = false,
+}
 
 pub data Cousin { key id: Text, name: Text, votes_left: Int }
 pub data WornMark { key turn: Turn, mark: Mark }
@@ -20,6 +26,7 @@ pub data ShownCoat {
   name: Text,
   cloth: Cloth,
   winters: Winters,
+  has_attic: Bool,
   host: Text,
   is_host: Bool,
   is_host_wearing: Bool,
@@ -37,6 +44,7 @@ fn shown(db: State, user: User, id: Str, coat: Coat) -> ShownCoat {
     name: direction.contained(coat.name),
     cloth: coat.cloth,
     winters: coat.winters,
+    has_attic: coat.has_attic,
     host: account.name_of(db, coat.host_id),
     is_host: access.is_host(user, coat),
     is_host_wearing: coat.cousins.has(coat.host_id),
@@ -84,12 +92,14 @@ data Start { wanted: NewCoat, invitation: Text }
 Start is backend.Change {
   fn save(self, user: User, edit db: State, edit tx: Tx) -> Text {
     claim if succeeds { db.coats.row(result)?.invitation == @invitation }
+    claim if succeeds { db.coats.row(result)?.has_attic == @wanted.has_attic }
 
     access.check_room_on_rack(db, user)
     coat = Coat {
       name: @wanted.name,
       cloth: @wanted.cloth,
       winters: @wanted.winters,
+      has_attic: @wanted.has_attic,
       host_id: user.id,
       invitation: @invitation,
       cousins: if @wanted.is_host_wearing { [user.id] } else { [] },

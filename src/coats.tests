@@ -32,6 +32,26 @@ test "a host starts a coat, which only they have" with scenarios, test_tabs {
   })
 }
 
+test "the attic is ticked by default, and the coat's people see what the host chose"
+    with scenarios, test_tabs {
+  play(() => {
+    (ann, bo) = (joined("Ann"), joined("Bo"))
+    tab = ann.open_tab("/")
+    tab.click("Start a coat")
+    expect tab.is_checked("Take it to the attic")
+    expect tab.is_visible("One more round before the vote, in which everyone invents at once.")
+
+    (has_attic, choice) = each((true, "Played with the attic"), (false, "Played without the attic"))
+    if not has_attic { tab.click("Take it to the attic") }
+    tab.type("What's it called?", "Duffel")
+    tab.click("Hang it up")
+    coat = ann.send(Server.coats.mine())[0]
+    _ = bo.send(Server.invitations.accept(coat.invitation))
+    expect coat.has_attic == has_attic
+    expect tab.is_visible(choice) and bo.open_tab(tab.address()).is_visible(choice)
+  })
+}
+
 fn badges_of(person: TestClient) -> List<Text> {
   tab = person.open_tab("/")
   badges = tab.texts(css(".rack .badge"))

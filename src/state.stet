@@ -6,6 +6,7 @@ import server/saved_state
 import server/store
 import ../share/game { Seat, Turn, seats, wearer_at }
 import ../share/marks { Mark }
+import ./attic_rules
 import ./coat { Coat }
 import ./coat_rules
 import ./roles { Role }
@@ -157,6 +158,7 @@ pub State is saved_state.Stored {
 
     coat_rules.keep(before, after, edit tx)
     turn_rules.keep(before, after, edit tx)
+    attic_rules.keep(before, after, edit tx)
     vote_rules.keep(before, after, edit tx)
   }
 }

@@ -249,6 +249,15 @@ test "a cousin owes no invention once they've explained every mark but their own
   expect not db.owes_invention("duffel", 6) and db.owes_invention("duffel", 7)
 }
 
+// ## The attic
+
+test "not even the host changes whether a coat goes to the attic" {
+  rule = "whether a coat goes to the attic never changes"
+  without = duffel(each(Phase.gathering, :wearing(0)))
+  expect broken_by_change("gran", without, Coat { ..without, has_attic: true }) == rule
+  expect broken_by_change("gran", Coat { ..without, has_attic: true }, without) == rule
+}
+
 // ## Votes
 
 fn vote(edit db: State, owner: Str, voter: Seat, teller: Seat) {

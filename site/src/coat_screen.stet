@@ -21,6 +21,9 @@ view CoatScreen(id: Text) at "/coats/{id}" in GameLayout {
       <h1>{@coat.name}</h1>
       <p>"Hosted by {@coat.host} · {@coat.winters.with_noun("winter", "winters")}"</p>
     </hgroup>
+    <span class="badge">
+      if @coat.has_attic { "Played with the attic" } else { "Played without the attic" }
+    </span>
   </header>
   if @coat.phase is :wearing(_) | :voting {
     // Each phase is a new decision, and not a change to the last one.

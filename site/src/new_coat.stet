@@ -44,6 +44,15 @@ pub view NewCoatDialog(on.close) {
       </label>
       <div>
         <label>
+          <input type="checkbox" name="has_attic" aria-describedby="about-attic" checked/>
+          "Take it to the attic"
+        </label>
+        <small id="about-attic" class="muted">
+          "One more round before the vote, in which everyone invents at once."
+        </small>
+      </div>
+      <div>
+        <label>
           <input type="checkbox" name="is_host_wearing" aria-describedby="hosts-wait" checked/>
           "I'm one of the five cousins"
         </label>
