@@ -19,10 +19,10 @@ pub fn wearer_at(turn: Turn) -> Seat {
   turn % cousin_count
 }
 
-pub type Phase = gathering | wearing(Turn) | voting | revealed
+pub type Phase = gathering | wearing(Turn) | attic | voting | revealed
 
-// How long someone waits before they may skip a turn or close the vote. An onlooker is a host who
-// doesn't wear the coat.
+// How long someone waits before they may skip a turn, or close the attic or the vote. An onlooker
+// is a host who doesn't wear the coat.
 pub table Wait | length: Duration | label: Str {
   onlooker     | 1h               | "an hour"
   cousin       | 24h              | "24 hours"

@@ -112,6 +112,7 @@ pub spec fn is_outgrown_for(db: State, user: User, coat_id: Str) -> Bool {
 pub fn outgrown_coat(db: State, user: User, coat_id: Str) -> Coat {
   coat = own_coat(db, user, coat_id)
   if coat.phase is :voting | :revealed { return coat }
+  if coat.phase is :attic { fail calls.forbidden("The tales stay secret until the vote opens.") }
   fail calls.forbidden("The tales stay secret until the coat is outgrown.")
 }
 
@@ -143,7 +144,7 @@ pub fn tale(db: State, user: User, key: CousinKey) -> Tale? {
 
   (coat, stored) = (try db.coats.get(key.0), try db.tales.get(key))
   if not coat.includes(user.id) { return none }
-  if stored.owner != user.id and coat.phase is :gathering | :wearing(_) { return none }
+  if stored.owner != user.id and coat.phase is not (:voting | :revealed) { return none }
   stored.read(private_rows.read_as(stored.owner))
 }
 

@@ -52,12 +52,12 @@ pub fn Coat.is_past(self, turn: Turn) -> Bool {
   match @phase {
     :gathering => false
     :wearing(current) => current > turn
-    :voting | :revealed => true
+    :attic | :voting | :revealed => true
   }
 }
 
 pub fn Coat.is_overdue(self, now: Moment, wait: Wait) -> Bool {
-  @phase is :wearing(_) | :voting and now - @phase_began >= wait.length
+  @phase is :wearing(_) | :attic | :voting and now - @phase_began >= wait.length
 }
 
 pub fn Coat.without(self, cousin_id: Str) -> Coat {
@@ -65,11 +65,12 @@ pub fn Coat.without(self, cousin_id: Str) -> Coat {
 }
 
 // The coat as it is one step later.
-pub fn Coat.moved_on(self, now: Moment) -> Coat {
+pub fn Coat.moved_on(self, now: Moment, has_marks: Bool) -> Coat {
   phase: Phase = match @phase {
     :gathering => :wearing(0)
     :wearing(turn) if turn + 1 < @winters * cousin_count => :wearing(turn + 1)
-    :wearing(_) => :voting
+    :wearing(_) if @has_attic and has_marks => :attic
+    :wearing(_) | :attic => :voting
     :voting | :revealed => :revealed
   }
 

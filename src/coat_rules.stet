@@ -27,7 +27,10 @@ pub fn keep(before: State, after: State, edit tx: Tx) {
   kept_lineup = tx.keeps_rule("the order is fixed once the coat is handed over", is_fixed)
   proved require kept_lineup
 
-  is_forward = coats.all_changes(before.coats, (_, was, now) => goes_forward(was, now))
+  is_forward = coats.all_changes(before.coats, (coat_id, was, now) => {
+    goes_forward(was, now, after.has_marks(coat_id))
+  })
+
   kept_forward = tx.keeps_rule("the coat only goes forward", is_forward)
   proved require kept_forward
 
@@ -85,15 +88,17 @@ fn is_lineup_fixed(was: Coat?, now: Coat?) -> Bool {
     or (after.cousins == before.cousins and after.winters == before.winters)
 }
 
-fn goes_forward(was: Coat?, now: Coat?) -> Bool {
+fn goes_forward(was: Coat?, now: Coat?, has_marks: Bool) -> Bool {
   after = now else return true
   before = was else return after.phase is :gathering
   match (before.phase, after.phase) {
     (:gathering, :wearing(turn)) => turn == 0
     (:wearing(turn), :wearing(next)) =>
       next == turn or (next == turn + 1 and next < after.winters * cousin_count)
-    (:wearing(turn), :voting) => turn + 1 >= after.winters * cousin_count
-    (:voting, :revealed) => true
+    (:wearing(turn), :attic | :voting) =>
+      turn + 1 >= after.winters * cousin_count
+        and (after.phase is :attic) == (before.has_attic and has_marks)
+    (:attic, :voting) | (:voting, :revealed) => true
     else => before.phase == after.phase
   }
 }
@@ -114,6 +119,7 @@ fn leaves_nobody_behind(
 
   is_finished = match was.phase {
     :wearing(turn) => after.marks.has((coat_id, turn))
+    :attic => false
     :voting => after.has_every_vote(coat_id)
     :gathering | :revealed => true
   }

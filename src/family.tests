@@ -24,17 +24,18 @@ pub fn gathered(
   winters: Winters = 1,
   surname: Str = "",
   coat_name: CoatName = "Grandpa's duffel",
+  has_attic: Bool = false,
 ) -> Family {
   gran = joined("Gran", surname)
-  wanted = NewCoat { name: coat_name, cloth: :camel, winters, is_host_wearing: false }
+  wanted = NewCoat { name: coat_name, cloth: :camel, winters, is_host_wearing: false, has_attic }
   coat_id = gran.send(Server.coats.start(wanted))
   family = Family { coat_id, gran, cousins: names[..count].map(name => joined(name, surname)) }
   family.take_places()
   family
 }
 
-pub fn handed_over(winters: Winters = 1) -> Family {
-  family = gathered(winters: winters)
+pub fn handed_over(winters: Winters = 1, has_attic: Bool = false) -> Family {
+  family = gathered(winters: winters, has_attic: has_attic)
   family.hand_over()
   family
 }
@@ -48,9 +49,9 @@ pub fn worn_by_gran() -> Family {
 }
 
 // Here Ann hosts the coat as well as wearing it first, so she plays Gran's part.
-pub fn hosted_by_ann() -> Family {
+pub fn hosted_by_ann(has_attic: Bool = false) -> Family {
   cousins = names.map(name => joined(name))
-  wanted = NewCoat { name: "Grandpa's duffel", cloth: :camel, winters: 1, is_host_wearing: true }
+  wanted = NewCoat { name: "Grandpa's duffel", cloth: :camel, winters: 1, is_host_wearing: true, has_attic }
   family = Family {
     coat_id: cousins[0].send(Server.coats.start(wanted)),
     gran: cousins[0],
@@ -94,7 +95,7 @@ pub fn Family.wear(self, turn: Turn, about: Turn? = none) {
   @cousins[turn % 5].send(Server.turns.wear(@coat_id, wearing(turn, about)))
 }
 
-// The call that skips the turn, or closes the vote, that the coat is at now.
+// The call that skips the turn, or closes the attic or the vote, that the coat is at now.
 pub fn Family.going_on(self) -> ExportCall<()> {
   Server.stragglers.go_on(@coat_id, Seen.of(@coat().phase))
 }
@@ -113,6 +114,12 @@ pub fn Family.wear_until(self, end: Turn) {
 
 pub fn outgrown() -> Family {
   family = handed_over()
+  family.wear_until(5)
+  family
+}
+
+pub fn in_attic() -> Family {
+  family = handed_over(has_attic: true)
   family.wear_until(5)
   family
 }

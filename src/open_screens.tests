@@ -43,20 +43,25 @@ test "whatever was ticked, and wherever the vote came from, a ballot shows what 
 test "each open screen says who may go on, until it offers that to its own person" with test_tabs {
   set_time_limit(5m)
   play(() => {
-    (is_host_wearing, is_voting) = (each(false, true), each(false, true))
-    family = if is_host_wearing { hosted_by_ann() } else { handed_over() }
+    is_host_wearing = each(false, true)
+    (turns_taken, has_attic, offer, step) = each(
+      (1, false, "Skip Bo's turn", "skip this turn"),
+      (5, true, "Close the attic", "close the attic"),
+      (5, false, "Close the vote", "close the vote"),
+    )
+
+    family = if is_host_wearing {
+      hosted_by_ann(has_attic: has_attic)
+    } else {
+      handed_over(has_attic: has_attic)
+    }
+
     tabs = [family.gran.open_tab(family.address()), family.tab_of(1), family.tab_of(2)]
 
     // Ann is late, which mustn't shorten the waits that follow.
     scenarios.move_clock(30h)
     wait(5s)
-    family.wear_until(if is_voting { 5 } else { 1 })
-    (offer, step) = if is_voting {
-      ("Close the vote", "close the vote")
-    } else {
-      ("Skip Bo's turn", "skip this turn")
-    }
-
+    family.wear_until(turns_taken)
     line: Text = if is_host_wearing {
       "Any cousin may {step} after 24 hours."
     } else {

@@ -13,7 +13,7 @@ import ./state { database, State }
 
 // Every step that a coat takes goes through here, so that none goes unannounced.
 pub fn move_on(edit db: State, edit tx: Tx, coat_id: Str, coat: Coat) {
-  moved = coat.moved_on(tx.now)
+  moved = coat.moved_on(tx.now, db.has_marks(coat_id))
   db.coats.put(coat_id, moved)
 
   (news, audience) = news_of(moved)
@@ -25,6 +25,7 @@ pub fn move_on(edit db: State, edit tx: Tx, coat_id: Str, coat: Coat) {
 
 table News  | subject: Str                   | advice: Str {
   your_turn | "It's your turn with the coat" | "It has been handed down to you. Leave your mark:"
+  in_attic  | "The coat is in the attic"     | "There's a last round of inventions before the vote:"
   vote_open | "The coat is outgrown"         | "The tales are shuffled, and the vote is open:"
   revealed  | "The truth is out"             | "See what really happened, and who keeps the coat:"
 }
@@ -34,6 +35,7 @@ News is Json { is_saved = true }
 fn news_of(coat: Coat) -> (News, List<Text>) {
   match coat.phase {
     :wearing(turn) => (:your_turn, [coat.cousins[wearer_at(turn)]])
+    :attic => (:in_attic, coat.cousins)
     :voting => (:vote_open, coat.people())
     :revealed => (:revealed, coat.people())
     :gathering => panic("a coat never moves on to gathering")

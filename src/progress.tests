@@ -1,5 +1,5 @@
 import server/scenarios { checkpoint, wait }
-import ./family { gathered, handed_over, names, outgrown }
+import ./family { gathered, handed_over, in_attic, names, outgrown }
 import ./main { play }
 
 with scenarios
@@ -30,6 +30,30 @@ test "everyone else is emailed when the vote opens" {
     family.wear_until(4)
     expect mailed_by("the vote is open", () => family.wear(4, about: 0))
       == ["Ann", "Bo", "Cy", "Di", "Gran"]
+  })
+}
+
+test "the cousins are emailed when the attic opens, apart from whoever caused that" {
+  play(() => {
+    family = handed_over(has_attic: true)
+    family.wear_until(4)
+    words = "a last round of inventions"
+    if each(true, false) {
+      expect mailed_by(words, () => family.wear(4, about: 3)) == ["Ann", "Bo", "Cy", "Di"]
+    } else {
+      expect mailed_by(words, () => family.skip()) == names
+    }
+  })
+}
+
+test "an email about the attic that was held up is dropped once the vote has opened" {
+  play(() => {
+    family = gathered(has_attic: true)
+    scenarios.set_peer("smtp", :down)
+    family.hand_over()
+    family.wear_until(5)
+    family.skip()
+    expect mailed_by("the vote is open", end_outage) == names
   })
 }
 

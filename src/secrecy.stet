@@ -58,7 +58,7 @@ spec fn mark_looks_alike(
   }
 
   others_part = match coat.phase {
-    :gathering | :wearing(_) => true
+    :gathering | :wearing(_) | :attic => true
 
     // They may be dealt to the cousins in any way, which also changes which one is true.
     :voting => is_permutation(one.saved_tales(coat_id, about), other.saved_tales(coat_id, about))

@@ -81,6 +81,12 @@ pub fn State.marked_turns(self, coat_id: Str) -> List<Turn> {
   @marks.all().under(coat_id).keys().map(key => key.1)
 }
 
+pub fn State.has_marks(self, coat_id: Str) -> Bool {
+  claim result == any turn: Turn { @marks.has((coat_id, turn)) }
+
+  not @marked_turns(coat_id).is_empty()
+}
+
 // Whether the cousin who wears the coat on `turn` may invent a tale about that mark.
 pub fn State.may_explain(self, coat_id: Str, turn: Turn, about: Turn) -> Bool {
   spec is_earlier_mark = about < turn and @marks.row((coat_id, about)) is not none

@@ -129,6 +129,9 @@ test "the coat only goes forward, a step at a time" {
     (:wearing(3), :voting),
     (:wearing(4), :wearing(5)),
     (:wearing(4), :revealed),
+    (:attic, :wearing(4)),
+    (:attic, :revealed),
+    (:voting, :attic),
     (:revealed, :voting),
   ]
 
@@ -139,7 +142,11 @@ test "the coat only goes forward, a step at a time" {
 
 test "nobody is left behind within an hour, or within 24 by someone who wears the coat" {
   rule = "nobody is left behind before their time is up"
-  (from, to) = each((Phase.wearing(1), Phase.wearing(2)), (Phase.voting, Phase.revealed))
+  (from, to) = each(
+    (Phase.wearing(1), Phase.wearing(2)),
+    (Phase.attic, Phase.voting),
+    (Phase.voting, Phase.revealed),
+  )
   waits: List<(Text, Text, Duration)> = [
     ("gran", "gran", 1h),
     ("gran", "cy", 24h),
@@ -256,6 +263,18 @@ test "not even the host changes whether a coat goes to the attic" {
   without = duffel(each(Phase.gathering, :wearing(0)))
   expect broken_by_change("gran", without, Coat { ..without, has_attic: true }) == rule
   expect broken_by_change("gran", Coat { ..without, has_attic: true }, without) == rule
+}
+
+test "a coat goes to the attic just if it has one, a mark and no turn left" {
+  (has_attic, has_marks, turn) = (each(false, true), each(false, true), each(3, 4))
+  var before = if has_marks { marked(:wearing(turn)) } else { State {} }
+  before.coats.put("duffel", Coat { ..duffel(:wearing(turn)), has_attic })
+  for next in [Phase.attic, :voting] {
+    moved = Coat { ..moved_to(next), has_attic }
+    is_right = turn == 4 and (next is :attic) == (has_attic and has_marks)
+    broken = broken_rule(before, "gran", db => db.coats.put("duffel", moved))
+    expect if is_right { broken is none } else { broken == "the coat only goes forward" }
+  }
 }
 
 // ## Votes

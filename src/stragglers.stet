@@ -1,4 +1,4 @@
-// Going on without a cousin who doesn't answer, by skipping their turn or closing the vote.
+// Going on without a cousin who doesn't answer: skipping a turn, or closing the attic or the vote.
 import calls { Seen }
 import server/backend { Now, Tx, User }
 import ../share/game { Phase }
@@ -28,7 +28,7 @@ export mutation go_on(user: User, edit db: State, edit tx: Tx, coat_id: Text, ph
   // Whoever else is silent, each of a coat's people can take it a step further within a day.
   claim if saved is some(stuck)
       and access.hosts_or_wears(user, stuck)
-      and stuck.phase is :wearing(_) | :voting
+      and stuck.phase is :wearing(_) | :attic | :voting
       and stuck.phase == phase.value
       and tx.now - stuck.phase_began >= 24h {
     succeeds and db.coats.row(coat_id) is some(moved) and moved.phase != stuck.phase

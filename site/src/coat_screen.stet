@@ -2,6 +2,7 @@
 import ../../share/game { wearer_at }
 import ../../src/coats
 import ../../src/turns
+import ./attic_screen { Attic }
 import ./ballot_box { BallotBox }
 import ./gathering { Gathering }
 import ./layout { GameLayout }
@@ -25,7 +26,7 @@ view CoatScreen(id: Text) at "/coats/{id}" in GameLayout {
       if @coat.has_attic { "Played with the attic" } else { "Played without the attic" }
     </span>
   </header>
-  if @coat.phase is :wearing(_) | :voting {
+  if @coat.phase is :wearing(_) | :attic | :voting {
     // Each phase is a new decision, and not a change to the last one.
     <StragglerNotice key={@coat.phase} coat={@coat}/>
   }
@@ -39,6 +40,7 @@ view CoatScreen(id: Text) at "/coats/{id}" in GameLayout {
         <Waiting coat={@coat} turn={turn} my_tales={@my_tales}/>
       }
     }
+    :attic => <Attic coat={@coat} my_tales={@my_tales}/>
     :voting => <BallotBox coat={@coat}/>
     :revealed => <Reveal coat={@coat}/>
   }

@@ -62,6 +62,7 @@ fn status(coat: ShownCoat) -> Text {
   match coat.phase {
     :gathering => "{coat.cousins.size} of {cousin_count} cousins"
     :wearing(turn) => "With {wording.wearer_name(coat, turn)}"
+    :attic => "In the attic"
     :voting => "Waiting for votes"
     :revealed => "The truth is out"
   }

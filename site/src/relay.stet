@@ -4,7 +4,7 @@ import ../../share/game { Turn, cousin_count, wearer_at }
 import ../../src/coats { ShownCoat }
 import ../../src/turns { Telling }
 import ./layout { Initials }
-import ./stage { MarkTitle, Stage }
+import ./stage { MarkWithMyTale, Stage }
 import ./wording
 
 pub view Relay(coat: ShownCoat, turn: Turn) {
@@ -35,23 +35,7 @@ pub view Waiting(coat: ShownCoat, turn: Turn, my_tales: List<Telling>) {
     <section class="card stack">
       <h2>"The marks so far"</h2>
       if coat.marks.is_empty() { <p class="muted">"Not a mark on it. That won't last."</p> }
-      for worn in coat.marks {
-        <article class="stack">
-          <MarkTitle coat={coat} worn={worn}/>
-          if my_tales.first_where(it => it.about == worn.turn) is some(mine) {
-            <div class="tale">
-              <small class="muted">
-                if coat.my_seat == wearer_at(worn.turn) {
-                  "Your true story"
-                } else {
-                  "Your invention"
-                }
-              </small>
-              <p>{mine.text}</p>
-            </div>
-          }
-        </article>
-      }
+      for worn in coat.marks { <MarkWithMyTale coat={coat} worn={worn} my_tales={my_tales}/> }
     </section>
   </Stage>
 }

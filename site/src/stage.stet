@@ -1,7 +1,8 @@
 // The parts that a coat's screen has in every phase.
 import ../../share/direction
-import ../../share/game { Turn }
+import ../../share/game { Turn, wearer_at }
 import ../../src/coats { ShownCoat, WornMark }
+import ../../src/turns { Telling }
 import ./coat_picture { CoatPicture }
 import ./mark_picture { MarkIcon, PlacedMark }
 import ./wording
@@ -37,4 +38,18 @@ pub view MarkTitle(coat: ShownCoat, worn: WornMark) {
       </small>
     </span>
   </span>
+}
+
+pub view MarkWithMyTale(coat: ShownCoat, worn: WornMark, my_tales: List<Telling>) {
+  <article class="stack">
+    <MarkTitle coat={coat} worn={worn}/>
+    if my_tales.first_where(it => it.about == worn.turn) is some(mine) {
+      <div class="tale">
+        <small class="muted">
+          if coat.my_seat == wearer_at(worn.turn) { "Your true story" } else { "Your invention" }
+        </small>
+        <p>{mine.text}</p>
+      </div>
+    }
+  </article>
 }

@@ -37,7 +37,12 @@ pub view StragglerNotice(coat: ShownCoat) {
 }
 
 fn who_may_go_on(coat: ShownCoat) -> Text {
-  go_on = if coat.phase is :voting { "close the vote" } else { "skip this turn" }
+  go_on = match coat.phase {
+    :attic => "close the attic"
+    :voting => "close the vote"
+    else => "skip this turn"
+  }
+
   if coat.is_host_wearing { return "Any cousin may {go_on} after {Wait.cousin.label}." }
   "{coat.host} may {go_on} after {Wait.onlooker.label}, and any cousin after {Wait.cousin.label}."
 }
@@ -50,6 +55,11 @@ fn offer_for(coat: ShownCoat) -> Offer {
     Offer {
       label: "Skip {wording.wearer_name(coat, turn)}'s turn",
       consequence: "{skipped}'ll leave no mark this winter, but can still vote.",
+    }
+  } else if coat.phase is :attic {
+    Offer {
+      label: "Close the attic",
+      consequence: "The vote will open, with only the inventions that have been sent.",
     }
   } else {
     Offer { label: "Close the vote", consequence: "Only the votes that are already in will count." }

@@ -148,6 +148,9 @@ fn suggested_spot(coat: ShownCoat) -> Spot {
 }
 
 fn pass_on_label(coat: ShownCoat, turn: Turn) -> Text {
-  if turn + 1 >= coat.winters * cousin_count { return "Outgrow the coat" }
+  if turn + 1 >= coat.winters * cousin_count {
+    return if coat.has_attic { "Take it to the attic" } else { "Outgrow the coat" }
+  }
+
   "Hand it down to {wording.wearer_name(coat, turn + 1)}"
 }

@@ -1,0 +1,1 @@
+// The round before the vote, in which everyone invents at once.
