@@ -19,6 +19,9 @@ pub fn wearer_at(turn: Turn) -> Seat {
   turn % cousin_count
 }
 
+// A cousin's share of inventions, which counts those from their turns.
+pub const inventions_per_winter = 3
+
 pub type Phase = gathering | wearing(Turn) | attic | voting | revealed
 
 // How long someone waits before they may skip a turn, or close the attic or the vote. An onlooker

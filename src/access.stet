@@ -96,6 +96,15 @@ pub fn coat_to_wear(db: State, user: User, coat_id: Str, turn: Turn) -> Coat {
   coat
 }
 
+// Returns the user's seat too.
+pub fn coat_in_attic(db: State, user: User, coat_id: Str) -> (Coat, Seat) {
+  coat = own_coat(db, user, coat_id)
+  seat =
+    coat.seat_of(user.id) else fail calls.forbidden("Only the five cousins write in the attic.")
+  if coat.phase is not :attic { fail calls.invalid("The attic isn't open.") }
+  (coat, seat)
+}
+
 // Returns how long the user has to wait too.
 pub fn coat_to_go_on_with(db: State, user: User, coat_id: Str) -> (Coat, Wait) {
   coat = own_coat(db, user, coat_id)
@@ -112,7 +121,10 @@ pub spec fn is_outgrown_for(db: State, user: User, coat_id: Str) -> Bool {
 pub fn outgrown_coat(db: State, user: User, coat_id: Str) -> Coat {
   coat = own_coat(db, user, coat_id)
   if coat.phase is :voting | :revealed { return coat }
-  if coat.phase is :attic { fail calls.forbidden("The tales stay secret until the vote opens.") }
+  if coat.phase is :attic {
+    fail calls.forbidden("The tales stay secret until the vote opens.")
+  }
+
   fail calls.forbidden("The tales stay secret until the coat is outgrown.")
 }
 

@@ -5,6 +5,7 @@ import server/scenarios { TestClient, anonymous }
 import server/two_worlds
 import ../share/game { Phase, Winters }
 import ./account { joined, signed_in }
+import ./attic
 import ./coats { NewCoat }
 import ./family { Family, handed_over, outgrown, wearing }
 import ./invitations
@@ -142,11 +143,13 @@ test "a pick stays secret in a game with a second winter and a skipped turn" wit
 }
 
 // Hands over a family's second coat. two_worlds only tries a mutation that it has seen work, so on
-// the way, a password is set, a turn is skipped and an order is set.
+// the way, a password is set, a turn is skipped, the attic is used and an order is set.
 fn second_game(winters: Winters = 1) -> Family {
   _ = invited("flo")
-  first = handed_over()
+  first = handed_over(has_attic: true)
+  first.wear_until(4)
   first.skip()
+  first.invent(0, [1])
 
   wanted = NewCoat { name: "Parka", cloth: :moss, winters, is_host_wearing: false }
   family = Family { ..first, coat_id: first.gran.send(Server.coats.start(wanted)) }
@@ -197,6 +200,8 @@ test "a stranger, even an admin, gets nowhere with a finished coat's id" with sc
         stranger.post_call(Server.coats.one(id)),
         stranger.post_call(Server.turns.my_tales(id)),
         stranger.post_call(Server.turns.wear(id, wearing(0, none))),
+        stranger.post_call(Server.attic.my_share(id)),
+        stranger.post_call(family.inventing(0, 1)),
         stranger.post_call(Server.voting.ballots(id)),
         stranger.post_call(family.vote_for("Truth 0")),
         stranger.post_call(Server.results.of_coat(id)),
@@ -208,12 +213,29 @@ test "a stranger, even an admin, gets nowhere with a finished coat's id" with sc
   })
 }
 
-// Takes a coat through a whole game, so that the access test has a working call to each export.
-// Returns the five cousins.
-fn play_a_game(host: TestClient, name: Str) -> List<TestClient> {
-  wanted = NewCoat { name: "{name}'s coat", cloth: :moss, winters: 1, is_host_wearing: true }
-  coat_id = host.send(Server.coats.start(wanted))
+// Takes one coat through a whole game and leaves another in the attic, so that the access test has
+// a working call to each export. Returns the five cousins.
+fn play_two_games(host: TestClient, name: Str) -> List<TestClient> {
   others = ["bo", "cy", "di", "ed"].map(it => joined("{it}-{name}"))
+  family = play_to_attic(host, others, name)
+  scenarios.move_clock(24h)
+  host.send(family.going_on())
+  family.vote(0, "Truth 1")
+  scenarios.move_clock(24h)
+  host.send(Server.stragglers.go_on(family.coat_id, Seen.of(Phase.voting)))
+  play_to_attic(host, others, name).cousins
+}
+
+fn play_to_attic(host: TestClient, others: List<TestClient>, name: Str) -> Family {
+  wanted = NewCoat {
+    name: "{name}'s coat",
+    cloth: :moss,
+    winters: 1,
+    is_host_wearing: true,
+    has_attic: true,
+  }
+
+  coat_id = host.send(Server.coats.start(wanted))
   family = Family { coat_id, gran: host, cousins: [copy host] + others }
   for cousin in others {
     _ = cousin.send(Server.invitations.accept(family.coat().invitation))
@@ -223,10 +245,8 @@ fn play_a_game(host: TestClient, name: Str) -> List<TestClient> {
   family.hand_over()
   host.send(Server.turns.wear(coat_id, Wearing { ..wearing(0, none), story: "{name}'s story" }))
   for turn in 1..5 { family.wear(turn, about: 0) }
-  family.vote(0, "Truth 1")
-  scenarios.move_clock(24h)
-  host.send(Server.stragglers.go_on(coat_id, Seen.of(Phase.voting)))
-  family.cousins
+  host.send(Server.attic.invent(coat_id, Telling { about: 1, text: "{name}'s invention" }))
+  family
 }
 
 // List what a lower role may use after `except`, so that a route that's added later is refused too.
@@ -244,7 +264,7 @@ fn set_up_users(name: Str) -> Customer {
     (invited("clerk-{name}", :staff), invited("left-{name}", :staff))
   admin.send(Server.people.invite("new-{name}", "new-{name}@example.com", :member))
   Customer {
-    people: play_a_game(user, name),
+    people: play_two_games(user, name),
     staff: [copy admin, copy clerk],  // They may see every user's data.
     staff_only: ["/_calls/people/*"],
     refused: [(signed_out, "/_calls/account/my_name"), (clerk, only_for_admins)],

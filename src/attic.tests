@@ -1,9 +1,9 @@
 import test_tabs { css }
-import server/scenarios { becomes_true, wait }
-import ./family { handed_over, in_attic, wearing }
+import server/scenarios { becomes_true }
+import ./account { joined }
+import ./family { handed_over, in_attic, look_random, wearing }
 import ./main { play }
 import ./results
-import ./turns
 import ./voting
 
 with scenarios
@@ -61,5 +61,91 @@ test "the last wearer's button says where the coat goes, and the host then watch
     expect not ["A goat", "stolen tart", "Fib", "Truth"].any(
       it => gran.received_text().contains(it)
     )
+  })
+}
+
+// ## Writing
+
+test "Ann can write three and the others two, about marks that they haven't explained" {
+  play(() => {
+    family = in_attic()
+    expect family.shares() == [
+      Share { marks: [1, 2, 3, 4], left: 3 },
+      Share { marks: [2, 3, 4], left: 2 },
+      Share { marks: [1, 3, 4], left: 2 },
+      Share { marks: [0, 2, 4], left: 2 },
+      Share { marks: [0, 1, 2], left: 2 },
+    ]
+    expect family.gran.send(Server.attic.my_share(family.coat_id)) == Share {}
+
+    // Bo has explained Ann's mark, the next is his own, and there's no mark 9.
+    family.invent(1, [2])
+    for about in [0, 1, 2, 9] {
+      expect family.invent(1, [about]) fails e
+        and e.message.starts_with("Choose another cousin's mark")
+    }
+
+    expect family.shares()[1] == Share { marks: [3, 4], left: 1 }
+  })
+}
+
+test "neither the host nor a stranger writes in the attic" {
+  play(() => {
+    (family, mal) = (in_attic(), joined("Mal"))
+    expect family.gran.send(family.inventing(0, 4)) fails e
+      and e.message == "Only the five cousins write in the attic."
+    expect mal.send(family.inventing(0, 4)) fails e and e.message == "That coat isn't one of yours."
+    expect mal.send(Server.attic.my_share(family.coat_id)) fails e
+      and e.message == "That coat isn't one of yours."
+  })
+}
+
+test "an invention isn't blank, and has up to 600 characters" {
+  play(() => {
+    family = in_attic()
+    (text, is_valid) = each((" ", false), ("é".repeat(601), false), ("é".repeat(600), true))
+    body: Text =
+      "\{\"coat_id\":\"{family.coat_id}\",\"telling\":\{\"about\":2,\"text\":\"{text}\"}}"
+    reply = family.cousins[1].post("/_calls/attic/invent", body)
+    expect if is_valid { reply.status() == 200 } else { reply.contains("up to 600 characters") }
+    expect family.shares()[1].left == if is_valid { 1 } else { 2 }
+  })
+}
+
+test "nobody writes there before the attic opens, after it closes, or on a coat without one" {
+  play(() => {
+    (has_attic, turns_taken) = each((true, 4), (true, 5), (false, 5))
+    family = handed_over(has_attic: has_attic)
+    family.wear_until(turns_taken)
+    if family.coat().phase is :attic { family.skip() }
+    expect family.shares().all(share => share == Share {})
+    expect family.invent(0, [1]) fails e and e.message == "The attic isn't open."
+  })
+}
+
+test "in three winters Ann can write seven and the others six, and her eighth is refused" {
+  play(() => {
+    family = handed_over(winters: 3, has_attic: true)
+    for turn in 0..15 {
+      family.wear(turn, about: if turn > 0 { some(turn - 1) } else { none })
+    }
+
+    expect family.shares().map(share => share.left) == [7, 6, 6, 6, 6]
+    marks = family.shares()[0].marks
+    expect marks == [1, 2, 3, 6, 7, 8, 11, 12, 13, 14]
+    family.invent(0, marks[..7])
+    expect family.invent(0, [12]) fails e and e.message == "You've finished in the attic."
+  })
+}
+
+test "a ballot's tickets look alike, whether a tale is true, from a turn or from the attic" {
+  play(() => {
+    family = in_attic()
+    family.invent(0, [1, 2, 4])
+    family.invent(3, [0, 2])
+    family.skip()
+    choices = family.gran.send(Server.voting.ballots(family.coat_id)).flat_map(it => it.choices)
+    expect choices.size == 14 and look_random(choices.map(it => it.ticket), 32)
+    expect look_random(choices.filter(it => it.text.contains(" on ")).map(it => it.ticket), 32)
   })
 }

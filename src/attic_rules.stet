@@ -1,9 +1,11 @@
 // What may happen in the attic.
 import server/saved_state { Tx }
+import ../share/game { wearer_at }
 import ./state { State }
+import ./tale { CousinKey }
 
 pub fn keep(before: State, after: State, edit tx: Tx) {
-  State { coats, .. } = after
+  State { coats, tales, .. } = after
 
   is_settled = coats.all_changes(before.coats, (_, was, now) => {
     was is none or now is none or was?.has_attic == now?.has_attic
@@ -11,4 +13,31 @@ pub fn keep(before: State, after: State, edit tx: Tx) {
 
   kept_choice = tx.keeps_rule("whether a coat goes to the attic never changes", is_settled)
   proved require kept_choice
+
+  is_invention = tales.all_changes(before.tales, (key, _, _) => {
+    is_own_invention(before, key, tx.user_id)
+  })
+
+  kept_writers = tx.keeps_rule("in the attic, cousins explain each other's marks", is_invention)
+  proved require kept_writers
+
+  is_in_share = tales.all_changes(before.tales, (key, _, _) => fits_share(before, after, key))
+  kept_shares = tx.keeps_rule("nobody has more than three inventions a winter", is_in_share)
+  proved require kept_shares
+}
+
+fn is_own_invention(before: State, key: CousinKey, user_id: Str) -> Bool {
+  (coat_id, about, seat) = key
+  coat = before.coats.get(coat_id) else return false
+  if coat.phase is not :attic { return true }
+  coat.cousins.get(seat) == user_id
+    and before.marks.has((coat_id, about))
+    and wearer_at(about) != seat
+}
+
+// Until the attic, a cousin has one turn in each winter, and a turn has one invention at most.
+fn fits_share(before: State, after: State, key: CousinKey) -> Bool {
+  (coat_id, _, seat) = key
+  coat = before.coats.get(coat_id) else return false
+  coat.phase is not :attic or after.invention_count(coat_id, seat) <= 3 * coat.winters
 }

@@ -4,8 +4,9 @@ import codec
 import test_tabs { BrowserTab }
 import server/scenarios { TestClient }
 import ../share/game { Turn, Winters }
-import ../share/marks { Dye, Mark, MarkKind, Spot }
+import ../share/marks { Dye, Mark, MarkKind, Spot, TaleText }
 import ./account { joined }
+import ./attic { Share }
 import ./coat { CoatName }
 import ./coats { NewCoat, ShownCoat }
 import ./invitations
@@ -122,6 +123,25 @@ pub fn in_attic() -> Family {
   family = handed_over(has_attic: true)
   family.wear_until(5)
   family
+}
+
+// The call by which this cousin explains that mark in the attic, as in "Ann on 4".
+pub fn Family.inventing(self, seat: Int, about: Turn) -> ExportCall<()> {
+  text = TaleText.of("{names[seat]} on {about}") else panic("that's short enough")
+  Server.attic.invent(@coat_id, Telling { about, text })
+}
+
+pub fn Family.invent(self, seat: Int, marks: [Turn]) {
+  for about in marks { @cousins[seat].send(@inventing(seat, about)) }
+}
+
+pub fn Family.shares(self) -> List<Share> {
+  @cousins.map(cousin => cousin.send(Server.attic.my_share(@coat_id)))
+}
+
+// How many tales each mark has on its ballot.
+pub fn Family.tale_counts(self) -> List<Int> {
+  @gran.send(Server.voting.ballots(@coat_id)).map(ballot => ballot.choices.size)
 }
 
 // The call that votes for the tale that has this text.

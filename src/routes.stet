@@ -3,6 +3,7 @@ import server/backend
 import server/http
 import ./account
 import ./account_mail
+import ./attic
 import ./coats
 import ./invitations
 import ./lineup
@@ -25,6 +26,7 @@ pub fn config() -> http.Config {
 // A file's add_routes serves its queries and mutations.
 pub fn add(edit router: backend.Router) {
   account.add_routes(edit router)
+  attic.add_routes(edit router)
   coats.add_routes(edit router)
   invitations.add_routes(edit router)
   lineup.add_routes(edit router)

@@ -4,7 +4,7 @@ import server/members
 import server/private_rows { Private }
 import server/saved_state
 import server/store
-import ../share/game { Seat, Turn, seats, wearer_at }
+import ../share/game { Seat, Turn, Winters, inventions_per_winter, seats, wearer_at }
 import ../share/marks { Mark }
 import ./attic_rules
 import ./coat { Coat }
@@ -109,6 +109,33 @@ pub fn State.owes_invention(self, coat_id: Str, turn: Turn) -> Bool {
   }
 
   false
+}
+
+// The other cousins' marks that this one hasn't explained, in order.
+pub fn State.unexplained_marks(self, coat_id: Str, seat: Seat) -> List<Turn> {
+  claim every about: Turn {
+    result.has(about)
+      == (@marks.has((coat_id, about))
+        and about % 5 != seat
+        and not @tales.has((coat_id, about, seat)))
+  }
+
+  @marked_turns(coat_id).filter(about => {
+    wearer_at(about) != seat and not @tales.has((coat_id, about, seat))
+  })
+}
+
+// This counts those from the cousin's turns, and those from the attic.
+pub fn State.invention_count(self, coat_id: Str, seat: Seat) -> Int {
+  @marked_turns(coat_id).count(about => {
+    wearer_at(about) != seat and @tales.has((coat_id, about, seat))
+  })
+}
+
+// It takes both a part of their share and a mark to write one.
+pub fn State.inventions_left(self, coat_id: Str, winters: Winters, seat: Seat) -> Int {
+  share_left = winters * inventions_per_winter - @invention_count(coat_id, seat)
+  min(share_left, @unexplained_marks(coat_id, seat).size)
 }
 
 pub fn State.owes_vote(self, coat_id: Str, about: Turn, voter: Seat) -> Bool {

@@ -1,6 +1,7 @@
 // These tests break each rule in `State.rules` on purpose. The mutations never do, so nothing else
 // would notice if a rule were weakened or removed.
 import ../share/game { Phase, Seat }
+import ../share/marks { Spot }
 import ./coat { Cousins }
 
 fn duffel(phase: Phase, cousins: Cousins = ["ann", "bo", "cy", "di", "ed"]) -> Coat {
@@ -275,6 +276,40 @@ test "a coat goes to the attic just if it has one, a mark and no turn left" {
     broken = broken_rule(before, "gran", db => db.coats.put("duffel", moved))
     expect if is_right { broken is none } else { broken == "the coat only goes forward" }
   }
+}
+
+// Each cousin has left a mark, and nobody has invented anything.
+fn in_attic() -> State {
+  var db = holding(Coat { ..duffel(:attic), has_attic: true })
+  for seat in seats {
+    db.marks.put(("duffel", seat), Mark { ..stain, spot: Spot.all[seat] })
+  }
+
+  db
+}
+
+test "in the attic, cousins explain each other's marks" {
+  rule = "in the attic, cousins explain each other's marks"
+  expect broken_rule(in_attic(), "bo", db => tell(edit db, each(0, 4), 1, "bo")) is none
+  expect broken_rule(in_attic(), "bo", db => tell(edit db, 1, 1, "bo")) == rule
+  expect broken_rule(in_attic(), "bo", db => tell(edit db, 5, 1, "bo")) == rule
+  expect broken_rule(in_attic(), "bo", db => tell(edit db, 0, 2, "bo")) == rule
+  expect broken_rule(in_attic(), "gran", db => tell(edit db, 0, 1, "gran")) == rule
+  expect broken_rule(in_attic(), "bo", db => tell(edit db, 0, 1, "cy"))
+    == "only the wearer writes, about marks that they may"
+  expect broken_rule(in_attic(), "ann", db => db.marks.put(("duffel", 5), Mark {
+    ..stain,
+    spot: :left_cuff,
+  })) == "a turn is a mark, its story and one invention"
+}
+
+test "nobody has more than three inventions a winter" {
+  var before = in_attic()
+  for about in [0, 1, 2] { tell(edit before, about, 0, "ann") }
+  expect broken_rule(before, "ann", db => tell(edit db, 3, 0, "ann")) is none
+  tell(edit before, 3, 0, "ann")
+  expect broken_rule(before, "ann", db => tell(edit db, 4, 0, "ann"))
+    == "nobody has more than three inventions a winter"
 }
 
 // ## Votes

@@ -8,7 +8,8 @@ pub fn keep(before: State, after: State, edit tx: Tx) {
   State { marks, tales, .. } = after
 
   is_by_wearer = tales.all_changes(before.tales, (key, _, now) => {
-    now?.owner == tx.user_id and is_wearers_tale(before, after, key, tx.user_id)
+    is_in_attic = before.coats.get(key.0)?.phase == :attic  // attic_rules.stet says who writes there.
+    now?.owner == tx.user_id and (is_in_attic or is_wearers_tale(before, after, key, tx.user_id))
   })
 
   kept_wearer = tx.keeps_rule("only the wearer writes, about marks that they may", is_by_wearer)

@@ -41,7 +41,7 @@ export mutation wear(_user: User, coat_id: Text, wearing: Wearing) -> After<Take
   After(TakenTurn { coat_id, wearing, story_ticket: new_ticket(), invention_ticket: new_ticket() })
 }
 
-fn new_ticket() -> Text {
+pub fn new_ticket() -> Text {
   claim last Random.bytes returned drawn and drawn.size == 16 and result == codec.hex(drawn)
 
   codec.hex(Random.bytes(16))
