@@ -96,12 +96,13 @@ pub fn coat_to_wear(db: State, user: User, coat_id: Str, turn: Turn) -> Coat {
   coat
 }
 
-// Returns the user's seat too.
+// Only a cousin who hasn't finished there gets it. Returns their seat too.
 pub fn coat_in_attic(db: State, user: User, coat_id: Str) -> (Coat, Seat) {
   coat = own_coat(db, user, coat_id)
   seat =
     coat.seat_of(user.id) else fail calls.forbidden("Only the five cousins write in the attic.")
   if coat.phase is not :attic { fail calls.invalid("The attic isn't open.") }
+  if coat.finished.has(seat) { fail calls.invalid("You've finished in the attic.") }
   (coat, seat)
 }
 

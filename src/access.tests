@@ -150,6 +150,7 @@ fn second_game(winters: Winters = 1) -> Family {
   first.wear_until(4)
   first.skip()
   first.invent(0, [1])
+  first.finish(0)
 
   wanted = NewCoat { name: "Parka", cloth: :moss, winters, is_host_wearing: false }
   family = Family { ..first, coat_id: first.gran.send(Server.coats.start(wanted)) }
@@ -202,6 +203,7 @@ test "a stranger, even an admin, gets nowhere with a finished coat's id" with sc
         stranger.post_call(Server.turns.wear(id, wearing(0, none))),
         stranger.post_call(Server.attic.my_share(id)),
         stranger.post_call(family.inventing(0, 1)),
+        stranger.post_call(Server.attic.finish(id)),
         stranger.post_call(Server.voting.ballots(id)),
         stranger.post_call(family.vote_for("Truth 0")),
         stranger.post_call(Server.results.of_coat(id)),

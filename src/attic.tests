@@ -1,3 +1,4 @@
+import tasks
 import test_tabs { css }
 import server/scenarios { becomes_true }
 import ./account { joined }
@@ -95,6 +96,7 @@ test "neither the host nor a stranger writes in the attic" {
     expect family.gran.send(family.inventing(0, 4)) fails e
       and e.message == "Only the five cousins write in the attic."
     expect mal.send(family.inventing(0, 4)) fails e and e.message == "That coat isn't one of yours."
+    expect family.gran.send(Server.attic.finish(family.coat_id)) fails e and e.kind is :forbidden
     expect mal.send(Server.attic.my_share(family.coat_id)) fails e
       and e.message == "That coat isn't one of yours."
   })
@@ -120,6 +122,7 @@ test "nobody writes there before the attic opens, after it closes, or on a coat 
     if family.coat().phase is :attic { family.skip() }
     expect family.shares().all(share => share == Share {})
     expect family.invent(0, [1]) fails e and e.message == "The attic isn't open."
+    expect family.finish(0) fails e and e.message == "The attic isn't open."
   })
 }
 
@@ -147,5 +150,103 @@ test "a ballot's tickets look alike, whether a tale is true, from a turn or from
     choices = family.gran.send(Server.voting.ballots(family.coat_id)).flat_map(it => it.choices)
     expect choices.size == 14 and look_random(choices.map(it => it.ticket), 32)
     expect look_random(choices.filter(it => it.text.contains(" on ")).map(it => it.ticket), 32)
+  })
+}
+
+// ## Finishing
+
+test "the vote opens with the last invention, and Ann can win with one of hers" {
+  play(() => {
+    family = in_attic()
+    family.invent(0, [1, 2, 4])
+    family.invent(1, [2, 4])
+    family.invent(2, [3, 4])
+    family.invent(3, [0, 2])
+    family.invent(4, [1])
+    expect family.coat().phase is :attic and family.finished() == ["Ann", "Bo", "Cy", "Di"]
+    family.invent(4, [2])
+    expect family.tale_counts() == [4, 4, 5, 3, 4]
+
+    for about in 0..5 {
+      for voter in 0..5 {
+        if voter == about { continue }
+        family.vote(voter, if about == 4 and voter > 0 { "Ann on 4" } else { "Truth {about}" })
+      }
+    }
+
+    standings = family.gran.send(Server.results.of_coat(family.coat_id)).standings
+    expect standings.map(it => "{it.place} {it.name} {it.truths}+{it.fooled}={it.points}")
+      == ["1 Ann 4+3=7", "2 Ed 4+0=4", "3 Bo 3+0=3", "3 Cy 3+0=3", "3 Di 3+0=3"]
+  })
+}
+
+test "stopping is final, and the vote opens when the last cousin stops" {
+  play(() => {
+    family = in_attic()
+    family.invent(0, [4])
+    family.finish(0)
+    expect family.invent(0, [2]) fails e and e.message == "You've finished in the attic."
+    expect family.finish(0) fails e and e.message == "You've finished in the attic."
+    expect family.shares()[0] == Share {} and family.finished() == ["Ann"]
+    for seat in 1..5 {
+      expect family.coat().phase is :attic
+      family.finish(seat)
+    }
+
+    expect family.tale_counts() == [3, 2, 1, 2, 2]
+  })
+}
+
+test "a skipped cousin has the same share, and one with no mark left has finished" {
+  play(() => {
+    family = handed_over(has_attic: true)
+    family.wear(0)
+    for _ in 0..2 { family.skip() }
+    family.wear(3, about: 0)
+    family.skip()
+    expect family.shares().map(share => share.left) == [1, 2, 2, 0, 2]
+    expect family.finished() == ["Di"]
+    family.invent(0, [3])
+    family.invent(1, [0])
+    expect family.finished() == ["Ann", "Di"]
+  })
+}
+
+test "of two inventions that are sent at once for the last of a share, just one is saved" {
+  play(() => {
+    family = in_attic()
+    family.invent(1, [2])
+    racing =
+      [family.inventing(1, 3), family.inventing(1, 4)].map(it => family.cousins[1].new_call(it))
+    replies = simulate(only: [], () => tasks.map_index(2, i => racing[i].send()))
+    expect replies.count(reply => reply.status() == 200) == 1
+    expect replies.count(reply => reply.contains("You've finished in the attic.")) == 1
+    expect family.cousins[1].send(Server.turns.my_tales(family.coat_id)).size == 4
+    expect family.finished() == ["Bo"]
+  })
+}
+
+test "when all five finish at once, the vote opens once" {
+  play(() => {
+    family = in_attic()
+    family.invent(4, [0])
+    racing = family.cousins[..4].map(it => it.new_call(Server.attic.finish(family.coat_id)))
+      + [family.cousins[4].new_call(family.inventing(4, 1))]
+    replies = simulate(only: [], () => tasks.map_index(5, i => racing[i].send()))
+    expect replies.all(reply => reply.status() == 200)
+    expect family.coat().phase is :voting and family.tale_counts() == [4, 3, 1, 2, 1]
+  })
+}
+
+test "the last invention is saved once and opens the vote, even if the server or its disk fails" {
+  set_time_limit(3m)
+  play(() => {
+    family = in_attic()
+    for seat in [0, 2, 3, 4] { family.finish(seat) }
+    family.invent(1, [2])
+    bo = family.cousins[1].with_header("idempotency-key", "bos-invention")
+    _ = simulate(() => bo.post_call(family.inventing(1, 4)))
+    bo.send(family.inventing(1, 4))
+    expect family.coat().phase is :voting and family.tale_counts() == [3, 2, 2, 2, 2]
   })
 }

@@ -1,6 +1,7 @@
 // What may happen in the attic.
 import server/saved_state { Tx }
-import ../share/game { wearer_at }
+import ../share/game { Seat, seats, wearer_at }
+import ./coat { Coat }
 import ./state { State }
 import ./tale { CousinKey }
 
@@ -24,6 +25,17 @@ pub fn keep(before: State, after: State, edit tx: Tx) {
   is_in_share = tales.all_changes(before.tales, (key, _, _) => fits_share(before, after, key))
   kept_shares = tx.keeps_rule("nobody has more than three inventions a winter", is_in_share)
   proved require kept_shares
+
+  is_final = coats.all_changes(before.coats, (_, was, now) => stays_finished(was, now))
+  kept_final = tx.keeps_rule("finishing in the attic is final", is_final)
+  proved require kept_final
+
+  is_willing = coats.all_changes(before.coats, (coat_id, _, _) => {
+    seats.all(seat => is_not_shut_out(before, after, coat_id, seat, tx.user_id))
+  })
+
+  kept_willing = tx.keeps_rule("nobody stops a cousin who has more to write", is_willing)
+  proved require kept_willing
 }
 
 fn is_own_invention(before: State, key: CousinKey, user_id: Str) -> Bool {
@@ -31,6 +43,7 @@ fn is_own_invention(before: State, key: CousinKey, user_id: Str) -> Bool {
   coat = before.coats.get(coat_id) else return false
   if coat.phase is not :attic { return true }
   coat.cousins.get(seat) == user_id
+    and not coat.finished.has(seat)
     and before.marks.has((coat_id, about))
     and wearer_at(about) != seat
 }
@@ -40,4 +53,19 @@ fn fits_share(before: State, after: State, key: CousinKey) -> Bool {
   (coat_id, _, seat) = key
   coat = before.coats.get(coat_id) else return false
   coat.phase is not :attic or after.invention_count(coat_id, seat) <= 3 * coat.winters
+}
+
+fn stays_finished(was: Coat?, now: Coat?) -> Bool {
+  before = was else return true
+  after = now else return true
+  before.finished.all(seat => after.finished.has(seat))
+}
+
+fn is_not_shut_out(before: State, after: State, coat_id: Str, seat: Seat, user_id: Str) -> Bool {
+  now = after.coats.get(coat_id) else return true
+  if not now.finished.has(seat) { return true }
+  was = before.coats.get(coat_id) else return false
+  was.finished.has(seat)
+    or (was.phase is :attic and was.cousins.get(seat) == user_id)
+    or (now.phase is :attic and after.inventions_left(coat_id, now.winters, seat) <= 0)
 }

@@ -23,6 +23,9 @@ pub data Coat {
 
   // Whether the host chose a round in the attic before the vote. Older coats have none.
   has_attic: Bool = false,
+
+  // Who has finished in the attic. Whether they stopped or had nothing left to write is a secret.
+  finished: List<Seat> = [],
 } where cousins.size == cousin_count or (cousins.size < cousin_count and phase is :gathering)
 
 // This follows from the two `where`s above, so neither can be loosened unnoticed.

@@ -1,7 +1,7 @@
 // How a coat may change. `was` is none for a coat that's new, and `now` is none for one that's
 // thrown away.
 import server/saved_state { Tx }
-import ../share/game { cousin_count }
+import ../share/game { cousin_count, seats }
 import ./coat { Coat }
 import ./state { State }
 
@@ -58,9 +58,9 @@ fn is_host_in_charge(was: Coat?, now: Coat?, user_id: Str) -> Bool {
   is_same_or_own_place = after.cousins == before.cousins
     or after.cousins == before.cousins + [Text(user_id)]
     or after.cousins == before.cousins.filter(id => id != user_id)
-  Coat { cousins, phase, phase_began, closer_id, .. } = after
+  Coat { cousins, phase, phase_began, closer_id, finished, .. } = after
   is_same_or_own_place
-    and after == Coat { ..before, cousins, phase, phase_began, closer_id }
+    and after == Coat { ..before, cousins, phase, phase_began, closer_id, finished }
     and (before.phase is :gathering) == (after.phase is :gathering)
 }
 
@@ -119,7 +119,7 @@ fn leaves_nobody_behind(
 
   is_finished = match was.phase {
     :wearing(turn) => after.marks.has((coat_id, turn))
-    :attic => false
+    :attic => seats.all(seat => now.finished.has(seat))
     :voting => after.has_every_vote(coat_id)
     :gathering | :revealed => true
   }

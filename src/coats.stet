@@ -17,7 +17,7 @@ pub data NewCoat {
   has_attic: Bool = false,
 }
 
-pub data Cousin { key id: Text, name: Text, votes_left: Int }
+pub data Cousin { key id: Text, name: Text, has_finished: Bool, votes_left: Int }
 pub data WornMark { key turn: Turn, mark: Mark }
 
 // What all of a coat's people may know about it.
@@ -60,7 +60,7 @@ fn shown(db: State, user: User, id: Str, coat: Coat) -> ShownCoat {
 fn cousin_at(db: State, coat_id: Str, coat: Coat, seat: Seat) -> Cousin {
   id = coat.cousins[seat]
   votes_left = db.marked_turns(coat_id).count(about => db.owes_vote(coat_id, about, seat))
-  Cousin { id, name: account.name_of(db, id), votes_left }
+  Cousin { id, name: account.name_of(db, id), has_finished: coat.finished.has(seat), votes_left }
 }
 
 export query mine(user: User, db: State) -> List<ShownCoat> {

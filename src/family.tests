@@ -135,6 +135,13 @@ pub fn Family.invent(self, seat: Int, marks: [Turn]) {
   for about in marks { @cousins[seat].send(@inventing(seat, about)) }
 }
 
+pub fn Family.finish(self, seat: Int) { @cousins[seat].send(Server.attic.finish(@coat_id)) }
+
+// The names of those who have finished in the attic.
+pub fn Family.finished(self) -> List<Text> {
+  @coat().cousins.filter(cousin => cousin.has_finished).map(cousin => cousin.name)
+}
+
 pub fn Family.shares(self) -> List<Share> {
   @cousins.map(cousin => cousin.send(Server.attic.my_share(@coat_id)))
 }

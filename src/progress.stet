@@ -6,14 +6,19 @@ import server/backend { Tx }
 import server/jobs
 import server/mail
 import ../share/direction
-import ../share/game { wearer_at }
+import ../share/game { seats, wearer_at }
 import ./coat { Coat }
 import ./mail_settings
 import ./state { database, State }
 
 // Every step that a coat takes goes through here, so that none goes unannounced.
 pub fn move_on(edit db: State, edit tx: Tx, coat_id: Str, coat: Coat) {
-  moved = coat.moved_on(tx.now, db.has_marks(coat_id))
+  var moved = coat.moved_on(tx.now, db.has_marks(coat_id))
+  if moved.phase is :attic {
+    // This is never all five, since nobody has explained the last mark.
+    moved.finished = seats.filter(seat => db.inventions_left(coat_id, coat.winters, seat) <= 0)
+  }
+
   db.coats.put(coat_id, moved)
 
   (news, audience) = news_of(moved)

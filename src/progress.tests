@@ -46,6 +46,15 @@ test "the cousins are emailed when the attic opens, apart from whoever caused th
   })
 }
 
+test "everyone but the last to finish in the attic is emailed when the vote opens" {
+  play(() => {
+    family = in_attic()
+    expect mailed_by("the vote is open", () => {
+      for seat in [4, 3, 1, 0, 2] { family.finish(seat) }
+    }) == ["Ann", "Bo", "Di", "Ed", "Gran"]
+  })
+}
+
 test "an email about the attic that was held up is dropped once the vote has opened" {
   play(() => {
     family = gathered(has_attic: true)

@@ -278,9 +278,11 @@ test "a coat goes to the attic just if it has one, a mark and no turn left" {
   }
 }
 
+fn attic_with(finished: List<Seat>) -> Coat { Coat { ..duffel(:attic), has_attic: true, finished } }
+
 // Each cousin has left a mark, and nobody has invented anything.
-fn in_attic() -> State {
-  var db = holding(Coat { ..duffel(:attic), has_attic: true })
+fn in_attic(finished: List<Seat> = []) -> State {
+  var db = holding(attic_with(finished))
   for seat in seats {
     db.marks.put(("duffel", seat), Mark { ..stain, spot: Spot.all[seat] })
   }
@@ -294,6 +296,7 @@ test "in the attic, cousins explain each other's marks" {
   expect broken_rule(in_attic(), "bo", db => tell(edit db, 1, 1, "bo")) == rule
   expect broken_rule(in_attic(), "bo", db => tell(edit db, 5, 1, "bo")) == rule
   expect broken_rule(in_attic(), "bo", db => tell(edit db, 0, 2, "bo")) == rule
+  expect broken_rule(in_attic(finished: [1]), "bo", db => tell(edit db, 0, 1, "bo")) == rule
   expect broken_rule(in_attic(), "gran", db => tell(edit db, 0, 1, "gran")) == rule
   expect broken_rule(in_attic(), "bo", db => tell(edit db, 0, 1, "cy"))
     == "only the wearer writes, about marks that they may"
@@ -310,6 +313,42 @@ test "nobody has more than three inventions a winter" {
   tell(edit before, 3, 0, "ann")
   expect broken_rule(before, "ann", db => tell(edit db, 4, 0, "ann"))
     == "nobody has more than three inventions a winter"
+}
+
+test "finishing in the attic is final" {
+  expect broken_by_change(each("bo", "gran"), attic_with([1, 2]), attic_with([2]))
+    == "finishing in the attic is final"
+}
+
+test "nobody stops a cousin who has more to write" {
+  rule = "nobody stops a cousin who has more to write"
+  expect broken_rule(in_attic(), "bo", db => db.coats.put("duffel", attic_with([1]))) is none
+  expect broken_rule(in_attic(), each("gran", "cy"), db => db.coats.put("duffel", attic_with([1])))
+    == rule
+  early = Coat { ..duffel(:gathering, []), finished: [1] }
+  expect broken_rule(State {}, "gran", db => db.coats.put("duffel", early)) == rule
+
+  // Only Ann has left a mark, so she has none to explain.
+  var before = marked(:wearing(4))
+  before.coats.put("duffel", Coat { ..duffel(:wearing(4)), has_attic: true })
+  opened = Coat { ..moved_to(:attic), has_attic: true, finished: [0] }
+  expect broken_rule(before, "gran", db => db.coats.put("duffel", opened)) is none
+  expect broken_rule(before, "gran", db => db.coats.put("duffel", Coat {
+    ..opened,
+    finished: [0, 4],
+  })) == rule
+}
+
+test "on its first day, a cousin can't close the attic while anyone hasn't finished" {
+  rule = "nobody is left behind before their time is up"
+  voting = Coat { ..moved_to(:voting), has_attic: true, finished: seats }
+  expect broken_by_change("ed", attic_with([0, 1, 2, 3]), voting) is none
+  expect broken_by_change("ed", attic_with([0, 1, 2]), Coat { ..voting, finished: [0, 1, 2, 4] })
+    == rule
+  expect broken_by_change("ed", attic_with([]), Coat {
+    ..attic_with([4]),
+    phase_began: voting.phase_began,
+  }) == rule
 }
 
 // ## Votes

@@ -2,7 +2,9 @@ import tasks
 import test_tabs { css }
 import server/scenarios { becomes_true, checkpoint, wait }
 import ./account { joined }
-import ./family { Family, gathered, handed_over, hosted_by_ann, outgrown, wearing, worn_by_gran }
+import ./family {
+  Family, gathered, handed_over, hosted_by_ann, in_attic, outgrown, wearing, worn_by_gran,
+}
 import ./main { play }
 import ./results
 import ./turns
@@ -145,6 +147,54 @@ test "a vote that races the close scores just if it's accepted" {
     expect replies[1].status() == 200 and (is_counted or replies[0].contains("The vote has ended."))
     standings = family.gran.send(Server.results.of_coat(family.coat_id)).standings
     expect standings.sum(it => it.points) == if is_counted { 1 } else { 0 }
+  })
+}
+
+test "the attic's wait starts when it opens, and the vote's starts afresh when it's closed" {
+  play(() => {
+    family = in_attic()
+    (di, closing) = (family.cousins[3], family.going_on())
+    too_soon = "Nobody has kept you waiting for an hour yet."
+    scenarios.move_clock(50m)
+    family.invent(0, [4])
+    family.finish(1)
+    scenarios.move_clock(9m)
+    expect family.gran.send(closing) fails e and e.message == too_soon
+    scenarios.move_clock(1m)
+    expect di.send(closing) fails e and e.message == not_a_day_yet
+    if each(true, false) {
+      family.gran.send(closing)
+    } else {
+      scenarios.move_clock(22h + 59m)
+      expect di.send(closing) fails e and e.message == not_a_day_yet
+      scenarios.move_clock(1m)
+      di.send(closing)
+    }
+
+    expect family.tale_counts() == [3, 2, 1, 2, 2]
+    scenarios.move_clock(59m)
+    expect family.gran.send(family.going_on()) fails e and e.message == too_soon
+    scenarios.move_clock(1m)
+    expect family.gran.send(Server.stragglers.is_overdue(family.coat_id))
+    expect family.gran.send(closing) fails e and e.message.starts_with("There's no need.")
+    family.vote_until(5)
+    expect family.gran.send(Server.results.of_coat(family.coat_id)).closer is none
+  })
+}
+
+test "an invention that races the attic's close is on the ballot just if it's accepted" {
+  play(() => {
+    family = in_attic()
+    scenarios.move_clock(1h)
+    racing = [
+      family.cousins[0].new_call(family.inventing(0, 4)),
+      family.gran.new_call(family.going_on()),
+    ]
+
+    replies = simulate(only: [], () => tasks.map_index(2, i => racing[i].send()))
+    is_saved = replies[0].status() == 200
+    expect replies[1].status() == 200 and (is_saved or replies[0].contains("The attic isn't open."))
+    expect family.tale_counts()[4] == if is_saved { 2 } else { 1 }
   })
 }
 
