@@ -42,6 +42,7 @@ fieldset[name=code] { display: contents }
 .rack a { display: grid; grid-template-columns: 7rem minmax(0, 1fr); gap: 1rem; align-items: center; height: 100%; color: inherit; text-decoration: none }
 .rack a:hover { border-color: var(--primary) }
 .rack .stack { --gap: .4rem; align-items: start; justify-items: start }
+.rack .badge.primary { white-space: normal }
 
 /* A coat, beside whatever there is to do with it */
 .stage { display: grid; grid-template-columns: minmax(0, 5fr) minmax(0, 7fr); gap: 2.5rem; align-items: start }
@@ -106,6 +107,7 @@ fieldset[name=code] { display: contents }
   h1 { font-size: 1.7rem }
   .welcome, .stage { grid-template-columns: minmax(0, 1fr); gap: 1.5rem }
   .stage > aside { position: static }
+  .attic-buttons > button { flex: auto }
   .scoreboard :is(th, td) { min-width: 0; padding-inline: .25rem }
   .scoreboard th, .scoreboard th * { white-space: normal; overflow-wrap: normal }
   .relay li:not([aria-current]) { flex: none; padding: .1rem; zoom: .8 }

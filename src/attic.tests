@@ -1,6 +1,6 @@
 import tasks
-import test_tabs { css }
-import server/scenarios { becomes_true }
+import test_tabs { BrowserTab, css }
+import server/scenarios { becomes_true, wait }
 import ./account { joined }
 import ./family { handed_over, in_attic, look_random, wearing }
 import ./main { play }
@@ -248,5 +248,111 @@ test "the last invention is saved once and opens the vote, even if the server or
     _ = simulate(() => bo.post_call(family.inventing(1, 4)))
     bo.send(family.inventing(1, 4))
     expect family.coat().phase is :voting and family.tale_counts() == [3, 2, 2, 2, 2]
+  })
+}
+
+// ## Through the page
+
+fn write(tab: BrowserTab, about: Turn, text: Str) {
+  tab.click(css(".options label", showing: "Mark {about}"))
+  tab.type("Invent how it got there", text)
+}
+
+test "Bo sees what he may explain, his own tales and how many are left, as he writes"
+    with test_tabs {
+  play(() => {
+    family = in_attic()
+    family.invent(0, [2])
+    bo = family.tab_of(1)
+    expect bo.is_visible("You can write 2 more inventions before the vote.")
+    expect bo.texts(css(".options strong")) == ["3. Mark 2", "4. Mark 3", "5. Mark 4"]
+    expect bo.texts(css(".coat .mark")) == ["1", "2", "3", "4", "5"]
+    expect bo.texts(css(".tale > *")) == ["Your invention", "Fib 1", "Your true story", "Truth 1"]
+
+    write(bo, 3, each(" ", "a".repeat(601)))
+    bo.click("Send this invention")
+    expect bo.is_visible("Tell the tale, in up to 600 characters.")
+    write(bo, 3, "A goat")
+    expect bo.texts(css(".coat .ringed")) == ["4"]
+    bo.click("Send this invention")
+    expect bo.is_visible("You can write 1 more invention before the vote.")
+    expect bo.texts(css(".options strong")) == ["3. Mark 2", "5. Mark 4"]
+    expect bo.value("Invent how it got there") == "" and bo.count(css(":checked")) == 0
+
+    write(bo, 2, "A dragon")
+    bo.click("Send this invention")
+    expect bo.is_visible("You've finished in the attic") and bo.count(css("main form")) == 0
+    expect bo.texts(css(".tale p")) == ["Fib 1", "Truth 1", "A dragon", "A goat"]
+    expect not ["Ann on 2", "Truth 2", "Fib 2"].any(secret => bo.received_text().contains(secret))
+  })
+}
+
+test "an invention is saved once if its reply is lost, and of two tabs' last ones just one is"
+    with test_tabs {
+  set_time_limit(3m)
+  play(() => {
+    family = in_attic()
+    (gran, tabs) = (family.gran.open_tab(family.address()), [family.tab_of(1), family.tab_of(1)])
+    at_first = gran.screen()
+    write(tabs[0], 2, "A goat")
+    tabs[0].set_network(each(:lost_reply(1), :lost_request(1), :repeat(5s)))
+    tabs[0].click("Send this invention")
+    wait(45s)
+    tabs[0].set_network(:ok)
+    expect tabs.all(tab => tab.is_visible("You can write 1 more invention before the vote."))
+    expect tabs[0].value("Invent how it got there") == "" and gran.screen() == at_first
+
+    slow = each(0, 1)
+    for i, tab in tabs { write(tab, 3 + i, "From tab {i}") }
+    tabs[slow].set_network(:late_request(5s))
+    tabs[slow].click("Send this invention")
+    tabs[1 - slow].click("Send this invention")
+    wait(45s)
+    expect family.cousins[1].send(Server.turns.my_tales(family.coat_id)).map(it => it.text)
+      == ["Fib 1", "Truth 1", "A goat", "From tab {1 - slow}"]
+    expect gran.texts(css(".turnout .badge"))
+      == ["Not yet", "Finished", "Not yet", "Not yet", "Not yet"]
+    expect gran.screen().replace("Finished", "Not yet") == at_first
+  })
+}
+
+test "That's all from me asks first, and the last to say it opens everyone's vote" with test_tabs {
+  play(() => {
+    family = in_attic()
+    (ann, ed) = (family.tab_of(0), family.tab_of(4))
+    write(ann, 4, "A goat")
+    ann.click("That's all from me")
+    ann.click("Cancel")
+    expect family.finished().is_empty()
+    ann.click("Send this invention")
+    ann.click("That's all from me")
+    ann.click("Finish")
+    expect ann.is_visible("You've finished in the attic")
+
+    write(ed, 2, "Never sent")
+    for seat in 1..4 { family.finish(seat) }
+    wait(2s)
+    expect ed.texts(css(".turnout .badge"))
+      == ["Finished", "Finished", "Finished", "Finished", "Not yet"]
+    expect ed.value("Invent how it got there") == "Never sent"
+    ed.click("That's all from me")
+    ed.click("Finish")
+    expect becomes_true(2s, () => ann.is_visible("Outgrown! What really happened?"))
+    expect family.tale_counts() == [3, 2, 1, 2, 2]
+  })
+}
+
+test "if another tab explains the mark that's picked, the text can go to another" with test_tabs {
+  play(() => {
+    family = in_attic()
+    bo = family.tab_of(1)
+    write(bo, 3, "A goat")
+    family.invent(1, [3])
+    wait(2s)
+    bo.click("Send this invention")
+    expect bo.count(css(".field-error, .form-error")) == 1 and family.finished().is_empty()
+    bo.click(css(".options label", showing: "Mark 4"))
+    bo.click("Send this invention")
+    expect bo.texts(css(".tale p")) == ["Fib 1", "Truth 1", "Bo on 3", "A goat"]
   })
 }

@@ -1,7 +1,7 @@
 import test_tabs { css }
 import server/scenarios { TestClient, anonymous }
 import ./account { joined }
-import ./family { gathered }
+import ./family { gathered, in_attic }
 import ./invitations
 import ./lineup
 import ./main { play }
@@ -81,6 +81,20 @@ test "the rack says where each coat is, and puts first any that waits for you"
       and badges_of(ed) == ["Waiting for votes"]
     for voter in 0..4 { family.vote(voter, "Truth 4") }
     expect badges_of(ed) == ["The truth is out"]
+  })
+}
+
+test "the rack shows that a coat is in the attic, and whether it's waiting for you"
+    with scenarios, test_tabs {
+  play(() => {
+    family = in_attic()
+    family.invent(0, [4])
+    family.invent(1, [2, 3])
+    family.finish(2)
+    expect badges_of(family.cousins[0]) == ["Your go in the attic"]
+    for person in family.cousins[1..3] + [copy family.gran] {
+      expect badges_of(person) == ["In the attic"]
+    }
   })
 }
 

@@ -19,7 +19,7 @@ test "a turn fits a phone when the next cousin has a long name" {
 test "each of the game's screens fits a phone and a laptop with the widest names" {
   set_time_limit(3m)
   play(() => {
-    family = gathered(surname: "W".repeat(96))
+    family = gathered(surname: "W".repeat(96), has_attic: true)
     tabs = [family.gran.open_tab(family.address()), family.tab_of(1)]
     check_fit(tabs)
     tabs[0].click("Start the first winter")
@@ -29,6 +29,9 @@ test "each of the game's screens fits a phone and a laptop with the widest names
     scenarios.move_clock(1h)
     check_fit(tabs)
     for turn in 1..5 { family.wear(turn, about: 0) }
+    family.finish(0)
+    check_fit(tabs)
+    family.skip()
     check_fit(tabs)
     family.vote(2, "Fib 1")
     family.skip()

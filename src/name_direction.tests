@@ -61,7 +61,7 @@ test "whatever names and descriptions end in, no screen or email is garbled" (pi
   set_time_limit(5m)
   ending = pieces.map(it => it.text).join("")
   play(() => {
-    family = gathered(surname: ending, coat_name: "Duffel{ending}")
+    family = gathered(surname: ending, coat_name: "Duffel{ending}", has_attic: true)
     since = checkpoint()
     tabs = [
       family.gran.open_tab(family.address()),
@@ -86,6 +86,8 @@ test "whatever names and descriptions end in, no screen or email is garbled" (pi
       check_screens(tabs)
     }
 
+    family.skip()
+    check_screens(tabs)
     family.vote(2, "Fib 1")
     family.vote(3, "Truth 0")
     family.skip()

@@ -1,9 +1,10 @@
-// A turn that's half written is kept on the device, until it's sent or its writer signs out.
+// A turn or an invention that's half written is kept on the device, until it's sent or its writer
+// signs out.
 import test_tabs { BrowserTab, css }
-import server/scenarios { wait }
+import server/scenarios { TestClient, wait }
 import ../share/marks { Mark }
 import ./account { sign_in_by_form }
-import ./family { Family, gathered, handed_over }
+import ./family { Family, gathered, handed_over, in_attic }
 import ./main { play }
 import ./turns { Telling }
 
@@ -31,31 +32,38 @@ fn grans_unsent_turn() -> (Family, BrowserTab) {
 
 type Interruption = reload | another_screen | closed_tab | failed_send
 
+// Returns the tab in which they go on writing. `button` is the one that sends their form.
+fn interrupted(writer: TestClient, first: BrowserTab, button: Str, by: Interruption) -> BrowserTab {
+  var tab = copy first
+  match by {
+    :reload => tab.reload()
+    :another_screen => {
+      tab.click("Your account")
+      tab.back()
+    }
+    :closed_tab => {
+      address = tab.address()
+      tab.close()
+      scenarios.move_clock(48h)
+      tab = writer.open_tab(address)
+    }
+    :failed_send => {
+      tab.set_network(:offline)
+      tab.click(button)
+      wait(1m)
+      tab.set_network(:ok)
+      tab.reload()
+    }
+  }
+
+  wait(2s)
+  tab
+}
+
 test "whatever interrupts a turn, all of it comes back and is saved" {
   play(() => {
     (family, first) = grans_unsent_turn()
-    var gran = first
-    match each(Interruption.all) {
-      :reload => gran.reload()
-      :another_screen => {
-        gran.click("Your account")
-        gran.back()
-      }
-      :closed_tab => {
-        gran.close()
-        scenarios.move_clock(48h)
-        gran = family.gran.open_tab(family.address())
-      }
-      :failed_send => {
-        gran.set_network(:offline)
-        gran.click("Outgrow the coat")
-        wait(1m)
-        gran.set_network(:ok)
-        gran.reload()
-      }
-    }
-
-    wait(2s)
+    gran = interrupted(family.gran, first, "Outgrow the coat", each(Interruption.all))
     gran.click("Outgrow the coat")
     expect family.coat().marks.last()?.mark
       == Mark { kind: :rip, dye: :ink, spot: :right_pocket, description: "A long rip" }
@@ -129,5 +137,78 @@ test "a turn that was sent leaves nothing in the next winter's form" {
     for turn in 1..5 { family.wear(turn, about: 0) }
     wait(2s)
     expect ann.is_visible("Pick a mark to explain") and not ann.screen().contains("A stolen tart")
+  })
+}
+
+// ## In the attic
+
+// Cy has sent one invention, and is halfway through his second.
+fn cys_unsent_invention() -> (Family, BrowserTab) {
+  family = in_attic()
+  cy = family.tab_of(2)
+  cy.click(css("label", showing: "Mark 1"))
+  cy.type("Invent how it got there", "A dragon")
+  cy.click("Send this invention")
+  cy.click(css("label", showing: "Mark 4"))
+  cy.type("Invent how it got there", "A goat")
+  (family, cy)
+}
+
+test "whatever interrupts an invention, it comes back with its mark and is saved" {
+  play(() => {
+    (family, first) = cys_unsent_invention()
+    family.finish(0)
+    cy = interrupted(family.cousins[2], first, "Send this invention", each(Interruption.all))
+    cy.click("Send this invention")
+    expect family.cousins[2].send(Server.turns.my_tales(family.coat_id)).last()
+      == Telling { about: 4, text: "A goat" }
+    cy.reload()
+    expect cy.screen().split_text("A goat").list().size == 2  // It's among his tales, and no draft.
+  })
+}
+
+test "no kind of Enter sends an invention from any control but its button" {
+  play(() => {
+    (family, cy) = cys_unsent_invention()
+    cy.focus(css("[name=about]:checked"))
+    while not cy.is_focused("Send this invention") {
+      for held in ["", "shift+", "ctrl+", "alt+", "meta+"] {
+        cy.press("{held}enter")
+        wait(1s)
+        expect family.shares()[2].left == 1 and not cy.is_visible("Finish")
+      }
+
+      cy.press("tab")
+    }
+
+    cy.press(each("enter", "space"))
+    expect family.finished() == ["Cy"]
+  })
+}
+
+test "a cousin who is cut off in the attic can still read what they had written, but not send it" {
+  play(() => {
+    (family, cy) = cys_unsent_invention()
+    scenarios.move_clock(1h)
+    gran = family.gran.open_tab(family.address())
+    gran.click("Close the attic")
+    expect gran.is_visible("The vote will open, with only the inventions that have been sent.")
+    gran.click("Go on")
+    wait(5s)
+    if each(false, true) { cy.reload() }
+    expect cy.is_visible("Outgrown! What really happened?") and cy.screen().contains("A goat")
+    expect not cy.is_visible("Send this invention") and family.tale_counts() == [3, 3, 1, 2, 1]
+  })
+}
+
+test "signing out takes an unsent invention off the device" {
+  play(() => {
+    (family, cy) = cys_unsent_invention()
+    cy.set_allowed(:dialogs, true)
+    cy.click("Sign out")
+    wait(5s)
+    sign_in_by_form(cy, "Cy", "a-password")
+    cy.visit(family.address())
+    expect cy.value("Invent how it got there") == "" and not cy.screen().contains("A goat")
   })
 }

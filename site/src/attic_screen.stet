@@ -1,17 +1,120 @@
 // The round before the vote, in which everyone invents at once.
-import ../../src/coats { ShownCoat }
+import drafts
+import editing { Draft }
+import widgets/dialog
+import ../../src/attic { Share }
+import ../../src/coats { ShownCoat, WornMark }
 import ../../src/turns { Telling }
-import ./stage { MarkWithMyTale, Stage }
+import ./layout { CousinName }
+import ./stage { MarkTitle, MarkWithMyTale, Stage }
+import ./tale_fields { EnterGuard, InventionField }
 
 pub view Attic(coat: ShownCoat, my_tales: List<Telling>) {
-  <Stage coat={coat}>
-    <section class="card stack">
-      <h2>"The coat is in the attic"</h2>
-      <p class="muted">"The cousins are inventing. Everyone's tales stay secret until the vote."</p>
-    </section>
-    <section class="card stack">
-      <h2>"The marks"</h2>
-      for worn in coat.marks { <MarkWithMyTale coat={coat} worn={worn} my_tales={my_tales}/> }
-    </section>
+  live share = Server.attic.my_share(coat.id)
+
+  if coat.my_seat is some(seat) and not coat.cousins[seat].has_finished {
+    if @share is some(share) { <Inventing coat={coat} share={share} my_tales={my_tales}/> }
+  } else {
+    <Stage coat={coat}>
+      <section class="card stack">
+        if coat.my_seat is none {
+          <h2>"The coat is in the attic"</h2>
+        } else {
+          <h2>"You've finished in the attic"</h2>
+        }
+        <p class="muted">"The cousins are inventing. Everyone's tales stay secret until the vote."</p>
+      </section>
+      <WhoHasFinished coat={coat}/>
+      <MarksCard heading="The marks" coat={coat} marks={coat.marks} my_tales={my_tales}/>
+    </Stage>
+  }
+}
+
+view Inventing(coat: ShownCoat, share: Share, my_tales: List<Telling>) {
+  var draft = Draft<Telling>.blank()
+  live told = coat.marks.filter(worn => my_tales.any(tale => tale.about == worn.turn))
+
+  <Stage coat={coat} ringed={@draft.about.value()}>
+    <form
+      edits={edit @draft}
+      key={coat.id}
+      on.submit={
+        await Server.attic.invent(coat.id, form)
+        form.reset()
+      }
+    >
+      <EnterGuard/>
+      <drafts.Autosave name="attic"/>
+      <div class="card stack">
+        <h2>"The coat is in the attic"</h2>
+        <p class="muted">"It's outgrown, and now all five of you invent at once."</p>
+        <p role="status">
+          "You can write "
+          <strong>{share.left.with_noun("more invention", "more inventions")}</strong>
+          " before the vote."
+        </p>
+        <fieldset class="options">
+          <legend>"Pick a mark to explain"</legend>
+          for worn in coat.marks if share.marks.has(worn.turn) {
+            <label>
+              <input type="radio" name="about" value={worn.turn} checked={edit @draft.about} required/>
+              <MarkTitle coat={coat} worn={worn}/>
+            </label>
+          }
+        </fieldset>
+        <InventionField coat={coat} about={@draft.about.value()} text={edit @draft.text}/>
+        <div class="row attic-buttons">
+          <button class="primary">"Send this invention"</button>
+          <FinishButton coat_id={coat.id}/>
+        </div>
+        <small class="muted">"Your tales stay secret until the vote, and can't be changed."</small>
+      </div>
+    </form>
+    if not @told.is_empty() {
+      <MarksCard heading="Your tales" coat={coat} marks={@told} my_tales={my_tales}/>
+    }
+    <WhoHasFinished coat={coat}/>
   </Stage>
+}
+
+view FinishButton(coat_id: Text) {
+  <button
+    type="button"
+    on.click={
+      if await dialog.confirm(
+        "Finish in the attic?",
+        detail: "You can't write any more after this, and an invention that you haven't sent won't count.",
+        accept: "Finish",
+      ) {
+        await Server.attic.finish(coat_id)
+      }
+    }
+  >
+    "That's all from me"
+  </button>
+}
+
+view WhoHasFinished(coat: ShownCoat) {
+  <section class="card stack">
+    <h3>"The vote opens when everyone has finished"</h3>
+    <ul class="list turnout">
+      for cousin in coat.cousins {
+        <li>
+          <CousinName name={cousin.name}/>
+          if cousin.has_finished {
+            <span class="badge success">"Finished"</span>
+          } else {
+            <span class="badge">"Not yet"</span>
+          }
+        </li>
+      }
+    </ul>
+  </section>
+}
+
+view MarksCard(heading: Str, coat: ShownCoat, marks: List<WornMark>, my_tales: List<Telling>) {
+  <section class="card stack">
+    <h2>{heading}</h2>
+    for worn in marks { <MarkWithMyTale coat={coat} worn={worn} my_tales={my_tales}/> }
+  </section>
 }

@@ -53,6 +53,8 @@ fn my_move(coat: ShownCoat) -> Text? {
   match coat.phase {
     :gathering if coat.is_host and coat.cousins.size == cousin_count => "Ready to start"
     :wearing(turn) if coat.my_seat == wearer_at(turn) => "Your turn"
+    :attic if coat.my_seat is some(seat) and not coat.cousins[seat].has_finished =>
+      "Your go in the attic"
     :voting if coat.my_seat is some(seat) and coat.cousins[seat].votes_left > 0 => "Your vote"
     else => none
   }

@@ -8,6 +8,7 @@ import ../../src/turns { Telling, Wearing }
 import ./layout { Field }
 import ./mark_picture { MarkIcon, PlacedMark }
 import ./stage { MarkTitle, Stage }
+import ./tale_fields { EnterGuard, InventionField, TaleField }
 import ./wording
 
 pub view TurnForm(coat: ShownCoat, turn: Turn, my_tales: List<Telling>) {
@@ -39,10 +40,7 @@ pub view TurnForm(coat: ShownCoat, turn: Turn, my_tales: List<Telling>) {
       }
     }
     <form edits={edit @draft} key={turn} on.submit={await Server.turns.wear(coat.id, form)}>
-      // Enter in a field or on a choice presses a form's first button, so that one does nothing.
-      // It isn't `hidden`, since some browsers would then pass over it.
-      // allow(a11y): Nobody can see, hear or focus it, so it needs no label.
-      <button class="sr-only" tabindex="-1" aria-hidden="true" on.click.prevent={}></button>
+      <EnterGuard/>
       <drafts.Autosave name="turn {turn}"/>
       <div class="card stack">
         <h2>"It's your turn with the coat"</h2>
@@ -94,12 +92,7 @@ view InventionFields(coat: ShownCoat, open_marks: List<Turn>, edit invention: Dr
   if open_marks.is_empty() {
     <p class="muted">"There's no mark for you to explain, so go straight on to your own."</p>
   } else {
-    maker = @invention.about.value().map(it => wording.wearer_name(coat, it)) else "your cousin"
-    <TaleField
-      label="Invent how it got there"
-      value={edit @invention.text}
-      placeholder="Tell it as {maker} would. Everyone who believes it earns you a point."
-    />
+    <InventionField coat={coat} about={@invention.about.value()} text={edit @invention.text}/>
   }
 }
 
@@ -131,10 +124,6 @@ view MarkFields(spots: List<Spot>, edit mark: Draft<Mark>) {
     </select>
     <small>"Or tap one of the chalk circles on the coat."</small>
   </label>
-}
-
-view TaleField(label: Str, ...textarea) {
-  <div><label>{label} <textarea rows="3" required ...></textarea></label></div>
 }
 
 fn free_spots(coat: ShownCoat) -> List<Spot> {

@@ -1,0 +1,28 @@
+// What a turn's form and the attic's share.
+import editing { Draft }
+import ../../share/game { Turn }
+import ../../share/marks { TaleText }
+import ../../src/coats { ShownCoat }
+import ./wording
+
+// Put this first in a form. Enter in a field or on a choice presses a form's first button, so that
+// one does nothing. It isn't `hidden`, since some browsers would then pass over it.
+pub view EnterGuard() {
+  // allow(a11y): Nobody can see, hear or focus it, so it needs no label.
+  <button class="sr-only" tabindex="-1" aria-hidden="true" on.click.prevent={}></button>
+}
+
+pub view TaleField(label: Str, ...textarea) {
+  <div><label>{label} <textarea rows="3" required ...></textarea></label></div>
+}
+
+// `about` is the mark that has been picked, if any.
+pub view InventionField(coat: ShownCoat, about: Turn?, edit text: Draft<TaleText>) {
+  maker = about.map(it => wording.wearer_name(coat, it)) else "your cousin"
+
+  <TaleField
+    label="Invent how it got there"
+    value={edit @text}
+    placeholder="Tell it as {maker} would. Everyone who believes it earns you a point."
+  />
+}
