@@ -36,6 +36,7 @@ fieldset[name=code] { display: contents }
 .how-to-play { display: grid; grid-template-columns: repeat(auto-fit, minmax(14rem, 1fr)); gap: 1.5rem 2.5rem; margin-top: 2rem; padding: 1.5rem 0 0; border-top: 2px dashed var(--thread); list-style: none; color: var(--muted-foreground) }
 .how-to-play h3 { margin-bottom: .25rem; color: var(--foreground) }
 .how-to-play h3::before { content: counter(list-item) ". "; color: var(--primary-text) }
+@media (48rem < width < 70rem) { .how-to-play { grid-template-columns: 1fr 1fr } }
 
 /* The rack of someone's coats */
 .rack { display: grid; grid-template-columns: repeat(auto-fill, minmax(min(21rem, 100%), 1fr)); gap: 1rem; padding: 0; list-style: none }

@@ -1,8 +1,8 @@
 import tasks
-import test_tabs { BrowserTab, css }
+import test_tabs { BrowserTab, css, open_tab }
 import server/scenarios { becomes_true, wait }
 import ./account { joined }
-import ./family { handed_over, in_attic, look_random, wearing }
+import ./family { gathered, handed_over, in_attic, look_random, wearing }
 import ./main { play }
 import ./results
 import ./voting
@@ -354,5 +354,32 @@ test "if another tab explains the mark that's picked, the text can go to another
     bo.click(css(".options label", showing: "Mark 4"))
     bo.click("Send this invention")
     expect bo.texts(css(".tale p")) == ["Fib 1", "Truth 1", "Bo on 3", "A goat"]
+  })
+}
+
+test "how to play mentions the attic, and so does a coat's screen just if it has one"
+    with test_tabs {
+  play(() => {
+    has_attic = each(true, false)
+    family = gathered(has_attic: has_attic)
+    gran = family.gran.open_tab("/")
+    for tab in [
+      open_tab("/"),
+      copy gran,
+      family.gran.open_tab("/join/{family.coat().invitation}"),
+    ] {
+      expect tab.texts(css(".how-to-play h3"))
+        == ["Inherit the coat", "Leave your mark", "Visit the attic", "Spot the truth"]
+    }
+
+    gran.visit(family.address())
+    expect gran.screen().contains("makes up for it in the attic.") == has_attic
+    expect gran.screen().contains("has no invention to score with") != has_attic
+    family.hand_over()
+    scenarios.move_clock(1h)
+    wait(5s)
+    expect gran.screen().contains("secret until it has been to the attic.") == has_attic
+    gran.click("Skip Ann's turn")
+    expect gran.has_text(css("dialog"), "can still invent in the attic, and vote.") == has_attic
   })
 }

@@ -340,11 +340,19 @@ test "a coat that nobody wore can still be finished" with test_tabs {
 }
 
 test "wherever a host chooses whether to wear the coat, they're told of the wait" with test_tabs {
+  set_time_limit(3m)
   play(() => {
-    advice = "If you wear the coat, you wait 24 hours to skip a turn or close the vote. If you don't, you wait an hour."
-    family = gathered(count: 1)
+    (has_attic, steps) = each(
+      (false, "skip a turn or close the vote"),
+      (true, "skip a turn, close the attic or close the vote"),
+    )
+
+    advice: Text =
+      "If you wear the coat, you wait 24 hours to {steps}. If you don't, you wait an hour."
+    family = gathered(count: 1, has_attic: has_attic)
     gran = family.gran.open_tab("/")
     gran.click("Start a coat")
+    if not has_attic { gran.click("Take it to the attic") }
     expect gran.is_visible(advice)
 
     gran.visit(family.address())

@@ -43,7 +43,7 @@ view InvitationCard(coat: ShownCoat) {
           "Take a place myself"
         </button>
       </div>
-      <small class="muted">{wording.hosts_wait}</small>
+      <small class="muted">{wording.hosts_wait(coat.has_attic)}</small>
     }
   </section>
 }

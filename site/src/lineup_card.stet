@@ -34,7 +34,12 @@ view HostLineup(coat: ShownCoat) {
   live cousins = coat.cousins.sorted_by(cousin => @order.find(cousin.id) else cousin_count)
 
   <p class="muted">
-    "Drag the cousins into order. The first inherits a clean coat, so has no invention to score with in the first winter."
+    "Drag the cousins into order. The first inherits a clean coat, "
+    if coat.has_attic {
+      "so invents nothing on that turn, and makes up for it in the attic."
+    } else {
+      "so has no invention to score with in the first winter."
+    }
   </p>
   if coat.cousins.is_empty() { <p class="empty">"Nobody has joined yet."</p> }
   <Sortable
@@ -90,7 +95,7 @@ view RemoveButton(coat: ShownCoat, cousin: Cousin) {
     on.click={
       var detail =
         "The invitation link will change, so send the new one to anyone who hasn't joined."
-      if @is_own_place { detail.add(" {wording.hosts_wait}") }
+      if @is_own_place { detail.add(" {wording.hosts_wait(coat.has_attic)}") }
       if await dialog.confirm("Remove {cousin.name}?", detail: detail, accept: "Remove") {
         await Server.lineup.remove(coat.id, cousin.id)
       }

@@ -7,6 +7,8 @@ import ./layout { Field }
 import ./wording
 
 pub view NewCoatDialog(on.close) {
+  var has_attic = true
+
   <dialog.Dialog aria-label="A new coat" on.close={on.close()}>
     <h2>"A new coat"</h2>
     <form
@@ -44,7 +46,7 @@ pub view NewCoatDialog(on.close) {
       </label>
       <div>
         <label>
-          <input type="checkbox" name="has_attic" aria-describedby="about-attic" checked/>
+          <input type="checkbox" name="has_attic" aria-describedby="about-attic" checked={edit @has_attic}/>
           "Take it to the attic"
         </label>
         <small id="about-attic" class="muted">
@@ -56,7 +58,7 @@ pub view NewCoatDialog(on.close) {
           <input type="checkbox" name="is_host_wearing" aria-describedby="hosts-wait" checked/>
           "I'm one of the five cousins"
         </label>
-        <small id="hosts-wait" class="muted">{wording.hosts_wait}</small>
+        <small id="hosts-wait" class="muted">{wording.hosts_wait(@has_attic)}</small>
       </div>
       <footer>
         <button type="button" on.click={on.close()}>"Cancel"</button>

@@ -29,7 +29,11 @@ pub view Waiting(coat: ShownCoat, turn: Turn, my_tales: List<Telling>) {
       <p class="muted">
         "Handed down "
         <RelativeTime at={coat.phase_began} is_past/>
-        ". Everyone's tales stay secret until it's outgrown."
+        if coat.has_attic {
+          ". Everyone's tales stay secret until it has been to the attic."
+        } else {
+          ". Everyone's tales stay secret until it's outgrown."
+        }
       </p>
     </section>
     <section class="card stack">

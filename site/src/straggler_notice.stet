@@ -52,9 +52,10 @@ data Offer { label: Text, consequence: Text }
 fn offer_for(coat: ShownCoat) -> Offer {
   if coat.phase is :wearing(turn) {
     skipped = if coat.my_seat == wearer_at(turn) { "You" } else { "They" }
+    later = if coat.has_attic { "invent in the attic, and vote" } else { "vote" }
     Offer {
       label: "Skip {wording.wearer_name(coat, turn)}'s turn",
-      consequence: "{skipped}'ll leave no mark this winter, but can still vote.",
+      consequence: "{skipped}'ll leave no mark this winter, but can still {later}.",
     }
   } else if coat.phase is :attic {
     Offer {

@@ -37,8 +37,12 @@ pub view HowToPlay() {
       "Add a mark of your own, write its true story, and hand the coat down to the next cousin."
     </li>
     <li>
+      <h3>"Visit the attic"</h3>
+      "Once it's outgrown, it goes to the attic if the host chose that. There you all invent more tales at once."
+    </li>
+    <li>
       <h3>"Spot the truth"</h3>
-      "Once it's outgrown, everyone votes. You score for each true story you find, and each cousin you fool."
+      "Then everyone votes. You score for each true story you find, and each cousin you fool."
     </li>
   </ol>
 }

@@ -3,7 +3,10 @@ import ../../share/game { Turn, Wait, wearer_at }
 import ../../share/marks { Mark }
 import ../../src/coats { ShownCoat }
 
-pub const hosts_wait: Text = "If you wear the coat, you wait {Wait.cousin.label} to skip a turn or close the vote. If you don't, you wait {Wait.onlooker.label}."
+pub fn hosts_wait(has_attic: Bool) -> Text {
+  close = if has_attic { ", close the attic or close the vote" } else { " or close the vote" }
+  "If you wear the coat, you wait {Wait.cousin.label} to skip a turn{close}. If you don't, you wait {Wait.onlooker.label}."
+}
 
 pub fn wearer_name(coat: ShownCoat, turn: Turn) -> Text { coat.cousins[wearer_at(turn)].name }
 
