@@ -7,7 +7,7 @@ import ../share/game { Phase, Winters }
 import ./account { joined, signed_in }
 import ./attic
 import ./coats { NewCoat }
-import ./family { Family, handed_over, outgrown, wearing }
+import ./family { Family, handed_over, in_attic, outgrown, wearing }
 import ./invitations
 import ./lineup
 import ./main { play }
@@ -101,6 +101,29 @@ test "a second winter's tales stay secret, before and after a skipped turn" with
   })
 }
 
+test "in the attic, nobody else can tell whether a cousin has written, or why they finished"
+    with scenarios {
+  set_time_limit(5m)
+  two_worlds.run(play, worlds => {
+    family = second_game(has_attic: true)
+    family.wear_until(5)
+    bo = family.cousins[1]
+    outsiders = [copy family.gran, copy family.cousins[2], copy family.cousins[3]]
+
+    // In one world he writes his whole share, and in the other he stops without a word.
+    _ = worlds.secretly(owner: bo, outsiders: outsiders, () => bo.post_call(family.inventing(1, 3)))
+    family.invent(2, [3])
+    _ = worlds.secretly_either(
+      owner: bo,
+      outsiders: outsiders,
+      () => bo.post_call(family.inventing(1, 4)),
+      () => bo.post_call(Server.attic.finish(family.coat_id)),
+    )
+    family.invent(3, [4])
+    pry(family, outsiders)
+  })
+}
+
 test "while the vote is open, nobody else can tell what a cousin picked" with scenarios {
   set_time_limit(5m)
   two_worlds.run(play, worlds => {
@@ -144,7 +167,7 @@ test "a pick stays secret in a game with a second winter and a skipped turn" wit
 
 // Hands over a family's second coat. two_worlds only tries a mutation that it has seen work, so on
 // the way, a password is set, a turn is skipped, the attic is used and an order is set.
-fn second_game(winters: Winters = 1) -> Family {
+fn second_game(winters: Winters = 1, has_attic: Bool = false) -> Family {
   _ = invited("flo")
   first = handed_over(has_attic: true)
   first.wear_until(4)
@@ -152,7 +175,7 @@ fn second_game(winters: Winters = 1) -> Family {
   first.invent(0, [1])
   first.finish(0)
 
-  wanted = NewCoat { name: "Parka", cloth: :moss, winters, is_host_wearing: false }
+  wanted = NewCoat { name: "Parka", cloth: :moss, winters, is_host_wearing: false, has_attic }
   family = Family { ..first, coat_id: first.gran.send(Server.coats.start(wanted)) }
   code = family.coat().invitation
   for cousin in family.cousins.reversed() { _ = cousin.send(Server.invitations.accept(code)) }
@@ -174,7 +197,9 @@ fn pry(family: Family, outsiders: [TestClient]) {
 test "no tale, ticket or invitation reaches the log or an email" with scenarios, test_tabs {
   play(() => {
     since = scenarios.checkpoint()
-    family = outgrown()
+    family = in_attic()
+    family.invent(0, [1, 2, 4])
+    for seat in 1..5 { family.finish(seat) }
     code = family.coat().invitation
     expect family.cousins[0].open_tab("/join/{code}").is_visible("Go to the coat")
     expect family.vote(1, "Fib 1") fails e and e.kind is :forbidden

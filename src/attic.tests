@@ -21,6 +21,23 @@ test "when the last turn ends, taken or skipped, the coat goes to the attic if i
   })
 }
 
+// The store gives an older row the default for each field that it lacks, as this does.
+test "a coat that was saved during Cy's turn, before there was an attic, goes to the vote" {
+  var coat = Coat {
+    name: "Duffel",
+    cloth: :camel,
+    winters: 1,
+    host_id: "gran",
+    invitation: "code",
+    cousins: ["ann", "bo", "cy", "di", "ed"],
+    phase: :wearing(2),
+    phase_began: Moment.epoch(),
+  }
+
+  for _ in 2..5 { coat = coat.moved_on(Moment.epoch(), true) }
+  expect coat.phase is :voting
+}
+
 test "if all five turns are skipped, there's no attic" {
   play(() => {
     family = handed_over(has_attic: true)

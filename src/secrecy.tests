@@ -1,6 +1,6 @@
 // two_worlds can't give one ticket to two different tellers, so these tests deal the tales by hand.
 import server/private_rows { Private }
-import ../share/game { seats }
+import ../share/game { Phase, seats }
 import ../share/marks { Mark }
 import ./tale { Vote }
 
@@ -46,5 +46,15 @@ test "a ballot is the same whoever told its tales, and whichever is true" {
 
     // The proofs would say nothing if they left out States that differ like this.
     claim look_alike(first, dealt(tellers), user, "duffel")
+  }
+}
+
+test "a tale opens only for its writer until the vote does, whatever the phase" {
+  var db = dealt([0, 1, 2])
+  phase = each(Phase.gathering, :wearing(4), :attic)
+  expect db.coats.update("duffel", coat => { coat.phase = phase })
+  for reader in ["gran", "ann", "bo", "mal"] {
+    opened = access.tale(db, backend.fake_user(reader), ("duffel", 0, 1))
+    expect (opened is not none) == (reader == "bo")
   }
 }

@@ -3,6 +3,7 @@
 import random
 import server/scenarios
 import ../share/game { Seat, Turn, Winters }
+import ./attic
 import ./family { Family, handed_over, names, wearing }
 import ./main { play }
 import ./results
@@ -11,13 +12,25 @@ import ./voting
 
 data Told { about: Turn, teller: Seat, text: Text, is_true: Bool }
 data Pick { voter: Seat, tale: Told }
-data Model { tales: List<Told> = [], picks: List<Pick> = [], closer: Text? = none }
+
+data Model {
+  tales: List<Told> = [],
+  stopped: List<Seat> = [],
+  picks: List<Pick> = [],
+  closer: Text? = none,
+}
 
 fn Model.true_stories(self) -> List<Told> { @tales.filter(it => it.is_true) }
 
 fn Model.marks_to_explain(self, seat: Seat) -> List<Turn> {
   marks = @true_stories().map(it => it.about)
   marks.filter(about => not @tales.any(it => it.about == about and it.teller == seat))
+}
+
+fn Model.inventions_left(self, winters: Winters, seat: Seat) -> Int {
+  if @stopped.has(seat) { return 0 }
+  written = @tales.count(it => it.teller == seat and not it.is_true)
+  min(3 * winters - written, @marks_to_explain(seat).size)
 }
 
 fn Model.marks_to_vote_on(self, seat: Seat) -> List<Turn> {
@@ -28,25 +41,35 @@ fn Model.marks_to_vote_on(self, seat: Seat) -> List<Turn> {
 // Out of ten.
 type SkipChance = Int where 0 <= it <= 8
 
+type AtticEnd = no_attic | all_finish | closed
+
 test "a random game agrees with the model" (
   winters: Winters,
   skips: SkipChance,
+  attic_end: AtticEnd,
   is_closed_early: Bool,
   seed: u32,
 ) with scenarios {
   set_time_limit(5m)
-  play(() => play_both(winters, skips, is_closed_early, seed))
+  play(() => play_both(winters, skips, attic_end, is_closed_early, seed))
 }
 
 test "so does a long game in which most turns are skipped" with scenarios {
   set_time_limit(5m)
   seed: u32 = each(1, 2, 3)
-  play(() => play_both(3, 7, false, seed))
+  attic_end = each(AtticEnd.all)
+  play(() => play_both(3, 7, attic_end, false, seed))
 }
 
-fn play_both(winters: Winters, skips: SkipChance, is_closed_early: Bool, seed: u32) {
+fn play_both(
+  winters: Winters,
+  skips: SkipChance,
+  attic_end: AtticEnd,
+  is_closed_early: Bool,
+  seed: u32,
+) {
   var dice = random.new(seed), model = Model {}
-  family = handed_over(winters: winters)
+  family = handed_over(winters: winters, has_attic: attic_end is not :no_attic)
   for turn in 0..winters * 5 {
     expect family.coat().phase == :wearing(turn)
     if dice.below(10) < skips {
@@ -54,6 +77,10 @@ fn play_both(winters: Winters, skips: SkipChance, is_closed_early: Bool, seed: u
     } else {
       take_turn(family, edit model, edit dice, turn)
     }
+  }
+
+  if attic_end is not :no_attic and not model.tales.is_empty() {
+    play_attic(family, edit model, edit dice, winters, attic_end is :closed)
   }
 
   votes_due = model.true_stories().size * 4
@@ -113,6 +140,49 @@ fn take_turn(family: Family, edit model: Model, edit dice: random.Rng, turn: Tur
     }
 
     return
+  }
+}
+
+// Cousins write and stop at random, until all have finished or someone closes the attic.
+fn play_attic(
+  family: Family,
+  edit model: Model,
+  edit dice: random.Rng,
+  winters: Winters,
+  may_close: Bool,
+) {
+  loop {
+    left = List.filled_by(5, seat => model.inventions_left(winters, seat))
+    if left.sum() == 0 { return }
+    coat = family.coat()
+    expect coat.phase is :attic
+    expect coat.cousins.map(it => it.has_finished) == left.map(it => it == 0)
+    if may_close and dice.below(10) == 0 {
+      _ = go_on(family, edit dice)
+      return
+    }
+
+    seat: Seat = dice.below(5)
+    try_in_attic(family, edit model, edit dice, seat, left[seat])
+  }
+}
+
+// They may try any mark, but most of the tries are for one that they haven't explained.
+fn try_in_attic(family: Family, edit model: Model, edit dice: random.Rng, seat: Seat, left: Int) {
+  allowed: List<Turn> = if left > 0 { model.marks_to_explain(seat) } else { [] }
+  share = family.cousins[seat].send(Server.attic.my_share(family.coat_id))
+  expect share.marks == allowed and share.left == left
+
+  is_aimed = left > 0 and dice.below(3) > 0
+  about: Turn = if is_aimed { allowed[dice.below(allowed.size)] } else { dice.below(15) }
+  if left > 0 and dice.below(12) == 0 {
+    family.finish(seat)
+    model.stopped.push(seat)
+  } else if allowed.has(about) {
+    family.invent(seat, [about])
+    model.tales.push(Told { about, teller: seat, text: "{names[seat]} on {about}", is_true: false })
+  } else {
+    expect family.invent(seat, [about]) fails e and e.kind is :invalid
   }
 }
 
