@@ -15,9 +15,8 @@ pub fn keep(before: State, after: State, edit tx: Tx) {
   kept_choice = tx.keeps_rule("whether a coat goes to the attic never changes", is_settled)
   proved require kept_choice
 
-  is_invention = tales.all_changes(before.tales, (key, _, _) => {
-    is_own_invention(before, key, tx.user_id)
-  })
+  is_invention =
+    tales.all_changes(before.tales, (key, _, _) => { is_own_invention(before, key, tx.user_id) })
 
   kept_writers = tx.keeps_rule("in the attic, cousins explain each other's marks", is_invention)
   proved require kept_writers

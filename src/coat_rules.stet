@@ -95,9 +95,8 @@ fn goes_forward(was: Coat?, now: Coat?, has_marks: Bool) -> Bool {
     (:gathering, :wearing(turn)) => turn == 0
     (:wearing(turn), :wearing(next)) =>
       next == turn or (next == turn + 1 and next < after.winters * cousin_count)
-    (:wearing(turn), :attic | :voting) =>
-      turn + 1 >= after.winters * cousin_count
-        and (after.phase is :attic) == (before.has_attic and has_marks)
+    (:wearing(turn), :attic | :voting) => turn + 1 >= after.winters * cousin_count
+      and (after.phase is :attic) == (before.has_attic and has_marks)
     (:attic, :voting) | (:voting, :revealed) => true
     else => before.phase == after.phase
   }

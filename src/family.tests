@@ -52,7 +52,14 @@ pub fn worn_by_gran() -> Family {
 // Here Ann hosts the coat as well as wearing it first, so she plays Gran's part.
 pub fn hosted_by_ann(has_attic: Bool = false) -> Family {
   cousins = names.map(name => joined(name))
-  wanted = NewCoat { name: "Grandpa's duffel", cloth: :camel, winters: 1, is_host_wearing: true, has_attic }
+  wanted = NewCoat {
+    name: "Grandpa's duffel",
+    cloth: :camel,
+    winters: 1,
+    is_host_wearing: true,
+    has_attic,
+  }
+
   family = Family {
     coat_id: cousins[0].send(Server.coats.start(wanted)),
     gran: cousins[0],

@@ -6,17 +6,24 @@ import server/backend { Tx }
 import server/jobs
 import server/mail
 import ../share/direction
-import ../share/game { seats, wearer_at }
+import ../share/game { Seat, seats, wearer_at }
 import ./coat { Coat }
 import ./mail_settings
 import ./state { database, State }
 
 // Every step that a coat takes goes through here, so that none goes unannounced.
 pub fn move_on(edit db: State, edit tx: Tx, coat_id: Str, coat: Coat) {
+  // The attic never waits for a cousin who has nothing to write there.
+  claim if succeeds and db.coats.row(coat_id) is some(saved) and saved.phase is :attic {
+    every seat: Seat {
+      saved.finished.has(seat) or db.inventions_left(coat_id, saved.winters, seat) > 0
+    }
+  }
+
   var moved = coat.moved_on(tx.now, db.has_marks(coat_id))
   if moved.phase is :attic {
     // This is never all five, since nobody has explained the last mark.
-    moved.finished = seats.filter(seat => db.inventions_left(coat_id, coat.winters, seat) <= 0)
+    moved.finished += seats.filter(seat => db.inventions_left(coat_id, coat.winters, seat) <= 0)
   }
 
   db.coats.put(coat_id, moved)

@@ -2,8 +2,9 @@
 // the user mustn't know of, and shows that both give the same reply, or the same refusal. Nothing
 // calls this code. Add a proof for each new export that reads a coat.
 import server/backend { Now, Tx, User }
-import ../share/game { Seat, Turn }
+import ../share/game { Seat, Turn, wearer_at }
 import ./access
+import ./attic
 import ./coat { Coat }
 import ./coats
 import ./invitations
@@ -118,6 +119,15 @@ pub fn my_tales_keep_secrets(one: State, other: State, user: User, coat_id: Text
   agree(one, other, db => turns.my_tales(user, db, coat_id))
 }
 
+pub fn share_keeps_secrets(one: State, other: State, user: User, coat_id: Text) -> ProofOnly<Bool>
+    fails nothing {
+  proved require look_alike(one, other, user, coat_id)
+  claim result
+
+  proof same_share(one, other, user, coat_id)
+  agree(one, other, db => attic.my_share(user, db, coat_id))
+}
+
 pub fn coat_keeps_secrets(one: State, other: State, user: User, coat_id: Text) -> ProofOnly<Bool>
     fails nothing {
   proved require look_alike(one, other, user, coat_id)
@@ -171,7 +181,7 @@ pub fn invitation_keeps_secrets(one: State, other: State, user: User, code: Text
   agree(one, other, db => invitations.open(user, db, code))
 }
 
-// ## The refusals of the two mutations that read tales
+// ## The refusals of the mutations that read tales
 
 pub fn turn_keeps_secrets(
   one: State,
@@ -191,6 +201,20 @@ pub fn turn_keeps_secrets(
   }
 
   agree(one, other, db => turns.check_turn(db, user, coat_id, wearing))
+}
+
+pub fn invention_keeps_secrets(
+  one: State,
+  other: State,
+  user: User,
+  coat_id: Text,
+  about: Turn,
+) -> ProofOnly<Bool> fails nothing {
+  proved require look_alike(one, other, user, coat_id)
+  claim result
+
+  proof same_share(one, other, user, coat_id)
+  agree(one, other, db => attic.check_invention(db, user, coat_id, about))
 }
 
 pub fn vote_keeps_secrets(
@@ -228,6 +252,28 @@ spec fn names_one_tale(db: State, coat_id: Str, about: Turn, ticket: Str) -> Boo
 }
 
 // ## Lemmas
+
+// What's left for a cousin in the attic goes by the marks and their own tales alone.
+proof fn same_share(one: State, other: State, user: User, coat_id: Text) {
+  require look_alike(one, other, user, coat_id)
+  claim if known_coat(one, user, coat_id)?.seat_of(user.id) is some(seat) {
+    one.invention_count(coat_id, seat) == other.invention_count(coat_id, seat)
+      and identical(one.unexplained_marks(coat_id, seat), other.unexplained_marks(coat_id, seat))
+  }
+
+  if known_coat(one, user, coat_id)?.seat_of(user.id) is some(seat) {
+    prove identical(one.marked_turns(coat_id), other.marked_turns(coat_id))
+    prove every about: Turn {
+      one.tales.has((coat_id, about, seat)) == other.tales.has((coat_id, about, seat))
+    }
+
+    filter_same(
+      one.marked_turns(coat_id),
+      about => wearer_at(about) != seat and not one.tales.has((coat_id, about, seat)),
+      about => wearer_at(about) != seat and not other.tales.has((coat_id, about, seat)),
+    )
+  }
+}
 
 proof fn same_tickets(
   one: State,

@@ -127,6 +127,10 @@ pub fn State.unexplained_marks(self, coat_id: Str, seat: Seat) -> List<Turn> {
 
 // This counts those from the cousin's turns, and those from the attic.
 pub fn State.invention_count(self, coat_id: Str, seat: Seat) -> Int {
+  claim result == @marked_turns(coat_id).count(about => {
+    about % 5 != seat and @tales.row((coat_id, about, seat)) is not none
+  })
+
   @marked_turns(coat_id).count(about => {
     wearer_at(about) != seat and @tales.has((coat_id, about, seat))
   })
@@ -134,6 +138,10 @@ pub fn State.invention_count(self, coat_id: Str, seat: Seat) -> Int {
 
 // It takes both a part of their share and a mark to write one.
 pub fn State.inventions_left(self, coat_id: Str, winters: Winters, seat: Seat) -> Int {
+  claim (result > 0)
+    == (@invention_count(coat_id, seat) < 3 * winters
+      and any about: Turn { @unexplained_marks(coat_id, seat).has(about) })
+
   share_left = winters * inventions_per_winter - @invention_count(coat_id, seat)
   min(share_left, @unexplained_marks(coat_id, seat).size)
 }

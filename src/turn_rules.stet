@@ -8,7 +8,8 @@ pub fn keep(before: State, after: State, edit tx: Tx) {
   State { marks, tales, .. } = after
 
   is_by_wearer = tales.all_changes(before.tales, (key, _, now) => {
-    is_in_attic = before.coats.get(key.0)?.phase == :attic  // attic_rules.stet says who writes there.
+    // attic_rules.stet says who writes there.
+    is_in_attic = before.coats.get(key.0)?.phase == :attic
     now?.owner == tx.user_id and (is_in_attic or is_wearers_tale(before, after, key, tx.user_id))
   })
 

@@ -13,7 +13,9 @@ pub view Attic(coat: ShownCoat, my_tales: List<Telling>) {
   live share = Server.attic.my_share(coat.id)
 
   if coat.my_seat is some(seat) and not coat.cousins[seat].has_finished {
-    if @share is some(share) { <Inventing coat={coat} share={share} my_tales={my_tales}/> }
+    if @share is some(share) {
+      <Inventing coat={coat} share={share} my_tales={my_tales}/>
+    }
   } else {
     <Stage coat={coat}>
       <section class="card stack">
@@ -22,7 +24,9 @@ pub view Attic(coat: ShownCoat, my_tales: List<Telling>) {
         } else {
           <h2>"You've finished in the attic"</h2>
         }
-        <p class="muted">"The cousins are inventing. Everyone's tales stay secret until the vote."</p>
+        <p class="muted">
+          "The cousins are inventing. Everyone's tales stay secret until the vote."
+        </p>
       </section>
       <WhoHasFinished coat={coat}/>
       <MarksCard heading="The marks" coat={coat} marks={coat.marks} my_tales={my_tales}/>
@@ -57,7 +61,13 @@ view Inventing(coat: ShownCoat, share: Share, my_tales: List<Telling>) {
           <legend>"Pick a mark to explain"</legend>
           for worn in coat.marks if share.marks.has(worn.turn) {
             <label>
-              <input type="radio" name="about" value={worn.turn} checked={edit @draft.about} required/>
+              <input
+                type="radio"
+                name="about"
+                value={worn.turn}
+                checked={edit @draft.about}
+                required
+              />
               <MarkTitle coat={coat} worn={worn}/>
             </label>
           }
@@ -115,6 +125,8 @@ view WhoHasFinished(coat: ShownCoat) {
 view MarksCard(heading: Str, coat: ShownCoat, marks: List<WornMark>, my_tales: List<Telling>) {
   <section class="card stack">
     <h2>{heading}</h2>
-    for worn in marks { <MarkWithMyTale coat={coat} worn={worn} my_tales={my_tales}/> }
+    for worn in marks {
+      <MarkWithMyTale coat={coat} worn={worn} my_tales={my_tales}/>
+    }
   </section>
 }

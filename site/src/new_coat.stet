@@ -46,7 +46,12 @@ pub view NewCoatDialog(on.close) {
       </label>
       <div>
         <label>
-          <input type="checkbox" name="has_attic" aria-describedby="about-attic" checked={edit @has_attic}/>
+          <input
+            type="checkbox"
+            name="has_attic"
+            aria-describedby="about-attic"
+            checked={edit @has_attic}
+          />
           "Take it to the attic"
         </label>
         <small id="about-attic" class="muted">

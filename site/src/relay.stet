@@ -39,7 +39,9 @@ pub view Waiting(coat: ShownCoat, turn: Turn, my_tales: List<Telling>) {
     <section class="card stack">
       <h2>"The marks so far"</h2>
       if coat.marks.is_empty() { <p class="muted">"Not a mark on it. That won't last."</p> }
-      for worn in coat.marks { <MarkWithMyTale coat={coat} worn={worn} my_tales={my_tales}/> }
+      for worn in coat.marks {
+        <MarkWithMyTale coat={coat} worn={worn} my_tales={my_tales}/>
+      }
     </section>
   </Stage>
 }
