@@ -1,6 +1,6 @@
 # The Cousins' Coat
 
-A relay story for five. A host invites the cousins by a link, and sets the order in which they wear a coat. Each inherits only its stains and patches, invents a tale for one of them, and leaves a new mark with its true story. When the coat is outgrown, the tales are shuffled, and everyone tries to pick the true ones. NOTES.md has the rules in full.
+A relay story for five. A host invites the cousins by a link, and sets the order in which they wear a coat. Each inherits only its stains and patches, invents a tale for one of them, and leaves a new mark with its true story. When the coat is outgrown, it goes to the attic if the host chose that, where all five invent more at once. Then the tales are shuffled, and everyone tries to pick the true ones. NOTES.md has the rules in full.
 
     stet run --watch    # serves it at http://127.0.0.1:8081, and prints its emails, including your code to join
     stet test           # runs the tests, which need Node 22.15 or later, and Chromium
@@ -16,26 +16,31 @@ The proofs are about the server. They trust Stet's store, sign-in and random num
 - A worn coat has five different cousins, and nobody is given a place by someone else.
 - Nobody is given more than 500 coats.
 - Only the host sets the order, changes the coat's details or hands it over. From the hand-over on, its cousins and their order never change, and it only goes forward, a step at a time.
-- Only the cousin who has the coat writes. A turn is one mark with its true story, and one invention about another cousin's mark. The invention is left out just when they have no such mark left to explain.
+- Whether a coat has an attic never changes. After its last turn it goes there just if it has one and has a mark.
+- Outside the attic, only the cousin who has the coat writes. A turn is one mark with its true story, and one invention about another cousin's mark. The invention is left out just when they have no such mark left to explain.
+- In the attic, only a cousin who hasn't finished writes, in their own name and about another cousin's mark that they haven't explained. No invention there takes them past three for each winter, counting those from their turns.
+- Nobody is recorded as finished in the attic unless they did that themselves or have nothing left to write, and it's never undone.
 - Only the five cousins vote, while the vote is open, and once on each mark. Nobody votes on their own mark or picks their own tale.
 - No mark, tale or vote is changed or taken back.
-- A turn only ends without a mark, and the vote with anyone's missing, if a cousin ends it after 24 hours, or a host who doesn't wear the coat after an hour. The wait starts afresh with each step, and at no other time.
+- A turn only ends without a mark, the attic with anyone unfinished, and the vote with anyone's missing, if a cousin ends it after 24 hours, or a host who doesn't wear the coat after an hour. The wait starts afresh with each step, and at no other time.
 - A vote that's closed early records who closed it, and that never changes.
 
-**Nobody's silence can stall a coat that has been handed over.** Once a turn or the vote is 24 hours old, each of the coat's people can take it a step further. A skip or a close is accepted just when that person's wait is over and the coat is where they saw it, and the server tells the page just when that wait is over. If votes are missing, the results name whoever is recorded as closing the vote, or the host if the coat is too old to say.
+**Nobody's silence can stall a coat that has been handed over.** Once a turn, the attic or the vote is 24 hours old, each of the coat's people can take it a step further. A skip or a close is accepted just when that person's wait is over and the coat is where they saw it, and the server tells the page just when that wait is over. If votes are missing, the results name whoever is recorded as closing the vote, or the host if the coat is too old to say.
 
 **A valid turn or vote is accepted.** An order is saved as the host set it, a turn as it was written, and a vote for the tale that was picked. The last vote brings the reveal.
 
-**Once a coat is outgrown, its people get a ballot for each mark,** with all of that mark's tales as they were written. A person's rack has all of their coats, and no others.
+**In the attic, a cousin is offered just the marks that an invention is accepted for,** and is told how many more they can write. An invention is saved as it was written. One who hasn't finished can always stop. They've also finished once they have nothing left to write, even as the attic opens, and an invention before that leaves the coat as it was. When the last of the five stops or sends their last invention, the vote opens. That someone always has something to write as the attic opens is only tested.
+
+**Once the vote opens, a coat's people get a ballot for each mark,** with all of that mark's tales as they were written. A person's rack has all of their coats, and no others.
 
 **Each saved vote gives exactly one point in the standings that are sent,** to the voter if it's right and otherwise to the inventor. Each cousin has one row, with their name and the place that their points earn. The history beside the standings is only tested, and so is the tidying of each name that's sent.
 
-**The game's queries give no secret away,** and nor does the refusal of a turn or a vote. src/secrecy.stet shows that the reply is the same:
-- before the vote, whatever the other cousins wrote, and whichever marks they explained;
+**The game's queries give no secret away,** and nor does the refusal of a turn, an invention or a vote. src/secrecy.stet shows that the reply is the same:
+- before the vote, whatever the other cousins wrote, and whichever marks they explained. In the attic it's also the same however many they've written, so long as the same cousins have finished;
 - during the vote, whoever told the others' tales, whichever is true, and whatever the others picked;
 - for a stranger who has a coat's id, whether or not that coat exists.
 
-That covers the exports that the file lists, so a new one needs a proof of its own. It leaves out how long a reply takes, what its size tells someone who watches the network, and the results that a finished coat's people get. For a vote's refusal, it supposes that no two of a mark's tales have the same ticket. A ticket names a tale on a ballot, and each is proved to be 16 random bytes of its own, whether the tale is true or not.
+That covers the exports that the file lists, so a new one needs a proof of its own. It leaves out how long a reply takes, what its size tells someone who watches the network, and the results that a finished coat's people get. For a vote's refusal, it supposes that no two of a mark's tales have the same ticket. A ticket names a tale on a ballot, and each is proved to be 16 random bytes of its own, whether the tale is true, from a turn or from the attic.
 
 Even a new export can only open a tale or a vote through `access.tale` or `access.vote`. Those give a stranger nothing, and give nobody another's tale before the vote opens, or another's vote before it ends. But any export can read the keys, which say who told each tale and so which is true.
 
@@ -43,20 +48,20 @@ Even a new export can only open a tale or a vote through `access.tale` or `acces
 
 ## What's only tested
 - That starting, joining, ordering and leaving work when they should, and that each refusal says why.
-- That those mutations give no secret away. Scenes are played twice with different secrets, including in a second winter and after a skipped turn.
-- That a coat's details are shown rightly, and the rack has the newest first.
+- That those mutations, and stopping in the attic, give no secret away. Scenes are played twice with different secrets, including in a second winter, after a skipped turn and in the attic.
+- That a coat's details are shown rightly, including who has finished in the attic, and the rack has the newest first.
 - That a cousin's own tales and the history are right and complete, and that a ballot says which tale is theirs, which they picked and whether they may vote. Those are compared with a plain model on random games.
 - That the shuffle looks fair, and that no tale, ticket or invitation reaches the log or an email.
 - Races, screens that are out of date, lost replies, crashes and the emails. Each race is tried in only a few orders.
 - Accounts and roles. That only staff set another person's name is checked at each save, and isn't proved.
 - That no name or description reverses the words around it. The game's screens and emails are read with random mixes of directions in them.
-- Everything on the page, including that only its own button sends a turn.
+- Everything on the page, including that only its own button sends a turn or an invention.
 
-Whoever runs the server can read its disk, and nothing stops one person from taking several places with several accounts. The id of a coat or an account shows when it was made. Five accounts that fill their racks with the longest games take about 65 MB, and the number of accounts isn't limited.
+Whoever runs the server can read its disk, and nothing stops one person from taking several places with several accounts. The id of a coat or an account shows when it was made. Five accounts that fill their racks with the longest games take about 90 MB, on disk and in memory, and the number of accounts isn't limited.
 
 ## Finding your way
 - src/state.stet has the saved data, and the files that end in _rules say how it may change. src/access.stet says who may see and do what, and src/secrecy.stet what they may know.
-- A game goes through coats, invitations, lineup, turns, voting and results, in src/, and stragglers goes on without someone. Each one's .tests file plays it as several people, by the page and without it. open_screens.tests, unsent_turns.tests, long_names.tests and name_direction.tests are about the page as a whole.
+- A game goes through coats, invitations, lineup, turns, attic, voting and results, in src/, and stragglers goes on without someone. Each one's .tests file plays it as several people, by the page and without it. open_screens.tests, unsent_turns.tests, long_names.tests and name_direction.tests are about the page as a whole.
 - site/ is the page, and site/src/coat_screen.stet picks the view for each phase. share/ has what both sides use.
 - package.stet limits what the server and the page can access.
 
