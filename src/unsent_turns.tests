@@ -201,6 +201,22 @@ test "a cousin who is cut off in the attic can still read what they had written,
   })
 }
 
+test "a last invention leaves no draft behind, even if its reply is lost" {
+  play(() => {
+    (family, cy) = cys_unsent_invention()
+    (is_lost, is_reloaded) = (each(false, true), each(false, true))
+    if is_lost { cy.set_network(:lost_reply(1)) }
+    cy.click("Send this invention")
+    if is_reloaded { cy.reload() }
+    wait(45s)
+
+    // As with a turn, a page that's reloaded before it has heard back asks what happened.
+    if is_lost and is_reloaded { cy.click("It was saved") }
+    expect cy.is_visible("You've finished in the attic") and family.finished() == ["Cy"]
+    expect cy.screen().split_text("A goat").list().size == 2
+  })
+}
+
 test "signing out takes an unsent invention off the device" {
   play(() => {
     (family, cy) = cys_unsent_invention()
