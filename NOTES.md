@@ -1,7 +1,7 @@
 # Notes
 
 ## Open questions about the spec
-There are none.
+- Should a card show scores while its vote is still open? The ticket for the rack's scores doesn't say. Points would tell a cousin whether their pick was true and whose invention it was, which rule 9 forbids, so a card has none until the vote ends.
 
 ## Rules that always hold
 ### Who may see and do what
@@ -42,6 +42,10 @@ There are none.
 22. The coat's people see who has finished, and nothing else of what the others do there: not why they finished, or how much they wrote.
 23. An invention from the attic is shuffled, voted on, scored and revealed like any other. Nothing on a ballot tells it from an invention of a turn, or from the truth.
 
+### Scores on the rack
+24. A card never disagrees with its coat's standings. So it has no score until the vote has ended, and nor does the line above the rack count that coat.
+25. The line above a person's rack is the sum of their points on its cards.
+
 ## Other rules that a user would notice
 - The host chooses one to three winters, and the coat goes once round all five cousins in each.
 - The host chooses whether to wear the coat, and is told how that changes their wait. One who doesn't wear it neither writes nor votes.
@@ -50,6 +54,9 @@ There are none.
 - In the attic a cousin sends one invention at a time, about any other cousin's mark that they haven't explained, earlier or later than their own. They're shown those marks, their own tales, and how many more they can write, which is never more than the marks that they have left.
 - "That's all from me" asks first, and doesn't send an invention that's half written.
 - The rack shows that a coat is in the attic, and whether it's waiting for you.
+- A finished coat's card gives your points, even 0, and the top score with everyone who has it, in the order that they wear the coat. A host who doesn't wear it sees only the top score. A coat on which nobody voted shows neither.
+- The line above the rack splits your points into those for truths and those for fooling others. It's left out if no card gives your points, and is shown if they give 0.
+- The rack's scores keep up without a reload, and count every finished coat, however old, even if its vote was closed early.
 - Tales show when the vote opens, and their tellers when it ends.
 - A vote with only one tale to pick still counts.
 - Cousins may work out what follows from the rules, such as that a mark's only tale is true, or that whoever has finished as the attic opens has explained every mark that they could. Rules 8, 9 and 22 don't cover that.
