@@ -7,6 +7,7 @@ import ./access
 import ./account
 import ./coat { Coat, CoatName }
 import ./invitations
+import ./results { Summary }
 import ./state { State }
 
 pub data NewCoat {
@@ -36,6 +37,7 @@ pub data ShownCoat {
   phase: Phase,
   phase_began: Moment,
   marks: List<WornMark>,
+  scores: Summary?,
 }
 
 fn shown(db: State, user: User, id: Str, coat: Coat) -> ShownCoat {
@@ -54,6 +56,7 @@ fn shown(db: State, user: User, id: Str, coat: Coat) -> ShownCoat {
     phase: coat.phase,
     phase_began: coat.phase_began,
     marks: db.marks.all().under(id).map(row => WornMark { turn: row.key().1, mark: row.value() }),
+    scores: results.summary(db, user, id, coat),
   }
 }
 

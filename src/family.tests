@@ -71,6 +71,20 @@ pub fn hosted_by_ann(has_attic: Bool = false) -> Family {
   family
 }
 
+// The same people hand over another coat, for one winter.
+pub fn Family.next_coat(self, name: CoatName, has_attic: Bool = false) -> Family {
+  family = @gathered_again(name, has_attic: has_attic)
+  family.hand_over()
+  family
+}
+
+pub fn Family.gathered_again(self, name: CoatName, has_attic: Bool = false) -> Family {
+  wanted = NewCoat { name, cloth: :moss, winters: 1, is_host_wearing: false, has_attic }
+  family = Family { ..self, coat_id: @gran.send(Server.coats.start(wanted)) }
+  family.take_places()
+  family
+}
+
 fn Family.take_places(self) {
   code = @coat().invitation
   for cousin in @cousins { _ = cousin.send(Server.invitations.accept(code)) }

@@ -3,9 +3,10 @@ import fields
 import server/backend { User }
 import ../share/direction
 import ../share/game { Seat, Turn, seats, wearer_at }
+import ../share/scoring { Belief, Score }
 import ./access
 import ./account
-import ./scoring { Belief }
+import ./coat { Coat }
 import ./state { State }
 
 pub data Standing { seat: Int, place: Int, name: Text, truths: Int, fooled: Int, points: Int }
@@ -51,6 +52,26 @@ export query of_coat(user: User, db: State, coat_id: Text) -> Results {
     standings: standings(coat.cousins.map(id => account.name_of(db, id)), beliefs),
     chapters: db.marked_turns(coat_id).map(about => chapter(db, user, coat_id, about, beliefs)),
     closer: if db.has_every_vote(coat_id) { none } else { some(closer) },
+  }
+}
+
+// What a coat's card says of its standings. `mine` is none for a host who doesn't wear the coat.
+// `leaders` are all who have the `top` score, in the order that they wear it.
+pub data Summary { mine: Score?, top: Int, leaders: List<Seat> }
+
+// Returns none if nobody voted. It's also none until the reveal, since points would tell a voter
+// which tale is true, and who invented the others.
+pub fn summary(db: State, user: User, coat_id: Str, coat: Coat) -> Summary? {
+  if coat.phase is not :revealed { return none }
+  beliefs = beliefs_of(db, user, coat_id)
+  if beliefs.is_empty() { return none }
+
+  scores = scoring.tally(beliefs)
+  leaders = seats.filter(seat => scores[seat].place_among(scores) == 1)
+  Summary {
+    mine: coat.seat_of(user.id).map(seat => scores[seat]),
+    top: scores[leaders[0]].points(),
+    leaders,
   }
 }
 

@@ -1,5 +1,6 @@
 // The first screen, which has the coats that someone hosts or wears.
 import ../../share/game { cousin_count, wearer_at }
+import ../../share/scoring { Score }
 import ../../src/coats { ShownCoat }
 import ./coat_picture { CoatPicture }
 import ./layout { GameLayout }
@@ -44,9 +45,18 @@ view CoatCard(coat: ShownCoat) {
           <span class="badge">{status(coat)}</span>
         }
       </div>
+      if coat.scores is some(scores) {
+        leaders = wording.listed(scores.leaders.map(seat => coat.cousins[seat].name))
+        <div class="scores">
+          if scores.mine is some(mine) { <p><strong>"You: {points_text(mine)}"</strong></p> }
+          <p>"Top score: {leaders}, {scores.top}"</p>
+        </div>
+      }
     </a>
   </li>
 }
+
+fn points_text(score: Score) -> Text { score.points().with_noun("point", "points") }
 
 // What the coat is waiting for this person to do, if anything.
 fn my_move(coat: ShownCoat) -> Text? {

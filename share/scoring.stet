@@ -1,5 +1,5 @@
 // Turns the votes into points.
-import ../share/game { Seat, Turn, cousin_count, wearer_at }
+import ./game { Seat, Turn, cousin_count, wearer_at }
 
 // On the mark `about`, `voter` picked the tale that `teller` wrote.
 pub data Belief { about: Turn, voter: Seat, teller: Seat }

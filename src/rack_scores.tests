@@ -1,0 +1,150 @@
+// The scores on the rack. The figures were worked out by hand.
+import test_tabs { BrowserTab, css }
+import server/scenarios { TestClient, kill, start, wait }
+import ./account { joined }
+import ./family { Family, gathered, outgrown }
+import ./main { play }
+import ./lineup
+
+with scenarios, test_tabs
+
+// Casts all 20 votes. `fooled` pick this invention for the mark `about`, and the rest are right.
+fn cast_votes(family: Family, fooled: [Int] = [], about: Int = 0, invention: Str = "") {
+  for mark in 0..5 {
+    for voter in 0..5 {
+      if voter == mark { continue }
+      text: Text = if mark == about and fooled.has(voter) { invention } else { "Truth {mark}" }
+      family.vote(voter, text)
+    }
+  }
+}
+
+// Di and Ed fall for Bo's invention.
+fn played_duffel() -> Family {
+  family = outgrown()
+  cast_votes(family, fooled: [3, 4], about: 0, invention: "Fib 1")
+  family
+}
+
+fn outgrown_again(family: Family, has_attic: Bool = false) -> Family {
+  next = family.next_coat("Another coat", has_attic: has_attic)
+  next.wear_until(5)
+  next
+}
+
+// All that the rack says about scores, from top to bottom. The newest coat is first.
+fn scores_in(tab: BrowserTab) -> List<Text> { tab.texts(css(".scores p")) }
+
+fn scores_of(person: TestClient) -> List<Text> {
+  tab = person.open_tab("/")
+  scores = scores_in(tab)
+  tab.close()
+  scores
+}
+
+test "a card gives a cousin's own points and the top score, even after a restart" {
+  play(() => {
+    family = played_duffel()
+    if each(false, true) {
+      kill()
+      start([])
+    }
+
+    expect family.cousins.map(cousin => scores_of(cousin)) == [
+      ["You: 4 points", "Top score: Bo, 6"],
+      ["You: 6 points", "Top score: Bo, 6"],
+      ["You: 4 points", "Top score: Bo, 6"],
+      ["You: 3 points", "Top score: Bo, 6"],
+      ["You: 3 points", "Top score: Bo, 6"],
+    ]
+    expect scores_of(family.gran) == ["Top score: Bo, 6"]
+  })
+}
+
+test "a rack that's open keeps up, and names all who tie" {
+  play(() => {
+    family = played_duffel()
+    bo = family.cousins[1].open_tab("/")
+    cast_votes(outgrown_again(family))
+    wait(2s)
+    expect scores_in(bo) == [
+      "You: 4 points",
+      "Top score: Ann, Bo, Cy, Di and Ed, 4",
+      "You: 6 points",
+      "Top score: Bo, 6",
+    ]
+  })
+}
+
+test "those who tie are named in the order that they wear the coat" {
+  play(() => {
+    family = gathered()
+    family.gran.send(Server.lineup.set_order(family.coat_id, family.cousin_ids().reversed()))
+    reversed = Family { ..family, cousins: family.cousins.reversed() }
+    reversed.hand_over()
+    reversed.wear_until(5)
+    for seat in [4, 1, 3] { reversed.vote(seat, "Truth 0") }
+    reversed.skip()
+    expect scores_of(family.gran) == ["Top score: Di, Bo and Ann, 1"]
+  })
+}
+
+test "a vote counts once the vote is closed early, and not while it's open" {
+  play(() => {
+    family = played_duffel()
+    anorak = outgrown_again(family)
+    (ann, di) = (family.cousins[0].open_tab("/"), family.cousins[3].open_tab("/"))
+    before = [scores_in(ann), scores_in(di)]
+    anorak.vote(0, "Fib 3")
+    wait(2s)
+    expect [scores_in(ann), scores_in(di)] == before
+
+    anorak.skip()
+    wait(2s)
+    expect scores_in(ann)
+      == ["You: 0 points", "Top score: Di, 1", "You: 4 points", "Top score: Bo, 6"]
+    expect scores_in(di)
+      == ["You: 1 point", "Top score: Di, 1", "You: 3 points", "Top score: Bo, 6"]
+  })
+}
+
+test "an invention from the attic scores like any other" {
+  play(() => {
+    family = played_duffel()
+    mac = outgrown_again(family, has_attic: true)
+    mac.invent(0, [4])
+    for seat in 0..5 { mac.finish(seat) }
+    cast_votes(mac, fooled: [1, 2, 3], about: 4, invention: "Ann on 4")
+    expect scores_of(family.cousins[0])
+      == ["You: 7 points", "Top score: Ann, 7", "You: 4 points", "Top score: Bo, 6"]
+  })
+}
+
+test "a coat on which nobody has voted shows no score" {
+  play(() => {
+    family = gathered()
+    outgrown_again(family).skip()
+    _ = outgrown_again(family, has_attic: true)
+    family.next_coat("Parka").wear_until(2)
+    ann = family.cousins[0].open_tab("/")
+    expect ann.texts(css(".rack .badge"))
+      == ["Your go in the attic", "With Cy", "The truth is out", "5 of 5 cousins"]
+    expect scores_in(ann) == [] and ann.count(css(".scores")) == 0
+  })
+}
+
+test "a cousin's coat with another family counts for them alone" {
+  play(() => {
+    family = played_duffel()
+    others = ["Flo", "Gus", "Hal", "Ida"].map(name => joined(name))
+    in_laws = Family { ..family, gran: joined("Nan"), cousins: others + [copy family.cousins[1]] }
+    cast_votes(outgrown_again(in_laws))
+    expect scores_of(family.cousins[1]) == [
+      "You: 4 points",
+      "Top score: Flo, Gus, Hal, Ida and Bo, 4",
+      "You: 6 points",
+      "Top score: Bo, 6",
+    ]
+    expect scores_of(family.cousins[0]) == ["You: 4 points", "Top score: Bo, 6"]
+  })
+}
