@@ -33,7 +33,7 @@ fn outgrown_again(family: Family, has_attic: Bool = false) -> Family {
 }
 
 // All that the rack says about scores, from top to bottom. The newest coat is first.
-fn scores_in(tab: BrowserTab) -> List<Text> { tab.texts(css(".scores p")) }
+fn scores_in(tab: BrowserTab) -> List<Text> { tab.texts(css(".total, .scores p")) }
 
 fn scores_of(person: TestClient) -> List<Text> {
   tab = person.open_tab("/")
@@ -42,7 +42,7 @@ fn scores_of(person: TestClient) -> List<Text> {
   scores
 }
 
-test "a card gives a cousin's own points and the top score, even after a restart" {
+test "the rack gives a cousin's own points and the top score, even after a restart" {
   play(() => {
     family = played_duffel()
     if each(false, true) {
@@ -50,13 +50,15 @@ test "a card gives a cousin's own points and the top score, even after a restart
       start([])
     }
 
-    expect family.cousins.map(cousin => scores_of(cousin)) == [
-      ["You: 4 points", "Top score: Bo, 6"],
-      ["You: 6 points", "Top score: Bo, 6"],
-      ["You: 4 points", "Top score: Bo, 6"],
-      ["You: 3 points", "Top score: Bo, 6"],
-      ["You: 3 points", "Top score: Bo, 6"],
-    ]
+    (seat, line, mine) = each(
+      (0, "You have 4 points: 4 for truths and 0 for fooling others.", "You: 4 points"),
+      (1, "You have 6 points: 4 for truths and 2 for fooling others.", "You: 6 points"),
+      (2, "You have 4 points: 4 for truths and 0 for fooling others.", "You: 4 points"),
+      (3, "You have 3 points: 3 for truths and 0 for fooling others.", "You: 3 points"),
+      (4, "You have 3 points: 3 for truths and 0 for fooling others.", "You: 3 points"),
+    )
+
+    expect scores_of(family.cousins[seat]) == [line, mine, "Top score: Bo, 6"]
     expect scores_of(family.gran) == ["Top score: Bo, 6"]
   })
 }
@@ -68,6 +70,7 @@ test "a rack that's open keeps up, and names all who tie" {
     cast_votes(outgrown_again(family))
     wait(2s)
     expect scores_in(bo) == [
+      "You have 10 points: 8 for truths and 2 for fooling others.",
       "You: 4 points",
       "Top score: Ann, Bo, Cy, Di and Ed, 4",
       "You: 6 points",
@@ -101,10 +104,32 @@ test "a vote counts once the vote is closed early, and not while it's open" {
 
     anorak.skip()
     wait(2s)
-    expect scores_in(ann)
-      == ["You: 0 points", "Top score: Di, 1", "You: 4 points", "Top score: Bo, 6"]
-    expect scores_in(di)
-      == ["You: 1 point", "Top score: Di, 1", "You: 3 points", "Top score: Bo, 6"]
+    expect scores_in(ann) == [
+      "You have 4 points: 4 for truths and 0 for fooling others.",
+      "You: 0 points",
+      "Top score: Di, 1",
+      "You: 4 points",
+      "Top score: Bo, 6",
+    ]
+    expect scores_in(di) == [
+      "You have 4 points: 3 for truths and 1 for fooling others.",
+      "You: 1 point",
+      "Top score: Di, 1",
+      "You: 3 points",
+      "Top score: Bo, 6",
+    ]
+  })
+}
+
+test "the line is there for one point, and for none" {
+  play(() => {
+    family = outgrown()
+    family.vote(0, "Fib 3")
+    family.skip()
+    expect scores_of(family.cousins[0])[0]
+      == "You have 0 points: 0 for truths and 0 for fooling others."
+    expect scores_of(family.cousins[3])[0]
+      == "You have 1 point: 0 for truths and 1 for fooling others."
   })
 }
 
@@ -115,12 +140,17 @@ test "an invention from the attic scores like any other" {
     mac.invent(0, [4])
     for seat in 0..5 { mac.finish(seat) }
     cast_votes(mac, fooled: [1, 2, 3], about: 4, invention: "Ann on 4")
-    expect scores_of(family.cousins[0])
-      == ["You: 7 points", "Top score: Ann, 7", "You: 4 points", "Top score: Bo, 6"]
+    expect scores_of(family.cousins[0]) == [
+      "You have 11 points: 8 for truths and 3 for fooling others.",
+      "You: 7 points",
+      "Top score: Ann, 7",
+      "You: 4 points",
+      "Top score: Bo, 6",
+    ]
   })
 }
 
-test "a coat on which nobody has voted shows no score" {
+test "a coat on which nobody has voted shows no score, and brings no line" {
   play(() => {
     family = gathered()
     outgrown_again(family).skip()
@@ -140,11 +170,16 @@ test "a cousin's coat with another family counts for them alone" {
     in_laws = Family { ..family, gran: joined("Nan"), cousins: others + [copy family.cousins[1]] }
     cast_votes(outgrown_again(in_laws))
     expect scores_of(family.cousins[1]) == [
+      "You have 10 points: 8 for truths and 2 for fooling others.",
       "You: 4 points",
       "Top score: Flo, Gus, Hal, Ida and Bo, 4",
       "You: 6 points",
       "Top score: Bo, 6",
     ]
-    expect scores_of(family.cousins[0]) == ["You: 4 points", "Top score: Bo, 6"]
+    expect scores_of(family.cousins[0]) == [
+      "You have 4 points: 4 for truths and 0 for fooling others.",
+      "You: 4 points",
+      "Top score: Bo, 6",
+    ]
   })
 }

@@ -22,6 +22,11 @@ view HomeScreen() at "/" in GameLayout {
   </header>
   if @is_starting { <NewCoatDialog on.close={@is_starting = false}/> }
   if @my_coats.is_empty() { <p class="empty">"Nothing is hanging here yet."</p> }
+  if my_total(@my_coats) is some(total) {
+    <p class="lead total">
+      "You have {points_text(total)}: {total.truths.with_commas()} for truths and {total.fooled.with_commas()} for fooling others."
+    </p>
+  }
   <ul class="rack">
     for coat in @my_coats.sorted_by(it => my_move(it) is none) { <CoatCard coat={coat}/> }
   </ul>
@@ -54,6 +59,13 @@ view CoatCard(coat: ShownCoat) {
       }
     </a>
   </li>
+}
+
+// Returns none if no card gives this person's points.
+fn my_total(coats: [ShownCoat]) -> Score? {
+  mine = coats.filter_map(coat => coat.scores?.mine)
+  if mine.is_empty() { return none }
+  Score { truths: mine.sum(it => it.truths), fooled: mine.sum(it => it.fooled) }
 }
 
 fn points_text(score: Score) -> Text { score.points().with_noun("point", "points") }
