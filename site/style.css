@@ -44,7 +44,9 @@ fieldset[name=code] { display: contents }
 .rack a:hover { border-color: var(--primary) }
 .rack .stack { --gap: .4rem; align-items: start; justify-items: start }
 .rack .badge.primary { white-space: normal }
-.rack .scores { display: flex; flex-wrap: wrap; justify-content: space-between; gap: .2rem 1rem; grid-column: 1 / -1; align-self: start; padding-top: .75rem; border-top: 2px dashed var(--thread) }
+.rack .scores { display: flex; flex-wrap: wrap; justify-content: space-between; gap: .2rem 1rem; grid-column: 1 / -1; padding-top: .75rem; border-top: 2px dashed var(--thread) }
+.rack .scores p { margin: 0 }
+.rack a:has(.scores) { align-content: start }
 
 /* A coat, beside whatever there is to do with it */
 .stage { display: grid; grid-template-columns: minmax(0, 5fr) minmax(0, 7fr); gap: 2.5rem; align-items: start }

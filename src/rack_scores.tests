@@ -1,8 +1,8 @@
 // The scores on the rack. The figures were worked out by hand.
 import test_tabs { BrowserTab, css }
 import server/scenarios { TestClient, kill, start, wait }
-import ./account { joined }
-import ./family { Family, gathered, outgrown }
+import ./account { joined, joined_as }
+import ./family { Family, gathered, names, outgrown }
 import ./main { play }
 import ./lineup
 
@@ -181,5 +181,23 @@ test "a cousin's coat with another family counts for them alone" {
       "You: 4 points",
       "Top score: Bo, 6",
     ]
+  })
+}
+
+test "a card names five cousins with the longest names, and fits a phone" {
+  set_time_limit(3m)
+  play(() => {
+    full_names = names.map(name => name.pad_end(100, fill: 'W'))
+    cousins = List.filled_by(5, seat => joined_as(names[seat], full_names[seat]))
+    family = outgrown_again(Family { coat_id: "", gran: joined("Gran"), cousins })
+    cast_votes(family)
+    ann = family.cousins[0].open_tab("/")
+    top = "Top score: {full_names[..4].join(", ")} and {full_names[4]}, 4"
+    for width in [1000, 375, 320] {
+      ann.resize(width, 800)
+      expect ann.is_visible(top)
+      expect not ann.overflows_horizontally(css("html"))
+      expect not ann.overflows_horizontally(css(".rack .card"))
+    }
   })
 }
