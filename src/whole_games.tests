@@ -9,6 +9,7 @@ import ./main { play }
 import ./results
 import ./turns
 import ./voting
+import ./coats
 
 data Told { about: Turn, teller: Seat, text: Text, is_true: Bool }
 data Pick { voter: Seat, tale: Told }
@@ -93,6 +94,7 @@ fn play_both(
   }
 
   check_results(family, model)
+  check_cards(family, model)
 }
 
 // People try at random as time passes, until one may go on. Returns their name.
@@ -192,6 +194,7 @@ fn try_a_vote(family: Family, edit model: Model, edit dice: random.Rng) {
   due = model.marks_to_vote_on(voter)
   coat = family.coat()
   expect coat.phase is :voting and coat.cousins[voter].votes_left == due.size
+  expect coat.scores is none
 
   is_aimed = not due.is_empty() and dice.below(2) == 0
   candidates = model.tales.filter(it => not is_aimed or due.has(it.about))
@@ -243,4 +246,22 @@ fn check_results(family: Family, model: Model) {
   })
 
   expect shown.sorted() == expected.sorted()
+}
+
+fn check_cards(family: Family, model: Model) {
+  truths = List.filled_by(5, seat => model.picks.count(it => it.tale.is_true and it.voter == seat))
+  fooled = List.filled_by(
+    5,
+    seat => model.picks.count(it => not it.tale.is_true and it.tale.teller == seat),
+  )
+  points = List.filled_by(5, seat => truths[seat] + fooled[seat])
+  everyone: List<Seat> = [0, 1, 2, 3, 4]
+  for seat, person in family.cousins + [copy family.gran] {
+    scores = person.send(Server.coats.mine())[0].scores
+    expect (scores is none) == model.picks.is_empty()
+    card = scores else continue
+    expect card.top == points.max()
+    expect card.leaders == everyone.filter(it => points[it] == points.max())
+    expect card.mine?.truths == truths.get(seat) and card.mine?.fooled == fooled.get(seat)
+  }
 }
