@@ -41,6 +41,8 @@ pub data ShownCoat {
 }
 
 fn shown(db: State, user: User, id: Str, coat: Coat) -> ShownCoat {
+  proved require db.coats.row(id) == coat and access.hosts_or_wears(user, coat)
+
   ShownCoat {
     id,
     name: direction.contained(coat.name),
@@ -78,6 +80,26 @@ export query mine(user: User, db: State) -> List<ShownCoat> {
 }
 
 export query one(user: User, db: State, coat_id: Text) -> ShownCoat {
+  // It has scores once the vote has ended, if anyone voted, and they agree with the standings.
+  spec saved = db.coats.row(coat_id)
+  claim if succeeds {
+    (result.scores is not none) == (saved?.phase == :revealed and db.votes.count_under(coat_id) > 0)
+  }
+
+  claim if succeeds
+      and result.scores is some(card)
+      and results.of_coat(user, db, coat_id) returns outcome {
+    card.agrees_with(outcome.standings, saved?.seat_of(user.id))
+  }
+
+  // The scores name their leaders by seat.
+  claim if succeeds {
+    every seat, cousin in result.cousins {
+      saved?.cousins.get(seat) is some(id)
+        and cousin.name == direction.contained(db.names.row(id) else "")
+    }
+  }
+
   shown(db, user, coat_id, access.own_coat(db, user, coat_id))
 }
 

@@ -140,6 +140,12 @@ pub fn coat_keeps_secrets(one: State, other: State, user: User, coat_id: Text) -
     }
   }
 
+  // The query lists the votes in just this case, so doing that here leaves out no call that ends.
+  if one.coats.get(coat_id) is some(coat) and coat.includes(user.id) and coat.phase is :revealed {
+    _ = (one.votes.keys_in(:under(coat_id)), other.votes.keys_in(:under(coat_id)))
+    proof same_votes(one, other, user, coat_id)
+  }
+
   agree(one, other, db => coats.one(user, db, coat_id))
 }
 
@@ -273,6 +279,25 @@ proof fn same_share(one: State, other: State, user: User, coat_id: Text) {
       about => wearer_at(about) != seat and not other.tales.has((coat_id, about, seat)),
     )
   }
+}
+
+// A finished coat's votes are no secret from its people, and its scores are made from those alone.
+proof fn same_votes(one: State, other: State, user: User, coat_id: Text) {
+  require look_alike(one, other, user, coat_id), known_coat(one, user, coat_id)?.phase == :revealed
+  require one.votes.keys_in(:under(coat_id)) returns _
+  require other.votes.keys_in(:under(coat_id)) returns _
+  claim identical(results.saved_beliefs(one, coat_id), results.saved_beliefs(other, coat_id))
+  claim one.votes.count_under(coat_id) == other.votes.count_under(coat_id)
+
+  (first, second) = (one.votes.keys_in(:under(coat_id)), other.votes.keys_in(:under(coat_id)))
+  prove every key in first { other.votes.row(key) is not none and second.has(key) }
+  prove every key in second { one.votes.row(key) is not none and first.has(key) }
+  same_members_sorted(first, second, (a, b) => a < b)
+  prove every key in first {
+    key.0 == coat_id and one.saved_vote(key) == other.saved_vote(key)
+  }
+
+  map_same(first, key => results.saved_belief(one, key), key => results.saved_belief(other, key))
 }
 
 proof fn same_tickets(

@@ -63,9 +63,18 @@ view CoatCard(coat: ShownCoat) {
 
 // Returns none if no card gives this person's points.
 fn my_total(coats: [ShownCoat]) -> Score? {
-  mine = coats.filter_map(coat => coat.scores?.mine)
-  if mine.is_empty() { return none }
-  Score { truths: mine.sum(it => it.truths), fooled: mine.sum(it => it.fooled) }
+  claim (result is none) == coats.all(coat => coat.scores?.mine is none)
+  claim (result?.truths else 0) == coats.sum(coat => coat.scores?.mine?.truths else 0)
+  claim (result?.fooled else 0) == coats.sum(coat => coat.scores?.mine?.fooled else 0)
+
+  var total: Score? = none
+  for coat in coats {
+    mine = coat.scores?.mine else continue
+    so_far = total else Score {}
+    total = Score { truths: so_far.truths + mine.truths, fooled: so_far.fooled + mine.fooled }
+  }
+
+  total
 }
 
 fn points_text(score: Score) -> Text { score.points().with_noun("point", "points") }
