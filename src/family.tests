@@ -73,15 +73,10 @@ pub fn hosted_by_ann(has_attic: Bool = false) -> Family {
 
 // The same people hand over another coat, for one winter.
 pub fn Family.next_coat(self, name: CoatName, has_attic: Bool = false) -> Family {
-  family = @gathered_again(name, has_attic: has_attic)
-  family.hand_over()
-  family
-}
-
-pub fn Family.gathered_again(self, name: CoatName, has_attic: Bool = false) -> Family {
   wanted = NewCoat { name, cloth: :moss, winters: 1, is_host_wearing: false, has_attic }
   family = Family { ..self, coat_id: @gran.send(Server.coats.start(wanted)) }
   family.take_places()
+  family.hand_over()
   family
 }
 

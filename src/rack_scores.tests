@@ -42,6 +42,7 @@ fn scores_of(person: TestClient) -> List<Text> {
   scores
 }
 
+// No score is saved, so a coat from an earlier release is counted as it is after this restart.
 test "the rack gives a cousin's own points and the top score, even after a restart" {
   play(() => {
     family = played_duffel()
