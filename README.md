@@ -1,6 +1,6 @@
 # The Cousins' Coat
 
-A relay story for five. A host invites the cousins by a link, and sets the order in which they wear a coat. Each inherits only its stains and patches, invents a tale for one of them, and leaves a new mark with its true story. When the coat is outgrown, it goes to the attic if the host chose that, where all five invent more at once. Then the tales are shuffled, and everyone tries to pick the true ones. NOTES.md has the rules in full.
+A relay story for five. A host invites the cousins by a link, and sets the order in which they wear a coat. Each inherits only its stains and patches, invents a tale for one of them, and leaves a new mark with its true story. When the coat is outgrown, it goes to the attic if the host chose that, where all five invent more at once. Then the tales are shuffled, and everyone tries to pick the true ones. The rack shows each finished coat's scores, and adds up your points. NOTES.md has the rules in full.
 
     stet run --watch    # serves it at http://127.0.0.1:8081, and prints its emails, including your code to join
     stet test           # runs the tests, which need Node 22.15 or later, and Chromium
@@ -10,7 +10,7 @@ A relay story for five. A host invites the cousins by a link, and sets the order
 To try it alone, create five accounts, each in its own browser profile.
 
 ## What's proved
-The proofs are about the server. They trust Stet's store, sign-in and random numbers, and say nothing of a call that panics.
+The proofs are about the server, apart from the sum above the rack. They trust Stet's store, sign-in and random numbers, and say nothing of a call that panics.
 
 **Every mutation keeps these rules,** which are checked again at each save. They're about changes, and not rows that were saved by another release.
 - A worn coat has five different cousins, and nobody is given a place by someone else.
@@ -35,6 +35,10 @@ The proofs are about the server. They trust Stet's store, sign-in and random num
 
 **Each saved vote gives exactly one point in the standings that are sent,** to the voter if it's right and otherwise to the inventor. Each cousin has one row, with their name and the place that their points earn. The history beside the standings is only tested, and so is the tidying of each name that's sent.
 
+**The scores that are sent for a coat's card agree with its standings.** There are some just when the vote has ended and someone voted. They give a cousin their own truths and the votes that their inventions got, and give none to a host who doesn't wear the coat. They give the top score, and name just those who have it, in the order that they wear the coat.
+
+**The figures for the line above the rack are the sums of those on its cards,** both for truths and for fooling others. There are none just when no card has the person's points. Adding those two figures into points on the page, and putting it all into words, is only tested.
+
 **The game's queries give no secret away,** and nor does the refusal of a turn, an invention or a vote. src/secrecy.stet shows that the reply is the same:
 - before the vote, whatever the other cousins wrote, and whichever marks they explained. In the attic it's also the same however many they've written, so long as the same cousins have finished;
 - during the vote, whoever told the others' tales, whichever is true, and whatever the others picked;
@@ -55,13 +59,13 @@ Even a new export can only open a tale or a vote through `access.tale` or `acces
 - Races, screens that are out of date, lost replies, crashes and the emails. Each race is tried in only a few orders.
 - Accounts and roles. That only staff set another person's name is checked at each save, and isn't proved.
 - That no name or description reverses the words around it. The game's screens and emails are read with random mixes of directions in them.
-- Everything on the page, including that only its own button sends a turn or an invention.
+- Everything else on the page, including that only its own button sends a turn or an invention, and that the rack's scores keep up and fit a phone.
 
-Whoever runs the server can read its disk, and nothing stops one person from taking several places with several accounts. The id of a coat or an account shows when it was made. Five accounts that fill their racks with the longest games take about 90 MB, on disk and in memory, and the number of accounts isn't limited.
+Whoever runs the server can read its disk, and nothing stops one person from taking several places with several accounts. The id of a coat or an account shows when it was made. Five accounts that fill their racks with the longest games take about 90 MB, on disk and in memory, and the number of accounts isn't limited. Scores aren't saved but counted from the votes, and the server takes about 60 ms over such a rack.
 
 ## Finding your way
 - src/state.stet has the saved data, and the files that end in _rules say how it may change. src/access.stet says who may see and do what, and src/secrecy.stet what they may know.
-- A game goes through coats, invitations, lineup, turns, attic, voting and results, in src/, and stragglers goes on without someone. Each one's .tests file plays it as several people, by the page and without it. open_screens.tests, unsent_turns.tests, long_names.tests and name_direction.tests are about the page as a whole.
+- A game goes through coats, invitations, lineup, turns, attic, voting and results, in src/, and stragglers goes on without someone. Each one's .tests file plays it as several people, by the page and without it. rack_scores.tests plays several coats for the rack's scores. open_screens.tests, unsent_turns.tests, long_names.tests and name_direction.tests are about the page as a whole.
 - site/ is the page, and site/src/coat_screen.stet picks the view for each phase. share/ has what both sides use.
 - package.stet limits what the server and the page can access.
 
