@@ -10,45 +10,48 @@ A relay story for five. A host invites the cousins by a link, and sets the order
 To try it alone, create five accounts, each in its own browser profile.
 
 ## What's proved
-The proofs are about the server, apart from the sum above the rack. They trust Stet's store, sign-in and random numbers, and say nothing of a call that panics.
+The proofs are about what the server saves and sends. What the page does with that is only tested, apart from one sum above the rack. The proofs trust Stet's store, sign-in and random numbers, and say nothing of a call that panics.
 
-**Every mutation keeps these rules,** which are checked again at each save. They're about changes, and not rows that were saved by another release.
+**Every change keeps these rules,** which are checked again at each save. Data that another release saved isn't covered.
 - A worn coat has five different cousins, and nobody is given a place by someone else.
 - Nobody is given more than 500 coats.
 - Only the host sets the order, changes the coat's details or hands it over. From the hand-over on, its cousins and their order never change, and it only goes forward, a step at a time.
-- Whether a coat has an attic never changes. After its last turn it goes there just if it has one and has a mark.
-- Outside the attic, only the cousin who has the coat writes. A turn is one mark with its true story, and one invention about another cousin's mark. The invention is left out just when they have no such mark left to explain.
+- Whether a coat has an attic never changes. A coat that has one goes there after its last turn, unless it has no marks.
+- Outside the attic, only the cousin who has the coat writes. A turn is one mark with its true story, and one invention about another cousin's mark. The invention is left out only when they have no such mark left to explain.
 - In the attic, only a cousin who hasn't finished writes, in their own name and about another cousin's mark that they haven't explained. No invention there takes them past three for each winter, counting those from their turns.
-- Nobody is recorded as finished in the attic unless they did that themselves or have nothing left to write, and it's never undone.
+- Nobody is marked as finished in the attic unless they said so or have nothing left to write, and it's never undone.
 - Only the five cousins vote, while the vote is open, and once on each mark. Nobody votes on their own mark or picks their own tale.
 - No mark, tale or vote is changed or taken back.
-- A turn only ends without a mark, the attic with anyone unfinished, and the vote with anyone's missing, if a cousin ends it after 24 hours, or a host who doesn't wear the coat after an hour. The wait starts afresh with each step, and at no other time.
+- To skip a turn, or close the attic or the vote early, a cousin has to wait 24 hours, and a host who doesn't wear the coat an hour. Nobody else can do it. The wait starts afresh with each turn, the attic and the vote, and at no other time.
 - A vote that's closed early records who closed it, and that never changes.
 
-**Nobody's silence can stall a coat that has been handed over.** Once a turn, the attic or the vote is 24 hours old, each of the coat's people can take it a step further. A skip or a close is accepted just when that person's wait is over and the coat is where they saw it, and the server tells the page just when that wait is over. If votes are missing, the results name whoever is recorded as closing the vote, or the host if the coat is too old to say.
+**Nobody's silence can stall a coat that has been handed over.** Once a turn, the attic or the vote is 24 hours old, the host or any cousin can move the coat on. A skip or a close is accepted whenever that person's wait is over, unless the coat has moved on since they saw it. The server tells the page rightly whether the wait is over. If votes are missing, the results name whoever closed the vote, or the host if the coat is too old to say.
 
-**A valid turn or vote is accepted.** An order is saved as the host set it, a turn as it was written, and a vote for the tale that was picked. The last vote brings the reveal.
+**What people send is saved as they sent it:** an order as the host set it, a turn or an invention as it was written, and a vote for the tale that was picked. A valid vote is accepted, and the last one brings the reveal. The step that saves a turn or an invention accepts every valid one, but that each one reaches that step is only tested.
 
-**In the attic, a cousin is offered just the marks that an invention is accepted for,** and is told how many more they can write. An invention is saved as it was written. One who hasn't finished can always stop. They've also finished once they have nothing left to write, even as the attic opens, and an invention before that leaves the coat as it was. When the last of the five stops or sends their last invention, the vote opens. That someone always has something to write as the attic opens is only tested.
+**In the attic, a cousin is offered exactly the marks that they may explain,** and is told how many more inventions they can write. They can stop at any time. They also finish by themselves once they have nothing left to write, even as the attic opens. When the last of the five stops or sends their last invention, the vote opens. That someone always has something to write as the attic opens is only tested.
 
-**Once the vote opens, a coat's people get a ballot for each mark,** with all of that mark's tales as they were written. A person's rack has all of their coats, and no others.
+**Once the vote opens, the host and the cousins get a ballot for each mark,** with all of that mark's tales as they were written.
 
-**Each saved vote gives exactly one point in the standings that are sent,** to the voter if it's right and otherwise to the inventor. Each cousin has one row, with their name and the place that their points earn. The history beside the standings is only tested, and so is the tidying of each name that's sent.
+**Each vote gives exactly one point in the standings,** to the voter if it's right and otherwise to the inventor. Each cousin has one row, with their name and the place that their points earn. The history beside the standings is only tested, and so is taking invisible characters out of names.
 
-**The scores that are sent for a coat's card agree with its standings.** There are some just when the vote has ended and someone voted. They give a cousin their own truths and the votes that their inventions got, and give none to a host who doesn't wear the coat. They give the top score, and name just those who have it, in the order that they wear the coat.
+**A person's rack has all of their coats and no others, and each card's scores agree with its standings.** A card has scores once the vote has ended, if anyone voted, and never sooner. A cousin gets their own points, and a host who doesn't wear the coat gets none. Everyone gets the top score and all who have it, in the order that they wear the coat.
 
-**The figures for the line above the rack are the sums of those on its cards,** both for truths and for fooling others. There are none just when no card has the person's points. Adding those two figures into points on the page, and putting it all into words, is only tested.
+**The sum for the line above the rack is right for the coats that it's given,** both for truths and for fooling others. That it's given the same coats as the cards, and that the line shows it rightly, is only tested.
 
-**The game's queries give no secret away,** and nor does the refusal of a turn, an invention or a vote. src/secrecy.stet shows that the reply is the same:
-- before the vote, whatever the other cousins wrote, and whichever marks they explained. In the attic it's also the same however many they've written, so long as the same cousins have finished;
-- during the vote, whoever told the others' tales, whichever is true, and whatever the others picked;
-- for a stranger who has a coat's id, whether or not that coat exists.
+**The game's queries give away no tale or vote too soon,** and nor does the refusal of a turn, an invention or a vote. src/secrecy.stet shows that a person gets the same reply:
+- before the vote, whatever the other cousins wrote, and whichever marks they explained. In the attic it shows who has finished, but not how many inventions they've written;
+- during the vote, whoever told the others' tales, whichever is true, and whatever the others picked. It may show who has voted;
+- when they ask for a coat that isn't theirs by its id, whether or not it exists.
 
-That covers the exports that the file lists, so a new one needs a proof of its own. It leaves out how long a reply takes, what its size tells someone who watches the network, and the results that a finished coat's people get. For a vote's refusal, it supposes that no two of a mark's tales have the same ticket. A ticket names a tale on a ballot, and each is proved to be 16 random bytes of its own, whether the tale is true, from a turn or from the attic.
+A ballot names each tale by a ticket, which is 16 random bytes whether the tale is true, from a turn or from the attic. The proof about a vote's refusal supposes that no two of a mark's tickets are the same.
 
-Even a new export can only open a tale or a vote through `access.tale` or `access.vote`. Those give a stranger nothing, and give nobody another's tale before the vote opens, or another's vote before it ends. But any export can read the keys, which say who told each tale and so which is true.
+These proofs leave out:
+- that a reply about your own coat holds nothing of another family's, such as its name, marks or invitation. That's only tested, as are the results that a finished coat's people get;
+- how long a reply takes, and what its size tells someone who watches the network;
+- any query or mutation that's added later, which needs a proof of its own. Even so, it can only open a tale or a vote through `access.tale` or `access.vote`. Those give a stranger nothing, and give nobody another's tale before the vote opens, or another's vote before it ends. But it can read the keys that tales are saved under, which say who told each one and so which is true.
 
-**An invitation's code is at least 12 random bytes,** both when a coat is started and when a cousin is removed. The lookup that opens or accepts one needs the whole code, and refuses a stranger once the coat is handed over.
+**An invitation's code is at least 12 random bytes,** both when a coat is started and when a cousin is removed. Looking an invitation up takes the whole code, and fails for a stranger once the coat is handed over.
 
 ## What's only tested
 - That starting, joining, ordering and leaving work when they should, and that each refusal says why.
