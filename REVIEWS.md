@@ -38,3 +38,26 @@ I made these slips in a copy, and `stet prove` still passed. README.md now says 
 - A coat's reply lists the marks of every family's coats. The access test catches this one.
 - `turns.wear` and `attic.invent` refuse any tale of over three bytes. The claims that a valid one is accepted are about the step that saves it.
 - The line above the rack adds up only some of the coats that have cards.
+
+## 2027-01-08, a second review, at 0cf184c
+I looked where the first review didn't, and found no new bug. The code hasn't changed, so its Hebrew bug and its ten questions still stand.
+
+### What I tried
+I ran the built server with Chromium, and played scenes where the clock mattered.
+- **Setting the order.** By pointer, keyboard and touch, on a slow line and offline, and while a cousin joins or leaves. Handing over with three moves still unsent saved the order that was shown.
+- **Unsent turns.** Two coats at the same turn, nine tabs of one coat, and a turn that's taken on another device or sent a winter late. On a slow first load, Enter before the script had come sent nothing.
+- **Accounts.** A wrong code, a reload while fetching one, an address that's taken or invited, and unusual addresses. Staff couldn't rename a member by inviting them, or take over an admin's invitation. A cousin who was disabled in mid-turn and then enabled still had their turn's text.
+- **Running it.** Plain http on a local network, and an upgrade from 13312f8 under a half-written turn, which was then sent whole. The old build refuses the newer data, and leaves it intact. A second server on the same folder waits.
+- **Damaged data.** The server refuses to start if its file is empty or has a flipped bit, or is missing with DATA_THERE set. If the file is cut short, it starts with what's left and says so in its log.
+- **Odd games and screens.** Two winters in which only one cousin wrote, the keepsake printed from dark mode and with the longest texts, a phone 320 pixels wide, and high contrast.
+
+I didn't try `stet release`, `out/backup`, a TLS proxy or any browser but Chromium.
+
+### For the owner to decide
+I saw each of these, and none breaks a rule in SPEC.md or NOTES.md.
+1. **On a phone, the next ballot opens at its foot.** At 390 by 750, with five tales of about 130 characters on each mark, Ed votes on mark 1. Mark 2's ballot takes its place without scrolling, so its title and first three tales are above what he can see. It looks as if his tick was only cleared. He could vote again from the two that show, on a mark that he hasn't seen, and that's final.
+2. **An invention can be the true story, word for word.** Ann's story is "I spilled jam.", and Bo invents the same. The ballot lists both, and Cy picks Bo's. Cy gets no point, and the history says that Bo fooled him and that nobody picked the truth.
+3. **A coat can be handed to a cousin whose account is disabled.** Staff disable Ann after she joins. The host's list shows her like the rest, and then says "Ann has the coat". Each of her turns has to be waited out, and the order can no longer change.
+4. **Nobody is emailed before the hand-over.** The host isn't told that the fifth cousin has joined, though everyone is now waiting for them. Nor is a cousin told that they were removed, or that the coat was thrown away.
+5. **Resetting a password loses the invitation.** A cousin follows the link, presses "Forgot your password?", sets a new one and signs in. They end at an empty rack, with no word of the coat, and have to find the link again.
+6. **In high contrast, a turn doesn't show which kind and color are ticked.** With forced colors, as on Windows, all the choices look alike, and each color's swatch looks like an empty radio button. The pictures of the mark are the only sign.
