@@ -3,7 +3,7 @@ import calls { ExportCall, Seen }
 import codec
 import test_tabs { BrowserTab }
 import server/scenarios { TestClient }
-import ../share/game { Turn, Winters }
+import ../share/game { Seat, Turn, Winters, wearer_at }
 import ../share/marks { Dye, Mark, MarkKind, Spot, TaleText }
 import ./account { joined }
 import ./attic { Share }
@@ -139,6 +139,24 @@ pub fn in_attic() -> Family {
   family = handed_over(has_attic: true)
   family.wear_until(5)
   family
+}
+
+// Plays every turn and then the attic, so that the first two marks have five tales each. `tale`
+// gives what a cousin says about a mark.
+pub fn Family.fill_ballots(self, tale: fn(Turn, Seat) -> Text) {
+  for turn in 0..@coat().winters * 5 {
+    seat = wearer_at(turn)
+    about = if turn < 5 { 0 } else { turn - 1 }
+    invention = if turn > 0 { some(Telling { about, text: tale(about, seat) }) } else { none }
+    told = Wearing { ..wearing(turn, none), invention, story: tale(turn, seat) }
+    @cousins[seat].send(Server.turns.wear(@coat_id, told))
+  }
+
+  for seat in [0, 2, 3, 4] {
+    @cousins[seat].send(Server.attic.invent(@coat_id, Telling { about: 1, text: tale(1, seat) }))
+  }
+
+  for seat in 0..5 { @finish(seat) }
 }
 
 // The call by which this cousin explains that mark in the attic, as in "Ann on 4".
