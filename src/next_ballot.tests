@@ -159,3 +159,103 @@ test "a vote that's refused or can't be sent says so in sight, on whichever mark
     expect starts_in_sight(ed, css("[role=alert], .form-error", showing: why))
   })
 }
+
+// ## Any run of votes
+
+table Screen | width: Int | height: Int {
+  phone      | 390        | 750
+  small      | 320        | 568
+  sideways   | 750        | 390
+  laptop     | 1280       | 800
+}
+
+type Delay = request | reply
+
+type Step =
+  | open(Turn)
+  | vote
+  | vote_slowly(Delay)
+  | vote_slowly_and_open(Delay, Turn)
+  | vote_on_another_device(Turn)
+  | someone_else_votes
+
+test "however votes arrive, a voter keeps their ballot or is shown the top of the next" (
+  screen: Screen,
+  winters: Winters,
+  is_longest: Bool,
+  steps: [Step; 5],
+) {
+  set_time_limit(5m)
+  play(() => {
+    family = long_ballots(length: if is_longest { 600 } else { 130 }, winters: winters)
+    ed = family.tab_of(4)
+    ed.resize(screen.width, screen.height)
+    (middle, marks) = (F64(screen.height) / 2.0, winters * 5)
+    for step in steps {
+      shown = shown_mark(ed)
+      can_vote = owed(family, 4).has(shown)
+      match step {
+        :open(about) => open_mark(ed, about % marks)
+        :vote | :vote_slowly(_) if can_vote => {
+          if step is :vote_slowly(delay) { slow_down(ed, delay) }
+          vote_on(ed, shown, height: middle)
+          wait(10s)
+          check_saved(family, 4, shown)
+          check_came_up(family, ed, screen)
+        }
+        :vote_slowly_and_open(delay, about) if can_vote and about % marks != shown => {
+          slow_down(ed, delay)
+          vote_on(ed, shown, height: middle)
+          open_mark(ed, about % marks)
+          check_stays(ed, () => {})
+          check_saved(family, 4, shown)
+        }
+        :vote_on_another_device(about) if owed(family, 4).has(about % marks) => {
+          if about % marks != shown and owed(family, 4).size > 1 {
+            check_stays(ed, () => vote_elsewhere(family, 4, about % marks))
+          } else {
+            ed.hover(css(".turnout"))
+            vote_elsewhere(family, 4, about % marks)
+            wait(10s)
+            if shown_mark(ed) != shown { check_came_up(family, ed, screen) }
+          }
+        }
+        :someone_else_votes if owed(family, 3).first() is some(about) => {
+          check_stays(ed, () => vote_elsewhere(family, 3, about))
+        }
+        else => {}
+      }
+    }
+  })
+}
+
+fn shown_mark(tab: BrowserTab) -> Turn {
+  tab.texts(css("form strong"))[0].cut_last(' ').1?.to_int() else panic("it ends in its turn")
+}
+
+fn slow_down(tab: BrowserTab, delay: Delay) {
+  tab.set_network(if delay is :request { :late_request(5s) } else { :late_reply(5s) })
+}
+
+fn check_came_up(family: Family, tab: BrowserTab, screen: Screen) {
+  if owed(family, 4).first() is some(next) {
+    check_fresh_ballot(tab, next, screen_height: F64(screen.height))
+    expect tab.is_focused(css("form h3"))
+  } else {
+    check_votes_are_in(tab, screen_height: F64(screen.height))
+  }
+}
+
+// Ticks a tale if that's allowed. `event`, and any reply that's on its way, must disturb nothing.
+fn check_stays(tab: BrowserTab, event: fn()) {
+  shown = shown_mark(tab)
+  if tab.is_visible(button) { tab.click(true_story(shown)) }
+  ticked = tab.texts(css(".tale:has(:checked) q"))
+  (top, page_top) = (ballot_top(tab), tab.bounding_box(css("h1")).y)
+  event()
+  wait(10s)
+  expect shown_mark(tab) == shown and tab.texts(css(".tale:has(:checked) q")) == ticked
+
+  // If the heading loses a line, the browser holds either the ballot still or else the page.
+  expect ballot_top(tab) == top or tab.bounding_box(css("h1")).y == page_top
+}
