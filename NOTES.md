@@ -1,7 +1,7 @@
 # Notes
 
 ## Open questions about the spec
-- Should a card show scores while its vote is still open? The ticket for the rack's scores doesn't say. Points would tell a cousin whether their pick was true and whose invention it was, which rule 9 forbids, so a card has none until the vote ends.
+None.
 
 ## Rules that always hold
 ### Who may see and do what
@@ -46,6 +46,9 @@
 24. A card never disagrees with its coat's standings. So it has no score until the vote has ended, and nor does the line above the rack count that coat.
 25. The line above a person's rack is the sum of their points on its cards.
 
+### On the page
+26. A vote is for the mark and the tale that its voter was shown. Only their own vote puts another ballot in front of them, and then it's shown from its top. Other people's votes never scroll their ballot.
+
 ## Other rules that a user would notice
 - The host chooses one to three winters, and the coat goes once round all five cousins in each.
 - The host chooses whether to wear the coat, and is told how that changes their wait. One who doesn't wear it neither writes nor votes.
@@ -58,6 +61,8 @@
 - The line above the rack splits your points into those for truths and those for fooling others. It's left out if no card gives your points, and is shown if they give 0.
 - The rack's scores keep up without a reload, and count every finished coat, however old, even if its vote was closed early.
 - Tales show when the vote opens, and their tellers when it ends.
+- After a vote, the page scrolls to the first mark that still needs one, and the keyboard goes on from its title. After a cousin's last, that's "Your votes are in", or the top of the results. Whoever has opened another mark since voting stays there, with their tick.
+- A vote from another of the cousin's devices moves their ballot on in the same way, unless they had opened that mark themselves.
 - A vote with only one tale to pick still counts.
 - Cousins may work out what follows from the rules, such as that a mark's only tale is true, or that whoever has finished as the attic opens has explained every mark that they could. Rules 8, 9 and 22 don't cover that.
 - The invitation is passed round on trust. Two people may have the same name, and one may have several accounts, or leave and come back.

@@ -77,6 +77,8 @@ fieldset[name=code] { display: contents }
 /* The vote */
 [role=tablist] { flex-wrap: wrap; row-gap: 0 }
 [role=tab] { justify-content: center; min-width: 2.25rem }
+#vote-heading, #verdict { scroll-margin-top: 5rem } /* to clear the header */
+#ballot-title { scroll-margin-top: 7.5rem; margin: 0; font: inherit; text-wrap: wrap } /* and a row of tabs */
 .turnout .badge { align-self: center }
 
 /* The reveal */

@@ -4,12 +4,25 @@ import widgets/tabs
 import ../../share/game { Turn, wearer_at }
 import ../../src/coats { ShownCoat }
 import ../../src/voting { Ballot }
-import ./layout { CousinName }
+import ./layout { CousinName, go_to }
 import ./stage { MarkTitle, Stage }
 
-pub view BallotBox(coat: ShownCoat) {
+pub view BallotBox(coat: ShownCoat, on.vote) {
   live loaded = Server.voting.ballots(coat.id)
+  live first_open = @loaded?.first_where(it => it.is_open)?.about
   var chosen: Turn? = none
+
+  // This watches the ballots, since a vote from another device brings up the next one too.
+  task show_what_comes_up {
+    await until @loaded is not none
+    loop {
+      before = (@chosen, @first_open)
+      await until (@chosen, @first_open) != before
+      if @chosen is none {
+        go_to(if @first_open is none { "vote-heading" } else { "ballot-title" })
+      }
+    }
+  }
 
   ballots = @loaded else return
   shown = ballot_to_show(ballots, @chosen)
@@ -17,7 +30,7 @@ pub view BallotBox(coat: ShownCoat) {
   <Stage coat={coat} ringed={shown?.about}>
     if shown is some(ballot) {
       <section class="card stack">
-        <h2>{heading(coat)}</h2>
+        <h2 id="vote-heading" tabindex="-1">{heading(coat)}</h2>
         <tabs.Tabs
           id="marks"
           aria-label="Marks"
@@ -33,7 +46,16 @@ pub view BallotBox(coat: ShownCoat) {
           }
         </tabs.Tabs>
         <tabs.Panel id="marks">
-          <BallotForm key={ballot.about} coat={coat} ballot={ballot} on.vote={@chosen = none}/>
+          <BallotForm
+            key={ballot.about}
+            coat={coat}
+            ballot={ballot}
+            on.vote={
+              // They may have opened another mark while this vote was on its way.
+              if @chosen == value { @chosen = none }
+              await on.vote()
+            }
+          />
         </tabs.Panel>
       </section>
       <Turnout coat={coat}/>
@@ -43,16 +65,18 @@ pub view BallotBox(coat: ShownCoat) {
   </Stage>
 }
 
-view BallotForm(coat: ShownCoat, ballot: Ballot, on.vote) {
+view BallotForm(coat: ShownCoat, ballot: Ballot, on.vote: Turn) {
   <form
     key={ballot.about}
     on.submit={
       // allow(unchecked-edit): A vote is only ever added, and the server refuses a second.
       await Server.voting.cast(coat.id, ballot.about, form)
-      await on.vote()
+      await on.vote(ballot.about)
     }
   >
-    for worn in coat.marks if worn.turn == ballot.about { <MarkTitle coat={coat} worn={worn}/> }
+    <h3 id="ballot-title" tabindex="-1">
+      for worn in coat.marks if worn.turn == ballot.about { <MarkTitle coat={coat} worn={worn}/> }
+    </h3>
     // `checked` is only a default, so the buttons start over when a vote comes from elsewhere.
     <fieldset class="options" key={ballot.picked else ""}>
       <legend>{instructions(coat, ballot)}</legend>

@@ -15,6 +15,7 @@ import ./turn_form { TurnForm }
 view CoatScreen(id: Text) at "/coats/{id}" in GameLayout {
   live coat = await Server.coats.one(id)
   live my_tales = await Server.turns.my_tales(id)
+  var has_cast_last_vote = false
 
   <title>{@coat.name}</title>
   <header>
@@ -41,7 +42,11 @@ view CoatScreen(id: Text) at "/coats/{id}" in GameLayout {
       }
     }
     :attic => <Attic coat={@coat} my_tales={@my_tales}/>
-    :voting => <BallotBox coat={@coat}/>
-    :revealed => <Reveal coat={@coat}/>
+    :voting => <BallotBox
+      key={id}
+      coat={@coat}
+      on.vote={@has_cast_last_vote = @coat.phase is :revealed}
+    />
+    :revealed => <Reveal key={id} coat={@coat} follows_my_vote={@has_cast_last_vote}/>
   }
 }

@@ -50,6 +50,12 @@ pub view GameLayout(children: view()) in Layout {
   <toasts.ToastList/>
 }
 
+// Scrolls to a heading, and has a keyboard or a screen reader go on from there.
+pub fn go_to(id: Str) {
+  Window.focus(id)
+  Window.scroll_to(id)
+}
+
 // An input and its label. If what's typed is refused, Stet puts the reason after the label, inside
 // the div.
 pub view Field(label: Str, ...input) {<div><label>{label} <input .../></label></div>}

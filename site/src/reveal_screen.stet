@@ -5,12 +5,19 @@ import extra/data_table
 import ../../share/game { Turn }
 import ../../src/coats { ShownCoat }
 import ../../src/results { Chapter, RevealedTale, Standing }
+import ./layout { go_to }
 import ./stage { MarkTitle, Stage }
 import ./wording
 
-pub view Reveal(coat: ShownCoat) {
+pub view Reveal(coat: ShownCoat, follows_my_vote: Bool) {
   live loaded = Server.results.of_coat(coat.id)
   var ringed: Turn? = none
+
+  task show_verdict {
+    run while follows_my_vote and @loaded is not none
+
+    go_to("verdict")
+  }
 
   outcome = @loaded else return
 
@@ -50,7 +57,7 @@ view Scoreboard(standings: List<Standing>) {
   live table = data_table.table(standings, standing => "{standing.seat}", @columns)
 
   <section class="card stack scoreboard">
-    <h2><Icon name={icons.trophy}/>{verdict(standings)}</h2>
+    <h2 id="verdict" tabindex="-1"><Icon name={icons.trophy}/>{verdict(standings)}</h2>
     <data_table.Table table={@table} label="Scores" cards={false}/>
     <small class="muted">
       "A point for each true story you found, and one for each vote that your inventions got."
