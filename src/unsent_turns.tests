@@ -115,8 +115,8 @@ test "a cousin who is skipped can still read what they had written" {
 test "signing out takes an unsent turn off the device" {
   play(() => {
     (family, gran) = grans_unsent_turn()
-    gran.set_allowed(:dialogs, true)
     gran.click("Sign out")
+    gran.click("Erase and sign out")
     wait(5s)
     sign_in_by_form(gran, "Gran", "a-password")
     gran.visit(family.address())
@@ -220,8 +220,8 @@ test "a last invention leaves no draft behind, even if its reply is lost" {
 test "signing out takes an unsent invention off the device" {
   play(() => {
     (family, cy) = cys_unsent_invention()
-    cy.set_allowed(:dialogs, true)
     cy.click("Sign out")
+    cy.click("Erase and sign out")
     wait(5s)
     sign_in_by_form(cy, "Cy", "a-password")
     cy.visit(family.address())

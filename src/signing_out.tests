@@ -1,0 +1,76 @@
+// Signing out erases whatever is unsent on the device, so it asks first if there's anything.
+import test_tabs { BrowserTab, css, role }
+import server/scenarios { wait }
+import ./account { sign_in_by_form }
+import ./family { Family, handed_over, in_attic }
+import ./main { play }
+
+with scenarios, test_tabs
+
+const story = "How it really got there"
+const invention = "Invent how it got there"
+
+fn check_asks(tab: BrowserTab) {
+  tab.click("Sign out")
+  expect tab.has_text(role(:dialog), "will be erased")
+}
+
+fn check_signs_out_at_once(tab: BrowserTab) {
+  tab.click("Sign out")
+  wait(5s)
+  expect tab.is_visible("Come in") and tab.browser_messages() == []
+}
+
+test "a cousin is asked before signing out erases their writing, and keeps it if they cancel" {
+  play(() => {
+    (is_in_attic, seat, name, field) = each((false, 0, "Ann", story), (true, 2, "Cy", invention))
+    family = if is_in_attic { in_attic() } else { handed_over(has_attic: true) }
+    tab = family.tab_of(seat)
+    tab.type(field, "A stolen tart")
+    tab.click("The Cousins' Coat")
+    check_asks(tab)
+    if each(false, true) { tab.press("escape") } else { tab.click("Cancel") }
+    tab.click(css(".rack a"))
+    expect tab.value(field) == "A stolen tart"
+
+    check_asks(tab)
+    tab.click("Erase and sign out")
+    wait(5s)
+    sign_in_by_form(tab, name, "a-password")
+    tab.visit(family.address())
+    expect tab.value(field) == "" and not tab.screen().contains("A stolen tart")
+  })
+}
+
+test "a cousin who has only opened their turn isn't asked" {
+  play(() => check_signs_out_at_once(handed_over(has_attic: true).tab_of(0)))
+}
+
+fn bos_unsent_turn() -> (Family, BrowserTab) {
+  family = handed_over(has_attic: true)
+  family.wear(0)
+  bo = family.tab_of(1)
+  bo.click(css("label", showing: "Mark 0"))
+  for field in [invention, "What will the others see?", story] { bo.type(field, "A goat") }
+  (family, bo)
+}
+
+test "a cousin who has sent their turn isn't asked" {
+  play(() => {
+    (_, bo) = bos_unsent_turn()
+    bo.click("Hand it down to Cy")
+    check_signs_out_at_once(bo)
+  })
+}
+
+test "a cousin who was skipped is asked until they discard what they had typed" {
+  play(() => {
+    (family, bo) = bos_unsent_turn()
+    family.skip()
+    wait(5s)
+    check_asks(bo)
+    bo.click("Cancel")
+    bo.click("Discard")
+    check_signs_out_at_once(bo)
+  })
+}
