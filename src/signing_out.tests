@@ -1,9 +1,10 @@
 // Signing out erases whatever is unsent on the device, so it asks first if there's anything.
 import test_tabs { BrowserTab, css, role }
-import server/scenarios { wait }
-import ./account { sign_in_by_form }
+import server/scenarios { checkpoint, wait }
+import ./account { joined, mailed_code, sign_in_by_form }
 import ./family { Family, handed_over, in_attic }
 import ./main { play }
+import ./reset
 
 with scenarios, test_tabs
 
@@ -72,5 +73,87 @@ test "a cousin who was skipped is asked until they discard what they had typed" 
     bo.click("Cancel")
     bo.click("Discard")
     check_signs_out_at_once(bo)
+  })
+}
+
+test "setting another account's password asks before it signs out whoever was writing" {
+  play(() => {
+    (family, flo, since) = (handed_over(), joined("flo"), checkpoint())
+    flo.send(Server.reset.send_link("flo@example.com"))
+    tab = family.cousins[0].open_tab("/reset#{mailed_code("flo", since)}")
+    ann = family.tab_of(0)
+    ann.type(story, "A stolen tart")
+    tab.type("Password", "another-password")
+    tab.click("Set password")
+    tab.click("Sign in with it")
+    expect tab.has_text(role(:dialog), "will be erased")
+    tab.click("Cancel")
+    ann.reload()
+    expect ann.value(story) == "A stolen tart"
+  })
+}
+
+// ## Wherever the writing is
+
+type Fate = half_written | cut_off | failed_send | sent | discarded
+
+type Whereabouts =
+  | same_screen
+  | reloaded
+  | rack
+  | another_coat
+  | another_tab
+  | tab_opened_earlier
+  | after_closing_the_tab
+
+test "wherever they sign out from, a cousin is asked just if something of theirs is unsent" (
+  is_in_attic: Bool,
+  fate: Fate,
+  whereabouts: Whereabouts,
+) {
+  set_time_limit(5m)
+  play(() => {
+    family = handed_over(has_attic: true)
+    family.wear_until(if is_in_attic { 5 } else { 2 })
+    other_coat = family.next_coat("Another")
+    earlier = family.cousins[2].open_tab("/")
+    var tab = family.tab_of(2)
+    tab.click(css("label", showing: "Mark 1"))
+    tab.type(invention, "A goat")
+    if not is_in_attic {
+      for field in ["What will the others see?", story] { tab.type(field, "Jam") }
+    }
+
+    send = if is_in_attic { "Send this invention" } else { "Hand it down to Di" }
+    match fate {
+      :half_written => {}
+      :sent => tab.click(send)
+      :failed_send => {
+        tab.set_network(:offline)
+        tab.click(send)
+        wait(1m)
+        tab.set_network(:ok)
+      }
+      :cut_off | :discarded => {
+        family.skip()
+        wait(5s)
+        if fate is :discarded { tab.click("Discard") }
+      }
+    }
+
+    match whereabouts {
+      :same_screen => {}
+      :reloaded => tab.reload()
+      :rack => tab.click("The Cousins' Coat")
+      :another_coat => tab.visit(other_coat.address())
+      :another_tab => tab = family.tab_of(2)
+      :tab_opened_earlier => tab = earlier
+      :after_closing_the_tab => {
+        tab.close()
+        tab = family.cousins[2].open_tab("/")
+      }
+    }
+
+    if fate is :sent | :discarded { check_signs_out_at_once(tab) } else { check_asks(tab) }
   })
 }

@@ -2,7 +2,8 @@
 // import that file here.
 import calls { CallError }
 import site
-import ./layout { Layout }
+import widgets/dialog
+import ./layout { Layout, has_unsent_writing }
 import ./account_screen
 import ./coat_screen
 import ./home_screen
@@ -13,6 +14,11 @@ import ./welcome { Welcome }
 
 // Cousins may share a device, so a turn that's half written mustn't outlast its writer's sign-in.
 const config = site.Config { erase_unsent_at_sign_out: true }
+
+// So nothing signs out while there's a draft, unless its writer has agreed to that.
+claim before Server.sign_out(_) {
+  has_unsent_writing returned false or dialog.confirm returned true
+}
 
 // This takes a screen's place if there's no such address, or if a query that the screen awaits is
 // refused.

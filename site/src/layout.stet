@@ -50,6 +50,9 @@ pub view GameLayout(children: view()) in Layout {
   <toasts.ToastList/>
 }
 
+// Only a turn and an invention have drafts. This covers every coat, and every tab.
+pub fn has_unsent_writing() -> Bool { not drafts.all.is_empty() }
+
 // Scrolls to a heading, and has a keyboard or a screen reader go on from there.
 pub fn go_to(id: Str) {
   Window.focus(id)
