@@ -48,6 +48,7 @@ None.
 
 ### On the page
 26. A vote is for the mark and the tale that its voter was shown. Only their own vote puts another ballot in front of them, and then it's shown from its top. Other people's votes never scroll their ballot.
+27. Signing out never erases an unsent turn or invention without asking. That's for any coat, and includes one that's kept after a skip or after the attic closed.
 
 ## Other rules that a user would notice
 - The host chooses one to three winters, and the coat goes once round all five cousins in each.
@@ -77,4 +78,5 @@ None.
 - If the attic is closed, the inventions that were sent stay. That isn't closing the vote early, and the results don't mention it.
 - In the standings, "Fooled others" is the number of votes that a cousin's inventions got.
 - A cousin is emailed when the coat reaches them, all five when the attic opens, even one who has nothing left to write, and everyone when the vote opens and when it ends. Nobody is emailed about a step that they've just caused, such as a skip that brings them the coat. An email that's held up is dropped if it's no longer true.
-- A turn or an invention that's half written stays on the cousin's device until it's sent or discarded, even if they're skipped or the attic is closed. Signing out erases it, and so may the end of their session.
+- A turn or an invention that's half written stays on the cousin's device until it's sent or discarded, even if they're skipped or the attic is closed. Signing out erases it once they've agreed, and the end of their session may erase it unasked.
+- With nothing unsent, "Sign out" asks nothing. "Sign in with it", after a password is set, signs out whoever is on that browser, so it asks in the same way.

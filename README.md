@@ -10,7 +10,7 @@ A relay story for five. A host invites the cousins by a link, and sets the order
 To try it alone, create five accounts, each in its own browser profile.
 
 ## What's proved
-The proofs are about what the server saves and sends. What the page does with that is only tested, apart from one sum above the rack. The proofs trust Stet's store, sign-in and random numbers, and say nothing of a call that panics.
+The proofs are about what the server saves and sends. What the page does with that is only tested, apart from one sum above the rack and the question before signing out. The proofs trust Stet's store, sign-in and random numbers, and say nothing of a call that panics.
 
 **Every change keeps these rules,** which are checked again at each save. Data that another release saved isn't covered.
 - A worn coat has five different cousins, and nobody is given a place by someone else.
@@ -51,6 +51,8 @@ These proofs leave out:
 - how long a reply takes, and what its size tells someone who watches the network;
 - any query or mutation that's added later, which needs a proof of its own. Even so, it can only open a tale or a vote through `access.tale` or `access.vote`. Those give a stranger nothing, and give nobody another's tale before the vote opens, or another's vote before it ends. But it can read the keys that tales are saved under, which say who told each one and so which is true.
 
+**The page never signs anyone out without looking for unsent writing,** and if it finds any, not without a yes to a question. That it finds every unsent turn and invention, what the question says, and that it does then sign out are only tested.
+
 **An invitation's code is at least 12 random bytes,** both when a coat is started and when a cousin is removed. Looking an invitation up takes the whole code, and fails for a stranger once the coat is handed over.
 
 ## What's only tested
@@ -69,7 +71,7 @@ Whoever runs the server can read its disk, and nothing stops one person from tak
 
 ## Finding your way
 - src/state.stet has the saved data, and the files that end in _rules say how it may change. src/access.stet says who may see and do what, and src/secrecy.stet what they may know.
-- A game goes through coats, invitations, lineup, turns, attic, voting and results, in src/, and stragglers goes on without someone. Each one's .tests file plays it as several people, by the page and without it. rack_scores.tests plays several coats for the rack's scores. open_screens.tests, next_ballot.tests, unsent_turns.tests, long_names.tests and name_direction.tests are about the page as a whole.
+- A game goes through coats, invitations, lineup, turns, attic, voting and results, in src/, and stragglers goes on without someone. Each one's .tests file plays it as several people, by the page and without it. rack_scores.tests plays several coats for the rack's scores. open_screens.tests, next_ballot.tests, unsent_turns.tests, signing_out.tests, long_names.tests and name_direction.tests are about the page as a whole.
 - site/ is the page, and site/src/coat_screen.stet picks the view for each phase. share/ has what both sides use.
 - package.stet limits what the server and the page can access.
 

@@ -14,7 +14,7 @@ pub view Layout(children: view()) {
   if Server.session_ended { <SignInAgain/> }
 
   // An invisible screen keeps its typing and its scroll position.
-  <div class.signed-out={Server.session_ended}>children()</div>
+  <div class.signed-out={Server.session_ended}>children()<dialog.ConfirmDialog/></div>
 
   // The last title wins, and the screen's may be private.
   if Server.session_ended { <title>"Sign in again"</title> }
@@ -39,15 +39,29 @@ pub view GameLayout(children: view()) in Layout {
           <Initials name={@name}/>
           <span class="wide-only">{@name}</span>
         </a>
-        <button class="ghost" aria-label="Sign out" on.click={Server.sign_out("/")}>
+        <button class="ghost" aria-label="Sign out" on.click={await sign_out()}>
           <Icon name={icons.log_out}/><span class="wide-only">"Sign out"</span>
         </button>
       </div>
     </header>
     <main class="flow"><drafts.UnsavedDrafts/>children()</main>
   </div>
-  <dialog.ConfirmDialog/>
   <toasts.ToastList/>
+}
+
+pub fn sign_out() {
+  if has_unsent_writing() {
+    is_agreed = await dialog.confirm(
+      "Sign out?",
+      detail: "This device has a turn or an invention that hasn't been sent. It will be erased.",
+      accept: "Erase and sign out",
+      is_destructive: true,
+    )
+
+    if not is_agreed { return }
+  }
+
+  Server.sign_out("/")
 }
 
 // Only a turn and an invention have drafts. This covers every coat, and every tab.
