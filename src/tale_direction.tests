@@ -4,6 +4,7 @@ import test_tabs { BrowserTab, css }
 import server/scenarios { wait }
 import ./family { Family, handed_over, wearing }
 import ./main { play }
+import ./name_direction { Piece }
 import ./turns { Telling, Wearing }
 
 with scenarios, test_tabs
@@ -44,4 +45,68 @@ test "a Hebrew or Arabic tale with an English word reads from the right, on ever
     di.set_printing(true)
     check_directions(di, [story], [english])
   })
+}
+
+// Only the tales end in this, so it finds them wherever a screen has put them.
+const tag = "Zz"
+
+test "whatever a tale begins with, it runs from its first letter and turns nothing else round" (
+  pieces: [Piece; 4],
+) {
+  set_time_limit(5m)
+  tale = "{pieces.map(it => it.text).join("")}{tag}"
+  play(() => {
+    family = handed_over(has_attic: true)
+    (bo, gran) = (family.tab_of(1), family.gran.open_tab(family.address()))
+    for turn in 0..5 {
+      if turn == 1 { check_boxes(bo, tale, pieces) }
+      invention = if turn > 0 { some(Telling { about: 0, text: tale }) } else { none }
+      told = Wearing { ..wearing(turn, none), invention, story: tale }
+      family.cousins[turn].send(Server.turns.wear(family.coat_id, told))
+      if turn == 1 { check_tales(bo, pieces) }
+    }
+
+    check_tales(bo, pieces)
+    check_boxes(bo, tale, pieces)
+    for _ in ["the vote", "the results"] {
+      family.skip()
+      check_tales(gran, pieces)
+    }
+  })
+}
+
+fn starts_from_right(pieces: [Piece]) -> Bool {
+  for piece in pieces {
+    if piece is :latin { return false }
+    if piece is :hebrew | :arabic | :adlam | :right_mark | :arabic_mark { return true }
+  }
+
+  false
+}
+
+// Types the tale in each box, and then empties it again.
+fn check_boxes(tab: BrowserTab, tale: Str, pieces: [Piece]) {
+  wait(5s)
+  for label in ["Invent how it got there", "How it really got there"] {
+    if not tab.is_visible(label) { continue }
+    tab.paste(label, tale)
+    expect tab.count(css("textarea:dir(rtl)")) == if starts_from_right(pieces) { 1 } else { 0 }
+    tab.type(label, "")
+  }
+}
+
+// Each tale has all of its letters, and nothing that could force them into another order.
+fn check_tales(tab: BrowserTab, pieces: [Piece]) {
+  wait(5s)
+  tales = tab.texts(css("main :not(:has(*))", showing: tag))
+  kept = pieces.filter(it => {
+    it is :latin | :digit | :hebrew | :arabic | :adlam | :right_mark | :arabic_mark
+  })
+
+  expect not tales.is_empty()
+  for tale in tales {
+    expect tale.replace(" ", "") == "{kept.map(it => it.text).join("")}{tag}"
+  }
+
+  expect tab.texts(css(":dir(rtl)")) == if starts_from_right(pieces) { tales } else { [] }
 }
