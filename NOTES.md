@@ -49,6 +49,7 @@ None.
 ### On the page
 26. A vote is for the mark and the tale that its voter was shown. Only their own vote puts another ballot in front of them, and then it's shown from its top. Other people's votes never scroll their ballot.
 27. Signing out never erases an unsent turn or invention without asking. That's for any coat, and includes one that's kept after a skip or after the attic closed.
+28. A tale is shown with its words in the order that they were written, and never reverses the words around it, whenever it was saved. It runs in the direction of its first letter, in the box that it's typed in too. README.md gives the limits of that guess.
 
 ## Other rules that a user would notice
 - The host chooses one to three winters, and the coat goes once round all five cousins in each.
@@ -68,7 +69,8 @@ None.
 - Cousins may work out what follows from the rules, such as that a mark's only tale is true, or that whoever has finished as the attic opens has explained every mark that they could. Rules 8, 9 and 22 don't cover that.
 - The invitation is passed round on trust. Two people may have the same name, and one may have several accounts, or leave and come back.
 - A coat's name has up to 60 characters, a mark's description up to 80, and a tale up to 600.
-- A name or a description is saved as it was typed. It's shown without the invisible characters that force a direction, and with a space for each line break.
+- A name or a description is saved as it was typed. It's shown without the invisible characters that force a direction, and with a space for each line break. The box that it's typed in runs in the direction of its first letter.
+- A tale is saved as it was typed too. It's shown without those characters, but with its line breaks.
 - Each place on the coat holds one mark. Everyone can see who left a mark.
 - Everyone sees a mark's tales in the same shuffled order.
 - Removing a cousin replaces the invitation, so that they can't come straight back. It also stops working when the coat is handed over.

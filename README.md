@@ -64,14 +64,18 @@ These proofs leave out:
 - Races, screens that are out of date, lost replies, crashes and the emails. Each race is tried in only a few orders.
 - Accounts and roles. That only staff set another person's name is checked at each save, and isn't proved.
 - That no name or description reverses the words around it. The game's screens and emails are read with random mixes of directions in them.
+- That a tale runs in the direction of its first letter, and turns nothing else round. The tests read the direction that the browser gives each tale and its box, and not where each word is drawn. They leave out the quote of an unsent tale.
 - That a vote brings the top of the next ballot into sight, and disturbs no other. Random runs of votes are tried on four sizes of screen.
 - Everything else on the page, including that only its own button sends a turn or an invention, and that the rack's scores keep up and fit a phone.
 
 Whoever runs the server can read its disk, and nothing stops one person from taking several places with several accounts. The id of a coat or an account shows when it was made. Five accounts that fill their racks with the longest games take about 90 MB, on disk and in memory, and the number of accounts isn't limited. Scores aren't saved but counted from the votes, and the server takes about 60 ms over such a rack.
 
+## Hebrew and Arabic
+A tale runs in the direction of its first letter, as a name or a description does. That guess is wrong for a Hebrew or Arabic tale that starts with an English word, which runs from the left and so is shown out of order. It's wrong in the same way for an English tale that starts with a Hebrew word. Where the page quotes a tale that was never sent, it guesses afresh for each line, and leaves in any invisible characters that force a direction.
+
 ## Finding your way
 - src/state.stet has the saved data, and the files that end in _rules say how it may change. src/access.stet says who may see and do what, and src/secrecy.stet what they may know.
-- A game goes through coats, invitations, lineup, turns, attic, voting and results, in src/, and stragglers goes on without someone. Each one's .tests file plays it as several people, by the page and without it. rack_scores.tests plays several coats for the rack's scores. open_screens.tests, next_ballot.tests, unsent_turns.tests, signing_out.tests, long_names.tests and name_direction.tests are about the page as a whole.
+- A game goes through coats, invitations, lineup, turns, attic, voting and results, in src/, and stragglers goes on without someone. Each one's .tests file plays it as several people, by the page and without it. rack_scores.tests plays several coats for the rack's scores. open_screens.tests, next_ballot.tests, unsent_turns.tests, signing_out.tests, long_names.tests, name_direction.tests and tale_direction.tests are about the page as a whole.
 - site/ is the page, and site/src/coat_screen.stet picks the view for each phase. share/ has what both sides use.
 - package.stet limits what the server and the page can access.
 

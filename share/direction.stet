@@ -1,4 +1,4 @@
-// Keeps the direction of a name or a description from spilling into the words around it.
+// Keeps the direction of a name, a description or a tale from spilling into the words around it.
 
 // Returns `text` as it should be shown. This uses Unicode's invisible isolates and not <bdi>, so it
 // works in a title, a question or an email too.
@@ -9,6 +9,12 @@ pub fn contained(text: Str) -> Text {
   }
 
   plain
+}
+
+// Returns a tale as it should be shown. It keeps its line breaks, which would end an isolate, so
+// put it in an element of its own that says dir="auto".
+pub fn tale(text: Str) -> Text {
+  text.split('\n').list().map(line => without_controls(line)).join("\n")
 }
 
 pub fn without_controls(text: Str) -> Text {

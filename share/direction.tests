@@ -8,6 +8,8 @@ test contained {
   "Bo\u{200F}"         => "\u{2068}Bo\u{200F}\u{2069}"
 }
 
+expect tale("דן\n\n\u{202E}Bo\u{2069} ran") == "דן\n\nBo ran"
+
 // Persian needs the non-joiner in its names.
 expect contained("علی\u{200C}رضا").contains("\u{200C}")
 

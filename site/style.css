@@ -73,6 +73,8 @@ fieldset[name=code] { display: contents }
 .tale { display: grid; gap: .35rem; padding: .75rem 1rem; border: 1px solid var(--border); border-radius: var(--radius); background: var(--background) }
 .tale p, .tale q, textarea { font: 1.1rem/1.45 var(--font-heading) }
 .tale p, .tale q { white-space: pre-line }
+textarea { unicode-bidi: isolate } /* or each of its lines would have a direction of its own */
+.draft dd { unicode-bidi: plaintext } /* Stet quotes an unsent tale a line at a time, with no `dir` */
 
 /* The vote */
 [role=tablist] { flex-wrap: wrap; row-gap: 0 }

@@ -36,7 +36,7 @@ test "a name in Hebrew or Arabic is shown whole, with its initial" {
 }
 
 // A character of each kind that Unicode's bidirectional algorithm treats in its own way.
-pub table Piece | text: Str {
+pub table Piece   | text: Str {
   latin           | "a"
   digit           | "1"
   hebrew          | "\u{5D0}"

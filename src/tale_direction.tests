@@ -24,6 +24,7 @@ test "a Hebrew or Arabic tale with an English word reads from the right, on ever
     story = each(hebrew, arabic)
     family = handed_over(has_attic: true)
     ann = family.tab_of(0)
+    ann.type("Where?", "Hood")
     ann.type("What will the others see?", story)
     ann.type("How it really got there", story)
     expect ann.value(css("textarea:dir(rtl)")) == story

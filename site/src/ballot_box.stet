@@ -1,6 +1,7 @@
 // The final vote, which goes through the marks one at a time.
 import icons { Icon }
 import widgets/tabs
+import ../../share/direction
 import ../../share/game { Turn, wearer_at }
 import ../../src/coats { ShownCoat }
 import ../../src/voting { Ballot }
@@ -90,7 +91,7 @@ view BallotForm(coat: ShownCoat, ballot: Ballot, on.vote: Turn) {
             disabled={choice.is_mine or not ballot.is_open}
             required
           />
-          <q>{choice.text}</q>
+          <q dir="auto">{direction.tale(choice.text)}</q>
           if choice.is_mine { <span class="badge end">"Yours"</span> }
         </label>
       }

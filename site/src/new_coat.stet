@@ -22,6 +22,7 @@ pub view NewCoatDialog(on.close) {
         label="What's it called?"
         name="name"
         placeholder="Grandpa's duffel"
+        dir="auto"
         required
         autofocus
         autocomplete="off"

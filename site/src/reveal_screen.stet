@@ -2,6 +2,7 @@
 import browser
 import icons { Icon }
 import extra/data_table
+import ../../share/direction
 import ../../share/game { Turn }
 import ../../src/coats { ShownCoat }
 import ../../src/results { Chapter, RevealedTale, Standing }
@@ -87,7 +88,7 @@ view ToldTale(coat: ShownCoat, tale: RevealedTale) {
         "A tall tale, invented by {teller}"
       }
     </b>
-    <p>{tale.text}</p>
+    <p dir="auto">{direction.tale(tale.text)}</p>
     <small class="muted">
       if tale.believers.is_empty() {
         "Nobody picked it."

@@ -48,7 +48,7 @@ pub view MarkWithMyTale(coat: ShownCoat, worn: WornMark, my_tales: List<Telling>
         <small class="muted">
           if coat.my_seat == wearer_at(worn.turn) { "Your true story" } else { "Your invention" }
         </small>
-        <p>{mine.text}</p>
+        <p dir="auto">{direction.tale(mine.text)}</p>
       </div>
     }
   </article>

@@ -13,7 +13,7 @@ pub view EnterGuard() {
 }
 
 pub view TaleField(label: Str, ...textarea) {
-  <div><label>{label} <textarea rows="3" required ...></textarea></label></div>
+  <div><label>{label} <textarea rows="3" dir="auto" required ...></textarea></label></div>
 }
 
 // `about` is the mark that has been picked, if any.

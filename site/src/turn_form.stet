@@ -53,6 +53,7 @@ pub view TurnForm(coat: ShownCoat, turn: Turn, my_tales: List<Telling>) {
           label="What will the others see?"
           value={edit @draft.mark.description}
           placeholder="A purple blot shaped like Italy"
+          dir="auto"
           required
           autocomplete="off"
         />
