@@ -127,6 +127,24 @@ test "a cousin is taken through each mark but their own" with test_tabs {
   })
 }
 
+test "Enter on a tale casts no vote, and Enter or Space on the button does" with test_tabs {
+  play(() => {
+    family = outgrown()
+    di = family.tab_of(3)
+    di.click("Truth 0")
+    for held in ["", "shift+", "ctrl+", "alt+", "meta+"] {
+      di.press_in("Truth 0", "{held}enter")
+      wait(1s)
+      expect family.coat().cousins[3].votes_left == 4 and di.is_checked("Truth 0")
+    }
+
+    di.press("tab")
+    expect di.is_focused("That's the true story")
+    di.press(each("enter", "space"))
+    expect family.coat().cousins[3].votes_left == 3
+  })
+}
+
 test "a vote that another device has overtaken is refused, and the first stands" with test_tabs {
   play(() => {
     family = outgrown()
