@@ -31,7 +31,7 @@ None.
     - Nobody goes on before the hand-over.
 14. Nobody starts or joins a coat once they have 500, counting those that they host or wear, finished or not. A finished coat stays for good.
 15. No one person's silence can stop the others from finishing a coat that has been handed over, or keep it in the attic.
-16. A turn, or an invention in the attic, is sent only when its writer presses its button, by pointer or by keyboard. Enter in a field or on a choice never sends it.
+16. A turn, an invention in the attic or a vote is sent only when its writer or voter presses its button, by pointer or by keyboard. Enter in a field or on a choice never sends it.
 17. A person's name, a coat's name or a mark's description never reverses the words around it, whenever it was saved. Names in Hebrew or Arabic still work.
 
 ### The attic

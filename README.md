@@ -66,7 +66,7 @@ These proofs leave out:
 - That no name or description reverses the words around it. The game's screens and emails are read with random mixes of directions in them.
 - That a tale runs in the direction of its first letter, and turns nothing else round. The tests read the direction that the browser gives each tale and its box, and not where each word is drawn. They leave out the quote of an unsent tale.
 - That a vote brings the top of the next ballot into sight, and disturbs no other. Random runs of votes are tried on four sizes of screen.
-- Everything else on the page, including that only its own button sends a turn or an invention, and that the rack's scores keep up and fit a phone.
+- Everything else on the page, including that only its own button sends a turn, an invention or a vote, and that the rack's scores keep up and fit a phone.
 
 Whoever runs the server can read its disk, and nothing stops one person from taking several places with several accounts. The id of a coat or an account shows when it was made. Five accounts that fill their racks with the longest games take about 90 MB, on disk and in memory, and the number of accounts isn't limited. Scores aren't saved but counted from the votes, and the server takes about 60 ms over such a rack.
 

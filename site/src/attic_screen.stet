@@ -5,9 +5,9 @@ import widgets/dialog
 import ../../src/attic { Share }
 import ../../src/coats { ShownCoat, WornMark }
 import ../../src/turns { Telling }
-import ./layout { CousinName }
+import ./layout { CousinName, EnterGuard }
 import ./stage { MarkTitle, MarkWithMyTale, Stage }
-import ./tale_fields { EnterGuard, InventionField }
+import ./tale_fields { InventionField }
 
 pub view Attic(coat: ShownCoat, my_tales: List<Telling>) {
   live share = Server.attic.my_share(coat.id)

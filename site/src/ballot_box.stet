@@ -5,7 +5,7 @@ import ../../share/direction
 import ../../share/game { Turn, wearer_at }
 import ../../src/coats { ShownCoat }
 import ../../src/voting { Ballot }
-import ./layout { CousinName, go_to }
+import ./layout { CousinName, EnterGuard, go_to }
 import ./stage { MarkTitle, Stage }
 
 pub view BallotBox(coat: ShownCoat, on.vote) {
@@ -75,6 +75,7 @@ view BallotForm(coat: ShownCoat, ballot: Ballot, on.vote: Turn) {
       await on.vote(ballot.about)
     }
   >
+    <EnterGuard/>
     <h3 id="ballot-title" tabindex="-1">
       for worn in coat.marks if worn.turn == ballot.about { <MarkTitle coat={coat} worn={worn}/> }
     </h3>

@@ -77,6 +77,13 @@ pub fn go_to(id: Str) {
 // the div.
 pub view Field(label: Str, ...input) {<div><label>{label} <input .../></label></div>}
 
+// Put this first in a form. Enter in a field or on a choice presses a form's first button, so that
+// one does nothing. It isn't `hidden`, since some browsers would then pass over it.
+pub view EnterGuard() {
+  // allow(a11y): Nobody can see, hear or focus it, so it needs no label.
+  <button class="sr-only" tabindex="-1" aria-hidden="true" on.click.prevent={}></button>
+}
+
 pub view CousinName(name: Str) {
   <span class="cousin"><Initials name={name}/><strong>{name}</strong></span>
 }

@@ -5,13 +5,6 @@ import ../../share/marks { TaleText }
 import ../../src/coats { ShownCoat }
 import ./wording
 
-// Put this first in a form. Enter in a field or on a choice presses a form's first button, so that
-// one does nothing. It isn't `hidden`, since some browsers would then pass over it.
-pub view EnterGuard() {
-  // allow(a11y): Nobody can see, hear or focus it, so it needs no label.
-  <button class="sr-only" tabindex="-1" aria-hidden="true" on.click.prevent={}></button>
-}
-
 pub view TaleField(label: Str, ...textarea) {
   <div><label>{label} <textarea rows="3" dir="auto" required ...></textarea></label></div>
 }

@@ -5,10 +5,10 @@ import ../../share/game { Turn, cousin_count }
 import ../../share/marks { Dye, Mark, MarkKind, Spot }
 import ../../src/coats { ShownCoat }
 import ../../src/turns { Telling, Wearing }
-import ./layout { Field }
+import ./layout { EnterGuard, Field }
 import ./mark_picture { MarkIcon, PlacedMark }
 import ./stage { MarkTitle, Stage }
-import ./tale_fields { EnterGuard, InventionField, TaleField }
+import ./tale_fields { InventionField, TaleField }
 import ./wording
 
 pub view TurnForm(coat: ShownCoat, turn: Turn, my_tales: List<Telling>) {
