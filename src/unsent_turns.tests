@@ -4,9 +4,9 @@ import test_tabs { BrowserTab, css }
 import server/scenarios { TestClient, wait }
 import ../share/marks { Mark }
 import ./account { sign_in_by_form }
-import ./family { Family, gathered, handed_over, in_attic }
+import ./family { Family, gathered, handed_over, in_attic, wearing }
 import ./main { play }
-import ./turns { Telling }
+import ./turns { Telling, Wearing }
 
 with scenarios, test_tabs
 
@@ -226,5 +226,31 @@ test "signing out takes an unsent invention off the device" {
     sign_in_by_form(cy, "Cy", "a-password")
     cy.visit(family.address())
     expect cy.value("Invent how it got there") == "" and not cy.screen().contains("A goat")
+  })
+}
+
+// ## What the page quotes
+
+// Ann leaves `mark`, and the coat comes to Bo, or goes to the attic without Cy explaining that.
+fn writer_after(mark: Mark, is_in_attic: Bool) -> (Family, BrowserTab) {
+  family = handed_over(has_attic: true)
+  family.cousins[0].send(Server.turns.wear(family.coat_id, Wearing { ..wearing(0, none), mark }))
+  if is_in_attic {
+    for turn in 1..5 { family.wear(turn, about: turn - 1) }
+  }
+
+  tab = family.tab_of(if is_in_attic { 2 } else { 1 })
+  (family, tab)
+}
+
+test "the quote of an unsent tale sets its mark's description apart from what follows" {
+  play(() => {
+    jam = Mark { kind: :stain, dye: :berry, spot: :hood, description: "Jam" }
+    (family, tab) = writer_after(jam, each(false, true))
+    tab.click(css("label", showing: "Jam"))
+    tab.type("Invent how it got there", "A goat")
+    family.skip()
+    wait(5s)
+    expect tab.texts(css(".draft dd")) == ["1. Jam", "Berry stain on the hood, from Ann", "A goat"]
   })
 }
