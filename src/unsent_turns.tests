@@ -231,12 +231,12 @@ test "signing out takes an unsent invention off the device" {
 
 // ## What the page quotes
 
-// Ann leaves `mark`, and the coat comes to Bo, or goes to the attic without Cy explaining that.
+// Ann leaves `mark`, and then Bo has the coat, or else the rest are skipped and Cy is in the attic.
 fn writer_after(mark: Mark, is_in_attic: Bool) -> (Family, BrowserTab) {
   family = handed_over(has_attic: true)
   family.cousins[0].send(Server.turns.wear(family.coat_id, Wearing { ..wearing(0, none), mark }))
   if is_in_attic {
-    for turn in 1..5 { family.wear(turn, about: turn - 1) }
+    for _ in 1..5 { family.skip() }
   }
 
   tab = family.tab_of(if is_in_attic { 2 } else { 1 })
@@ -252,5 +252,29 @@ test "the quote of an unsent tale sets its mark's description apart from what fo
     family.skip()
     wait(5s)
     expect tab.texts(css(".draft dd")) == ["1. Jam", "Berry stain on the hood, from Ann", "A goat"]
+  })
+}
+
+test "whatever was picked, its quote runs no two of its label's parts together" (
+  mark: Mark,
+  is_in_attic: Bool,
+) {
+  set_time_limit(2m)
+  play(() => {
+    (family, tab) = writer_after(mark, is_in_attic)
+
+    tab.click(css("[name=about][value='0']"))
+    if not is_in_attic {
+      for choice in ["Rip", "Ink"] { tab.click(choice) }
+    }
+
+    // A label is either one piece of text, or several that each have an element of their own.
+    picked = "label:has(input:checked)"
+    parts = tab.texts(css("{picked}:not(:has(strong)), {picked} :not(:has(*), svg *)"))
+    family.skip()
+    wait(5s)
+    quote = " {tab.texts(css(".draft dd")).join(" ")} "
+    expect parts.size >= 2
+    for part in parts.filter(it => not it.is_empty()) { expect quote.contains(" {part} ") }
   })
 }
