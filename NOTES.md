@@ -81,4 +81,5 @@ None.
 - In the standings, "Fooled others" is the number of votes that a cousin's inventions got.
 - A cousin is emailed when the coat reaches them, all five when the attic opens, even one who has nothing left to write, and everyone when the vote opens and when it ends. Nobody is emailed about a step that they've just caused, such as a skip that brings them the coat. An email that's held up is dropped if it's no longer true.
 - A turn or an invention that's half written stays on the cousin's device until it's sent or discarded, even if they're skipped or the attic is closed. Signing out erases it once they've agreed, and the end of their session may erase it unasked.
+- Once its form has gone, the page quotes what was unsent, with the description of the mark that was picked on a line of its own.
 - With nothing unsent, "Sign out" asks nothing. "Sign in with it", after a password is set, signs out whoever is on that browser, so it asks in the same way.

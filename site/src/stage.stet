@@ -33,6 +33,7 @@ pub view MarkTitle(coat: ShownCoat, worn: WornMark) {
     <MarkIcon kind={worn.mark.kind} dye={worn.mark.dye}/>
     <span>
       <strong>"{worn.turn + 1}. {direction.contained(worn.mark.description)}"</strong>
+      "\n"  // The quote of an unsent tale has this text without its styles.
       <small class="muted">
         "{wording.mark_summary(worn.mark)}, from {wording.wearer_name(coat, worn.turn)}"
       </small>
