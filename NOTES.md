@@ -47,7 +47,7 @@ None.
 25. The line above a person's rack is the sum of their points on its cards.
 
 ### On the page
-26. A vote is for the mark and the tale that its voter was shown. Only their own vote puts another ballot in front of them, and then it's shown from its top. Other people's votes never scroll their ballot.
+26. A vote is for the mark and the tale that its voter was shown. A ballot that they didn't open themselves comes up only after their own vote, and is shown from its top. Other people's votes never scroll their ballot.
 27. Signing out never erases an unsent turn or invention without asking. That's for any coat, and includes one that's kept after a skip or after the attic closed.
 28. A tale is shown with its words in the order that they were written, and never reverses the words around it, whenever it was saved. It runs in the direction of its first letter, in the box that it's typed in too. README.md gives the limits of that guess.
 
