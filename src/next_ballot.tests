@@ -2,7 +2,7 @@
 import test_tabs { BrowserTab, css }
 import server/scenarios { wait }
 import ../share/game { Seat, Turn, Winters }
-import ./family { Family, handed_over, names }
+import ./family { Family, handed_over, names, outgrown }
 import ./main { play }
 import ./voting { Ballot }
 
@@ -122,6 +122,32 @@ test "the last vote of all shows the top of the results, to just its voter" {
     expect di.is_visible(verdict) and not di.is_focused(verdict)
     expect starts_in_sight(di, css("h1"))
   })
+}
+
+test "the results take the focus after the last vote, but not when the coat is opened again" {
+  play(() => {
+    family = outgrown()
+    family.vote_until(4)
+    for voter in 0..3 { family.vote(voter, "Truth 4") }
+    (di, verdict) = (phone_of(family, 3), css(".scoreboard h2"))
+    di.click("Truth 4")
+    di.click(button)
+    wait(2s)
+    expect starts_in_sight(di, verdict) and di.is_focused(verdict)
+
+    di.click("The Cousins' Coat")
+    di.click(css(".rack a"))
+    check_opened_at_top(di)
+    di.reload()
+    check_opened_at_top(di)
+  })
+}
+
+fn check_opened_at_top(tab: BrowserTab) {
+  wait(2s)
+  expect tab.bounding_box(css("html")).y == 0.0
+  expect starts_in_sight(tab, css("h1", text: "Grandpa's duffel"))
+  expect tab.is_visible(css(".scoreboard h2")) and not tab.is_focused(css(".scoreboard h2"))
 }
 
 test "a slow reply leaves a voter on the mark that they've opened since, with their tick" {

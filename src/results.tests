@@ -98,6 +98,19 @@ test "the history says who wrote and believed each tale, even after a restart" w
   })
 }
 
+test "a mark is ringed on the coat just while its card is pointed at" with test_tabs {
+  play(() => {
+    family = outgrown()
+    family.vote_until(5)
+    (ann, ringed) = (family.tab_of(0), css(".coat .ringed"))
+    expect ann.is_visible("What really happened") and ann.texts(ringed) == []
+    ann.hover(css(".chapter", showing: "3. Mark 2"))
+    expect ann.texts(ringed) == ["3"]
+    ann.hover(css("h1"))
+    expect ann.texts(ringed) == []
+  })
+}
+
 test "the longest game, with the longest tales, adds up and fits a phone" with test_tabs {
   set_time_limit(3m)
   play(() => {

@@ -47,6 +47,16 @@ test "a cousin who has only opened their turn isn't asked" {
   play(() => check_signs_out_at_once(handed_over(has_attic: true).tab_of(0)))
 }
 
+test "a cousin who has deleted all that they typed isn't asked" {
+  play(() => {
+    ann = handed_over().tab_of(0)
+    ann.type(story, "A stolen tart")
+    wait(2s)
+    ann.type(story, "")
+    check_signs_out_at_once(ann)
+  })
+}
+
 fn bos_unsent_turn() -> (Family, BrowserTab) {
   family = handed_over(has_attic: true)
   family.wear(0)

@@ -287,6 +287,29 @@ test "a question about skipping Ann is withdrawn if she takes her turn" with tes
   })
 }
 
+test "the offer to close the vote says why it's there, and asks first" with test_tabs {
+  play(() => {
+    family = outgrown()
+    (gran, di) = (family.gran.open_tab(family.address()), family.tab_of(3))
+    to_host = "Everyone has been waiting for over an hour. As the host, you can move things along."
+    for pause in [1h, 23h] {
+      scenarios.move_clock(pause)
+      wait(5s)
+      expect gran.is_visible(to_host)
+    }
+
+    expect di.is_visible(
+      "Everyone has been waiting for over 24 hours. Any cousin can move things along."
+    )
+    di.click("Close the vote")
+    expect di.is_visible("Close the vote?")
+    expect di.is_visible("Only the votes that are already in will count.")
+    di.click("Cancel")
+    wait(5s)
+    expect family.coat().phase is :voting
+  })
+}
+
 test "when the host closes the vote, the votes that are in still count" with test_tabs {
   play(() => {
     family = outgrown()

@@ -48,6 +48,29 @@ test "a Hebrew or Arabic tale with an English word reads from the right, on ever
   })
 }
 
+test "a tale keeps its line break, and its markup is shown as it was typed" {
+  play(() => {
+    family = handed_over()
+    told = Wearing { ..wearing(0, none), story: "It rained.\n<b>We</b> ran." }
+    family.cousins[0].send(Server.turns.wear(family.coat_id, told))
+    ann = family.tab_of(0)
+    check_two_lines(ann)
+    for turn in 1..5 { family.wear(turn, about: 0) }
+    check_two_lines(family.tab_of(3))
+    family.skip()
+    wait(5s)
+    expect ann.is_visible("What really happened")
+    check_two_lines(ann)
+  })
+}
+
+// `texts` has a space for a line break, so this goes by the height, which is 25.5 for each line.
+fn check_two_lines(tab: BrowserTab) {
+  story = css(".tale :is(p, q)", showing: "It rained.")
+  expect tab.texts(story) == ["It rained. <b>We</b> ran."]
+  expect 50.0 <= tab.bounding_box(story).height <= 52.0
+}
+
 // Only the tales end in this, so it finds them wherever a screen has put them.
 const tag = "Zz"
 

@@ -144,6 +144,64 @@ test "two cousins take their turns, and the second's screen follows the first's"
   })
 }
 
+test "if nobody chooses, each mark is a berry stain, and they spread over the coat" with test_tabs {
+  play(() => {
+    family = handed_over()
+    for seat in 0..5 {
+      tab = family.tab_of(seat)
+      if seat > 0 {
+        tab.click(css("label", showing: "1. Jam"))
+        tab.type("Invent how it got there", "A goat")
+      }
+
+      tab.type("What will the others see?", "Jam")
+      tab.type("How it really got there", "A stolen tart")
+      tab.click(css("form .primary"))
+    }
+
+    marks = family.coat().marks.map(it => it.mark)
+    expect marks.all(it => it.kind is :stain and it.dye is :berry)
+    expect marks.map(it => it.spot)
+      == [:right_chest, :left_pocket, :right_shoulder, :right_pocket, :right_elbow]
+  })
+}
+
+test "a wearer who has only their own mark to pick goes straight on to a new one" with test_tabs {
+  play(() => {
+    family = handed_over(winters: 2, has_attic: true)
+    family.wear(0)
+    for _ in 1..5 { family.skip() }
+    ann = family.tab_of(0)
+    expect ann.texts(css(".options strong")) == ["1. Mark 0"]
+    expect ann.is_disabled(css("[name=about]"))
+    expect ann.is_visible("There's no mark for you to explain, so go straight on to your own.")
+    expect not ann.is_visible("Invent how it got there")
+
+    ann.type("What will the others see?", "Jam")
+    ann.type("How it really got there", "A stolen tart")
+    ann.click("Hand it down to Bo")
+    expect ann.texts(css(".mark-title strong")) == ["1. Mark 0", "6. Jam"]
+    expect ann.texts(css(".tale p")) == ["Truth 0", "A stolen tart"]
+    expect ann.is_visible("Bo has the coat")
+  })
+}
+
+test "the box for an invention says whose voice to copy, on a turn and in the attic"
+    with test_tabs {
+  play(() => {
+    (turns_taken, seat, picked, maker) = each((2, 2, "2. Mark 1", "Bo"), (5, 3, "5. Mark 4", "Ed"))
+    family = handed_over(has_attic: turns_taken == 5)
+    family.wear_until(turns_taken)
+    tab = family.tab_of(seat)
+    reward = "Everyone who believes it earns you a point."
+    expect tab.attribute("Invent how it got there", "placeholder")
+      == "Tell it as your cousin would. {reward}"
+    tab.click(css("label", showing: picked))
+    expect tab.attribute("Invent how it got there", "placeholder")
+      == "Tell it as {maker} would. {reward}"
+  })
+}
+
 test "Enter in the description or on a color sends nothing, but on the button it does"
     with test_tabs {
   play(() => {

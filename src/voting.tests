@@ -127,6 +127,28 @@ test "a cousin is taken through each mark but their own" with test_tabs {
   })
 }
 
+test "a host who only watches can tick no tale, and stays on the mark that she opened"
+    with test_tabs {
+  play(() => {
+    family = outgrown()
+    gran = family.gran.open_tab(family.address())
+    expect gran.is_visible("The cousins are voting")
+    expect gran.texts(css(".options legend")) == ["One of these is the true story."]
+    expect gran.texts(css(".options q")).sorted() == ["Fib 1", "Fib 2", "Truth 0"]
+    expect gran.count(css(".options input:disabled")) == 3
+    expect not gran.is_visible("That's the true story")
+
+    gran.click("Mark 3")
+    for text in ["Truth 0", "Truth 2"] { family.vote(1, text) }
+    wait(2s)
+    expect gran.is_visible("3. Mark 2") and gran.texts(css(".coat .ringed")) == ["3"]
+    expect gran.texts(css("h3:has(+ .turnout)")) == ["The truth comes out when everyone has voted"]
+    expect gran.texts(css(".turnout strong")) == ["Ann", "Bo", "Cy", "Di", "Ed"]
+    expect gran.texts(css(".turnout .badge"))
+      == ["4 to go", "2 to go", "4 to go", "4 to go", "4 to go"]
+  })
+}
+
 test "Enter on a tale casts no vote, and Enter or Space on the button does" with test_tabs {
   play(() => {
     family = outgrown()
