@@ -87,6 +87,14 @@ pub fn State.has_marks(self, coat_id: Str) -> Bool {
   not @marked_turns(coat_id).is_empty()
 }
 
+// What a mark is to one cousin. Only another cousin's can be explained or unexplained.
+type MarkStatus = own | explained | unexplained
+
+fn State.mark_status(self, coat_id: Str, about: Turn, seat: Seat) -> MarkStatus {
+  if wearer_at(about) == seat { return :own }
+  if @tales.has((coat_id, about, seat)) { :explained } else { :unexplained }
+}
+
 // Whether the cousin who wears the coat on `turn` may invent a tale about that mark.
 pub fn State.may_explain(self, coat_id: Str, turn: Turn, about: Turn) -> Bool {
   spec is_earlier_mark = about < turn and @marks.row((coat_id, about)) is not none
@@ -94,11 +102,9 @@ pub fn State.may_explain(self, coat_id: Str, turn: Turn, about: Turn) -> Bool {
   spec is_explained = @tales.row((coat_id, about, turn % 5)) is not none
   claim result == (is_earlier_mark and not is_their_own and not is_explained)
 
-  seat = wearer_at(turn)
   about < turn
     and @marks.has((coat_id, about))
-    and wearer_at(about) != seat
-    and not @tales.has((coat_id, about, seat))
+    and @mark_status(coat_id, about, wearer_at(turn)) is :unexplained
 }
 
 pub fn State.owes_invention(self, coat_id: Str, turn: Turn) -> Bool {
@@ -120,9 +126,7 @@ pub fn State.unexplained_marks(self, coat_id: Str, seat: Seat) -> List<Turn> {
         and not @tales.has((coat_id, about, seat)))
   }
 
-  @marked_turns(coat_id).filter(about => {
-    wearer_at(about) != seat and not @tales.has((coat_id, about, seat))
-  })
+  @marked_turns(coat_id).filter(about => @mark_status(coat_id, about, seat) is :unexplained)
 }
 
 // This counts those from the cousin's turns, and those from the attic.
@@ -131,9 +135,7 @@ pub fn State.invention_count(self, coat_id: Str, seat: Seat) -> Int {
     about % 5 != seat and @tales.row((coat_id, about, seat)) is not none
   })
 
-  @marked_turns(coat_id).count(about => {
-    wearer_at(about) != seat and @tales.has((coat_id, about, seat))
-  })
+  @marked_turns(coat_id).count(about => @mark_status(coat_id, about, seat) is :explained)
 }
 
 // It takes both a part of their share and a mark to write one.
