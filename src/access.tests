@@ -14,7 +14,8 @@ import ./main { play }
 import ./people { invited }
 import ./results
 import ./stragglers
-import ./turns { Telling, Wearing }
+import ./telling { Telling }
+import ./turns { Wearing }
 import ./voting
 
 // This fails if a user can see or change what's another's, or use what's only for staff. It finds

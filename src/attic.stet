@@ -8,7 +8,7 @@ import ./coat { Coat }
 import ./progress
 import ./state { State }
 import ./tale { CousinKey, Tale }
-import ./turns { Telling }
+import ./telling { Telling, new_ticket, wrong_mark }
 
 // The user's seat, if the coat is in the attic and they haven't finished there.
 spec fn writers_seat(db: State, user: User, coat_id: Str) -> Seat? {
@@ -60,10 +60,10 @@ export mutation invent(_user: User, coat_id: Text, telling: Telling) -> After<In
 
   // Its ticket is drawn as a turn's are, so that doesn't say where it was written.
   claim if succeeds {
-    last turns.new_ticket returned drawn and result.value.ticket == drawn
+    last new_ticket returned drawn and result.value.ticket == drawn
   }
 
-  After(Invention { coat_id, telling, ticket: turns.new_ticket() })
+  After(Invention { coat_id, telling, ticket: new_ticket() })
 }
 
 data Invention { coat_id: Text, telling: Telling, ticket: Text }
@@ -124,9 +124,7 @@ pub fn check_invention(db: State, user: User, coat_id: Str, about: Turn) -> (Coa
     fail calls.invalid("You've written your share of inventions.")
   }
 
-  if not db.unexplained_marks(coat_id, seat).has(about) {
-    fail calls.invalid("Choose another cousin's mark, and one that you haven't explained yet.")
-  }
+  if not db.unexplained_marks(coat_id, seat).has(about) { fail wrong_mark() }
 
   (coat, seat)
 }

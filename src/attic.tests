@@ -6,6 +6,7 @@ import ./family { gathered, handed_over, in_attic, look_random, wearing }
 import ./main { play }
 import ./results
 import ./voting
+import ./turns
 
 with scenarios
 

@@ -12,7 +12,8 @@ import ./coats { NewCoat, ShownCoat }
 import ./invitations
 import ./lineup
 import ./stragglers
-import ./turns { Telling, Wearing }
+import ./telling { Telling }
+import ./turns { Wearing }
 import ./voting
 
 pub const names: List<Text> = ["Ann", "Bo", "Cy", "Di", "Ed"]

@@ -3,7 +3,8 @@ import server/scenarios { becomes_true, kill, start }
 import ./coat { Coat }
 import ./family { handed_over, outgrown, wearing }
 import ./main { play }
-import ./turns { Telling, Wearing }
+import ./telling { Telling }
+import ./turns { Wearing }
 import ./voting
 
 with scenarios

@@ -5,7 +5,8 @@ import server/scenarios { wait }
 import ./family { Family, handed_over, wearing }
 import ./main { play }
 import ./name_direction { Piece }
-import ./turns { Telling, Wearing }
+import ./telling { Telling }
+import ./turns { Wearing }
 
 with scenarios, test_tabs
 

@@ -1,6 +1,5 @@
 // Wearing the coat: explaining an earlier mark, and leaving a new one.
 import calls
-import codec
 import server/backend { After, Tx, User }
 import server/private_rows { Private }
 import ../share/game { Turn, wearer_at }
@@ -10,13 +9,12 @@ import ./coat { Coat }
 import ./progress
 import ./state { State }
 import ./tale { Tale }
-
-// A tale about the mark that was left on the turn `about`.
-pub data Telling { key about: Turn, text: TaleText }
+import ./telling { Telling, new_ticket, wrong_mark }
 
 // `turn` keeps a form from one winter from being taken for the next one's.
 pub data Wearing { turn: Turn, invention: Telling?, mark: Mark, story: TaleText }
 
+// The user's own tales, including those from the attic.
 export query my_tales(user: User, db: State, coat_id: Text) -> List<Telling> {
   seat = access.own_coat(db, user, coat_id).seat_of(user.id) else return []
   by_mark =
@@ -39,12 +37,6 @@ export mutation wear(_user: User, coat_id: Text, wearing: Wearing) -> After<Take
   }
 
   After(TakenTurn { coat_id, wearing, story_ticket: new_ticket(), invention_ticket: new_ticket() })
-}
-
-pub fn new_ticket() -> Text {
-  claim last Random.bytes returned drawn and drawn.size == 16 and result == codec.hex(drawn)
-
-  codec.hex(Random.bytes(16))
 }
 
 data TakenTurn { coat_id: Text, wearing: Wearing, story_ticket: Text, invention_ticket: Text }
@@ -102,7 +94,7 @@ spec fn is_allowed(db: State, user: User, coat_id: Text, wearing: Wearing) -> Bo
 
 pub fn check_turn(db: State, user: User, coat_id: Str, wearing: Wearing) -> Coat {
   coat = access.coat_to_wear(db, user, coat_id, wearing.turn)
-  check_invention(db, coat_id, wearing.turn, wearing.invention)
+  check_owed_invention(db, coat_id, wearing.turn, wearing.invention)
   if db.marks.find(it => it.spot, (coat_id, Text(wearing.mark.spot.name))) is not none {
     fail calls.invalid("There's a mark there already. Choose another place.")
   }
@@ -110,10 +102,10 @@ pub fn check_turn(db: State, user: User, coat_id: Str, wearing: Wearing) -> Coat
   coat
 }
 
-fn check_invention(db: State, coat_id: Str, turn: Turn, invention: Telling?) {
+// A wearer explains one mark if they may explain any, and otherwise none.
+fn check_owed_invention(db: State, coat_id: Str, turn: Turn, invention: Telling?) {
   match invention {
-    some(told) if not db.may_explain(coat_id, turn, told.about) =>
-      fail calls.invalid("Choose another cousin's mark, and one that you haven't explained yet.")
+    some(told) if not db.may_explain(coat_id, turn, told.about) => fail wrong_mark()
     none if db.owes_invention(coat_id, turn) =>
       fail calls.invalid("Explain one of the earlier marks first.")
     else => {}

@@ -6,7 +6,8 @@ import ../share/marks { Mark }
 import ./account { sign_in_by_form }
 import ./family { Family, gathered, handed_over, in_attic, wearing }
 import ./main { play }
-import ./turns { Telling, Wearing }
+import ./telling { Telling }
+import ./turns { Wearing }
 
 with scenarios, test_tabs
 

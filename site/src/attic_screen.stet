@@ -4,7 +4,7 @@ import editing { Draft }
 import widgets/dialog
 import ../../src/attic { Share }
 import ../../src/coats { ShownCoat, WornMark }
-import ../../src/turns { Telling }
+import ../../src/telling { Telling }
 import ./layout { CousinName, EnterGuard }
 import ./stage { MarkTitle, MarkWithMyTale, Stage }
 import ./tale_fields { InventionField }

@@ -2,7 +2,7 @@
 import widgets/relative_time { RelativeTime }
 import ../../share/game { Turn, cousin_count, wearer_at }
 import ../../src/coats { ShownCoat }
-import ../../src/turns { Telling }
+import ../../src/telling { Telling }
 import ./layout { Initials }
 import ./stage { MarkWithMyTale, Stage }
 import ./wording

@@ -2,7 +2,7 @@
 import ../../share/direction
 import ../../share/game { Turn, wearer_at }
 import ../../src/coats { ShownCoat, WornMark }
-import ../../src/turns { Telling }
+import ../../src/telling { Telling }
 import ./coat_picture { CoatPicture }
 import ./mark_picture { MarkIcon, PlacedMark }
 import ./wording

@@ -4,7 +4,8 @@ import editing { Draft }
 import ../../share/game { Turn, cousin_count }
 import ../../share/marks { Dye, Mark, MarkKind, Spot }
 import ../../src/coats { ShownCoat }
-import ../../src/turns { Telling, Wearing }
+import ../../src/telling { Telling }
+import ../../src/turns { Wearing }
 import ./layout { EnterGuard, Field }
 import ./mark_picture { MarkIcon, PlacedMark }
 import ./stage { MarkTitle, Stage }
