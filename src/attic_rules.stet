@@ -15,8 +15,10 @@ pub fn keep(before: State, after: State, edit tx: Tx) {
   kept_choice = tx.keeps_rule("whether a coat goes to the attic never changes", is_settled)
   proved require kept_choice
 
-  is_invention =
-    tales.all_changes(before.tales, (key, _, _) => { is_own_invention(before, key, tx.user_id) })
+  is_invention = tales.all_changes(before.tales, (key, _, now) => {
+    before.coats.get(key.0)?.phase != :attic
+      or (now?.owner == tx.user_id and is_own_invention(before, key, tx.user_id))
+  })
 
   kept_writers = tx.keeps_rule("in the attic, cousins explain each other's marks", is_invention)
   proved require kept_writers
@@ -40,7 +42,6 @@ pub fn keep(before: State, after: State, edit tx: Tx) {
 fn is_own_invention(before: State, key: CousinKey, user_id: Str) -> Bool {
   (coat_id, about, seat) = key
   coat = before.coats.get(coat_id) else return false
-  if coat.phase is not :attic { return true }
   coat.cousins.get(seat) == user_id
     and not coat.finished.has(seat)
     and before.marks.has((coat_id, about))

@@ -214,7 +214,7 @@ test "nothing is changed or taken back" {
 }
 
 test "only the wearer writes, about marks that they may" {
-  rule = "only the wearer writes, about marks that they may"
+  rule = "outside the attic, only the wearer writes, about marks that they may"
   expect broken_by_turn("bo", [(0, 1), (1, 1)]) is none
   expect broken_by_turn("cy", [(0, 1), (1, 1)]) == rule
   expect broken_by_turn("bo", [(0, 2), (1, 1)]) == rule
@@ -235,7 +235,7 @@ test "a turn has no second invention, and no tale in another's name" {
   cases: List<(List<Turn>, Text, Text?)> = [
     ([0, 2], "cy", none),
     ([0, 1, 2], "cy", "a turn is a mark, its story and one invention"),
-    ([0, 2], "di", "only the wearer writes, about marks that they may"),
+    ([0, 2], "di", "outside the attic, only the wearer writes, about marks that they may"),
   ]
 
   for (told, owner, rule) in cases {
@@ -298,8 +298,7 @@ test "in the attic, cousins explain each other's marks" {
   expect broken_rule(in_attic(), "bo", db => tell(edit db, 0, 2, "bo")) == rule
   expect broken_rule(in_attic(finished: [1]), "bo", db => tell(edit db, 0, 1, "bo")) == rule
   expect broken_rule(in_attic(), "gran", db => tell(edit db, 0, 1, "gran")) == rule
-  expect broken_rule(in_attic(), "bo", db => tell(edit db, 0, 1, "cy"))
-    == "only the wearer writes, about marks that they may"
+  expect broken_rule(in_attic(), "bo", db => tell(edit db, 0, 1, "cy")) == rule
   expect broken_rule(in_attic(), "ann", db => db.marks.put(("duffel", 5), Mark {
     ..stain,
     spot: :left_cuff,

@@ -1,4 +1,4 @@
-// What a turn may write.
+// What a turn may write. Every mark comes from a turn, and so does every tale outside the attic.
 import server/saved_state { Tx }
 import ../share/game { wearer_at }
 import ./state { State }
@@ -8,12 +8,14 @@ pub fn keep(before: State, after: State, edit tx: Tx) {
   State { marks, tales, .. } = after
 
   is_by_wearer = tales.all_changes(before.tales, (key, _, now) => {
-    // attic_rules.stet says who writes there.
-    is_in_attic = before.coats.get(key.0)?.phase == :attic
-    now?.owner == tx.user_id and (is_in_attic or is_wearers_tale(before, after, key, tx.user_id))
+    before.coats.get(key.0)?.phase == :attic
+      or (now?.owner == tx.user_id and is_wearers_tale(before, after, key, tx.user_id))
   })
 
-  kept_wearer = tx.keeps_rule("only the wearer writes, about marks that they may", is_by_wearer)
+  kept_wearer = tx.keeps_rule(
+    "outside the attic, only the wearer writes, about marks that they may",
+    is_by_wearer,
+  )
   proved require kept_wearer
 
   is_whole = marks.all_changes(before.marks, (key, _, _) => {
