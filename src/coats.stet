@@ -7,7 +7,8 @@ import ./access
 import ./account
 import ./coat { Coat, CoatName }
 import ./invitations
-import ./results { Summary }
+import ./rack_scores { Summary }
+import ./results
 import ./state { State }
 
 pub data NewCoat {
@@ -58,7 +59,7 @@ fn shown(db: State, user: User, id: Str, coat: Coat) -> ShownCoat {
     phase: coat.phase,
     phase_began: coat.phase_began,
     marks: db.marks.all().under(id).map(row => WornMark { turn: row.key().1, mark: row.value() }),
-    scores: results.summary(db, user, id, coat),
+    scores: rack_scores.summary(db, user, id, coat),
   }
 }
 

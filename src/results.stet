@@ -3,14 +3,13 @@ import fields
 import server/backend { User }
 import ../share/direction
 import ../share/game { Seat, Turn, seats, wearer_at }
-import ../share/scoring { Belief, Score }
+import ../share/scoring { Belief }
 import ./access
 import ./account
-import ./coat { Coat }
 import ./state { State }
 import ./tale { CousinKey }
 
-pub data Standing { seat: Int, place: Int, name: Text, truths: Int, fooled: Int, points: Int }
+pub data Standing { seat: Seat, place: Int, name: Text, truths: Int, fooled: Int, points: Int }
 
 pub Standing is fields.Fields
 
@@ -56,107 +55,8 @@ export query of_coat(user: User, db: State, coat_id: Text) -> Results {
   }
 }
 
-// What a coat's card says of its standings. `mine` is none for a host who doesn't wear the coat.
-// `leaders` are all who have the `top` score, in the order that they wear it.
-pub data Summary { mine: Score?, top: Int, leaders: List<Seat> }
-
-// Returns none if nobody voted. It's also none until the reveal, since points would tell a voter
-// which tale is true, and who invented the others.
-pub fn summary(db: State, user: User, coat_id: Str, coat: Coat) -> Summary? {
-  proved require db.coats.row(coat_id) == coat and access.hosts_or_wears(user, coat)
-  claim (result is none) == (coat.phase is not :revealed or db.votes.count_under(coat_id) == 0)
-  claim if result is some(card) and of_coat(user, db, coat_id) returns outcome {
-    card.agrees_with(outcome.standings, coat.seat_of(user.id))
-  }
-
-  // It's made from the votes alone, which secrecy.stet relies on.
-  claim if result is some(card) {
-    identical(card, summary_of(saved_beliefs(db, coat_id), coat.seat_of(user.id)))
-  }
-
-  if coat.phase is not :revealed { return none }
-  beliefs = beliefs_of(db, user, coat_id)
-  if beliefs.is_empty() { return none }
-
-  my_seat = coat.seat_of(user.id)
-  made = summary_of(beliefs, my_seat)
-  prove if of_coat(user, db, coat_id) returns outcome {
-    made.agrees_with(outcome.standings, my_seat)
-  } by {
-    if of_coat(user, db, coat_id) returns outcome {
-      summary_agrees(made, outcome.standings, beliefs, my_seat)
-    }
-  }
-
-  made
-}
-
-fn summary_of(beliefs: [Belief], my_seat: Seat?) -> Summary {
-  claim result.sums_up(beliefs, my_seat)
-
-  scores = scoring.tally(beliefs)
-  top = scores.map(it => it.points()).max() else panic("there are five scores")
-  Summary {
-    mine: my_seat.map(seat => scores[seat]),
-    top,
-    leaders: seats.filter(seat => scores[seat].points() == top),
-  }
-}
-
-spec fn Summary.sums_up(self, beliefs: [Belief], my_seat: Seat?) -> Bool {
-  (@mine is none) == (my_seat is none)
-    and not @leaders.is_empty()
-    and every i in 1..@leaders.size { @leaders[i - 1] < @leaders[i] }
-    and every seat: Seat {
-      truths = beliefs.count(it => it.voter == seat and it.teller == it.about % 5)
-      fooled = beliefs.count(it => it.teller == seat and it.teller != it.about % 5)
-      truths + fooled <= @top
-        and @leaders.has(seat) == (truths + fooled == @top)
-        and if my_seat == seat { @mine?.truths == truths and @mine?.fooled == fooled }
-    }
-}
-
-proof fn summary_agrees(card: Summary, rows: [Standing], beliefs: [Belief], my_seat: Seat?) {
-  require card.sums_up(beliefs, my_seat), are_scores_of(rows, beliefs)
-  claim card.agrees_with(rows, my_seat)
-}
-
-// Nobody has more than the top score, and the leaders are just those who have it.
-pub spec fn Summary.agrees_with(self, rows: [Standing], my_seat: Seat?) -> Bool {
-  (@mine is none) == (my_seat is none)
-    and not @leaders.is_empty()
-    and every i in 1..@leaders.size { @leaders[i - 1] < @leaders[i] }
-    and every row in rows {
-      row.points <= @top
-        and @leaders.any(seat => seat == row.seat) == (row.points == @top)
-        and if my_seat == row.seat { @mine?.truths == row.truths and @mine?.fooled == row.fooled }
-    }
-}
-
-pub spec fn saved_beliefs(db: State, coat_id: Str) -> [Belief] {
-  db.votes.keys_in(:under(coat_id)).map(key => saved_belief(db, key))
-}
-
-// It's only given a key that has a vote, so the `else` never applies.
-pub spec fn saved_belief(db: State, key: CousinKey) -> Belief {
-  Belief { about: key.1, voter: key.2, teller: db.saved_vote(key)?.teller else 0 }
-}
-
-// Each cousin has one row. A right vote scores for the voter, and a wrong one for the inventor.
-spec fn are_scores_of(rows: [Standing], beliefs: [Belief]) -> Bool {
-  is_permutation(rows.map(it => it.seat), [0, 1, 2, 3, 4]) and every row in rows {
-    row.truths == beliefs.count(it => it.voter == row.seat and it.teller == it.about % 5)
-      and row.fooled == beliefs.count(it => it.teller == row.seat and it.teller != it.about % 5)
-      and row.points == row.truths + row.fooled
-  }
-}
-
-spec fn is_ranked(rows: [Standing]) -> Bool {
-  every row in rows { row.place == 1 + rows.count(it => it.points > row.points) }
-    and every i in 1..rows.size { rows[i - 1].place <= rows[i].place }
-}
-
-fn beliefs_of(db: State, user: User, coat_id: Str) -> List<Belief> {
+// Only call this for one of the user's own coats, once its vote has ended.
+pub fn beliefs_of(db: State, user: User, coat_id: Str) -> List<Belief> {
   claim result == saved_beliefs(db, coat_id)
 
   db.votes.keys_in(:under(coat_id)).map(key => {
@@ -181,6 +81,8 @@ fn standings(names: [Text], beliefs: [Belief]) -> List<Standing> {
     points: scores[seat].points(),
   })
 
+  // Both are easier to see before the sort, which keeps them true.
+  prove are_scores_of(by_seat, beliefs)
   prove every row in by_seat { row.place == 1 + by_seat.count(it => it.points > row.points) }
   by_seat.sorted_by(standing => standing.place)
 }
@@ -193,4 +95,29 @@ fn chapter(db: State, user: User, coat_id: Str, about: Turn, beliefs: [Belief]) 
   })
 
   Chapter { about, tales: tales.sorted_by(tale => (not tale.is_true, -tale.believers.size)) }
+}
+
+// ## What the claims mean
+
+pub spec fn saved_beliefs(db: State, coat_id: Str) -> [Belief] {
+  db.votes.keys_in(:under(coat_id)).map(key => saved_belief(db, key))
+}
+
+// It's only given a key that has a vote, so the `else` never applies.
+pub spec fn saved_belief(db: State, key: CousinKey) -> Belief {
+  Belief { about: key.1, voter: key.2, teller: db.saved_vote(key)?.teller else 0 }
+}
+
+// Each cousin has one row. A right vote scores for the voter, and a wrong one for the inventor.
+pub spec fn are_scores_of(rows: [Standing], beliefs: [Belief]) -> Bool {
+  is_permutation(rows.map(it => it.seat), [0, 1, 2, 3, 4]) and every row in rows {
+    row.truths == beliefs.count(it => it.voter == row.seat and it.teller == it.about % 5)
+      and row.fooled == beliefs.count(it => it.teller == row.seat and it.teller != it.about % 5)
+      and row.points == row.truths + row.fooled
+  }
+}
+
+spec fn is_ranked(rows: [Standing]) -> Bool {
+  every row in rows { row.place == 1 + rows.count(it => it.points > row.points) }
+    and every i in 1..rows.size { rows[i - 1].place <= rows[i].place }
 }
