@@ -1,6 +1,7 @@
 // A user's own account.
 import ../../src/account
-import ./layout { Field, FormLayout }
+import ./form_parts { Field }
+import ./layout { FormLayout }
 
 view AccountScreen() at "/account" in FormLayout {
   live is_staff = await Server.account.is_staff()

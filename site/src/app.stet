@@ -3,13 +3,14 @@
 import calls { CallError }
 import site
 import widgets/dialog
-import ./layout { Layout, has_unsent_writing }
 import ./account_screen
 import ./coat_screen
 import ./home_screen
 import ./join_screen
+import ./layout { Layout }
 import ./people_screen
 import ./reset_screens
+import ./signing_out { has_unsent_writing }
 import ./welcome { Welcome }
 
 // Cousins may share a device, so a turn that's half written mustn't outlast its writer's sign-in.

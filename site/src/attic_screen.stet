@@ -5,7 +5,8 @@ import widgets/dialog
 import ../../src/attic { Share }
 import ../../src/coats { ShownCoat, WornMark }
 import ../../src/telling { Telling }
-import ./layout { CousinName, EnterGuard }
+import ./form_parts { EnterGuard }
+import ./names { CousinName }
 import ./stage { MarkTitle, MarkWithMyTale, Stage }
 import ./tale_fields { InventionField }
 

@@ -5,7 +5,9 @@ import ../../share/direction
 import ../../share/game { Turn, wearer_at }
 import ../../src/coats { ShownCoat }
 import ../../src/voting { Ballot }
-import ./layout { CousinName, EnterGuard, go_to }
+import ./form_parts { EnterGuard }
+import ./layout { go_to }
+import ./names { CousinName }
 import ./stage { MarkTitle, Stage }
 
 pub view BallotBox(coat: ShownCoat, on.vote) {

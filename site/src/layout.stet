@@ -1,12 +1,12 @@
-// What the screens share.
-import avatar { Avatar }
+// The layouts that go around the screens.
 import drafts
 import icons { Icon }
 import widgets/dialog
 import widgets/toasts
-import ../../share/direction
 import ../../src/account
+import ./names { Initials }
 import ./sign_in { SignInAgain }
+import ./signing_out { sign_out }
 
 // Goes around every screen.
 pub view Layout(children: view()) {
@@ -49,44 +49,8 @@ pub view GameLayout(children: view()) in Layout {
   <toasts.ToastList/>
 }
 
-pub fn sign_out() {
-  if has_unsent_writing() {
-    is_agreed = await dialog.confirm(
-      "Sign out?",
-      detail: "This device has a turn or an invention that hasn't been sent. It will be erased.",
-      accept: "Erase and sign out",
-      is_destructive: true,
-    )
-
-    if not is_agreed { return }
-  }
-
-  Server.sign_out("/")
-}
-
-// Only a turn and an invention have drafts. This covers every coat, and every tab.
-pub fn has_unsent_writing() -> Bool { not drafts.all.is_empty() }
-
 // Scrolls to a heading, and has a keyboard or a screen reader go on from there.
 pub fn go_to(id: Str) {
   Window.focus(id)
   Window.scroll_to(id)
 }
-
-// An input and its label. If what's typed is refused, Stet puts the reason after the label, inside
-// the div.
-pub view Field(label: Str, ...input) {<div><label>{label} <input .../></label></div>}
-
-// Put this first in a form. Enter in a field or on a choice presses a form's first button, so that
-// one does nothing. It isn't `hidden`, since some browsers would then pass over it.
-pub view EnterGuard() {
-  // allow(a11y): Nobody can see, hear or focus it, so it needs no label.
-  <button class="sr-only" tabindex="-1" aria-hidden="true" on.click.prevent={}></button>
-}
-
-pub view CousinName(name: Str) {
-  <span class="cousin"><Initials name={name}/><strong>{name}</strong></span>
-}
-
-// A name may come in an isolate, which Avatar would take for its first letter.
-pub view Initials(name: Str) { <Avatar name={direction.without_controls(name)}/> }

@@ -7,7 +7,7 @@ import widgets/dialog
 import ../../share/game { cousin_count }
 import ../../src/coats { Cousin, ShownCoat }
 import ../../src/lineup
-import ./layout { CousinName }
+import ./names { CousinName }
 import ./wording
 
 pub view LineupCard(coat: ShownCoat) {

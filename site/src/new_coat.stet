@@ -3,7 +3,7 @@ import router
 import widgets/dialog
 import ../../share/game { Cloth }
 import ../../src/coats
-import ./layout { Field }
+import ./form_parts { Field }
 import ./wording
 
 pub view NewCoatDialog(on.close) {

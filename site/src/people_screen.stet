@@ -2,7 +2,8 @@
 import ../../src/account
 import ../../src/people { Person }
 import ../../src/roles { Role }
-import ./layout { Field, FormLayout }
+import ./form_parts { Field }
+import ./layout { FormLayout }
 
 view PeopleScreen() at "/people" in FormLayout {
   live everyone = await Server.people.list()

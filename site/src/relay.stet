@@ -3,7 +3,7 @@ import widgets/relative_time { RelativeTime }
 import ../../share/game { Turn, cousin_count, wearer_at }
 import ../../src/coats { ShownCoat }
 import ../../src/telling { Telling }
-import ./layout { Initials }
+import ./names { Initials }
 import ./stage { MarkWithMyTale, Stage }
 import ./wording
 

@@ -1,7 +1,9 @@
 // A form that asks for a link by email, and the form that a reset link or an invitation opens.
 import router
 import ../../src/reset
-import ./layout { Field, FormLayout, sign_out }
+import ./form_parts { Field }
+import ./layout { FormLayout }
+import ./signing_out { sign_out }
 
 view ForgotPassword() at "/forgot-password" in FormLayout {
   var is_sent = false

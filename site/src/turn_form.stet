@@ -6,7 +6,7 @@ import ../../share/marks { Dye, Mark, MarkKind, Spot }
 import ../../src/coats { ShownCoat }
 import ../../src/telling { Telling }
 import ../../src/turns { Wearing }
-import ./layout { EnterGuard, Field }
+import ./form_parts { EnterGuard, Field }
 import ./mark_picture { MarkIcon, PlacedMark }
 import ./stage { MarkTitle, Stage }
 import ./tale_fields { InventionField, TaleField }
