@@ -77,7 +77,7 @@ A tale runs in the direction of its first letter, as a name or a description doe
 - src/state.stet has the saved data, and the files that end in _rules say how it may change. src/access.stet says who may see and do what, and src/secrecy.stet what they may know.
 - A game goes through coats, invitations, lineup, turns, attic, voting and results, in src/, and stragglers goes on without someone. Each one's .tests file plays it as several people, by the page and without it. rack_scores counts the scores for the rack's cards. open_screens.tests, next_ballot.tests, unsent_turns.tests, signing_out.tests, long_names.tests, name_direction.tests and tale_direction.tests are about the page as a whole.
 - src/telling.stet has what turns and the attic share.
-- site/ is the page, and site/src/coat_screen.stet picks the view for each phase. share/ has what both sides use.
+- site/ is the page, and site/src/coat_screen.stet picks the view for each phase. after_vote.stet there says what scrolls after a vote. share/ has what both sides use.
 - package.stet limits what the server and the page can access.
 
 The page uses Stet's look, extra/sortable, extra/data_table, drafts, and the dialog, tabs, toasts and relative_time widgets. It leaves out menus and tooltips, since each screen's few actions and hints fit in plain sight, on a phone too.

@@ -6,29 +6,18 @@ import ../../share/game { Turn, wearer_at }
 import ../../src/coats { ShownCoat }
 import ../../src/voting { Ballot }
 import ./form_parts { EnterGuard }
-import ./layout { go_to }
 import ./names { CousinName }
 import ./stage { MarkTitle, Stage }
 
-pub view BallotBox(coat: ShownCoat, on.vote) {
-  live loaded = Server.voting.ballots(coat.id)
-  live first_open = @loaded?.first_where(it => it.is_open)?.about
-  var chosen: Turn? = none
-
-  // This watches the ballots, since a vote from another device brings up the next one too.
-  task show_what_comes_up {
-    await until @loaded is not none
-    loop {
-      before = (@chosen, @first_open)
-      await until (@chosen, @first_open) != before
-      if @chosen is none {
-        go_to(if @first_open is none { "vote-heading" } else { "ballot-title" })
-      }
-    }
-  }
-
-  ballots = @loaded else return
-  shown = ballot_to_show(ballots, @chosen)
+// Shows the ballot for the mark `about`, or else the first. `form` draws it.
+pub view BallotBox(
+  coat: ShownCoat,
+  ballots: List<Ballot>,
+  about: Turn?,
+  form: view(Ballot),
+  on.open: Turn,
+) {
+  shown: read Ballot? = ballots.first_where(it => it.about == about) else ballots.first()
 
   <Stage coat={coat} ringed={shown?.about}>
     if shown is some(ballot) {
@@ -39,7 +28,7 @@ pub view BallotBox(coat: ShownCoat, on.vote) {
           aria-label="Marks"
           items={ballots}
           selected={ballot}
-          on.select={@chosen = value.about}
+          on.select={on.open(value.about)}
         >
           view label(item) {
             <span><span class="wide-only">"Mark "</span>"{item.about + 1}"</span>
@@ -48,18 +37,7 @@ pub view BallotBox(coat: ShownCoat, on.vote) {
             }
           }
         </tabs.Tabs>
-        <tabs.Panel id="marks">
-          <BallotForm
-            key={ballot.about}
-            coat={coat}
-            ballot={ballot}
-            on.vote={
-              // They may have opened another mark while this vote was on its way.
-              if @chosen == value { @chosen = none }
-              await on.vote()
-            }
-          />
-        </tabs.Panel>
+        <tabs.Panel id="marks">form(ballot)</tabs.Panel>
       </section>
       <Turnout coat={coat}/>
     } else {
@@ -68,7 +46,8 @@ pub view BallotBox(coat: ShownCoat, on.vote) {
   </Stage>
 }
 
-view BallotForm(coat: ShownCoat, ballot: Ballot, on.vote: Turn) {
+// `on.vote` comes once the vote is saved.
+pub view BallotForm(coat: ShownCoat, ballot: Ballot, on.vote: Turn) {
   <form
     key={ballot.about}
     on.submit={
@@ -119,11 +98,6 @@ view Turnout(coat: ShownCoat) {
       }
     </ul>
   </section>
-}
-
-// Unless they've chosen a mark, it's the first that still needs their vote.
-fn ballot_to_show(ballots: [Ballot], chosen: Turn?) -> Ballot? {
-  ballots.min_by(it => (chosen != it.about, not it.is_open, it.about))
 }
 
 fn heading(coat: ShownCoat) -> Str {

@@ -2,12 +2,11 @@
 import ../../share/game { wearer_at }
 import ../../src/coats
 import ../../src/turns
+import ./after_vote { VoteAndReveal }
 import ./attic_screen { Attic }
-import ./ballot_box { BallotBox }
 import ./gathering { Gathering }
 import ./layout { GameLayout }
 import ./relay { Relay, Waiting }
-import ./reveal_screen { Reveal }
 import ./stage { Stage }
 import ./straggler_notice { StragglerNotice }
 import ./turn_form { TurnForm }
@@ -15,7 +14,6 @@ import ./turn_form { TurnForm }
 view CoatScreen(id: Text) at "/coats/{id}" in GameLayout {
   live coat = await Server.coats.one(id)
   live my_tales = await Server.turns.my_tales(id)
-  var has_cast_last_vote = false
 
   <title>{@coat.name}</title>
   <header>
@@ -42,11 +40,6 @@ view CoatScreen(id: Text) at "/coats/{id}" in GameLayout {
       }
     }
     :attic => <Attic coat={@coat} my_tales={@my_tales}/>
-    :voting => <BallotBox
-      key={id}
-      coat={@coat}
-      on.vote={@has_cast_last_vote = @coat.phase is :revealed}
-    />
-    :revealed => <Reveal key={id} coat={@coat} follows_my_vote={@has_cast_last_vote}/>
+    :voting | :revealed => <VoteAndReveal key={id} coat={@coat} latest_phase={() => @coat.phase}/>
   }
 }

@@ -48,9 +48,3 @@ pub view GameLayout(children: view()) in Layout {
   </div>
   <toasts.ToastList/>
 }
-
-// Scrolls to a heading, and has a keyboard or a screen reader go on from there.
-pub fn go_to(id: Str) {
-  Window.focus(id)
-  Window.scroll_to(id)
-}

@@ -5,22 +5,12 @@ import extra/data_table
 import ../../share/direction
 import ../../share/game { Turn }
 import ../../src/coats { ShownCoat }
-import ../../src/results { Chapter, RevealedTale, Standing }
-import ./layout { go_to }
+import ../../src/results { Chapter, Results, RevealedTale, Standing }
 import ./stage { MarkTitle, Stage }
 import ./wording
 
-pub view Reveal(coat: ShownCoat, follows_my_vote: Bool) {
-  live loaded = Server.results.of_coat(coat.id)
+pub view Reveal(coat: ShownCoat, outcome: Results) {
   var ringed: Turn? = none
-
-  task show_verdict {
-    run while follows_my_vote and @loaded is not none
-
-    go_to("verdict")
-  }
-
-  outcome = @loaded else return
 
   <Stage coat={coat} ringed={@ringed}>
     <Scoreboard standings={outcome.standings}/>
