@@ -12,7 +12,7 @@ pub fn contained(text: Str) -> Text {
 }
 
 // Returns a tale as it should be shown. It keeps its line breaks, which would end an isolate, so
-// put it in an element of its own that says dir="auto".
+// the page's TaleWords puts it in an element of its own that says dir="auto".
 pub fn tale(text: Str) -> Text {
   text.split('\n').list().map(line => without_controls(line)).join("\n")
 }

@@ -3,12 +3,11 @@ import drafts
 import editing { Draft }
 import widgets/dialog
 import ../../src/attic { Share }
-import ../../src/coats { ShownCoat, WornMark }
+import ../../src/coats { ShownCoat }
 import ../../src/telling { Telling }
 import ./form_parts { EnterGuard }
-import ./names { CousinName }
-import ./stage { MarkTitle, MarkWithMyTale, Stage }
-import ./tale_fields { InventionField }
+import ./stage { MarksCard, Stage, Turnout }
+import ./tale_fields { InventionField, MarkPicker }
 
 pub view Attic(coat: ShownCoat, my_tales: List<Telling>) {
   live share = Server.attic.my_share(coat.id)
@@ -37,6 +36,7 @@ pub view Attic(coat: ShownCoat, my_tales: List<Telling>) {
 
 view Inventing(coat: ShownCoat, share: Share, my_tales: List<Telling>) {
   var draft = Draft<Telling>.blank()
+  live offered = coat.marks.filter(worn => share.marks.has(worn.turn))
   live told = coat.marks.filter(worn => my_tales.any(tale => tale.about == worn.turn))
 
   <Stage coat={coat} ringed={@draft.about.value()}>
@@ -58,21 +58,7 @@ view Inventing(coat: ShownCoat, share: Share, my_tales: List<Telling>) {
           <strong>{share.left.with_noun("more invention", "more inventions")}</strong>
           " before the vote."
         </p>
-        <fieldset class="options">
-          <legend>"Pick a mark to explain"</legend>
-          for worn in coat.marks if share.marks.has(worn.turn) {
-            <label>
-              <input
-                type="radio"
-                name="about"
-                value={worn.turn}
-                checked={edit @draft.about}
-                required
-              />
-              <MarkTitle coat={coat} worn={worn}/>
-            </label>
-          }
-        </fieldset>
+        <MarkPicker coat={coat} marks={@offered} open={share.marks} about={edit @draft.about}/>
         <InventionField coat={coat} about={@draft.about.value()} text={edit @draft.text}/>
         <div class="row attic-buttons">
           <button class="primary">"Send this invention"</button>
@@ -106,28 +92,13 @@ view FinishButton(coat_id: Text) {
 }
 
 view WhoHasFinished(coat: ShownCoat) {
-  <section class="card stack">
-    <h3>"The vote opens when everyone has finished"</h3>
-    <ul class="list turnout">
-      for cousin in coat.cousins {
-        <li>
-          <CousinName name={cousin.name}/>
-          if cousin.has_finished {
-            <span class="badge success">"Finished"</span>
-          } else {
-            <span class="badge">"Not yet"</span>
-          }
-        </li>
+  <Turnout heading="The vote opens when everyone has finished" coat={coat}>
+    view status(cousin) {
+      if cousin.has_finished {
+        <span class="badge success">"Finished"</span>
+      } else {
+        <span class="badge">"Not yet"</span>
       }
-    </ul>
-  </section>
-}
-
-view MarksCard(heading: Str, coat: ShownCoat, marks: List<WornMark>, my_tales: List<Telling>) {
-  <section class="card stack">
-    <h2>{heading}</h2>
-    for worn in marks {
-      <MarkWithMyTale coat={coat} worn={worn} my_tales={my_tales}/>
     }
-  </section>
+  </Turnout>
 }

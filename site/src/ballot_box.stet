@@ -1,13 +1,11 @@
 // The final vote, which goes through the marks one at a time.
 import icons { Icon }
 import widgets/tabs
-import ../../share/direction
 import ../../share/game { Turn, wearer_at }
 import ../../src/coats { ShownCoat }
 import ../../src/voting { Ballot }
 import ./form_parts { EnterGuard }
-import ./names { CousinName }
-import ./stage { MarkTitle, Stage }
+import ./stage { MarkTitle, Stage, TaleWords, Turnout }
 
 // Shows the ballot for the mark `about`, or else the first. `form` draws it.
 pub view BallotBox(
@@ -39,7 +37,7 @@ pub view BallotBox(
         </tabs.Tabs>
         <tabs.Panel id="marks">form(ballot)</tabs.Panel>
       </section>
-      <Turnout coat={coat}/>
+      <WhoHasVoted coat={coat}/>
     } else {
       <p class="empty">"Nobody left a mark, so all that's left is to close the vote."</p>
     }
@@ -73,7 +71,7 @@ pub view BallotForm(coat: ShownCoat, ballot: Ballot, on.vote: Turn) {
             disabled={choice.is_mine or not ballot.is_open}
             required
           />
-          <q dir="auto">{direction.tale(choice.text)}</q>
+          <TaleWords text={choice.text} is_quoted/>
           if choice.is_mine { <span class="badge end">"Yours"</span> }
         </label>
       }
@@ -82,22 +80,16 @@ pub view BallotForm(coat: ShownCoat, ballot: Ballot, on.vote: Turn) {
   </form>
 }
 
-view Turnout(coat: ShownCoat) {
-  <section class="card stack">
-    <h3>"The truth comes out when everyone has voted"</h3>
-    <ul class="list turnout">
-      for cousin in coat.cousins {
-        <li>
-          <CousinName name={cousin.name}/>
-          if cousin.votes_left == 0 {
-            <span class="badge success">"Done"</span>
-          } else {
-            <span class="badge">"{cousin.votes_left} to go"</span>
-          }
-        </li>
+view WhoHasVoted(coat: ShownCoat) {
+  <Turnout heading="The truth comes out when everyone has voted" coat={coat}>
+    view status(cousin) {
+      if cousin.votes_left == 0 {
+        <span class="badge success">"Done"</span>
+      } else {
+        <span class="badge">"{cousin.votes_left} to go"</span>
       }
-    </ul>
-  </section>
+    }
+  </Turnout>
 }
 
 fn heading(coat: ShownCoat) -> Str {

@@ -4,7 +4,7 @@ import ../../share/game { Turn, cousin_count, wearer_at }
 import ../../src/coats { ShownCoat }
 import ../../src/telling { Telling }
 import ./names { Initials }
-import ./stage { MarkWithMyTale, Stage }
+import ./stage { MarksCard, Stage }
 import ./wording
 
 pub view Relay(coat: ShownCoat, turn: Turn) {
@@ -36,12 +36,6 @@ pub view Waiting(coat: ShownCoat, turn: Turn, my_tales: List<Telling>) {
         }
       </p>
     </section>
-    <section class="card stack">
-      <h2>"The marks so far"</h2>
-      if coat.marks.is_empty() { <p class="muted">"Not a mark on it. That won't last."</p> }
-      for worn in coat.marks {
-        <MarkWithMyTale coat={coat} worn={worn} my_tales={my_tales}/>
-      }
-    </section>
+    <MarksCard heading="The marks so far" coat={coat} marks={coat.marks} my_tales={my_tales}/>
   </Stage>
 }

@@ -2,11 +2,10 @@
 import browser
 import icons { Icon }
 import extra/data_table
-import ../../share/direction
 import ../../share/game { Turn }
 import ../../src/coats { ShownCoat }
 import ../../src/results { Chapter, Results, RevealedTale, Standing }
-import ./stage { MarkTitle, Stage }
+import ./stage { MarkTitle, Stage, TaleWords }
 import ./wording
 
 pub view Reveal(coat: ShownCoat, outcome: Results) {
@@ -78,7 +77,7 @@ view ToldTale(coat: ShownCoat, tale: RevealedTale) {
         "A tall tale, invented by {teller}"
       }
     </b>
-    <p dir="auto">{direction.tale(tale.text)}</p>
+    <TaleWords text={tale.text}/>
     <small class="muted">
       if tale.believers.is_empty() {
         "Nobody picked it."

@@ -1,10 +1,11 @@
-// The parts that a coat's screen has in every phase.
+// The parts of a coat's screen that several of its phases share.
 import ../../share/direction
 import ../../share/game { Turn, wearer_at }
-import ../../src/coats { ShownCoat, WornMark }
+import ../../src/coats { Cousin, ShownCoat, WornMark }
 import ../../src/telling { Telling }
 import ./coat_picture { CoatPicture }
 import ./mark_picture { MarkIcon, PlacedMark }
+import ./names { CousinName }
 import ./wording
 
 // The coat with its marks, and `children` beside it. `overlay` is drawn on the coat.
@@ -41,7 +42,26 @@ pub view MarkTitle(coat: ShownCoat, worn: WornMark) {
   </span>
 }
 
-pub view MarkWithMyTale(coat: ShownCoat, worn: WornMark, my_tales: List<Telling>) {
+// Every tale is shown through this, so that it runs from its first letter and turns nothing else
+// round. That takes both an element with a direction of its own, and text that can't force one.
+pub view TaleWords(text: Str, is_quoted: Bool = false) {
+  words = direction.tale(text)
+
+  if is_quoted { <q dir="auto">{words}</q> } else { <p dir="auto">{words}</p> }
+}
+
+// These marks, each with what the user has told of it.
+pub view MarksCard(heading: Str, coat: ShownCoat, marks: List<WornMark>, my_tales: List<Telling>) {
+  <section class="card stack">
+    <h2>{heading}</h2>
+    if coat.marks.is_empty() { <p class="muted">"Not a mark on it. That won't last."</p> }
+    for worn in marks {
+      <MarkWithMyTale coat={coat} worn={worn} my_tales={my_tales}/>
+    }
+  </section>
+}
+
+view MarkWithMyTale(coat: ShownCoat, worn: WornMark, my_tales: List<Telling>) {
   <article class="stack">
     <MarkTitle coat={coat} worn={worn}/>
     if my_tales.first_where(it => it.about == worn.turn) is some(mine) {
@@ -49,8 +69,18 @@ pub view MarkWithMyTale(coat: ShownCoat, worn: WornMark, my_tales: List<Telling>
         <small class="muted">
           if coat.my_seat == wearer_at(worn.turn) { "Your true story" } else { "Your invention" }
         </small>
-        <p dir="auto">{direction.tale(mine.text)}</p>
+        <TaleWords text={mine.text}/>
       </div>
     }
   </article>
+}
+
+// Who the coat is still waiting for. `status` draws each cousin's badge.
+pub view Turnout(heading: Str, coat: ShownCoat, status: view(Cousin)) {
+  <section class="card stack">
+    <h3>{heading}</h3>
+    <ul class="list turnout">
+      for cousin in coat.cousins { <li><CousinName name={cousin.name}/>status(cousin)</li> }
+    </ul>
+  </section>
 }

@@ -2,11 +2,37 @@
 import editing { Draft }
 import ../../share/game { Turn }
 import ../../share/marks { TaleText }
-import ../../src/coats { ShownCoat }
+import ../../src/coats { ShownCoat, WornMark }
+import ./stage { MarkTitle }
 import ./wording
 
 pub view TaleField(label: Str, ...textarea) {
   <div><label>{label} <textarea rows="3" dir="auto" required ...></textarea></label></div>
+}
+
+// Lists `marks`, of which only those in `open` can be picked.
+pub view MarkPicker(
+  coat: ShownCoat,
+  marks: List<WornMark>,
+  open: List<Turn>,
+  edit about: Draft<Turn>,
+) {
+  <fieldset class="options">
+    <legend>"Pick a mark to explain"</legend>
+    for worn in marks {
+      <label>
+        <input
+          type="radio"
+          name="about"
+          value={worn.turn}
+          checked={edit @about}
+          disabled={not open.has(worn.turn)}
+          required
+        />
+        <MarkTitle coat={coat} worn={worn}/>
+      </label>
+    }
+  </fieldset>
 }
 
 // `about` is the mark that has been picked, if any.

@@ -8,8 +8,8 @@ import ../../src/telling { Telling }
 import ../../src/turns { Wearing }
 import ./form_parts { EnterGuard, Field }
 import ./mark_picture { MarkIcon, PlacedMark }
-import ./stage { MarkTitle, Stage }
-import ./tale_fields { InventionField, TaleField }
+import ./stage { Stage }
+import ./tale_fields { InventionField, MarkPicker, TaleField }
 import ./wording
 
 pub view TurnForm(coat: ShownCoat, turn: Turn, my_tales: List<Telling>) {
@@ -74,22 +74,7 @@ pub view TurnForm(coat: ShownCoat, turn: Turn, my_tales: List<Telling>) {
 
 view InventionFields(coat: ShownCoat, open_marks: List<Turn>, edit invention: Draft<Telling?>) {
   if not coat.marks.is_empty() {
-    <fieldset class="options">
-      <legend>"Pick a mark to explain"</legend>
-      for worn in coat.marks {
-        <label>
-          <input
-            type="radio"
-            name="about"
-            value={worn.turn}
-            checked={edit @invention.about}
-            disabled={not open_marks.has(worn.turn)}
-            required
-          />
-          <MarkTitle coat={coat} worn={worn}/>
-        </label>
-      }
-    </fieldset>
+    <MarkPicker coat={coat} marks={coat.marks} open={open_marks} about={edit @invention.about}/>
   }
   if open_marks.is_empty() {
     <p class="muted">"There's no mark for you to explain, so go straight on to your own."</p>
