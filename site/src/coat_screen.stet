@@ -25,10 +25,7 @@ view CoatScreen(id: Text) at "/coats/{id}" in GameLayout {
       if @coat.has_attic { "Played with the attic" } else { "Played without the attic" }
     </span>
   </header>
-  if @coat.phase is :wearing(_) | :attic | :voting {
-    // Each phase is a new decision, and not a change to the last one.
-    <StragglerNotice key={@coat.phase} coat={@coat}/>
-  }
+  <StragglerNotice coat={@coat}/>
   match @coat.phase {
     :gathering => <Stage coat={@coat}><Gathering coat={@coat}/></Stage>
     :wearing(turn) => {
