@@ -7,8 +7,7 @@ import ../share/game { Phase, Winters }
 import ./account { joined, signed_in }
 import ./attic
 import ./coats { NewCoat }
-import ./family { Family, handed_over, in_attic, outgrown, wearing }
-import ./invitations
+import ./family { Family, duffel, gather, handed_over, in_attic, outgrown, wearing }
 import ./lineup
 import ./main { play }
 import ./people { invited }
@@ -35,7 +34,7 @@ test "only staff can tell what a member's email address is" with scenarios {
   set_time_limit(5m)
   two_worlds.run(play, worlds => {
     (admin, family) = (signed_in("admin"), second_game())
-    outsiders = [copy family.gran, copy family.cousins[1], anonymous()]
+    outsiders = [copy family.host, copy family.cousins[1], anonymous()]
     _ = worlds.secretly_either(
       owner: admin,
       outsiders: outsiders,
@@ -60,7 +59,7 @@ test "nobody else can tell what a cousin wrote, or which mark they explained" wi
     }
 
     outsiders = [
-      copy family.gran,
+      copy family.host,
       copy family.cousins[0],
       copy family.cousins[3],
       signed_in("admin"),
@@ -86,7 +85,7 @@ test "a second winter's tales stay secret, before and after a skipped turn" with
     family.wear(5, about: 1)
 
     bo = family.cousins[1]
-    outsiders = [copy family.gran, copy family.cousins[2], copy family.cousins[3]]
+    outsiders = [copy family.host, copy family.cousins[2], copy family.cousins[3]]
     other = Wearing { ..wearing(6, 4), story: "A fence" }
     _ = worlds.secretly_either(
       owner: bo,
@@ -109,7 +108,7 @@ test "in the attic, nobody else can tell whether a cousin has written, or why th
     family = second_game(has_attic: true)
     family.wear_until(5)
     bo = family.cousins[1]
-    outsiders = [copy family.gran, copy family.cousins[2], copy family.cousins[3]]
+    outsiders = [copy family.host, copy family.cousins[2], copy family.cousins[3]]
 
     // In one world he writes his whole share, and in the other he stops without a word.
     _ = worlds.secretly(owner: bo, outsiders: outsiders, () => bo.post_call(family.inventing(1, 3)))
@@ -131,7 +130,7 @@ test "while the vote is open, nobody else can tell what a cousin picked" with sc
     family = second_game()
     family.wear_until(5)
     (di, right, wrong) = (family.cousins[3], family.vote_for("Truth 0"), family.vote_for("Fib 1"))
-    outsiders = [copy family.gran, copy family.cousins[1]]
+    outsiders = [copy family.host, copy family.cousins[1]]
     _ = worlds.secretly_either(
       owner: di,
       outsiders: outsiders,
@@ -154,7 +153,7 @@ test "a pick stays secret in a game with a second winter and a skipped turn" wit
 
     // Ann left the mark, and Bo invented the tale that Ed falls for in one world.
     (ed, right, wrong) = (family.cousins[4], family.vote_for("Truth 5"), family.vote_for("Fib 6"))
-    outsiders = [copy family.gran, copy family.cousins[0], copy family.cousins[1]]
+    outsiders = [copy family.host, copy family.cousins[0], copy family.cousins[1]]
     _ = worlds.secretly_either(
       owner: ed,
       outsiders: outsiders,
@@ -176,11 +175,10 @@ fn second_game(winters: Winters = 1, has_attic: Bool = false) -> Family {
   first.invent(0, [1])
   first.finish(0)
 
-  wanted = NewCoat { name: "Parka", cloth: :moss, winters, is_host_wearing: false, has_attic }
-  family = Family { ..first, coat_id: first.gran.send(Server.coats.start(wanted)) }
-  code = family.coat().invitation
-  for cousin in family.cousins.reversed() { _ = cousin.send(Server.invitations.accept(code)) }
-  family.gran.send(Server.lineup.set_order(family.coat_id, first.cousin_ids()))
+  wanted = NewCoat { ..duffel, name: "Parka", winters, has_attic }
+  backwards = gather(first.host, first.cousins.reversed(), wanted)
+  family = Family { ..backwards, cousins: first.cousins }
+  family.host.send(Server.lineup.set_order(family.coat_id, first.cousin_ids()))
   family.hand_over()
   family
 }
@@ -207,7 +205,7 @@ test "no tale, ticket or invitation reaches the log or an email" with scenarios,
     family.vote_until(5)
     scenarios.wait(1m)
 
-    choices = family.gran.send(Server.voting.ballots(family.coat_id)).flat_map(it => it.choices)
+    choices = family.host.send(Server.voting.ballots(family.coat_id)).flat_map(it => it.choices)
     for secret in [code] + choices.map(it => it.text) + choices.map(it => it.ticket) {
       expect since.places_reached(secret).is_empty()
     }
@@ -255,20 +253,9 @@ fn play_two_games(host: TestClient, name: Str) -> List<TestClient> {
 }
 
 fn play_to_attic(host: TestClient, others: List<TestClient>, name: Str) -> Family {
-  wanted = NewCoat {
-    name: "{name}'s coat",
-    cloth: :moss,
-    winters: 1,
-    is_host_wearing: true,
-    has_attic: true,
-  }
-
-  coat_id = host.send(Server.coats.start(wanted))
-  family = Family { coat_id, gran: host, cousins: [copy host] + others }
-  for cousin in others {
-    _ = cousin.send(Server.invitations.accept(family.coat().invitation))
-  }
-
+  wanted = NewCoat { ..duffel, name: "{name}'s coat", is_host_wearing: true, has_attic: true }
+  family = gather(host, [copy host] + others, wanted)
+  coat_id = family.coat_id
   host.send(Server.lineup.set_order(coat_id, family.cousin_ids()))
   family.hand_over()
   host.send(Server.turns.wear(coat_id, Wearing { ..wearing(0, none), story: "{name}'s story" }))

@@ -51,7 +51,7 @@ test "nobody gets a ballot, votes or adds a mark in the attic" {
   play(() => {
     family = in_attic()
     too_soon = "The tales stay secret until the vote opens."
-    for person in family.cousins + [copy family.gran] {
+    for person in family.cousins + [copy family.host] {
       expect person.send(Server.voting.ballots(family.coat_id)) fails e and e.message == too_soon
       expect person.send(Server.voting.cast(family.coat_id, 0, "ticket")) fails e
         and e.message == too_soon
@@ -66,7 +66,7 @@ test "the last wearer's button says where the coat goes, and the host then watch
   play(() => {
     family = handed_over(has_attic: true)
     family.wear_until(4)
-    (ed, gran) = (family.tab_of(4), family.gran.open_tab(family.address()))
+    (ed, gran) = (family.tab_of(4), family.host_tab())
     ed.click(css("label", showing: "Mark 3"))
     ed.type("Invent how it got there", "A goat")
     ed.type("What will the others see?", "Jam")
@@ -95,7 +95,7 @@ test "Ann can write three and the others two, about marks that they haven't expl
       Share { marks: [0, 2, 4], left: 2 },
       Share { marks: [0, 1, 2], left: 2 },
     ]
-    expect family.gran.send(Server.attic.my_share(family.coat_id)) == Share {}
+    expect family.host.send(Server.attic.my_share(family.coat_id)) == Share {}
 
     // Bo has explained Ann's mark, the next is his own, and there's no mark 9.
     family.invent(1, [2])
@@ -111,10 +111,10 @@ test "Ann can write three and the others two, about marks that they haven't expl
 test "neither the host nor a stranger writes in the attic" {
   play(() => {
     (family, mal) = (in_attic(), joined("Mal"))
-    expect family.gran.send(family.inventing(0, 4)) fails e
+    expect family.host.send(family.inventing(0, 4)) fails e
       and e.message == "Only the five cousins write in the attic."
     expect mal.send(family.inventing(0, 4)) fails e and e.message == "That coat isn't one of yours."
-    expect family.gran.send(Server.attic.finish(family.coat_id)) fails e and e.kind is :forbidden
+    expect family.host.send(Server.attic.finish(family.coat_id)) fails e and e.kind is :forbidden
     expect mal.send(Server.attic.my_share(family.coat_id)) fails e
       and e.message == "That coat isn't one of yours."
   })
@@ -165,7 +165,7 @@ test "a ballot's tickets look alike, whether a tale is true, from a turn or from
     family.invent(0, [1, 2, 4])
     family.invent(3, [0, 2])
     family.skip()
-    choices = family.gran.send(Server.voting.ballots(family.coat_id)).flat_map(it => it.choices)
+    choices = family.host.send(Server.voting.ballots(family.coat_id)).flat_map(it => it.choices)
     expect choices.size == 14 and look_random(choices.map(it => it.ticket), 32)
     expect look_random(choices.filter(it => it.text.contains(" on ")).map(it => it.ticket), 32)
   })
@@ -192,7 +192,7 @@ test "the vote opens with the last invention, and Ann can win with one of hers" 
       }
     }
 
-    standings = family.gran.send(Server.results.of_coat(family.coat_id)).standings
+    standings = family.host.send(Server.results.of_coat(family.coat_id)).standings
     expect standings.map(it => "{it.place} {it.name} {it.truths}+{it.fooled}={it.points}")
       == ["1 Ann 4+3=7", "2 Ed 4+0=4", "3 Bo 3+0=3", "3 Cy 3+0=3", "3 Di 3+0=3"]
   })
@@ -310,7 +310,7 @@ test "an invention is saved once if its reply is lost, and of two tabs' last one
   set_time_limit(3m)
   play(() => {
     family = in_attic()
-    (gran, tabs) = (family.gran.open_tab(family.address()), [family.tab_of(1), family.tab_of(1)])
+    (gran, tabs) = (family.host_tab(), [family.tab_of(1), family.tab_of(1)])
     at_first = gran.screen()
     write(tabs[0], 2, "A goat")
     tabs[0].set_network(each(:lost_reply(1), :lost_request(1), :repeat(5s)))
@@ -380,11 +380,11 @@ test "how to play mentions the attic, and so does a coat's screen just if it has
   play(() => {
     has_attic = each(true, false)
     family = gathered(has_attic: has_attic)
-    gran = family.gran.open_tab("/")
+    gran = family.host.open_tab("/")
     for tab in [
       open_tab("/"),
       copy gran,
-      family.gran.open_tab("/join/{family.coat().invitation}"),
+      family.host.open_tab("/join/{family.coat().invitation}"),
     ] {
       expect tab.texts(css(".how-to-play h3"))
         == ["Inherit the coat", "Leave your mark", "Visit the attic", "Spot the truth"]

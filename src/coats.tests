@@ -72,7 +72,7 @@ test "the rack says where each coat is, and puts first any that waits for you"
     }))
 
     expect badges_of(ann) == ["1 of 5 cousins", "5 of 5 cousins"]
-    expect badges_of(family.gran) == ["Ready to start"]
+    expect badges_of(family.host) == ["Ready to start"]
     family.hand_over()
     expect badges_of(ann) == ["Your turn", "1 of 5 cousins"] and badges_of(ed) == ["With Ann"]
     family.wear_until(5)
@@ -92,7 +92,7 @@ test "the rack shows that a coat is in the attic, and whether it's waiting for y
     family.invent(1, [2, 3])
     family.finish(2)
     expect badges_of(family.cousins[0]) == ["Your go in the attic"]
-    for person in family.cousins[1..3] + [copy family.gran] {
+    for person in family.cousins[1..3] + [copy family.host] {
       expect badges_of(person) == ["In the attic"]
     }
   })

@@ -18,22 +18,36 @@ import ./voting
 
 pub const names: List<Text> = ["Ann", "Bo", "Cy", "Di", "Ed"]
 
-// Gran hosts the coat, and doesn't wear it. `cousins` is in the order of `names`.
-pub data Family { coat_id: Text, gran: TestClient, cousins: List<TestClient> }
+// The host is Gran, who doesn't wear the coat, unless a scene asks for another. `cousins` is in the
+// order of wearing.
+pub data Family { coat_id: Text, host: TestClient, cousins: List<TestClient> }
+
+// ## Starting a coat
+
+pub const duffel = NewCoat {
+  name: "Grandpa's duffel",
+  cloth: :camel,
+  winters: 1,
+  is_host_wearing: false,
+}
+
+// The host starts a coat, and the cousins take their places in this order.
+pub fn gather(host: TestClient, cousins: List<TestClient>, wanted: NewCoat) -> Family {
+  family = Family { coat_id: host.send(Server.coats.start(wanted)), host, cousins }
+  code = family.coat().invitation
+  for cousin in cousins { _ = cousin.send(Server.invitations.accept(code)) }
+  family
+}
 
 pub fn gathered(
   count: Size = 5,
   winters: Winters = 1,
   surname: Str = "",
-  coat_name: CoatName = "Grandpa's duffel",
+  coat_name: CoatName = duffel.name,
   has_attic: Bool = false,
 ) -> Family {
-  gran = joined("Gran", surname)
-  wanted = NewCoat { name: coat_name, cloth: :camel, winters, is_host_wearing: false, has_attic }
-  coat_id = gran.send(Server.coats.start(wanted))
-  family = Family { coat_id, gran, cousins: names[..count].map(name => joined(name, surname)) }
-  family.take_places()
-  family
+  (gran, cousins) = (joined("Gran", surname), names[..count].map(name => joined(name, surname)))
+  gather(gran, cousins, NewCoat { ..duffel, name: coat_name, winters, has_attic })
 }
 
 pub fn handed_over(winters: Winters = 1, has_attic: Bool = false) -> Family {
@@ -44,57 +58,39 @@ pub fn handed_over(winters: Winters = 1, has_attic: Bool = false) -> Family {
 
 // Here Gran wears the coat too, in Ed's place.
 pub fn worn_by_gran() -> Family {
-  four = gathered(count: 4)
-  _ = four.gran.send(Server.invitations.accept(four.coat().invitation))
-  four.hand_over()
-  Family { ..four, cousins: four.cousins + [copy four.gran] }
+  gran = joined("Gran")
+  family = gather(gran, names[..4].map(name => joined(name)) + [copy gran], duffel)
+  family.hand_over()
+  family
 }
 
-// Here Ann hosts the coat as well as wearing it first, so she plays Gran's part.
+// Here Ann hosts the coat as well as wearing it first, and there's no Gran.
 pub fn hosted_by_ann(has_attic: Bool = false) -> Family {
   cousins = names.map(name => joined(name))
-  wanted = NewCoat {
-    name: "Grandpa's duffel",
-    cloth: :camel,
-    winters: 1,
-    is_host_wearing: true,
-    has_attic,
-  }
-
-  family = Family {
-    coat_id: cousins[0].send(Server.coats.start(wanted)),
-    gran: cousins[0],
-    cousins,
-  }
-
-  family.take_places()
+  family = gather(cousins[0], cousins, NewCoat { ..duffel, is_host_wearing: true, has_attic })
   family.hand_over()
   family
 }
 
 // The same people hand over another coat, for one winter.
 pub fn Family.next_coat(self, name: CoatName, has_attic: Bool = false) -> Family {
-  wanted = NewCoat { name, cloth: :moss, winters: 1, is_host_wearing: false, has_attic }
-  family = Family { ..self, coat_id: @gran.send(Server.coats.start(wanted)) }
-  family.take_places()
+  family = gather(@host, @cousins, NewCoat { ..duffel, name, has_attic })
   family.hand_over()
   family
 }
 
-fn Family.take_places(self) {
-  code = @coat().invitation
-  for cousin in @cousins { _ = cousin.send(Server.invitations.accept(code)) }
+pub fn Family.hand_over(self) {
+  @host.send(Server.lineup.hand_over(@coat_id, Seen.of(@cousin_ids())))
 }
 
-pub fn Family.hand_over(self) {
-  @gran.send(Server.lineup.hand_over(@coat_id, Seen.of(@cousin_ids())))
-}
+// ## Looking at it
 
 pub fn Family.cousin_ids(self) -> List<Text> { @coat().cousins.map(cousin => cousin.id) }
-pub fn Family.coat(self) -> ShownCoat { @gran.send(Server.coats.one(@coat_id)) }
+pub fn Family.coat(self) -> ShownCoat { @host.send(Server.coats.one(@coat_id)) }
 pub fn Family.address(self) -> Text { "/coats/{@coat_id}" }
 pub fn Family.order(self) -> List<Text> { @coat().cousins.map(cousin => cousin.name) }
 pub fn Family.tab_of(self, seat: Int) -> BrowserTab { @cousins[seat].open_tab(@address()) }
+pub fn Family.host_tab(self) -> BrowserTab { @host.open_tab(@address()) }
 
 // The texts are numbered by the turn on which they're written.
 pub fn wearing(turn: Turn, about: Turn?) -> Wearing {
@@ -121,7 +117,7 @@ pub fn Family.going_on(self) -> ExportCall<()> {
 // An hour passes, and Gran goes on without whoever she's waiting for.
 pub fn Family.skip(self) {
   scenarios.move_clock(1h)
-  @gran.send(@going_on())
+  @host.send(@going_on())
 }
 
 // Plays the first winter's turns. Bo and Cy explain Ann's mark, Di explains Bo's, and Ed Di's.
@@ -183,12 +179,12 @@ pub fn Family.shares(self) -> List<Share> {
 
 // How many tales each mark has on its ballot.
 pub fn Family.tale_counts(self) -> List<Int> {
-  @gran.send(Server.voting.ballots(@coat_id)).map(ballot => ballot.choices.size)
+  @host.send(Server.voting.ballots(@coat_id)).map(ballot => ballot.choices.size)
 }
 
 // The call that votes for the tale that has this text.
 pub fn Family.vote_for(self, text: Str) -> ExportCall<()> {
-  for ballot in @gran.send(Server.voting.ballots(@coat_id)) {
+  for ballot in @host.send(Server.voting.ballots(@coat_id)) {
     choice = ballot.choices.first_where(it => it.text == text) else continue
     return Server.voting.cast(@coat_id, ballot.about, choice.ticket)
   }

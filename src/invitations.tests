@@ -13,7 +13,7 @@ test "a newcomer follows the link, creates an account and takes a place" with te
   play(() => {
     family = gathered(count: 2)
     path: Text = "/join/{family.coat().invitation}"
-    gran = family.gran.open_tab(family.address())
+    gran = family.host_tab()
     gran.click("Copy")
     expect gran.copied() is some(link) and link.starts_with("http") and link.ends_with(path)
 
@@ -34,7 +34,7 @@ test "a newcomer follows the link, creates an account and takes a place" with te
 test "a host can take the last place, and a latecomer is told that there's none" with test_tabs {
   play(() => {
     family = gathered(count: 4)
-    family.gran.open_tab(family.address()).click("Take a place myself")
+    family.host_tab().click("Take a place myself")
     expect family.order() == ["Ann", "Bo", "Cy", "Di", "Gran"]
 
     (flo, code) = (joined("Flo"), family.coat().invitation)

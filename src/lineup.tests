@@ -26,7 +26,7 @@ test "only the host arranges a coat, and only until it's handed over" {
     family.hand_over()
     too_late = "It's too late for that. The coat has been handed over."
     for call in arranging {
-      expect family.gran.send(call) fails e and e.message == too_late
+      expect family.host.send(call) fails e and e.message == too_late
     }
 
     expect family.cousins[0].send(Server.lineup.leave(id)) fails e and e.message == too_late
@@ -40,13 +40,13 @@ test "an order has to have each cousin, once" {
     [ann, bo] = family.cousin_ids() else panic("two have joined")
     bad_orders: List<List<Text>> = [[], [bo], [bo, "mal"], [bo, ann, "mal"]]
     for order in bad_orders {
-      expect family.gran.send(Server.lineup.set_order(family.coat_id, order)) fails e
+      expect family.host.send(Server.lineup.set_order(family.coat_id, order)) fails e
         and e.kind is :invalid
     }
 
     twice = "\{\"coat_id\": \"{family.coat_id}\", \"order\": [\"{bo}\", \"{bo}\"]}"
-    expect family.gran.post("/_calls/lineup/set_order", twice).text_at("kind") == "invalid"
-    family.gran.send(Server.lineup.set_order(family.coat_id, [bo, ann]))
+    expect family.host.post("/_calls/lineup/set_order", twice).text_at("kind") == "invalid"
+    family.host.send(Server.lineup.set_order(family.coat_id, [bo, ann]))
     expect family.order() == ["Bo", "Ann"]
   })
 }
@@ -56,10 +56,10 @@ test "a coat isn't handed over to four cousins, or in an order that the host has
     family = gathered()
     handing_over = Server.lineup.hand_over(family.coat_id, Seen.of(family.cousin_ids()))
     family.cousins[0].send(Server.lineup.leave(family.coat_id))
-    expect family.gran.send(handing_over) fails e
+    expect family.host.send(handing_over) fails e
       and e.message == "The coat needs five cousins first."
     _ = family.cousins[0].send(Server.invitations.accept(family.coat().invitation))
-    expect family.gran.send(handing_over) fails e
+    expect family.host.send(handing_over) fails e
       and e.message.starts_with("The order has just changed.")
   })
 }
@@ -68,7 +68,7 @@ test "a cousin who was removed can't come back by the old link" {
   play(() => {
     family = gathered(count: 2)
     accepting = Server.invitations.accept(family.coat().invitation)
-    family.gran.send(Server.lineup.remove(family.coat_id, family.cousin_ids()[0]))
+    family.host.send(Server.lineup.remove(family.coat_id, family.cousin_ids()[0]))
     expect family.cousins[0].send(accepting) fails e and e.kind is :not_found
     expect family.cousins[0].send(Server.coats.mine()).is_empty() and family.order() == ["Bo"]
   })
@@ -86,7 +86,7 @@ test "the link stops working when the coat is handed over" {
 test "the host drags a cousin to the front, and hands the coat over" with test_tabs {
   play(() => {
     family = gathered()
-    (gran, bo) = (family.gran.open_tab(family.address()), family.tab_of(1))
+    (gran, bo) = (family.host_tab(), family.tab_of(1))
     gran.drag(css(".lineup strong", text: "Cy"), css(".lineup strong", text: "Ann"))
     order: List<Text> = ["Cy", "Ann", "Bo", "Di", "Ed"]
     expect gran.texts(css(".lineup strong")) == order
@@ -107,7 +107,7 @@ test "a cousin leaves, another is removed, and the coat is thrown away" with tes
     bo.click("Give it up")
     expect bo.is_visible("Nothing is hanging here yet.")
 
-    gran = family.gran.open_tab(family.address())
+    gran = family.host_tab()
     expect gran.is_disabled("Start the first winter")
     gran.click("Remove Di")
     gran.click("Remove")

@@ -20,7 +20,7 @@ test "each of the game's screens fits a phone and a laptop with the widest names
   set_time_limit(3m)
   play(() => {
     family = gathered(surname: "W".repeat(96), has_attic: true)
-    tabs = [family.gran.open_tab(family.address()), family.tab_of(1)]
+    tabs = [family.host_tab(), family.tab_of(1)]
     check_fit(tabs)
     tabs[0].click("Start the first winter")
     expect not tabs[0].overflows_horizontally(css("dialog"))

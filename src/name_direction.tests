@@ -13,7 +13,7 @@ with scenarios, test_tabs
 test "a name that was saved with U+202E at its end doesn't reverse what follows" {
   play(() => {
     family = gathered(surname: "\u{202E}")
-    gran = family.gran.open_tab(family.address())
+    gran = family.host_tab()
     gran.click("Start the first winter")
     expect gran.is_visible(
       "It goes to Ann, then Bo, then Cy, then Di, then Ed. That can't be changed later."
@@ -64,7 +64,7 @@ test "whatever names and descriptions end in, no screen or email is garbled" (pi
     family = gathered(surname: ending, coat_name: "Duffel{ending}", has_attic: true)
     since = checkpoint()
     tabs = [
-      family.gran.open_tab(family.address()),
+      family.host_tab(),
       family.tab_of(1),
       family.cousins[2].open_tab("/"),
       family.cousins[3].open_tab("/join/{family.coat().invitation}"),

@@ -56,7 +56,7 @@ test "each open screen says who may go on, until it offers that to its own perso
       handed_over(has_attic: has_attic)
     }
 
-    tabs = [family.gran.open_tab(family.address()), family.tab_of(1), family.tab_of(2)]
+    tabs = [family.host_tab(), family.tab_of(1), family.tab_of(2)]
 
     // Ann is late, which mustn't shorten the waits that follow.
     scenarios.move_clock(30h)
@@ -90,7 +90,7 @@ test "whoever keeps the host waiting, one press goes on without just them" (is_l
   set_time_limit(5m)
   play(() => {
     family = handed_over()
-    gran = family.gran.open_tab(family.address())
+    gran = family.host_tab()
     var last_mark: Turn? = none
     for turn in 0..5 {
       expect family.coat().phase == :wearing(turn)

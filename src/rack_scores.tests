@@ -2,9 +2,10 @@
 import test_tabs { BrowserTab, css }
 import server/scenarios { TestClient, kill, start, wait }
 import ./account { joined, joined_as }
-import ./family { Family, gathered, names, outgrown }
-import ./main { play }
+import ./coats { NewCoat }
+import ./family { Family, duffel, gather, gathered, names, outgrown }
 import ./lineup
+import ./main { play }
 
 with scenarios, test_tabs
 
@@ -27,9 +28,14 @@ fn played_duffel() -> Family {
 }
 
 fn outgrown_again(family: Family, has_attic: Bool = false) -> Family {
-  next = family.next_coat("Another coat", has_attic: has_attic)
-  next.wear_until(5)
-  next
+  outgrown_by(family.host, family.cousins, has_attic: has_attic)
+}
+
+fn outgrown_by(host: TestClient, cousins: List<TestClient>, has_attic: Bool = false) -> Family {
+  family = gather(host, cousins, NewCoat { ..duffel, name: "Another coat", has_attic })
+  family.hand_over()
+  family.wear_until(5)
+  family
 }
 
 // All that the rack says about scores, from top to bottom. The newest coat is first.
@@ -60,7 +66,7 @@ test "the rack gives a cousin's own points and the top score, even after a resta
     )
 
     expect scores_of(family.cousins[seat]) == [line, mine, "Top score: Bo, 6"]
-    expect scores_of(family.gran) == ["Top score: Bo, 6"]
+    expect scores_of(family.host) == ["Top score: Bo, 6"]
   })
 }
 
@@ -83,13 +89,13 @@ test "a rack that's open keeps up, and names all who tie" {
 test "those who tie are named in the order that they wear the coat" {
   play(() => {
     family = gathered()
-    family.gran.send(Server.lineup.set_order(family.coat_id, family.cousin_ids().reversed()))
+    family.host.send(Server.lineup.set_order(family.coat_id, family.cousin_ids().reversed()))
     reversed = Family { ..family, cousins: family.cousins.reversed() }
     reversed.hand_over()
     reversed.wear_until(5)
     for seat in [4, 1, 3] { reversed.vote(seat, "Truth 0") }
     reversed.skip()
-    expect scores_of(family.gran) == ["Top score: Di, Bo and Ann, 1"]
+    expect scores_of(family.host) == ["Top score: Di, Bo and Ann, 1"]
   })
 }
 
@@ -168,8 +174,7 @@ test "a cousin's coat with another family counts for them alone" {
   play(() => {
     family = played_duffel()
     others = ["Flo", "Gus", "Hal", "Ida"].map(name => joined(name))
-    in_laws = Family { ..family, gran: joined("Nan"), cousins: others + [copy family.cousins[1]] }
-    cast_votes(outgrown_again(in_laws))
+    cast_votes(outgrown_by(joined("Nan"), others + [copy family.cousins[1]]))
     expect scores_of(family.cousins[1]) == [
       "You have 10 points: 8 for truths and 2 for fooling others.",
       "You: 4 points",
@@ -190,7 +195,7 @@ test "a card names five cousins with the longest names, and fits a phone" {
   play(() => {
     full_names = names.map(name => name.pad_end(100, fill: 'W'))
     cousins = List.filled_by(5, seat => joined_as(names[seat], full_names[seat]))
-    family = outgrown_again(Family { coat_id: "", gran: joined("Gran"), cousins })
+    family = outgrown_by(joined("Gran"), cousins)
     cast_votes(family)
     ann = family.cousins[0].open_tab("/")
     top = "Top score: {full_names[..4].join(", ")} and {full_names[4]}, 4"

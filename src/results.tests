@@ -14,7 +14,7 @@ test "there are no results while a vote is missing, even for the host" {
     family = outgrown()
     family.vote_until(4)
     for voter in 0..3 { family.vote(voter, "Truth 4") }
-    for person in [copy family.gran, copy family.cousins[4]] {
+    for person in [copy family.host, copy family.cousins[4]] {
       expect person.send(Server.results.of_coat(family.coat_id)) fails e
         and e.message == "The truth only comes out when the vote has ended."
     }
@@ -64,7 +64,7 @@ test "the history says who wrote and believed each tale, even after a restart" w
     family.vote_until(5)
     kill()
     start([])
-    gran = family.gran.open_tab(family.address())
+    gran = family.host_tab()
     expect gran.texts(css(".chapter strong"))
       == ["1. Mark 0", "2. Mark 1", "3. Mark 2", "4. Mark 3", "5. Mark 4"]
     expect gran.texts(css(".tale > *")) == [

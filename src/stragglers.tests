@@ -14,7 +14,7 @@ with scenarios
 const not_a_day_yet = "Nobody has kept you waiting for 24 hours yet."
 
 fn go_on_from(family: Family, phase: Phase) {
-  family.gran.send(Server.stragglers.go_on(family.coat_id, Seen.of(phase)))
+  family.host.send(Server.stragglers.go_on(family.coat_id, Seen.of(phase)))
 }
 
 test "a host who doesn't wear the coat skips a turn once it's an hour old" {
@@ -29,7 +29,7 @@ test "a host who doesn't wear the coat skips a turn once it's an hour old" {
     wait(1m)
     skipping = Server.stragglers.go_on(family.coat_id, Seen.of(Phase.wearing(0)))
     expect family.cousins[1].send(skipping) fails e and e.message == not_a_day_yet
-    family.gran.send(skipping)
+    family.host.send(skipping)
 
     expect go_on_from(family, :wearing(1)) fails e and e.message == too_soon
     expect family.wear(0) fails e and e.message == "That turn is over. The coat has moved on."
@@ -58,7 +58,7 @@ test "a host who plays can't vote, and then close the vote while the rest sleep"
     family.wear_until(5)
     family.vote(4, "Truth 0")
     scenarios.move_clock(1h)
-    expect family.gran.send(family.going_on()) fails e and e.message == not_a_day_yet
+    expect family.host.send(family.going_on()) fails e and e.message == not_a_day_yet
   })
 }
 
@@ -71,7 +71,7 @@ test "an hour into Bo's turn Gran may skip him, and after 24 so may Ann or Bo, b
     scenarios.move_clock(1h)
     expect ann.send(skipping) fails e and e.message == not_a_day_yet
 
-    (skipper, later) = each((copy family.gran, 0h), (copy ann, 23h), (copy bo, 23h))
+    (skipper, later) = each((copy family.host, 0h), (copy ann, 23h), (copy bo, 23h))
     scenarios.move_clock(later)
     expect mal.send(skipping) fails e and e.message == "That coat isn't one of yours."
     skipper.send(skipping)
@@ -89,7 +89,7 @@ test "nobody goes on before the hand-over, or after the reveal" {
     }
 
     scenarios.move_clock(48h)
-    for person in family.cousins + [copy family.gran] {
+    for person in family.cousins + [copy family.host] {
       expect not person.send(Server.stragglers.is_overdue(family.coat_id))
       expect person.send(family.going_on()) fails e and e.kind is :invalid
     }
@@ -124,7 +124,7 @@ test "when a turn races the host's skip, one wins and the next cousin keeps thei
     scenarios.move_clock(1h)
     racing = [
       family.cousins[0].new_call(Server.turns.wear(family.coat_id, wearing(0, none))),
-      family.gran.new_call(Server.stragglers.go_on(family.coat_id, Seen.of(Phase.wearing(0)))),
+      family.host.new_call(Server.stragglers.go_on(family.coat_id, Seen.of(Phase.wearing(0)))),
     ]
 
     won = simulate(only: [], () => tasks.map_index(2, i => racing[i].send().status() == 200))
@@ -139,13 +139,13 @@ test "a vote that races the close scores just if it's accepted" {
     scenarios.move_clock(1h)
     racing = [
       family.cousins[4].new_call(family.vote_for("Fib 1")),
-      family.gran.new_call(Server.stragglers.go_on(family.coat_id, Seen.of(Phase.voting))),
+      family.host.new_call(Server.stragglers.go_on(family.coat_id, Seen.of(Phase.voting))),
     ]
 
     replies = simulate(only: [], () => tasks.map_index(2, i => racing[i].send()))
     is_counted = replies[0].status() == 200
     expect replies[1].status() == 200 and (is_counted or replies[0].contains("The vote has ended."))
-    standings = family.gran.send(Server.results.of_coat(family.coat_id)).standings
+    standings = family.host.send(Server.results.of_coat(family.coat_id)).standings
     expect standings.sum(it => it.points) == if is_counted { 1 } else { 0 }
   })
 }
@@ -159,11 +159,11 @@ test "the attic's wait starts when it opens, and the vote's starts afresh when i
     family.invent(0, [4])
     family.finish(1)
     scenarios.move_clock(9m)
-    expect family.gran.send(closing) fails e and e.message == too_soon
+    expect family.host.send(closing) fails e and e.message == too_soon
     scenarios.move_clock(1m)
     expect di.send(closing) fails e and e.message == not_a_day_yet
     if each(true, false) {
-      family.gran.send(closing)
+      family.host.send(closing)
     } else {
       scenarios.move_clock(22h + 59m)
       expect di.send(closing) fails e and e.message == not_a_day_yet
@@ -173,12 +173,12 @@ test "the attic's wait starts when it opens, and the vote's starts afresh when i
 
     expect family.tale_counts() == [3, 2, 1, 2, 2]
     scenarios.move_clock(59m)
-    expect family.gran.send(family.going_on()) fails e and e.message == too_soon
+    expect family.host.send(family.going_on()) fails e and e.message == too_soon
     scenarios.move_clock(1m)
-    expect family.gran.send(Server.stragglers.is_overdue(family.coat_id))
-    expect family.gran.send(closing) fails e and e.message.starts_with("There's no need.")
+    expect family.host.send(Server.stragglers.is_overdue(family.coat_id))
+    expect family.host.send(closing) fails e and e.message.starts_with("There's no need.")
     family.vote_until(5)
-    expect family.gran.send(Server.results.of_coat(family.coat_id)).closer is none
+    expect family.host.send(Server.results.of_coat(family.coat_id)).closer is none
   })
 }
 
@@ -188,7 +188,7 @@ test "an invention that races the attic's close is on the ballot just if it's ac
     scenarios.move_clock(1h)
     racing = [
       family.cousins[0].new_call(family.inventing(0, 4)),
-      family.gran.new_call(family.going_on()),
+      family.host.new_call(family.going_on()),
     ]
 
     replies = simulate(only: [], () => tasks.map_index(2, i => racing[i].send()))
@@ -203,7 +203,7 @@ test "the host skips Ed, and the vote ends without his mark" with test_tabs {
     family = handed_over()
     family.wear_until(4)
     wait(59m)
-    gran = family.gran.open_tab(family.address())
+    gran = family.host_tab()
     expect not gran.is_visible("Skip Ed's turn")
     wait(70s)
     gran.click("Skip Ed's turn")
@@ -262,7 +262,7 @@ test "a late cousin may skip their own turn, or still finish it" with test_tabs 
 test "a host who watched the coat reach Bo can skip him at the first try" with test_tabs {
   play(() => {
     family = handed_over()
-    gran = family.gran.open_tab(family.address())
+    gran = family.host_tab()
     family.wear(0)
     wait(2s)
     scenarios.move_clock(1h)
@@ -277,7 +277,7 @@ test "a question about skipping Ann is withdrawn if she takes her turn" with tes
   play(() => {
     family = handed_over()
     scenarios.move_clock(1h)
-    gran = family.gran.open_tab(family.address())
+    gran = family.host_tab()
     gran.click("Skip Ann's turn")
     family.wear(0)
     expect becomes_true(
@@ -290,7 +290,7 @@ test "a question about skipping Ann is withdrawn if she takes her turn" with tes
 test "the offer to close the vote says why it's there, and asks first" with test_tabs {
   play(() => {
     family = outgrown()
-    (gran, di) = (family.gran.open_tab(family.address()), family.tab_of(3))
+    (gran, di) = (family.host_tab(), family.tab_of(3))
     to_host = "Everyone has been waiting for over an hour. As the host, you can move things along."
     for pause in [1h, 23h] {
       scenarios.move_clock(pause)
@@ -315,7 +315,7 @@ test "when the host closes the vote, the votes that are in still count" with tes
     family = outgrown()
     family.vote(4, "Fib 1")
     wait(1h)
-    gran = family.gran.open_tab(family.address())
+    gran = family.host_tab()
     gran.click("Close the vote")
     gran.click("Go on")
     expect gran.is_visible("Bo keeps the coat!") and gran.is_visible("A tall tale, invented by Cy")
@@ -373,7 +373,7 @@ test "wherever a host chooses whether to wear the coat, they're told of the wait
     advice: Text =
       "If you wear the coat, you wait 24 hours to {steps}. If you don't, you wait an hour."
     family = gathered(count: 1, has_attic: has_attic)
-    gran = family.gran.open_tab("/")
+    gran = family.host.open_tab("/")
     gran.click("Start a coat")
     if not has_attic { gran.click("Take it to the attic") }
     expect gran.is_visible(advice)

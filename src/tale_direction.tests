@@ -82,7 +82,7 @@ test "whatever a tale begins with, it runs from its first letter and turns nothi
   tale = "{pieces.map(it => it.text).join("")}{tag}"
   play(() => {
     family = handed_over(has_attic: true)
-    (bo, gran) = (family.tab_of(1), family.gran.open_tab(family.address()))
+    (bo, gran) = (family.tab_of(1), family.host_tab())
     for turn in 0..5 {
       if turn == 1 { check_boxes(bo, tale, pieces) }
       invention = if turn > 0 { some(Telling { about: 0, text: tale }) } else { none }

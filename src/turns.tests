@@ -29,7 +29,7 @@ test "only the cousin who has the coat can wear it" {
     not_yours = "It isn't your turn to wear the coat."
     expect family.cousins[0].send(first) fails e and e.message == not_yours
     family.hand_over()
-    expect family.gran.send(first) fails e and e.message == not_yours
+    expect family.host.send(first) fails e and e.message == not_yours
     expect family.cousins[1].send(first) fails e and e.message == not_yours
     expect family.cousins[1].send(second) fails e and e.message == not_yours
   })
@@ -51,7 +51,7 @@ test "a wearer explains one mark of another cousin's that they haven't explained
     family.wear(6, about: 2)
     mine = family.cousins[1].send(Server.turns.my_tales(family.coat_id))
     expect mine.map(it => it.text) == ["Fib 1", "Truth 1", "Fib 6", "Truth 6"]
-    expect family.gran.send(Server.turns.my_tales(family.coat_id)).is_empty()
+    expect family.host.send(Server.turns.my_tales(family.coat_id)).is_empty()
   })
 }
 
@@ -263,10 +263,10 @@ test "a turn outlasts a reload when its place was tapped on the coat" with test_
 test "a host's turn outlasts a reload when they've just handed the coat over" with test_tabs {
   play(() => {
     family = gathered(count: 4)
-    gran = family.gran.open_tab(family.address())
+    gran = family.host_tab()
     gran.click("Copy")
     gran.click("Take a place myself")
-    family.gran.send(Server.lineup.set_order(family.coat_id, family.cousin_ids().reversed()))
+    family.host.send(Server.lineup.set_order(family.coat_id, family.cousin_ids().reversed()))
     wait(2s)
     gran.click("Start the first winter")
     gran.click("Hand it over")

@@ -14,7 +14,7 @@ with scenarios, test_tabs
 // Gran hosts the coat and wears it last. She has used each kind of control on its screen.
 fn grans_unsent_turn() -> (Family, BrowserTab) {
   family = gathered(count: 4)
-  gran = family.gran.open_tab(family.address())
+  gran = family.host_tab()
   for control in ["Copy", "Take a place myself", "Start the first winter", "Hand it over"] {
     gran.click(control)
   }
@@ -64,11 +64,11 @@ fn interrupted(writer: TestClient, first: BrowserTab, button: Str, by: Interrupt
 test "whatever interrupts a turn, all of it comes back and is saved" {
   play(() => {
     (family, first) = grans_unsent_turn()
-    gran = interrupted(family.gran, first, "Outgrow the coat", each(Interruption.all))
+    gran = interrupted(family.host, first, "Outgrow the coat", each(Interruption.all))
     gran.click("Outgrow the coat")
     expect family.coat().marks.last()?.mark
       == Mark { kind: :rip, dye: :ink, spot: :right_pocket, description: "A long rip" }
-    expect family.gran.send(Server.turns.my_tales(family.coat_id))
+    expect family.host.send(Server.turns.my_tales(family.coat_id))
       == [Telling { about: 1, text: "A goat" }, Telling { about: 4, text: "A fence" }]
 
     // The first ballot doesn't have this tale, so it could only be a draft that was left behind.
@@ -191,7 +191,7 @@ test "a cousin who is cut off in the attic can still read what they had written,
   play(() => {
     (family, cy) = cys_unsent_invention()
     scenarios.move_clock(1h)
-    gran = family.gran.open_tab(family.address())
+    gran = family.host_tab()
     gran.click("Close the attic")
     expect gran.is_visible("The vote will open, with only the inventions that have been sent.")
     gran.click("Go on")

@@ -11,7 +11,7 @@ test "there are no ballots and no votes until the coat is outgrown" {
     family = handed_over()
     family.wear_until(4)
     too_soon = "The tales stay secret until the coat is outgrown."
-    for person in [copy family.gran, copy family.cousins[1]] {
+    for person in [copy family.host, copy family.cousins[1]] {
       expect person.send(Server.voting.ballots(family.coat_id)) fails e and e.message == too_soon
       expect person.send(Server.voting.cast(family.coat_id, 0, "")) fails e
         and e.message == too_soon
@@ -28,7 +28,7 @@ test "each mark's ballot has its true story and its inventions" {
     expect bos.map(it => it.is_open) == [true, false, true, true, true]
     expect bos.flat_map(it => it.choices).filter(it => it.is_mine).map(it => it.text)
       == ["Fib 1", "Truth 1"]
-    expect not family.gran.send(Server.voting.ballots(family.coat_id)).any(it => it.is_open)
+    expect not family.host.send(Server.voting.ballots(family.coat_id)).any(it => it.is_open)
   })
 }
 
@@ -39,7 +39,7 @@ test "the order of a mark's tales follows neither their seats nor when they were
     for turn in 1..15 { family.wear(turn, about: turn - 1) }
 
     // In each of these twelve, the true story is the older tale, and is by the earlier seat.
-    pairs = family.gran.send(Server.voting.ballots(family.coat_id)).filter(it => it.about % 5 < 4)
+    pairs = family.host.send(Server.voting.ballots(family.coat_id)).filter(it => it.about % 5 < 4)
     expect 2 <= pairs.count(it => it.choices[0].text.starts_with("Truth")) <= 10
   })
 }
@@ -50,7 +50,7 @@ test "a true story's ticket looks just like an invention's, and no two are relat
     family.wear(0)
     for turn in 1..10 { family.wear(turn, about: turn - 1) }
 
-    choices = family.gran.send(Server.voting.ballots(family.coat_id)).flat_map(it => it.choices)
+    choices = family.host.send(Server.voting.ballots(family.coat_id)).flat_map(it => it.choices)
     for kind in ["Truth", "Fib"] {
       tickets = choices.filter(it => it.text.starts_with(kind)).map(it => it.ticket)
       expect look_random(tickets, digits: 32)
@@ -67,10 +67,10 @@ test "a vote that the rules forbid is refused, with the reason" {
     family = outgrown()
     expect family.vote(0, "Fib 1") fails e and e.message == "You can't vote on your own mark."
     expect family.vote(1, "Fib 1") fails e and e.message == "You can't pick your own tale."
-    expect family.gran.send(family.vote_for("Truth 0")) fails e
+    expect family.host.send(family.vote_for("Truth 0")) fails e
       and e.message == "Only the five cousins vote."
 
-    ticket = family.gran.send(Server.voting.ballots(family.coat_id))[2].choices[0].ticket
+    ticket = family.host.send(Server.voting.ballots(family.coat_id))[2].choices[0].ticket
     for about in [0, 9] {
       expect family.cousins[1].send(Server.voting.cast(family.coat_id, about, ticket)) fails e
         and e.message == "That isn't one of this mark's tales."
@@ -100,7 +100,7 @@ test "the vote ends when the last four are cast at once" {
 test "a cousin is taken through each mark but their own" with test_tabs {
   play(() => {
     family = outgrown()
-    (bo, gran) = (family.tab_of(1), family.gran.open_tab(family.address()))
+    (bo, gran) = (family.tab_of(1), family.host_tab())
     expect bo.texts(css(".tale q")).sorted() == ["Fib 1", "Fib 2", "Truth 0"]
     expect bo.texts(css(".tale:has(:disabled) q")) == ["Fib 1"]
     bo.click("Fib 2")
@@ -131,7 +131,7 @@ test "a host who only watches can tick no tale, and stays on the mark that she o
     with test_tabs {
   play(() => {
     family = outgrown()
-    gran = family.gran.open_tab(family.address())
+    gran = family.host_tab()
     expect gran.is_visible("The cousins are voting")
     expect gran.texts(css(".options legend")) == ["One of these is the true story."]
     expect gran.texts(css(".options q")).sorted() == ["Fib 1", "Fib 2", "Truth 0"]

@@ -105,7 +105,7 @@ fn go_on(family: Family, edit dice: random.Rng) -> Text {
     waited = later
     seat = dice.below(5)
     (person, name, wait) = if dice.below(3) == 0 {
-      (copy family.gran, Text("Gran"), 1h)
+      (copy family.host, Text("Gran"), 1h)
     } else {
       (copy family.cousins[seat], copy names[seat], 24h)
     }
@@ -230,7 +230,7 @@ fn check_ballots(family: Family, model: Model) {
 }
 
 fn check_results(family: Family, model: Model) {
-  outcome = family.gran.send(Server.results.of_coat(family.coat_id))
+  outcome = family.host.send(Server.results.of_coat(family.coat_id))
   expect outcome.closer == model.closer
   scorers = model.picks.map(it => names[if it.tale.is_true { it.voter } else { it.tale.teller }])
   expect outcome.standings.map(it => (it.name, it.points)).sorted()
@@ -256,7 +256,7 @@ fn check_cards(family: Family, model: Model) {
   )
   points = List.filled_by(5, seat => truths[seat] + fooled[seat])
   everyone: List<Seat> = [0, 1, 2, 3, 4]
-  for seat, person in family.cousins + [copy family.gran] {
+  for seat, person in family.cousins + [copy family.host] {
     scores = person.send(Server.coats.mine())[0].scores
     expect (scores is none) == model.picks.is_empty()
     card = scores else continue
