@@ -7,7 +7,7 @@ import ../share/game { Phase, Winters }
 import ./account { joined, signed_in }
 import ./attic
 import ./coats { NewCoat }
-import ./family { Family, duffel, gather, handed_over, in_attic, outgrown, wearing }
+import ./family { Family, duffel, gather, handed_over, in_attic, outgrown }
 import ./lineup
 import ./main { play }
 import ./people { invited }
@@ -52,12 +52,7 @@ test "nobody else can tell what a cousin wrote, or which mark they explained" wi
     family = second_game()
     family.wear_until(2)
     cy = family.cousins[2]
-    other = Wearing {
-      ..wearing(2, 0),
-      invention: Telling { about: 1, text: "A goat" },
-      story: "A fence",
-    }
-
+    other = family.wear_call(2, about: 1, invention: "A goat", story: "A fence")
     outsiders = [
       copy family.host,
       copy family.cousins[0],
@@ -67,8 +62,8 @@ test "nobody else can tell what a cousin wrote, or which mark they explained" wi
     _ = worlds.secretly_either(
       owner: cy,
       outsiders: outsiders,
-      () => cy.post_call(Server.turns.wear(family.coat_id, wearing(2, 0))),
-      () => cy.post_call(Server.turns.wear(family.coat_id, other)),
+      () => cy.post_call(family.wear_call(2, about: 0)),
+      () => cy.post_call(other),
     )
     family.wear(3, about: 0)
     pry(family, outsiders)
@@ -86,12 +81,12 @@ test "a second winter's tales stay secret, before and after a skipped turn" with
 
     bo = family.cousins[1]
     outsiders = [copy family.host, copy family.cousins[2], copy family.cousins[3]]
-    other = Wearing { ..wearing(6, 4), story: "A fence" }
+    other = family.wear_call(6, about: 4, story: "A fence")
     _ = worlds.secretly_either(
       owner: bo,
       outsiders: outsiders,
-      () => bo.post_call(Server.turns.wear(family.coat_id, wearing(6, 2))),
-      () => bo.post_call(Server.turns.wear(family.coat_id, other)),
+      () => bo.post_call(family.wear_call(6, about: 2)),
+      () => bo.post_call(other),
     )
 
     // An hour later, Gran's prying skips Cy.
@@ -224,7 +219,7 @@ test "a stranger, even an admin, gets nowhere with a finished coat's id" with sc
       replies = [
         stranger.post_call(Server.coats.one(id)),
         stranger.post_call(Server.turns.my_tales(id)),
-        stranger.post_call(Server.turns.wear(id, wearing(0, none))),
+        stranger.post_call(family.wear_call(0)),
         stranger.post_call(Server.attic.my_share(id)),
         stranger.post_call(family.inventing(0, 1)),
         stranger.post_call(Server.attic.finish(id)),
@@ -258,7 +253,7 @@ fn play_to_attic(host: TestClient, others: List<TestClient>, name: Str) -> Famil
   coat_id = family.coat_id
   host.send(Server.lineup.set_order(coat_id, family.cousin_ids()))
   family.hand_over()
-  host.send(Server.turns.wear(coat_id, Wearing { ..wearing(0, none), story: "{name}'s story" }))
+  family.wear(0, story: "{name}'s story")
   for turn in 1..5 { family.wear(turn, about: 0) }
   host.send(Server.attic.invent(coat_id, Telling { about: 1, text: "{name}'s invention" }))
   family

@@ -2,7 +2,7 @@ import tasks
 import test_tabs { BrowserTab, css, open_tab }
 import server/scenarios { becomes_true, wait }
 import ./account { joined }
-import ./family { gathered, handed_over, in_attic, look_random, wearing }
+import ./family { gathered, handed_over, in_attic, look_random, saved_duffel }
 import ./main { play }
 import ./results
 import ./voting
@@ -22,19 +22,8 @@ test "when the last turn ends, taken or skipped, the coat goes to the attic if i
   })
 }
 
-// The store gives an older row the default for each field that it lacks, as this does.
 test "a coat that was saved during Cy's turn, before there was an attic, goes to the vote" {
-  var coat = Coat {
-    name: "Duffel",
-    cloth: :camel,
-    winters: 1,
-    host_id: "gran",
-    invitation: "code",
-    cousins: ["ann", "bo", "cy", "di", "ed"],
-    phase: :wearing(2),
-    phase_began: Moment.epoch(),
-  }
-
+  var coat = saved_duffel(:wearing(2))
   for _ in 2..5 { coat = coat.moved_on(Moment.epoch(), true) }
   expect coat.phase is :voting
 }
@@ -56,7 +45,7 @@ test "nobody gets a ballot, votes or adds a mark in the attic" {
       expect person.send(Server.voting.cast(family.coat_id, 0, "ticket")) fails e
         and e.message == too_soon
       expect person.send(Server.results.of_coat(family.coat_id)) fails e and e.kind is :forbidden
-      expect person.send(Server.turns.wear(family.coat_id, wearing(5, 1))) fails e
+      expect person.send(family.wear_call(5, about: 1)) fails e
         and e.message == "That turn is over. The coat has moved on."
     }
   })

@@ -1,13 +1,14 @@
-// The family that the scenes play with.
+// The family that the scenes play with. A helper whose name ends in `_call` sends nothing, but
+// returns the call, so that a scene can have someone else send it, or race it against another.
 import calls { ExportCall, Seen }
 import codec
 import test_tabs { BrowserTab }
 import server/scenarios { TestClient }
-import ../share/game { Seat, Turn, Winters, wearer_at }
+import ../share/game { Phase, Seat, Turn, Winters, wearer_at }
 import ../share/marks { Dye, Mark, MarkKind, Spot, TaleText }
 import ./account { joined }
 import ./attic { Share }
-import ./coat { CoatName }
+import ./coat { Coat, CoatName, Cousins }
 import ./coats { NewCoat, ShownCoat }
 import ./invitations
 import ./lineup
@@ -92,21 +93,44 @@ pub fn Family.order(self) -> List<Text> { @coat().cousins.map(cousin => cousin.n
 pub fn Family.tab_of(self, seat: Int) -> BrowserTab { @cousins[seat].open_tab(@address()) }
 pub fn Family.host_tab(self) -> BrowserTab { @host.open_tab(@address()) }
 
-// The texts are numbered by the turn on which they're written.
-pub fn wearing(turn: Turn, about: Turn?) -> Wearing {
-  mark = Mark {
+// ## Taking turns
+
+pub fn mark_of(turn: Turn) -> Mark {
+  Mark {
     kind: MarkKind.all[turn % 6],
     dye: Dye.all[turn % 6],
     spot: Spot.all[turn],
     description: "Mark {turn}",
   }
-
-  invention = about.map(it => Telling { about: it, text: "Fib {turn}" })
-  Wearing { turn, invention, mark, story: "Truth {turn}" }
 }
 
-pub fn Family.wear(self, turn: Turn, about: Turn? = none) {
-  @cousins[turn % 5].send(Server.turns.wear(@coat_id, wearing(turn, about)))
+// This explains the mark `about`, if any. A part that isn't given is numbered by the turn, as in
+// "Fib 2", "Mark 2" and "Truth 2".
+pub fn Family.wear_call(
+  self,
+  turn: Turn,
+  about: Turn? = none,
+  invention: Str? = none,
+  mark: Mark? = none,
+  story: Str? = none,
+) -> ExportCall<()> {
+  Server.turns.wear(@coat_id, Wearing {
+    turn,
+    invention: about.map(it => Telling { about: it, text: invention else "Fib {turn}" }),
+    mark: mark else mark_of(turn),
+    story: story else "Truth {turn}",
+  })
+}
+
+pub fn Family.wear(
+  self,
+  turn: Turn,
+  about: Turn? = none,
+  invention: Str? = none,
+  mark: Mark? = none,
+  story: Str? = none,
+) {
+  @cousins[turn % 5].send(@wear_call(turn, about, invention, mark, story))
 }
 
 // The call that skips the turn, or closes the attic or the vote, that the coat is at now.
@@ -143,10 +167,8 @@ pub fn in_attic() -> Family {
 pub fn Family.fill_ballots(self, tale: fn(Turn, Seat) -> Text) {
   for turn in 0..@coat().winters * 5 {
     seat = wearer_at(turn)
-    about = if turn < 5 { 0 } else { turn - 1 }
-    invention = if turn > 0 { some(Telling { about, text: tale(about, seat) }) } else { none }
-    told = Wearing { ..wearing(turn, none), invention, story: tale(turn, seat) }
-    @cousins[seat].send(Server.turns.wear(@coat_id, told))
+    about: Turn? = if turn == 0 { none } else if turn < 5 { 0 } else { turn - 1 }
+    @wear(turn, about: about, invention: about.map(it => tale(it, seat)), story: tale(turn, seat))
   }
 
   for seat in [0, 2, 3, 4] {
@@ -217,4 +239,21 @@ pub fn look_random(codes: [Text], digits: Int) -> Bool {
   Set.of(codes).size == codes.size
     and codes.all(code => code.size == digits and codec.from_hex(code) is not none)
     and List.filled_by(digits, at => codes.any(code => code[at] != codes[0][at])).all(it => it)
+}
+
+// ## Without a server
+
+// The row that's saved for Gran's coat. It leaves the newer fields at their defaults, as the store
+// does with a row from an earlier release.
+pub fn saved_duffel(phase: Phase, cousins: Cousins = ["ann", "bo", "cy", "di", "ed"]) -> Coat {
+  Coat {
+    name: "Duffel",
+    cloth: :camel,
+    winters: 1,
+    host_id: "gran",
+    invitation: "code",
+    cousins,
+    phase,
+    phase_began: Moment.epoch(),
+  }
 }

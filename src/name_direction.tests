@@ -4,9 +4,8 @@ import server/scenarios { checkpoint, wait }
 import ../share/marks { Mark }
 import ./account { joined_as, signed_in }
 import ./coats { NewCoat }
-import ./family { gathered, wearing }
+import ./family { gathered, mark_of }
 import ./main { play }
-import ./turns { Wearing }
 
 with scenarios, test_tabs
 
@@ -79,9 +78,8 @@ test "whatever names and descriptions end in, no screen or email is garbled" (pi
 
     family.hand_over()
     for turn in 0..5 {
-      plain = wearing(turn, if turn > 0 { some(0) } else { none })
-      mark = Mark { ..plain.mark, description: "Jam{ending}" }
-      family.cousins[turn].send(Server.turns.wear(family.coat_id, Wearing { ..plain, mark }))
+      mark = Mark { ..mark_of(turn), description: "Jam{ending}" }
+      family.wear(turn, about: if turn > 0 { some(0) } else { none }, mark: mark)
       scenarios.move_clock(1h)
       check_screens(tabs)
     }

@@ -1,10 +1,7 @@
 import test_tabs { css }
 import server/scenarios { becomes_true, kill, start }
-import ./coat { Coat }
-import ./family { handed_over, outgrown, wearing }
+import ./family { handed_over, mark_of, outgrown, saved_duffel }
 import ./main { play }
-import ./telling { Telling }
-import ./turns { Wearing }
 import ./voting
 
 with scenarios
@@ -24,18 +21,8 @@ test "there are no results while a vote is missing, even for the host" {
 test "a coat that was closed early before closers were saved names its host" {
   var db = State {}
   db.names.put("gran", "Gran")
-  db.marks.put(("duffel", 0), wearing(0, none).mark)
-  db.coats.put("duffel", Coat {
-    name: "Duffel",
-    cloth: :camel,
-    winters: 1,
-    host_id: "gran",
-    invitation: "code",
-    cousins: ["ann", "bo", "cy", "di", "ed"],
-    phase: :revealed,
-    phase_began: Moment.epoch(),
-  })
-
+  db.marks.put(("duffel", 0), mark_of(0))
+  db.coats.put("duffel", saved_duffel(:revealed))
   expect of_coat(backend.fake_user("di"), db, "duffel").closer == "Gran"
 }
 
@@ -118,9 +105,7 @@ test "the longest game, with the longest tales, adds up and fits a phone" with t
     family = handed_over(winters: 3)
     family.wear(0)
     for turn in 1..15 {
-      invention = Telling { about: turn - 1, text: "W".repeat(600) }
-      wordy = Wearing { ..wearing(turn, none), invention }
-      family.cousins[turn % 5].send(Server.turns.wear(family.coat_id, wordy))
+      family.wear(turn, about: turn - 1, invention: "W".repeat(600))
     }
 
     // Ann falls for every invention that she can, and the others always find the truth.

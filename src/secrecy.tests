@@ -2,6 +2,7 @@
 import server/private_rows { Private }
 import ../share/game { Phase, seats }
 import ../share/marks { Mark }
+import ./family { saved_duffel }
 import ./tale { Vote }
 
 const tales: List<Tale> = [
@@ -13,17 +14,7 @@ const tales: List<Tale> = [
 // Ann has left a mark, and these seats have told the three tales. Ed has voted for the goat.
 fn dealt(tellers: [Seat]) -> State {
   var db = State {}
-  db.coats.put("duffel", Coat {
-    name: "Duffel",
-    cloth: :camel,
-    winters: 1,
-    host_id: "gran",
-    invitation: "code",
-    cousins: ["ann", "bo", "cy", "di", "ed"],
-    phase: :voting,
-    phase_began: Moment.epoch(),
-  })
-
+  db.coats.put("duffel", saved_duffel(:voting))
   db.marks.put(("duffel", 0), Mark { kind: :stain, dye: :ink, spot: :hood, description: "A stain" })
   for i, teller in tellers {
     db.tales.put(("duffel", 0, teller), Private(["ann", "bo", "cy", "di"][teller], tales[i]))

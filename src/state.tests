@@ -2,24 +2,11 @@
 // would notice if a rule were weakened or removed.
 import ../share/game { Phase, Seat }
 import ../share/marks { Spot }
-import ./coat { Cousins }
-
-fn duffel(phase: Phase, cousins: Cousins = ["ann", "bo", "cy", "di", "ed"]) -> Coat {
-  Coat {
-    name: "Duffel",
-    cloth: :camel,
-    winters: 1,
-    host_id: "gran",
-    invitation: "code",
-    cousins,
-    phase,
-    phase_began: Moment.epoch(),
-  }
-}
+import ./family { saved_duffel }
 
 // The coat as it is when it has just reached this phase.
 fn moved_to(phase: Phase, waited: Duration = 2h) -> Coat {
-  Coat { ..duffel(phase), phase_began: Moment.epoch() + waited }
+  Coat { ..saved_duffel(phase), phase_began: Moment.epoch() + waited }
 }
 
 fn moved_by(user_id: Text, phase: Phase, waited: Duration) -> Coat {
@@ -59,21 +46,22 @@ test "only staff can set someone else's name" {
 
 test "only the host arranges a coat" {
   rule = "only the host arranges a coat"
-  pair = duffel(:gathering, ["ann", "bo"])
-  expect broken_rule(State {}, "gran", db => db.coats.put("duffel", duffel(:gathering, []))) is none
+  pair = saved_duffel(:gathering, ["ann", "bo"])
+  expect broken_rule(State {}, "gran", db => db.coats.put("duffel", saved_duffel(:gathering, [])))
+    is none
   expect broken_rule(State {}, "bo", db => db.coats.put("duffel", pair)) == rule
   expect broken_rule(holding(pair), "bo", db => db.coats.remove("duffel")) == rule
-  expect broken_by_change("gran", pair, duffel(:gathering, ["bo", "ann"])) is none
-  expect broken_by_change("cy", pair, duffel(:gathering, ["ann", "bo", "cy"])) is none
-  expect broken_by_change("bo", pair, duffel(:gathering, ["ann"])) is none
-  expect broken_by_change("bo", pair, duffel(:gathering, ["bo", "ann"])) == rule
-  expect broken_by_change("bo", pair, duffel(:gathering, ["bo"])) == rule
+  expect broken_by_change("gran", pair, saved_duffel(:gathering, ["bo", "ann"])) is none
+  expect broken_by_change("cy", pair, saved_duffel(:gathering, ["ann", "bo", "cy"])) is none
+  expect broken_by_change("bo", pair, saved_duffel(:gathering, ["ann"])) is none
+  expect broken_by_change("bo", pair, saved_duffel(:gathering, ["bo", "ann"])) == rule
+  expect broken_by_change("bo", pair, saved_duffel(:gathering, ["bo"])) == rule
   expect broken_by_change("bo", pair, Coat { ..pair, host_id: "bo" }) == rule
-  expect broken_by_change("bo", duffel(:gathering), duffel(:wearing(0))) == rule
+  expect broken_by_change("bo", saved_duffel(:gathering), saved_duffel(:wearing(0))) == rule
 }
 
 test "a cousin changes nothing about a coat but their own place" {
-  pair = duffel(:gathering, ["ann", "bo"])
+  pair = saved_duffel(:gathering, ["ann", "bo"])
   changed = each(
     Coat { ..pair, name: "Parka" },
     Coat { ..pair, cloth: :moss },
@@ -87,29 +75,29 @@ test "a cousin changes nothing about a coat but their own place" {
 
 test "nobody is given a place by someone else" {
   rule = "nobody is given a place by someone else"
-  alone = duffel(:gathering, ["ann"])
-  expect broken_by_change("gran", alone, duffel(:gathering, ["ann", "gran"])) is none
-  expect broken_by_change("gran", alone, duffel(:gathering, ["ann", "bo"])) == rule
-  expect broken_by_change("gran", alone, duffel(:gathering, ["bo"])) == rule
+  alone = saved_duffel(:gathering, ["ann"])
+  expect broken_by_change("gran", alone, saved_duffel(:gathering, ["ann", "gran"])) is none
+  expect broken_by_change("gran", alone, saved_duffel(:gathering, ["ann", "bo"])) == rule
+  expect broken_by_change("gran", alone, saved_duffel(:gathering, ["bo"])) == rule
   expect broken_rule(State {}, "gran", db => db.coats.put("duffel", alone)) == rule
 }
 
 test "nobody gets more than 500 coats, but anyone may keep those that they have" {
   count = each(499, 500, 501)
   rule: Text? = if count >= 500 { "nobody gets more than 500 coats" } else { none }
-  anns = Coat { ..duffel(:gathering, []), host_id: "ann", invitation: "new" }
-  var before = holding(duffel(:gathering, []))
+  anns = Coat { ..saved_duffel(:gathering, []), host_id: "ann", invitation: "new" }
+  var before = holding(saved_duffel(:gathering, []))
   for i in 0..count { before.coats.put("{i}", Coat { ..anns, invitation: "{i}" }) }
 
   expect broken_rule(before, "ann", db => db.coats.put("parka", anns)) == rule
-  expect broken_rule(before, "ann", db => db.coats.put("duffel", duffel(:gathering, ["ann"])))
+  expect broken_rule(before, "ann", db => db.coats.put("duffel", saved_duffel(:gathering, ["ann"])))
     == rule
   expect broken_rule(before, "ann", db => db.coats.put("0", anns)) is none
 }
 
 test "the order is fixed once the coat is handed over" {
   rule = "the order is fixed once the coat is handed over"
-  worn = duffel(each(Phase.wearing(0), :voting, :revealed))
+  worn = saved_duffel(each(Phase.wearing(0), :voting, :revealed))
   expect broken_by_change("gran", worn, Coat { ..worn, cousins: worn.cousins.reversed() }) == rule
   expect broken_by_change("gran", worn, Coat { ..worn, winters: 2 }) == rule
   expect broken_rule(holding(worn), "gran", db => db.coats.remove("duffel")) == rule
@@ -117,8 +105,8 @@ test "the order is fixed once the coat is handed over" {
 
 test "a coat is handed over in the order that was set" {
   worn = moved_to(:wearing(0))
-  expect broken_by_change("gran", duffel(:gathering), worn) is none
-  expect broken_by_change("gran", duffel(:gathering, worn.cousins.reversed()), worn)
+  expect broken_by_change("gran", saved_duffel(:gathering), worn) is none
+  expect broken_by_change("gran", saved_duffel(:gathering, worn.cousins.reversed()), worn)
     == "the order is fixed once the coat is handed over"
 }
 
@@ -137,7 +125,8 @@ test "the coat only goes forward, a step at a time" {
   ]
 
   for (from, to) in jumps {
-    expect broken_by_change("gran", duffel(from), duffel(to)) == "the coat only goes forward"
+    expect broken_by_change("gran", saved_duffel(from), saved_duffel(to))
+      == "the coat only goes forward"
   }
 }
 
@@ -156,7 +145,7 @@ test "nobody is left behind within an hour, or within 24 by someone who wears th
   ]
   for (host_id, user_id, wait) in waits {
     var before = marked(from)
-    before.coats.put("duffel", Coat { ..duffel(from), host_id })
+    before.coats.put("duffel", Coat { ..saved_duffel(from), host_id })
     for waited in [wait - 1ms, wait] {
       moved = Coat { ..moved_by(user_id, to, waited), host_id }
       broken = broken_rule(before, user_id, waited: waited, db => db.coats.put("duffel", moved))
@@ -178,8 +167,10 @@ test "a coat records who really closed its vote, and nobody changes that" {
   expect broken_rule(before, "di", waited: 24h, db => db.coats.put("duffel", by_di)) is none
   expect broken_rule(before, "di", waited: 24h, db => db.coats.put("duffel", forged)) == rule
   expect broken_by_change("gran", by_di, forged) == rule
-  expect broken_by_change("di", duffel(:voting), Coat { ..duffel(:voting), closer_id: "di" })
-    == rule
+  expect broken_by_change("di", saved_duffel(:voting), Coat {
+    ..saved_duffel(:voting),
+    closer_id: "di",
+  }) == rule
 }
 
 // ## Turns
@@ -192,7 +183,7 @@ fn tell(edit db: State, about: Turn, seat: Seat, owner: Str) {
 
 // Ann has left her mark, and told its story.
 fn marked(phase: Phase) -> State {
-  var db = holding(duffel(phase))
+  var db = holding(saved_duffel(phase))
   db.marks.put(("duffel", 0), stain)
   tell(edit db, 0, 0, "ann")
   db
@@ -261,7 +252,7 @@ test "a cousin owes no invention once they've explained every mark but their own
 
 test "not even the host changes whether a coat goes to the attic" {
   rule = "whether a coat goes to the attic never changes"
-  without = duffel(each(Phase.gathering, :wearing(0)))
+  without = saved_duffel(each(Phase.gathering, :wearing(0)))
   expect broken_by_change("gran", without, Coat { ..without, has_attic: true }) == rule
   expect broken_by_change("gran", Coat { ..without, has_attic: true }, without) == rule
 }
@@ -269,7 +260,7 @@ test "not even the host changes whether a coat goes to the attic" {
 test "a coat goes to the attic just if it has one, a mark and no turn left" {
   (has_attic, has_marks, turn) = (each(false, true), each(false, true), each(3, 4))
   var before = if has_marks { marked(:wearing(turn)) } else { State {} }
-  before.coats.put("duffel", Coat { ..duffel(:wearing(turn)), has_attic })
+  before.coats.put("duffel", Coat { ..saved_duffel(:wearing(turn)), has_attic })
   for next in [Phase.attic, :voting] {
     moved = Coat { ..moved_to(next), has_attic }
     is_right = turn == 4 and (next is :attic) == (has_attic and has_marks)
@@ -278,7 +269,9 @@ test "a coat goes to the attic just if it has one, a mark and no turn left" {
   }
 }
 
-fn attic_with(finished: List<Seat>) -> Coat { Coat { ..duffel(:attic), has_attic: true, finished } }
+fn attic_with(finished: List<Seat>) -> Coat {
+  Coat { ..saved_duffel(:attic), has_attic: true, finished }
+}
 
 // Each cousin has left a mark, and nobody has invented anything.
 fn in_attic(finished: List<Seat> = []) -> State {
@@ -324,12 +317,12 @@ test "nobody stops a cousin who has more to write" {
   expect broken_rule(in_attic(), "bo", db => db.coats.put("duffel", attic_with([1]))) is none
   expect broken_rule(in_attic(), each("gran", "cy"), db => db.coats.put("duffel", attic_with([1])))
     == rule
-  early = Coat { ..duffel(:gathering, []), finished: [1] }
+  early = Coat { ..saved_duffel(:gathering, []), finished: [1] }
   expect broken_rule(State {}, "gran", db => db.coats.put("duffel", early)) == rule
 
   // Only Ann has left a mark, so she has none to explain.
   var before = marked(:wearing(4))
-  before.coats.put("duffel", Coat { ..duffel(:wearing(4)), has_attic: true })
+  before.coats.put("duffel", Coat { ..saved_duffel(:wearing(4)), has_attic: true })
   opened = Coat { ..moved_to(:attic), has_attic: true, finished: [0] }
   expect broken_rule(before, "gran", db => db.coats.put("duffel", opened)) is none
   expect broken_rule(before, "gran", db => db.coats.put("duffel", Coat {

@@ -2,12 +2,9 @@ import tasks
 import test_tabs { css }
 import server/scenarios { becomes_true, checkpoint, wait }
 import ./account { joined }
-import ./family {
-  Family, gathered, handed_over, hosted_by_ann, in_attic, outgrown, wearing, worn_by_gran,
-}
+import ./family { Family, gathered, handed_over, hosted_by_ann, in_attic, outgrown, worn_by_gran }
 import ./main { play }
 import ./results
-import ./turns
 
 with scenarios
 
@@ -123,7 +120,7 @@ test "when a turn races the host's skip, one wins and the next cousin keeps thei
     family = handed_over()
     scenarios.move_clock(1h)
     racing = [
-      family.cousins[0].new_call(Server.turns.wear(family.coat_id, wearing(0, none))),
+      family.cousins[0].new_call(family.wear_call(0)),
       family.host.new_call(Server.stragglers.go_on(family.coat_id, Seen.of(Phase.wearing(0)))),
     ]
 

@@ -2,10 +2,9 @@
 // element's words by its direction, which `:dir` reads back.
 import test_tabs { BrowserTab, css }
 import server/scenarios { wait }
-import ./family { Family, handed_over, wearing }
+import ./family { Family, handed_over }
 import ./main { play }
 import ./name_direction { Piece }
-import ./telling { Telling }
 import ./turns { Wearing }
 
 with scenarios, test_tabs
@@ -34,8 +33,7 @@ test "a Hebrew or Arabic tale with an English word reads from the right, on ever
     check_directions(ann, [story], [])
     expect family.cousins[0].send(Server.turns.my_tales(family.coat_id))[0].text == story
 
-    bos = Wearing { ..wearing(1, none), invention: Telling { about: 0, text: english } }
-    family.cousins[1].send(Server.turns.wear(family.coat_id, bos))
+    family.wear(1, about: 0, invention: english)
     for turn in 2..5 { family.wear(turn, about: 1) }
     family.skip()
     di = family.tab_of(3)
@@ -52,8 +50,7 @@ test "a Hebrew or Arabic tale with an English word reads from the right, on ever
 test "a tale keeps its line break, and its markup is shown as it was typed" {
   play(() => {
     family = handed_over()
-    told = Wearing { ..wearing(0, none), story: "It rained.\n<b>We</b> ran." }
-    family.cousins[0].send(Server.turns.wear(family.coat_id, told))
+    family.wear(0, story: "It rained.\n<b>We</b> ran.")
     ann = family.tab_of(0)
     check_two_lines(ann)
     for turn in 1..5 { family.wear(turn, about: 0) }
@@ -85,9 +82,7 @@ test "whatever a tale begins with, it runs from its first letter and turns nothi
     (bo, gran) = (family.tab_of(1), family.host_tab())
     for turn in 0..5 {
       if turn == 1 { check_boxes(bo, tale, pieces) }
-      invention = if turn > 0 { some(Telling { about: 0, text: tale }) } else { none }
-      told = Wearing { ..wearing(turn, none), invention, story: tale }
-      family.cousins[turn].send(Server.turns.wear(family.coat_id, told))
+      family.wear(turn, about: if turn > 0 { some(0) } else { none }, invention: tale, story: tale)
       if turn == 1 { check_tales(bo, pieces) }
     }
 

@@ -1,7 +1,7 @@
 import tasks
 import test_tabs { css }
 import server/scenarios { wait }
-import ./family { gathered, handed_over, wearing }
+import ./family { gathered, handed_over, mark_of }
 import ./lineup
 import ./main { play }
 
@@ -16,7 +16,7 @@ test "the coat goes round once for each winter, and is then outgrown" {
     }
 
     expect family.coat().phase is :voting and family.coat().marks.size == 15
-    expect family.cousins[0].send(Server.turns.wear(family.coat_id, wearing(0, 1))) fails e
+    expect family.wear(0, about: 1) fails e
       and e.message == "That turn is over. The coat has moved on."
   })
 }
@@ -24,8 +24,8 @@ test "the coat goes round once for each winter, and is then outgrown" {
 test "only the cousin who has the coat can wear it" {
   play(() => {
     family = gathered()
-    first = Server.turns.wear(family.coat_id, wearing(0, none))
-    second = Server.turns.wear(family.coat_id, wearing(1, none))
+    first = family.wear_call(0)
+    second = family.wear_call(1)
     not_yours = "It isn't your turn to wear the coat."
     expect family.cousins[0].send(first) fails e and e.message == not_yours
     family.hand_over()
@@ -59,8 +59,7 @@ test "a place on the coat holds one mark" {
   play(() => {
     family = handed_over()
     family.wear(0)
-    on_top = Wearing { ..wearing(1, 0), mark: wearing(0, none).mark }
-    expect family.cousins[1].send(Server.turns.wear(family.coat_id, on_top)) fails e
+    expect family.wear(1, about: 0, mark: mark_of(0)) fails e
       and e.message.starts_with("There's a mark there already.")
   })
 }
@@ -68,7 +67,7 @@ test "a place on the coat holds one mark" {
 test "a turn that's sent from two devices at once is taken once" {
   play(() => {
     family = handed_over()
-    call = Server.turns.wear(family.coat_id, wearing(0, none))
+    call = family.wear_call(0)
     replies = simulate(only: [], () => tasks.map_index(2, _ => family.cousins[0].post_call(call)))
     expect replies.count(reply => reply.contains("That turn is over.")) == 1
     expect family.coat().phase == :wearing(1)
@@ -81,7 +80,7 @@ test "a turn is saved whole and once, even if the server crashes or its disk fai
     family = handed_over()
     family.wear(0)
     bo = family.cousins[1].with_header("idempotency-key", "bos-turn")
-    call = Server.turns.wear(family.coat_id, wearing(1, 0))
+    call = family.wear_call(1, about: 0)
     _ = simulate(() => bo.post_call(call))
     bo.send(call)
     expect family.coat().phase == :wearing(2) and family.coat().marks.size == 2

@@ -4,7 +4,7 @@ import test_tabs { BrowserTab, css }
 import server/scenarios { TestClient, wait }
 import ../share/marks { Mark }
 import ./account { sign_in_by_form }
-import ./family { Family, gathered, handed_over, in_attic, wearing }
+import ./family { Family, gathered, handed_over, in_attic }
 import ./main { play }
 import ./telling { Telling }
 import ./turns { Wearing }
@@ -235,7 +235,7 @@ test "signing out takes an unsent invention off the device" {
 // Ann leaves `mark`, and then Bo has the coat, or else the rest are skipped and Cy is in the attic.
 fn writer_after(mark: Mark, is_in_attic: Bool) -> (Family, BrowserTab) {
   family = handed_over(has_attic: true)
-  family.cousins[0].send(Server.turns.wear(family.coat_id, Wearing { ..wearing(0, none), mark }))
+  family.wear(0, mark: mark)
   if is_in_attic {
     for _ in 1..5 { family.skip() }
   }

@@ -4,7 +4,7 @@ import random
 import server/scenarios
 import ../share/game { Seat, Turn, Winters }
 import ./attic
-import ./family { Family, handed_over, names, wearing }
+import ./family { Family, handed_over, names }
 import ./main { play }
 import ./results
 import ./turns
