@@ -3,7 +3,7 @@ import test_tabs
 import server/access_test { Customer }
 import server/scenarios { TestClient, anonymous }
 import server/two_worlds
-import ../share/game { Phase, Winters }
+import ../share/game { Winters }
 import ./account { joined, signed_in }
 import ./attic
 import ./coats { NewCoat }
@@ -75,7 +75,7 @@ test "a second winter's tales stay secret, before and after a skipped turn" with
   two_worlds.run(play, worlds => {
     family = second_game(winters: 2)
     family.wear_until(3)
-    family.skip()
+    family.skip_turn()
     family.wear(4, about: 2)
     family.wear(5, about: 1)
 
@@ -106,12 +106,16 @@ test "in the attic, nobody else can tell whether a cousin has written, or why th
     outsiders = [copy family.host, copy family.cousins[2], copy family.cousins[3]]
 
     // In one world he writes his whole share, and in the other he stops without a word.
-    _ = worlds.secretly(owner: bo, outsiders: outsiders, () => bo.post_call(family.inventing(1, 3)))
+    _ = worlds.secretly(
+      owner: bo,
+      outsiders: outsiders,
+      () => bo.post_call(family.invent_call(1, 3)),
+    )
     family.invent(2, [3])
     _ = worlds.secretly_either(
       owner: bo,
       outsiders: outsiders,
-      () => bo.post_call(family.inventing(1, 4)),
+      () => bo.post_call(family.invent_call(1, 4)),
       () => bo.post_call(Server.attic.finish(family.coat_id)),
     )
     family.invent(3, [4])
@@ -124,7 +128,7 @@ test "while the vote is open, nobody else can tell what a cousin picked" with sc
   two_worlds.run(play, worlds => {
     family = second_game()
     family.wear_until(5)
-    (di, right, wrong) = (family.cousins[3], family.vote_for("Truth 0"), family.vote_for("Fib 1"))
+    (di, right, wrong) = (family.cousins[3], family.vote_call("Truth 0"), family.vote_call("Fib 1"))
     outsiders = [copy family.host, copy family.cousins[1]]
     _ = worlds.secretly_either(
       owner: di,
@@ -142,12 +146,12 @@ test "a pick stays secret in a game with a second winter and a skipped turn" wit
   two_worlds.run(play, worlds => {
     family = second_game(winters: 2)
     family.wear_until(4)
-    family.skip()
+    family.skip_turn()
     family.wear(5, about: 3)
     for turn in 6..10 { family.wear(turn, about: 5) }
 
     // Ann left the mark, and Bo invented the tale that Ed falls for in one world.
-    (ed, right, wrong) = (family.cousins[4], family.vote_for("Truth 5"), family.vote_for("Fib 6"))
+    (ed, right, wrong) = (family.cousins[4], family.vote_call("Truth 5"), family.vote_call("Fib 6"))
     outsiders = [copy family.host, copy family.cousins[0], copy family.cousins[1]]
     _ = worlds.secretly_either(
       owner: ed,
@@ -166,7 +170,7 @@ fn second_game(winters: Winters = 1, has_attic: Bool = false) -> Family {
   _ = invited("flo")
   first = handed_over(has_attic: true)
   first.wear_until(4)
-  first.skip()
+  first.skip_turn()
   first.invent(0, [1])
   first.finish(0)
 
@@ -181,10 +185,10 @@ fn second_game(winters: Winters = 1, has_attic: Bool = false) -> Family {
 // Has each outsider try the host's mutations on the coat as it is now. two_worlds can't make up
 // these calls, since their arguments have to agree.
 fn pry(family: Family, outsiders: [TestClient]) {
-  (order, phase) = (family.cousin_ids(), family.coat().phase)
+  (order, going_on) = (family.cousin_ids(), family.go_on_call())
   for outsider in outsiders {
     _ = outsider.post_call(Server.lineup.set_order(family.coat_id, order.reversed()))
-    _ = outsider.post_call(Server.stragglers.go_on(family.coat_id, Seen.of(phase)))
+    _ = outsider.post_call(going_on)
   }
 }
 
@@ -221,13 +225,13 @@ test "a stranger, even an admin, gets nowhere with a finished coat's id" with sc
         stranger.post_call(Server.turns.my_tales(id)),
         stranger.post_call(family.wear_call(0)),
         stranger.post_call(Server.attic.my_share(id)),
-        stranger.post_call(family.inventing(0, 1)),
+        stranger.post_call(family.invent_call(0, 1)),
         stranger.post_call(Server.attic.finish(id)),
         stranger.post_call(Server.voting.ballots(id)),
-        stranger.post_call(family.vote_for("Truth 0")),
+        stranger.post_call(family.vote_call("Truth 0")),
         stranger.post_call(Server.results.of_coat(id)),
         stranger.post_call(Server.stragglers.is_overdue(id)),
-        stranger.post_call(Server.stragglers.go_on(id, Seen.of(Phase.revealed))),
+        stranger.post_call(family.go_on_call(from: :revealed)),
       ]
       expect replies.all(reply => reply.status() == 404 and reply.contains("isn't one of yours"))
     }
@@ -240,10 +244,10 @@ fn play_two_games(host: TestClient, name: Str) -> List<TestClient> {
   others = ["bo", "cy", "di", "ed"].map(it => joined("{it}-{name}"))
   family = play_to_attic(host, others, name)
   scenarios.move_clock(24h)
-  host.send(family.going_on())
+  host.send(family.go_on_call())
   family.vote(0, "Truth 1")
   scenarios.move_clock(24h)
-  host.send(Server.stragglers.go_on(family.coat_id, Seen.of(Phase.voting)))
+  host.send(family.go_on_call(from: :voting))
   play_to_attic(host, others, name).cousins
 }
 

@@ -17,7 +17,7 @@ test "when the last turn ends, taken or skipped, the coat goes to the attic if i
     has_attic = each(true, false)
     family = handed_over(has_attic: has_attic)
     family.wear_until(4)
-    if each(true, false) { family.wear(4, about: 3) } else { family.skip() }
+    if each(true, false) { family.wear(4, about: 3) } else { family.skip_turn() }
     expect family.coat().phase == if has_attic { :attic } else { :voting }
   })
 }
@@ -31,7 +31,7 @@ test "a coat that was saved during Cy's turn, before there was an attic, goes to
 test "if all five turns are skipped, there's no attic" {
   play(() => {
     family = handed_over(has_attic: true)
-    for _ in 0..5 { family.skip() }
+    for _ in 0..5 { family.skip_turn() }
     expect family.coat().phase is :voting
   })
 }
@@ -100,9 +100,10 @@ test "Ann can write three and the others two, about marks that they haven't expl
 test "neither the host nor a stranger writes in the attic" {
   play(() => {
     (family, mal) = (in_attic(), joined("Mal"))
-    expect family.host.send(family.inventing(0, 4)) fails e
+    expect family.host.send(family.invent_call(0, 4)) fails e
       and e.message == "Only the five cousins write in the attic."
-    expect mal.send(family.inventing(0, 4)) fails e and e.message == "That coat isn't one of yours."
+    expect mal.send(family.invent_call(0, 4)) fails e
+      and e.message == "That coat isn't one of yours."
     expect family.host.send(Server.attic.finish(family.coat_id)) fails e and e.kind is :forbidden
     expect mal.send(Server.attic.my_share(family.coat_id)) fails e
       and e.message == "That coat isn't one of yours."
@@ -126,7 +127,7 @@ test "nobody writes there before the attic opens, after it closes, or on a coat 
     (has_attic, turns_taken) = each((true, 4), (true, 5), (false, 5))
     family = handed_over(has_attic: has_attic)
     family.wear_until(turns_taken)
-    if family.coat().phase is :attic { family.skip() }
+    if family.coat().phase is :attic { family.close_attic() }
     expect family.shares().all(share => share == Share {})
     expect family.invent(0, [1]) fails e and e.message == "The attic isn't open."
     expect family.finish(0) fails e and e.message == "The attic isn't open."
@@ -153,7 +154,7 @@ test "a ballot's tickets look alike, whether a tale is true, from a turn or from
     family = in_attic()
     family.invent(0, [1, 2, 4])
     family.invent(3, [0, 2])
-    family.skip()
+    family.close_attic()
     choices = family.host.send(Server.voting.ballots(family.coat_id)).flat_map(it => it.choices)
     expect choices.size == 14 and look_random(choices.map(it => it.ticket), 32)
     expect look_random(choices.filter(it => it.text.contains(" on ")).map(it => it.ticket), 32)
@@ -208,9 +209,9 @@ test "a skipped cousin has the same share, and one with no mark left has finishe
   play(() => {
     family = handed_over(has_attic: true)
     family.wear(0)
-    for _ in 0..2 { family.skip() }
+    for _ in 0..2 { family.skip_turn() }
     family.wear(3, about: 0)
-    family.skip()
+    family.skip_turn()
     expect family.shares().map(share => share.left) == [1, 2, 2, 0, 2]
     expect family.finished() == ["Di"]
     family.invent(0, [3])
@@ -224,7 +225,7 @@ test "of two inventions that are sent at once for the last of a share, just one 
     family = in_attic()
     family.invent(1, [2])
     racing =
-      [family.inventing(1, 3), family.inventing(1, 4)].map(it => family.cousins[1].new_call(it))
+      [family.invent_call(1, 3), family.invent_call(1, 4)].map(it => family.cousins[1].new_call(it))
     replies = simulate(only: [], () => tasks.map_index(2, i => racing[i].send()))
     expect replies.count(reply => reply.status() == 200) == 1
     expect replies.count(reply => reply.contains("You've finished in the attic.")) == 1
@@ -238,7 +239,7 @@ test "when all five finish at once, the vote opens once" {
     family = in_attic()
     family.invent(4, [0])
     racing = family.cousins[..4].map(it => it.new_call(Server.attic.finish(family.coat_id)))
-      + [family.cousins[4].new_call(family.inventing(4, 1))]
+      + [family.cousins[4].new_call(family.invent_call(4, 1))]
     replies = simulate(only: [], () => tasks.map_index(5, i => racing[i].send()))
     expect replies.all(reply => reply.status() == 200)
     expect family.coat().phase is :voting and family.tale_counts() == [4, 3, 1, 2, 1]
@@ -252,8 +253,8 @@ test "the last invention is saved once and opens the vote, even if the server or
     for seat in [0, 2, 3, 4] { family.finish(seat) }
     family.invent(1, [2])
     bo = family.cousins[1].with_header("idempotency-key", "bos-invention")
-    _ = simulate(() => bo.post_call(family.inventing(1, 4)))
-    bo.send(family.inventing(1, 4))
+    _ = simulate(() => bo.post_call(family.invent_call(1, 4)))
+    bo.send(family.invent_call(1, 4))
     expect family.coat().phase is :voting and family.tale_counts() == [3, 2, 2, 2, 2]
   })
 }

@@ -133,17 +133,6 @@ pub fn Family.wear(
   @cousins[turn % 5].send(@wear_call(turn, about, invention, mark, story))
 }
 
-// The call that skips the turn, or closes the attic or the vote, that the coat is at now.
-pub fn Family.going_on(self) -> ExportCall<()> {
-  Server.stragglers.go_on(@coat_id, Seen.of(@coat().phase))
-}
-
-// An hour passes, and Gran goes on without whoever she's waiting for.
-pub fn Family.skip(self) {
-  scenarios.move_clock(1h)
-  @host.send(@going_on())
-}
-
 // Plays the first winter's turns. Bo and Cy explain Ann's mark, Di explains Bo's, and Ed Di's.
 pub fn Family.wear_until(self, end: Turn) {
   explained: List<Turn?> = [none, 0, 0, 1, 3]
@@ -178,14 +167,16 @@ pub fn Family.fill_ballots(self, tale: fn(Turn, Seat) -> Text) {
   for seat in 0..5 { @finish(seat) }
 }
 
-// The call by which this cousin explains that mark in the attic, as in "Ann on 4".
-pub fn Family.inventing(self, seat: Int, about: Turn) -> ExportCall<()> {
+// ## The attic
+
+// The invention says whose it is and what it's about, as in "Ann on 4".
+pub fn Family.invent_call(self, seat: Int, about: Turn) -> ExportCall<()> {
   text = TaleText.of("{names[seat]} on {about}") else panic("that's short enough")
   Server.attic.invent(@coat_id, Telling { about, text })
 }
 
 pub fn Family.invent(self, seat: Int, marks: [Turn]) {
-  for about in marks { @cousins[seat].send(@inventing(seat, about)) }
+  for about in marks { @cousins[seat].send(@invent_call(seat, about)) }
 }
 
 pub fn Family.finish(self, seat: Int) { @cousins[seat].send(Server.attic.finish(@coat_id)) }
@@ -199,13 +190,15 @@ pub fn Family.shares(self) -> List<Share> {
   @cousins.map(cousin => cousin.send(Server.attic.my_share(@coat_id)))
 }
 
+// ## The vote
+
 // How many tales each mark has on its ballot.
 pub fn Family.tale_counts(self) -> List<Int> {
   @host.send(Server.voting.ballots(@coat_id)).map(ballot => ballot.choices.size)
 }
 
-// The call that votes for the tale that has this text.
-pub fn Family.vote_for(self, text: Str) -> ExportCall<()> {
+// This votes for the tale that has this text.
+pub fn Family.vote_call(self, text: Str) -> ExportCall<()> {
   for ballot in @host.send(Server.voting.ballots(@coat_id)) {
     choice = ballot.choices.first_where(it => it.text == text) else continue
     return Server.voting.cast(@coat_id, ballot.about, choice.ticket)
@@ -214,7 +207,7 @@ pub fn Family.vote_for(self, text: Str) -> ExportCall<()> {
   panic("nobody has told that tale")
 }
 
-pub fn Family.vote(self, voter: Int, text: Str) { @cousins[voter].send(@vote_for(text)) }
+pub fn Family.vote(self, voter: Int, text: Str) { @cousins[voter].send(@vote_call(text)) }
 
 // What Ann, Bo, Cy, Di and Ed believe about each mark of the first winter.
 const beliefs: List<List<Text>> = [
@@ -234,11 +227,26 @@ pub fn Family.vote_until(self, end: Turn) {
   }
 }
 
-// Whether these codes are all different, each has that many hex digits, and no digit is fixed.
-pub fn look_random(codes: [Text], digits: Int) -> Bool {
-  Set.of(codes).size == codes.size
-    and codes.all(code => code.size == digits and codec.from_hex(code) is not none)
-    and List.filled_by(digits, at => codes.any(code => code[at] != codes[0][at])).all(it => it)
+// ## Going on without someone
+
+// This goes on from the phase that the coat is in now, or else `from` the one that a screen shows.
+pub fn Family.go_on_call(self, from: Phase? = none) -> ExportCall<()> {
+  Server.stragglers.go_on(@coat_id, Seen.of(from else @coat().phase))
+}
+
+// In each of these three, an hour passes, and then Gran goes on.
+pub fn Family.skip_turn(self) {
+  phase = @coat().phase
+  expect phase is :wearing(_)
+  @go_on_after_an_hour(phase)
+}
+
+pub fn Family.close_attic(self) { @go_on_after_an_hour(:attic) }
+pub fn Family.close_vote(self) { @go_on_after_an_hour(:voting) }
+
+fn Family.go_on_after_an_hour(self, from: Phase) {
+  scenarios.move_clock(1h)
+  @host.send(@go_on_call(from: from))
 }
 
 // ## Without a server
@@ -256,4 +264,13 @@ pub fn saved_duffel(phase: Phase, cousins: Cousins = ["ann", "bo", "cy", "di", "
     phase,
     phase_began: Moment.epoch(),
   }
+}
+
+// ## Codes
+
+// Whether these codes are all different, each has that many hex digits, and no digit is fixed.
+pub fn look_random(codes: [Text], digits: Int) -> Bool {
+  Set.of(codes).size == codes.size
+    and codes.all(code => code.size == digits and codec.from_hex(code) is not none)
+    and List.filled_by(digits, at => codes.any(code => code[at] != codes[0][at])).all(it => it)
 }

@@ -31,10 +31,10 @@ test "each of the game's screens fits a phone and a laptop with the widest names
     for turn in 1..5 { family.wear(turn, about: 0) }
     family.finish(0)
     check_fit(tabs)
-    family.skip()
+    family.close_attic()
     check_fit(tabs)
     family.vote(2, "Fib 1")
-    family.skip()
+    family.close_vote()
     check_fit(tabs)
     tabs[0].visit("/")
     tabs[1].visit("/join/{family.coat().invitation}")

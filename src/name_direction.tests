@@ -84,11 +84,11 @@ test "whatever names and descriptions end in, no screen or email is garbled" (pi
       check_screens(tabs)
     }
 
-    family.skip()
+    family.close_attic()
     check_screens(tabs)
     family.vote(2, "Fib 1")
     family.vote(3, "Truth 0")
-    family.skip()
+    family.close_vote()
     check_screens(tabs)
     emails = since.outgoing_calls("MAIL")
     expect not emails.is_empty()

@@ -95,19 +95,19 @@ test "whoever keeps the host waiting, one press goes on without just them" (is_l
     for turn in 0..5 {
       expect family.coat().phase == :wearing(turn)
       if is_late[turn] {
-        go_on(gran, "Skip {names[turn]}'s turn")
+        press_after_an_hour(gran, "Skip {names[turn]}'s turn")
       } else {
         family.wear(turn, about: last_mark)
         last_mark = turn
       }
     }
 
-    go_on(gran, "Close the vote")
+    press_after_an_hour(gran, "Close the vote")
     expect family.coat().phase is :revealed
   })
 }
 
-fn go_on(host: BrowserTab, offer: Str) {
+fn press_after_an_hour(host: BrowserTab, offer: Str) {
   wait(5s)
   expect not host.is_visible(offer)
   scenarios.move_clock(1h)

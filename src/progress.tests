@@ -41,7 +41,7 @@ test "the cousins are emailed when the attic opens, apart from whoever caused th
     if each(true, false) {
       expect mailed_by(words, () => family.wear(4, about: 3)) == ["Ann", "Bo", "Cy", "Di"]
     } else {
-      expect mailed_by(words, () => family.skip()) == names
+      expect mailed_by(words, () => family.skip_turn()) == names
     }
   })
 }
@@ -61,7 +61,7 @@ test "an email about the attic that was held up is dropped once the vote has ope
     scenarios.set_peer("smtp", :down)
     family.hand_over()
     family.wear_until(5)
-    family.skip()
+    family.close_attic()
     expect mailed_by("the vote is open", end_outage) == names
   })
 }
@@ -79,7 +79,7 @@ test "an email that was held up doesn't tell a skipped cousin that it's their tu
     family = gathered()
     scenarios.set_peer("smtp", :down)
     family.hand_over()
-    family.skip()
+    family.skip_turn()
     expect mailed_by("handed down to you", end_outage) == ["Bo"]
   })
 }

@@ -94,7 +94,7 @@ test "those who tie are named in the order that they wear the coat" {
     reversed.hand_over()
     reversed.wear_until(5)
     for seat in [4, 1, 3] { reversed.vote(seat, "Truth 0") }
-    reversed.skip()
+    reversed.close_vote()
     expect scores_of(family.host) == ["Top score: Di, Bo and Ann, 1"]
   })
 }
@@ -109,7 +109,7 @@ test "a vote counts once the vote is closed early, and not while it's open" {
     wait(2s)
     expect [scores_in(ann), scores_in(di)] == before
 
-    anorak.skip()
+    anorak.close_vote()
     wait(2s)
     expect scores_in(ann) == [
       "You have 4 points: 4 for truths and 0 for fooling others.",
@@ -132,7 +132,7 @@ test "the line is there for one point, and for none" {
   play(() => {
     family = outgrown()
     family.vote(0, "Fib 3")
-    family.skip()
+    family.close_vote()
     expect scores_of(family.cousins[0])[0]
       == "You have 0 points: 0 for truths and 0 for fooling others."
     expect scores_of(family.cousins[3])[0]
@@ -160,7 +160,7 @@ test "an invention from the attic scores like any other" {
 test "a coat on which nobody has voted shows no score, and brings no line" {
   play(() => {
     family = gathered()
-    outgrown_again(family).skip()
+    outgrown_again(family).close_vote()
     _ = outgrown_again(family, has_attic: true)
     family.next_coat("Parka").wear_until(2)
     ann = family.cousins[0].open_tab("/")

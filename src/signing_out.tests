@@ -77,7 +77,7 @@ test "a cousin who has sent their turn isn't asked" {
 test "a cousin who was skipped is asked until they discard what they had typed" {
   play(() => {
     (family, bo) = bos_unsent_turn()
-    family.skip()
+    family.skip_turn()
     wait(5s)
     check_asks(bo)
     bo.click("Cancel")
@@ -145,7 +145,7 @@ test "wherever they sign out from, a cousin is asked just if something of theirs
         tab.set_network(:ok)
       }
       :cut_off | :discarded => {
-        family.skip()
+        if is_in_attic { family.close_attic() } else { family.skip_turn() }
         wait(5s)
         if fate is :discarded { tab.click("Discard") }
       }

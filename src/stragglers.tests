@@ -10,25 +10,21 @@ with scenarios
 
 const not_a_day_yet = "Nobody has kept you waiting for 24 hours yet."
 
-fn go_on_from(family: Family, phase: Phase) {
-  family.host.send(Server.stragglers.go_on(family.coat_id, Seen.of(phase)))
-}
-
 test "a host who doesn't wear the coat skips a turn once it's an hour old" {
   play(() => {
     family = gathered()
     too_soon = "Nobody has kept you waiting for an hour yet."
     wait(2h)
-    expect go_on_from(family, :gathering) fails e and e.message == too_soon
+    expect family.host.send(family.go_on_call(from: :gathering)) fails e and e.message == too_soon
     family.hand_over()
     wait(59m)
-    expect go_on_from(family, :wearing(0)) fails e and e.message == too_soon
+    expect family.host.send(family.go_on_call(from: :wearing(0))) fails e and e.message == too_soon
     wait(1m)
-    skipping = Server.stragglers.go_on(family.coat_id, Seen.of(Phase.wearing(0)))
+    skipping = family.go_on_call(from: :wearing(0))
     expect family.cousins[1].send(skipping) fails e and e.message == not_a_day_yet
     family.host.send(skipping)
 
-    expect go_on_from(family, :wearing(1)) fails e and e.message == too_soon
+    expect family.host.send(family.go_on_call(from: :wearing(1))) fails e and e.message == too_soon
     expect family.wear(0) fails e and e.message == "That turn is over. The coat has moved on."
     expect family.wear(1, about: 0) fails e and e.kind is :invalid
     family.wear(1)
@@ -41,10 +37,10 @@ test "the others can finish a coat whose host goes quiet on her turn" {
     family.wear_until(4)
     ann = family.cousins[0]
     scenarios.move_clock(120h)
-    ann.send(family.going_on())
+    ann.send(family.go_on_call())
     family.vote(0, "Truth 1")
     scenarios.move_clock(24h)
-    ann.send(family.going_on())
+    ann.send(family.go_on_call())
     expect ann.send(Server.results.of_coat(family.coat_id)).chapters.size == 4
   })
 }
@@ -55,7 +51,7 @@ test "a host who plays can't vote, and then close the vote while the rest sleep"
     family.wear_until(5)
     family.vote(4, "Truth 0")
     scenarios.move_clock(1h)
-    expect family.host.send(family.going_on()) fails e and e.message == not_a_day_yet
+    expect family.host.send(family.go_on_call()) fails e and e.message == not_a_day_yet
   })
 }
 
@@ -64,7 +60,7 @@ test "an hour into Bo's turn Gran may skip him, and after 24 so may Ann or Bo, b
     (family, mal) = (handed_over(), joined("Mal"))
     scenarios.set_peer("smtp", :down)
     family.wear(0)
-    (ann, bo, skipping) = (family.cousins[0], family.cousins[1], family.going_on())
+    (ann, bo, skipping) = (family.cousins[0], family.cousins[1], family.go_on_call())
     scenarios.move_clock(1h)
     expect ann.send(skipping) fails e and e.message == not_a_day_yet
 
@@ -88,7 +84,7 @@ test "nobody goes on before the hand-over, or after the reveal" {
     scenarios.move_clock(48h)
     for person in family.cousins + [copy family.host] {
       expect not person.send(Server.stragglers.is_overdue(family.coat_id))
-      expect person.send(family.going_on()) fails e and e.kind is :invalid
+      expect person.send(family.go_on_call()) fails e and e.kind is :invalid
     }
   })
 }
@@ -98,7 +94,7 @@ test "when Di and Ed both skip Bo at once, one is told that the coat has moved o
     family = handed_over()
     family.wear(0)
     scenarios.move_clock(24h)
-    racing = family.cousins[3..].map(cousin => cousin.new_call(family.going_on()))
+    racing = family.cousins[3..].map(cousin => cousin.new_call(family.go_on_call()))
     replies = simulate(only: [], () => tasks.map_index(2, i => racing[i].send()))
     expect replies.count(reply => reply.status() == 200) == 1
     expect replies.count(reply => reply.contains("The coat has just moved on.")) == 1
@@ -111,7 +107,8 @@ test "a skip from an old screen doesn't cost the next cousin their turn" {
     family = handed_over()
     family.wear(0)
     wait(2h)
-    expect go_on_from(family, :wearing(0)) fails e and e.message.starts_with("There's no need.")
+    expect family.host.send(family.go_on_call(from: :wearing(0))) fails e
+      and e.message.starts_with("There's no need.")
   })
 }
 
@@ -121,7 +118,7 @@ test "when a turn races the host's skip, one wins and the next cousin keeps thei
     scenarios.move_clock(1h)
     racing = [
       family.cousins[0].new_call(family.wear_call(0)),
-      family.host.new_call(Server.stragglers.go_on(family.coat_id, Seen.of(Phase.wearing(0)))),
+      family.host.new_call(family.go_on_call(from: :wearing(0))),
     ]
 
     won = simulate(only: [], () => tasks.map_index(2, i => racing[i].send().status() == 200))
@@ -135,8 +132,8 @@ test "a vote that races the close scores just if it's accepted" {
     family = outgrown()
     scenarios.move_clock(1h)
     racing = [
-      family.cousins[4].new_call(family.vote_for("Fib 1")),
-      family.host.new_call(Server.stragglers.go_on(family.coat_id, Seen.of(Phase.voting))),
+      family.cousins[4].new_call(family.vote_call("Fib 1")),
+      family.host.new_call(family.go_on_call(from: :voting)),
     ]
 
     replies = simulate(only: [], () => tasks.map_index(2, i => racing[i].send()))
@@ -150,7 +147,7 @@ test "a vote that races the close scores just if it's accepted" {
 test "the attic's wait starts when it opens, and the vote's starts afresh when it's closed" {
   play(() => {
     family = in_attic()
-    (di, closing) = (family.cousins[3], family.going_on())
+    (di, closing) = (family.cousins[3], family.go_on_call())
     too_soon = "Nobody has kept you waiting for an hour yet."
     scenarios.move_clock(50m)
     family.invent(0, [4])
@@ -170,7 +167,7 @@ test "the attic's wait starts when it opens, and the vote's starts afresh when i
 
     expect family.tale_counts() == [3, 2, 1, 2, 2]
     scenarios.move_clock(59m)
-    expect family.host.send(family.going_on()) fails e and e.message == too_soon
+    expect family.host.send(family.go_on_call()) fails e and e.message == too_soon
     scenarios.move_clock(1m)
     expect family.host.send(Server.stragglers.is_overdue(family.coat_id))
     expect family.host.send(closing) fails e and e.message.starts_with("There's no need.")
@@ -184,8 +181,8 @@ test "an invention that races the attic's close is on the ballot just if it's ac
     family = in_attic()
     scenarios.move_clock(1h)
     racing = [
-      family.cousins[0].new_call(family.inventing(0, 4)),
-      family.host.new_call(family.going_on()),
+      family.cousins[0].new_call(family.invent_call(0, 4)),
+      family.host.new_call(family.go_on_call()),
     ]
 
     replies = simulate(only: [], () => tasks.map_index(2, i => racing[i].send()))
@@ -220,7 +217,7 @@ test "after 24 hours, Cy's open screen lets him skip a host who never came" with
     scenarios.move_clock(23h + 59m)
     wait(5s)
     expect not cy.is_visible("Skip Ann's turn")
-    expect family.cousins[2].send(family.going_on()) fails e and e.message == not_a_day_yet
+    expect family.cousins[2].send(family.go_on_call()) fails e and e.message == not_a_day_yet
 
     wait(1m)
     since = checkpoint()
@@ -228,7 +225,7 @@ test "after 24 hours, Cy's open screen lets him skip a host who never came" with
     expect cy.is_visible("They'll leave no mark this winter, but can still vote.")
     cy.click("Go on")
     expect cy.is_visible("Bo has the coat") and not cy.is_visible("Skip Bo's turn")
-    expect family.cousins[2].send(family.going_on()) fails e and e.message == not_a_day_yet
+    expect family.cousins[2].send(family.go_on_call()) fails e and e.message == not_a_day_yet
     wait(1m)
     expect since.outgoing_calls("MAIL").size == 1
     expect since.outgoing_calls("MAIL Bo@example.com").any(it => it.body.contains("down to you"))
@@ -330,7 +327,7 @@ test "the results name the cousin who closed the vote, and not the host" with te
     scenarios.move_clock(1h)
     ann = family.tab_of(0)
     expect ann.is_visible("Any cousin may close the vote after 24 hours.")
-    expect family.cousins[0].send(family.going_on()) fails e and e.message == not_a_day_yet
+    expect family.cousins[0].send(family.go_on_call()) fails e and e.message == not_a_day_yet
 
     scenarios.move_clock(23h)
     di = family.tab_of(3)
@@ -348,13 +345,13 @@ test "a coat that nobody wore can still be finished" with test_tabs {
     family = handed_over()
     for turn in 0..5 {
       wait(1h)
-      go_on_from(family, :wearing(turn))
+      family.host.send(family.go_on_call(from: :wearing(turn)))
     }
 
     wait(1h)
     ann = family.tab_of(0)
     expect ann.is_visible("Nobody left a mark, so all that's left is to close the vote.")
-    go_on_from(family, :voting)
+    family.host.send(family.go_on_call(from: :voting))
     expect becomes_true(5s, () => ann.is_visible("Nobody scored"))
   })
 }

@@ -35,10 +35,10 @@ test "a Hebrew or Arabic tale with an English word reads from the right, on ever
 
     family.wear(1, about: 0, invention: english)
     for turn in 2..5 { family.wear(turn, about: 1) }
-    family.skip()
+    family.close_attic()
     di = family.tab_of(3)
     check_directions(di, [story], [english])
-    family.skip()
+    family.close_vote()
     wait(5s)
     expect di.is_visible("What really happened")
     check_directions(di, [story], [english])
@@ -55,7 +55,7 @@ test "a tale keeps its line break, and its markup is shown as it was typed" {
     check_two_lines(ann)
     for turn in 1..5 { family.wear(turn, about: 0) }
     check_two_lines(family.tab_of(3))
-    family.skip()
+    family.close_vote()
     wait(5s)
     expect ann.is_visible("What really happened")
     check_two_lines(ann)
@@ -88,10 +88,10 @@ test "whatever a tale begins with, it runs from its first letter and turns nothi
 
     check_tales(bo, pieces)
     check_boxes(bo, tale, pieces)
-    for _ in ["the vote", "the results"] {
-      family.skip()
-      check_tales(gran, pieces)
-    }
+    family.close_attic()
+    check_tales(gran, pieces)
+    family.close_vote()
+    check_tales(gran, pieces)
   })
 }
 

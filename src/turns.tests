@@ -169,7 +169,7 @@ test "a wearer who has only their own mark to pick goes straight on to a new one
   play(() => {
     family = handed_over(winters: 2, has_attic: true)
     family.wear(0)
-    for _ in 1..5 { family.skip() }
+    for _ in 1..5 { family.skip_turn() }
     ann = family.tab_of(0)
     expect ann.texts(css(".options strong")) == ["1. Mark 0"]
     expect ann.is_disabled(css("[name=about]"))

@@ -106,7 +106,7 @@ test "a cousin who is skipped can still read what they had written" {
   play(() => {
     (family, gran) = grans_unsent_turn()
     scenarios.move_clock(24h)
-    family.cousins[0].send(family.going_on())
+    family.cousins[0].send(family.go_on_call())
     wait(5s)
     expect gran.is_visible("Outgrown! What really happened?")
     expect ["A goat", "A long rip", "A fence"].all(text => gran.screen().contains(text))
@@ -237,7 +237,7 @@ fn writer_after(mark: Mark, is_in_attic: Bool) -> (Family, BrowserTab) {
   family = handed_over(has_attic: true)
   family.wear(0, mark: mark)
   if is_in_attic {
-    for _ in 1..5 { family.skip() }
+    for _ in 1..5 { family.skip_turn() }
   }
 
   tab = family.tab_of(if is_in_attic { 2 } else { 1 })
@@ -247,10 +247,11 @@ fn writer_after(mark: Mark, is_in_attic: Bool) -> (Family, BrowserTab) {
 test "the quote of an unsent tale sets its mark's description apart from what follows" {
   play(() => {
     jam = Mark { kind: :stain, dye: :berry, spot: :hood, description: "Jam" }
-    (family, tab) = writer_after(jam, each(false, true))
+    is_in_attic = each(false, true)
+    (family, tab) = writer_after(jam, is_in_attic)
     tab.click(css("label", showing: "Jam"))
     tab.type("Invent how it got there", "A goat")
-    family.skip()
+    if is_in_attic { family.close_attic() } else { family.skip_turn() }
     wait(5s)
     expect tab.texts(css(".draft dd")) == ["1. Jam", "Berry stain on the hood, from Ann", "A goat"]
   })
@@ -272,7 +273,7 @@ test "whatever was picked, its quote runs no two of its label's parts together" 
     // A label is either one piece of text, or several that each have an element of their own.
     picked = "label:has(input:checked)"
     parts = tab.texts(css("{picked}:not(:has(strong)), {picked} :not(:has(*), svg *)"))
-    family.skip()
+    if is_in_attic { family.close_attic() } else { family.skip_turn() }
     wait(5s)
     quote = " {tab.texts(css(".draft dd")).join(" ")} "
     expect parts.size >= 2

@@ -67,7 +67,7 @@ test "a vote that the rules forbid is refused, with the reason" {
     family = outgrown()
     expect family.vote(0, "Fib 1") fails e and e.message == "You can't vote on your own mark."
     expect family.vote(1, "Fib 1") fails e and e.message == "You can't pick your own tale."
-    expect family.host.send(family.vote_for("Truth 0")) fails e
+    expect family.host.send(family.vote_call("Truth 0")) fails e
       and e.message == "Only the five cousins vote."
 
     ticket = family.host.send(Server.voting.ballots(family.coat_id))[2].choices[0].ticket
@@ -88,7 +88,7 @@ test "the vote ends when the last four are cast at once" {
     expect family.coat().phase is :voting
     expect family.coat().cousins.map(it => it.votes_left) == [1, 1, 1, 1, 0]
 
-    last = family.vote_for("Truth 4")
+    last = family.vote_call("Truth 4")
     replies = simulate(only: [], () => tasks.map_index(4, i => family.cousins[i].post_call(last)))
     expect replies.all(reply => reply.status() == 200) and family.coat().phase is :revealed
     expect family.cousins[0].send(last) fails e and e.message == "The vote has ended."

@@ -74,7 +74,7 @@ fn play_both(
   for turn in 0..winters * 5 {
     expect family.coat().phase == :wearing(turn)
     if dice.below(10) < skips {
-      _ = go_on(family, edit dice)
+      _ = wait_out_at_random(family, edit dice)
     } else {
       take_turn(family, edit model, edit dice, turn)
     }
@@ -89,7 +89,7 @@ fn play_both(
   while model.picks.size < votes_cast { try_a_vote(family, edit model, edit dice) }
   check_ballots(family, model)
   if is_closed_early or votes_due == 0 {
-    closer = go_on(family, edit dice)
+    closer = wait_out_at_random(family, edit dice)
     if votes_cast < votes_due { model.closer = closer }
   }
 
@@ -98,7 +98,7 @@ fn play_both(
 }
 
 // People try at random as time passes, until one may go on. Returns their name.
-fn go_on(family: Family, edit dice: random.Rng) -> Text {
+fn wait_out_at_random(family: Family, edit dice: random.Rng) -> Text {
   var waited = 0h
   for later in [59m, 1h, 23h + 59m, 24h] {
     scenarios.move_clock(later - waited)
@@ -111,11 +111,11 @@ fn go_on(family: Family, edit dice: random.Rng) -> Text {
     }
 
     if waited >= wait {
-      person.send(family.going_on())
+      person.send(family.go_on_call())
       return name
     }
 
-    expect person.send(family.going_on()) fails e and e.kind is :invalid
+    expect person.send(family.go_on_call()) fails e and e.kind is :invalid
   }
 
   panic("anyone may go on after 24 hours")
@@ -160,7 +160,7 @@ fn play_attic(
     expect coat.phase is :attic
     expect coat.cousins.map(it => it.has_finished) == left.map(it => it == 0)
     if may_close and dice.below(10) == 0 {
-      _ = go_on(family, edit dice)
+      _ = wait_out_at_random(family, edit dice)
       return
     }
 
