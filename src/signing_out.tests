@@ -5,6 +5,7 @@ import ./account { joined, mailed_code, sign_in_by_form }
 import ./family { Family, handed_over, in_attic }
 import ./main { play }
 import ./reset
+import ./unsent_turns { cys_unsent_invention, grans_unsent_turn }
 
 with scenarios, test_tabs
 
@@ -14,6 +15,15 @@ const invention = "Invent how it got there"
 fn check_asks(tab: BrowserTab) {
   tab.click("Sign out")
   expect tab.has_text(role(:dialog), "will be erased")
+}
+
+// Agrees to lose what's unsent, and then signs in again and opens the coat.
+fn erase_and_return(tab: BrowserTab, name: Str, family: Family) {
+  check_asks(tab)
+  tab.click("Erase and sign out")
+  wait(5s)
+  sign_in_by_form(tab, name, "a-password")
+  tab.visit(family.address())
 }
 
 fn check_signs_out_at_once(tab: BrowserTab) {
@@ -34,12 +44,24 @@ test "a cousin is asked before signing out erases their writing, and keeps it if
     tab.click(css(".rack a"))
     expect tab.value(field) == "A stolen tart"
 
-    check_asks(tab)
-    tab.click("Erase and sign out")
-    wait(5s)
-    sign_in_by_form(tab, name, "a-password")
-    tab.visit(family.address())
+    erase_and_return(tab, name, family)
     expect tab.value(field) == "" and not tab.screen().contains("A stolen tart")
+  })
+}
+
+test "signing out takes an unsent turn off the device" {
+  play(() => {
+    (family, gran) = grans_unsent_turn()
+    erase_and_return(gran, "Gran", family)
+    expect gran.is_visible("It's your turn with the coat") and not gran.screen().contains("A fence")
+  })
+}
+
+test "signing out takes an unsent invention off the device" {
+  play(() => {
+    (family, cy) = cys_unsent_invention()
+    erase_and_return(cy, "Cy", family)
+    expect cy.value(invention) == "" and not cy.screen().contains("A goat")
   })
 }
 

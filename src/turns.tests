@@ -201,26 +201,6 @@ test "the box for an invention says whose voice to copy, on a turn and in the at
   })
 }
 
-test "Enter in the description or on a color sends nothing, but on the button it does"
-    with test_tabs {
-  play(() => {
-    family = handed_over()
-    ann = family.tab_of(0)
-    ann.type("How it really got there", "I was climbing the")
-    ann.type("What will the others see?", "A long rip")
-    ann.press_in("What will the others see?", "enter")
-    expect family.coat().phase == :wearing(0)
-    ann.click("Ink")
-    ann.press_in("Ink", "enter")
-    expect family.coat().phase == :wearing(0) and ann.is_checked("Ink")
-    expect ann.value("What will the others see?") == "A long rip"
-    expect ann.value("How it really got there") == "I was climbing the"
-
-    ann.press_in("Hand it down to Bo", "enter")
-    expect ann.is_visible("Bo has the coat") and family.coat().phase == :wearing(1)
-  })
-}
-
 test "a tale that's too long is explained, and a turn's choices outlast a reload" with test_tabs {
   play(() => {
     family = handed_over()

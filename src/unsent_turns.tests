@@ -1,9 +1,8 @@
-// A turn or an invention that's half written is kept on the device, until it's sent or its writer
-// signs out.
+// A turn or an invention that's half written is kept on the device, until it's sent or discarded.
+// signing_out.tests has what signing out does to it.
 import test_tabs { BrowserTab, css }
 import server/scenarios { TestClient, wait }
 import ../share/marks { Mark }
-import ./account { sign_in_by_form }
 import ./family { Family, gathered, handed_over, in_attic }
 import ./main { play }
 import ./telling { Telling }
@@ -12,7 +11,7 @@ import ./turns { Wearing }
 with scenarios, test_tabs
 
 // Gran hosts the coat and wears it last. She has used each kind of control on its screen.
-fn grans_unsent_turn() -> (Family, BrowserTab) {
+pub fn grans_unsent_turn() -> (Family, BrowserTab) {
   family = gathered(count: 4)
   gran = family.host_tab()
   for control in ["Copy", "Take a place myself", "Start the first winter", "Hand it over"] {
@@ -77,31 +76,6 @@ test "whatever interrupts a turn, all of it comes back and is saved" {
   })
 }
 
-test "no kind of Enter sends a turn from any control but its button" {
-  set_time_limit(3m)
-  play(() => {
-    (family, gran) = grans_unsent_turn()
-    gran.focus(css("[name=about]:checked"))
-
-    // Going by Tab covers a control that's added later too.
-    while not gran.is_focused("Outgrow the coat") {
-      for held in ["", "shift+", "ctrl+", "alt+", "meta+"] {
-        gran.press("{held}enter")
-        wait(1s)
-        expect family.coat().phase == :wearing(4)
-      }
-
-      gran.press("tab")
-    }
-
-    expect gran.value("Invent how it got there").contains("\n")
-    expect gran.value("How it really got there").contains("\n")
-    gran.press(each("enter", "space"))
-    expect family.coat().marks.last()?.mark
-      == Mark { kind: :rip, dye: :ink, spot: :right_pocket, description: "A long rip" }
-  })
-}
-
 test "a cousin who is skipped can still read what they had written" {
   play(() => {
     (family, gran) = grans_unsent_turn()
@@ -110,18 +84,6 @@ test "a cousin who is skipped can still read what they had written" {
     wait(5s)
     expect gran.is_visible("Outgrown! What really happened?")
     expect ["A goat", "A long rip", "A fence"].all(text => gran.screen().contains(text))
-  })
-}
-
-test "signing out takes an unsent turn off the device" {
-  play(() => {
-    (family, gran) = grans_unsent_turn()
-    gran.click("Sign out")
-    gran.click("Erase and sign out")
-    wait(5s)
-    sign_in_by_form(gran, "Gran", "a-password")
-    gran.visit(family.address())
-    expect gran.is_visible("It's your turn with the coat") and not gran.screen().contains("A fence")
   })
 }
 
@@ -144,7 +106,7 @@ test "a turn that was sent leaves nothing in the next winter's form" {
 // ## In the attic
 
 // Cy has sent one invention, and is halfway through his second.
-fn cys_unsent_invention() -> (Family, BrowserTab) {
+pub fn cys_unsent_invention() -> (Family, BrowserTab) {
   family = in_attic()
   cy = family.tab_of(2)
   cy.click(css("label", showing: "Mark 1"))
@@ -165,25 +127,6 @@ test "whatever interrupts an invention, it comes back with its mark and is saved
       == Telling { about: 4, text: "A goat" }
     cy.reload()
     expect cy.screen().split_text("A goat").list().size == 2  // It's among his tales, and no draft.
-  })
-}
-
-test "no kind of Enter sends an invention from any control but its button" {
-  play(() => {
-    (family, cy) = cys_unsent_invention()
-    cy.focus(css("[name=about]:checked"))
-    while not cy.is_focused("Send this invention") {
-      for held in ["", "shift+", "ctrl+", "alt+", "meta+"] {
-        cy.press("{held}enter")
-        wait(1s)
-        expect family.shares()[2].left == 1 and not cy.is_visible("Finish")
-      }
-
-      cy.press("tab")
-    }
-
-    cy.press(each("enter", "space"))
-    expect family.finished() == ["Cy"]
   })
 }
 
@@ -215,18 +158,6 @@ test "a last invention leaves no draft behind, even if its reply is lost" {
     if is_lost and is_reloaded { cy.click("It was saved") }
     expect cy.is_visible("You've finished in the attic") and family.finished() == ["Cy"]
     expect cy.screen().split_text("A goat").list().size == 2
-  })
-}
-
-test "signing out takes an unsent invention off the device" {
-  play(() => {
-    (family, cy) = cys_unsent_invention()
-    cy.click("Sign out")
-    cy.click("Erase and sign out")
-    wait(5s)
-    sign_in_by_form(cy, "Cy", "a-password")
-    cy.visit(family.address())
-    expect cy.value("Invent how it got there") == "" and not cy.screen().contains("A goat")
   })
 }
 

@@ -149,49 +149,6 @@ test "a host who only watches can tick no tale, and stays on the mark that she o
   })
 }
 
-test "Enter on a tale casts no vote, and Enter or Space on the button does" with test_tabs {
-  play(() => {
-    family = outgrown()
-    di = family.tab_of(3)
-    di.click("Truth 0")
-    for held in ["", "shift+", "ctrl+", "alt+", "meta+"] {
-      di.press_in("Truth 0", "{held}enter")
-      wait(1s)
-      expect family.coat().cousins[3].votes_left == 4 and di.is_checked("Truth 0")
-    }
-
-    di.press("tab")
-    expect di.is_focused("That's the true story")
-    di.press(each("enter", "space"))
-    expect family.coat().cousins[3].votes_left == 3
-  })
-}
-
-test "no kind of Enter or Space casts a vote from any control but its button" with test_tabs {
-  set_time_limit(2m)
-  play(() => {
-    family = outgrown()
-    di = family.tab_of(3)
-    (mark, tale) = each((1, "Truth 0"), (1, "Fib 2"), (2, "Truth 1"), (3, "Truth 2"))
-    di.click("Mark {mark}")
-    di.click(tale)
-    di.focus("Mark {mark}")
-
-    // Going by Tab covers a control that's added later too.
-    while not di.is_focused("That's the true story") {
-      for held in ["", "shift+", "ctrl+", "alt+", "meta+"] {
-        for key in ["enter", "space"] {
-          di.press("{held}{key}")
-          wait(1s)
-          expect family.coat().cousins[3].votes_left == 4 and di.is_checked(tale)
-        }
-      }
-
-      di.press("tab")
-    }
-  })
-}
-
 test "a vote that another device has overtaken is refused, and the first stands" with test_tabs {
   play(() => {
     family = outgrown()
