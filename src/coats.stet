@@ -1,4 +1,4 @@
-// Starting a coat, and finding one's own.
+// Starting a coat, and showing people their own, on the rack or one at a time.
 import server/backend { After, Tx, User }
 import ../share/direction
 import ../share/game { Cloth, Phase, Seat, Turn, Winters, seats }

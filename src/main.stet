@@ -1,6 +1,4 @@
-// Starts the server, which embeds the built page. Its settings are HOST, PORT, HOSTS, DATA,
-// STET_BEHIND_PROXY, ADMIN_EMAIL, ADMIN_PASSWORD and those in mail_settings.stet.
-
+// Starts the server, which embeds the built page. README.md lists its settings.
 import cores
 import settings
 import system

@@ -1,4 +1,4 @@
-// The server's routes.
+// The server's routes, and the jobs that send its mail.
 import server/backend
 import server/http
 import ./account
@@ -16,7 +16,6 @@ import ./stragglers
 import ./turns
 import ./voting
 
-// To keep one user from filling the server, add `calls_per_tenant` (`stet doc OVERLOAD`).
 pub fn config() -> http.Config {
   http.Config {
     logged_params: ["id", "coat_id"],  // The log shows these, so they mustn't be secrets.

@@ -1,4 +1,5 @@
-// What's saved about a coat in secret.
+// What's saved about a coat in secret, and the keys that it's saved under, which any query can
+// read.
 import ../share/game { Seat, Turn }
 import ../share/marks { TaleText }
 

@@ -1,5 +1,5 @@
-// A tale runs in the direction of its first letter, wherever it's shown. The browser orders an
-// element's words by its direction, which `:dir` reads back.
+// Wherever a tale is shown, it's as it was typed, and runs in the direction of its first letter.
+// The browser orders an element's words by its direction, which `:dir` reads back.
 import test_tabs { BrowserTab, css }
 import server/scenarios { wait }
 import ./family { Family, handed_over }

@@ -1,4 +1,4 @@
-// Wearing the coat: explaining an earlier mark, and leaving a new one.
+// Wearing the coat: explaining an earlier mark, leaving a new one, and rereading one's own tales.
 import calls
 import server/backend { After, Tx, User }
 import server/private_rows { Private }

@@ -1,5 +1,5 @@
 // Plays random games on the server and on a plain model, and compares the two. The model is written
-// from NOTES.md, and calls none of the server's helpers.
+// from the rules in README.md and NOTES.md, and calls none of the server's helpers.
 import random
 import server/scenarios
 import ../share/game { Seat, Turn, Winters }

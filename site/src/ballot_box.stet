@@ -1,4 +1,4 @@
-// The final vote, which goes through the marks one at a time.
+// The final vote, with one mark's ballot at a time. after_vote.stet says which.
 import icons { Icon }
 import widgets/tabs
 import ../../share/game { Turn, wearer_at }

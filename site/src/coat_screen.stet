@@ -1,4 +1,4 @@
-// One coat's screen.
+// One coat's screen, which picks the view for each phase.
 import ../../share/game { wearer_at }
 import ../../src/coats
 import ../../src/turns

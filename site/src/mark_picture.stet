@@ -1,5 +1,5 @@
 // The drawings of the marks.
-import ../../share/marks { Dye, Mark, MarkKind, Spot }
+import ../../share/marks { Dye, MarkKind, Spot }
 
 // A mark by itself, as in a list.
 pub view MarkIcon(kind: MarkKind, dye: Dye) {

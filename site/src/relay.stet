@@ -1,4 +1,4 @@
-// A coat that's going from cousin to cousin, as those who don't have it see it.
+// A coat that's going from cousin to cousin. Everyone sees the order, and all but its wearer wait.
 import widgets/relative_time { RelativeTime }
 import ../../share/game { Turn, cousin_count, wearer_at }
 import ../../src/coats { ShownCoat }

@@ -1,4 +1,4 @@
-// What a turn's form and the attic's share.
+// The fields that are in both a turn's form and the attic's.
 import editing { Draft }
 import ../../share/game { Turn }
 import ../../share/marks { TaleText }
