@@ -1,4 +1,4 @@
-// Starts the server, which embeds the built page. README.md lists its settings.
+// Starts the server, which embeds the built page. README.md says which settings it needs.
 import cores
 import settings
 import system
