@@ -50,28 +50,34 @@ A host sees no tale or vote sooner than a cousin does. These two rules don't cov
 20. A turn or an invention that's half written stays on the cousin's device until it's sent or discarded, even if they're skipped or the attic is closed. Signing out erases it, so that asks first just if something is unsent, for any coat. So does "Sign in with it" after a password is set, which signs out whoever is on that browser. Only the end of a session may erase it unasked.
 
 ## Other rules that a user would notice
-- The host chooses one to three winters, and the coat goes once round all five cousins in each.
-- The host chooses whether to wear the coat, and is told how that changes their wait.
-- The attic is ticked by default, and explained in a line. The coat's people are shown whether it has one, and the last wearer's button says where it goes next.
-- In the attic a cousin sends one invention at a time, about any other cousin's mark that they haven't explained, earlier or later than their own. They're shown those marks, their own tales, and how many more they can write, which is never more than the marks that they have left.
-- "That's all from me" asks first, and doesn't send an invention that's half written.
-- The rack shows that a coat is in the attic, and whether it's waiting for you.
-- A finished coat's card gives your points, even 0, and the top score with everyone who has it, in the order that they wear the coat. A host who doesn't wear it sees only the top score. A coat on which nobody voted shows neither.
-- The line above the rack splits your points into those for truths and those for fooling others. It's left out if no card gives your points, and is shown if they give 0.
-- The rack's scores keep up without a reload, and count every finished coat, however old, even if its vote was closed early.
-- Tales show when the vote opens, and their tellers when it ends.
-- After a vote, the page scrolls to the first mark that still needs one, and the keyboard goes on from its title. After a cousin's last, that's "Your votes are in", or the top of the results. Whoever has opened another mark since voting stays there, with their tick. A vote from another of the cousin's devices moves their ballot on in the same way, unless they had opened that mark themselves.
-- A vote with only one tale to pick still counts.
-- The invitation is passed round on trust. Two people may have the same name, and one may have several accounts, or leave and come back.
-- A coat's name has up to 60 characters, a mark's description up to 80, and a tale up to 600.
-- A name, a description or a tale is saved as it was typed, and shown without the invisible characters that force a direction. A tale keeps its line breaks, and a name or a description has a space for each.
+### Gathering
+- Wherever the host chooses whether to wear the coat, they're told how that changes their wait.
+- The attic is explained in a line where it's ticked. The coat's people are shown whether it has one, and the last wearer's button says where it goes next.
+- A cousin who leaves can come back by the invitation. Removing a cousin replaces it, so that they can't. It stops working when the coat is handed over.
+
+### Writing
 - Each place on the coat holds one mark. Everyone can see who left a mark.
-- Everyone sees a mark's tales in the same shuffled order.
-- Removing a cousin replaces the invitation, so that they can't come straight back. It also stops working when the coat is handed over.
-- The reveal comes by itself with the last vote. Cousins with equal points share a place.
-- The page offers going on to just those who may, without a reload. Until then it tells each of the coat's people, in one line, who may go on and after how long.
-- A turn that's skipped leaves no mark. If the vote is closed early, the votes that were cast still count, and the results name whoever closed it. A coat that was closed before that was recorded names its host.
-- If the attic is closed, the inventions that were sent stay. That isn't closing the vote early, and the results don't mention it.
-- In the standings, "Fooled others" is the number of votes that a cousin's inventions got.
-- A cousin is emailed when the coat reaches them, all five when the attic opens, even one who has nothing left to write, and everyone when the vote opens and when it ends. Nobody is emailed about a step that they've just caused, such as a skip that brings them the coat. An email that's held up is dropped if it's no longer true.
+- In the attic a cousin sends one invention at a time, about a mark that's earlier or later than their own. They're shown their own tales. The number that they can still write is never more than the marks that they have left.
+- "That's all from me" asks first, and doesn't send an invention that's half written.
+- A name, a description or a tale is saved as it was typed, and shown without the invisible characters that force a direction. A tale keeps its line breaks, and a name or a description has a space for each.
 - Once its form has gone, the page quotes what was unsent, with the description of the mark that was picked on a line of its own.
+
+### Voting
+- Everyone sees a mark's tales in the same shuffled order.
+- After a vote, the page scrolls to the first mark that still needs one, and the keyboard goes on from its title. After a cousin's last, that's "Your votes are in", or the top of the results. Whoever has opened another mark since voting stays there, with their tick. A vote from another of the cousin's devices moves their ballot on in the same way, unless they had opened that mark themselves.
+- Cousins with equal points share a place. In the standings, "Fooled others" is the number of votes that a cousin's inventions got.
+
+### Going on
+- The page offers going on to just those who may, without a reload. Until then it tells each of the coat's people, in one line, who may go on and after how long.
+- A turn that's skipped leaves no mark. If the vote is closed early, the votes that were cast still count.
+- If the attic is closed, the inventions that were sent stay. That isn't closing the vote early, and the results don't mention it.
+
+### The rack
+- A card shows where its coat is, including the attic, and whether it's waiting for you.
+- A finished coat's card gives your points, even 0, and the top score with everyone who has it, in the order that they wear the coat. A host who doesn't wear it sees only the top score.
+- The line above the rack splits your points into those for truths and those for fooling others. It's left out if no card gives your points, and is shown if they give 0.
+- The scores keep up without a reload, and count every finished coat, even one whose vote was closed early.
+
+### Emails
+- A cousin is emailed when the coat reaches them, all five when the attic opens, even one who has nothing left to write, and everyone when the vote opens and when it ends.
+- Nobody is emailed about a step that they've just caused, such as a skip that brings them the coat. An email that's held up is dropped if it's no longer true.
