@@ -18,7 +18,7 @@ Start the server from this folder, and open http://127.0.0.1:8081 once it says t
 
 It saves in the folder data/, and prints its emails instead of sending them, so any address will do. To play all five cousins, give each a browser profile of their own, or sign out and in between their moves.
 
-1. As Ann, press "Create an account". Enter ann@example.com, her name and a password, and press "Join". The server prints a code under "Your code to join". Enter that, and press "Join" again.
+1. As Ann, press "Create an account". Enter ann@example.com, her name and a password of at least 8 characters, and press "Join". The server prints a code under "Your code to join". Enter that, and press "Join" again.
 2. Press "Start a coat", call it "Grandpa's duffel", and press "Hang it up". Then press "Copy" beside the invitation's link.
 3. As Bo, Cy, Di and Ed, in that order, open the link, create an account, and press "Join the cousins".
 4. As Ann, press "Start the first winter", and then "Hand it over".
@@ -64,7 +64,7 @@ The results then say "Ann keeps the coat!", with these scores.
 ### For whoever runs the server
 - **You can read every tale and vote,** since they're on the server's disk. The id of a coat or an account also shows when it was made.
 - **Anyone can create an account,** unless share/joining.stet says otherwise, and their number isn't limited. So a script can fill the server. Five accounts that fill their racks with the longest games take about 90 MB, on disk and in memory.
-- **A full rack is slow.** Scores aren't saved but counted from the votes. The server takes about 60 ms over such a rack, and the page about 4 seconds.
+- **A full rack is slow.** Scores aren't saved but counted from the votes. The server takes 20 to 60 ms over such a rack, and the page about 4 seconds.
 - **Any admin can demote or disable any other.**
 - **Damaged data isn't repaired.** The server refuses to start if its file is empty or corrupt. If the file is cut short, it starts with what's left, and says so in its log.
 - **Some things haven't been tried.** Those are `stet release`, backups, a TLS proxy, a real screen reader, and any browser but Chromium. Stet's pages are also still experimental.
